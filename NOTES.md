@@ -1,0 +1,29 @@
+# Notes
+
+## Open questions
+- **Is a newly posted question searchable before a moderator has seen it?** We say yes, since it's an existing thread. Its title leads only to itself until a moderator attaches it to another thread, and only a moderator can reword it.
+- **What is failing to find a thread?** We count someone who posted a duplicate of it, or who said that it solved a wording for which the search didn't list it. Searches that lead nowhere aren't recorded, since nobody knows which thread they were after.
+- **May visitors read the forum?** We say no. Anyone can join, and everything is behind the sign-in.
+
+## Rules that must always hold
+Who may see and do what:
+- A visitor can only join, sign in or reset their password.
+- A member can search, read every thread, ask, reply, say that a thread solved their wording, and flag a duplicate.
+- A moderator can also attach and decline wordings, attach and reopen duplicates, reword titles, delete any post, see which threads are hard to find, and invite and disable members.
+- An admin can also give out roles.
+
+The search:
+- The threads that share the most words with a question come first.
+- A thread is scored by its single best title, so piling up similar titles never lifts it.
+- A thread appears once in the results.
+- A member's wording affects nobody's search until a moderator attaches it. Until then, only that member and the moderators can see it.
+- Only a moderator can change which titles lead to an existing thread.
+- A duplicate always leads straight to a main thread, which exists and isn't itself a duplicate.
+
+Posts:
+- Nobody posts, flags or sends a wording in someone else's name.
+- Only its author can change the text of a question or a reply. Only they or a moderator can delete it.
+- Only the asker or a moderator chooses a thread's answer, which is one of its replies.
+- Nothing is left pointing at a deleted thread.
+
+## Other rules
