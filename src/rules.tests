@@ -1,0 +1,40 @@
+// These tests break each rule on purpose. The mutations never do, so nothing else would notice if a
+// rule were weakened or removed.
+import server/saved_state
+import ./roles { Role }
+import ./state { Thread }
+
+fn thread_by(author_id: Str) -> Thread {
+  start = Moment.epoch()
+  Thread { author_id, title: "Printer offline", details: "", asked_at: start, active_at: start }
+}
+
+// Ann has asked questions 1 to 3.
+fn sample_state() -> State {
+  var sample = State {}
+  for id in 1..=3 { sample.threads.insert(id, thread_by("ann")) }
+  sample
+}
+
+// Whether the rules let someone make this edit to the sample. Mo is the only moderator.
+fn is_allowed(user_id: Str, make_edit: fn(edit State)) -> Bool {
+  role: Role = if user_id == "mo" { :moderator } else { :member }
+  before = sample_state()
+  var after = copy before, tx = saved_state.fake_tx(user_id, Moment.epoch(), role.rank())
+  make_edit(edit after)
+  saved_state.run_rules(before, after, edit tx)
+  tx.broken_rule is none
+}
+
+// Which of Ann, Bo and Mo may make this edit.
+fn who_may(make_edit: fn(edit State)) -> Text {
+  ["ann", "bo", "mo"].filter(user_id => is_allowed(user_id, make_edit)).join(" ")
+}
+
+test "only a moderator can set someone else's name" {
+  expect who_may(db => db.names.put("ann", "Ann")) == "ann mo"
+}
+
+test "nobody posts in someone else's name" {
+  expect who_may(db => db.threads.put(9, thread_by("ann"))) == "ann"
+}

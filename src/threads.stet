@@ -1,0 +1,51 @@
+// Asking questions, and listing and reading them.
+import server/backend { Tx, User }
+import ./access
+import ./account
+import ./state { State, Thread }
+
+pub type Title = state.Title
+pub type Details = state.Details
+
+pub data Summary { key id: Int, title: Text, author: Text, active_at: Moment }
+
+// `next` is what to pass as `cursor` for the following page, if there is one.
+pub data ThreadPage { threads: List<Summary>, next: Text? }
+
+pub data Question { id: Int, title: Title, details: Details, author: Text, asked_at: Moment }
+
+const page_size = 20
+
+fn summary(db: State, id: Int, thread: Thread) -> Summary {
+  Summary {
+    id,
+    title: thread.title,
+    author: account.name_of(db, thread.author_id),
+    active_at: thread.active_at,
+  }
+}
+
+// The most recently active threads come first.
+export query list(_user: User, db: State, cursor: Text) -> ThreadPage {
+  walk = db.threads.all_by(it => it.activity)
+  page = walk.reversed().page(cursor, page_size, (id, thread) => summary(db, id, thread))
+  ThreadPage { threads: page.items, next: page.next }
+}
+
+export query question(_user: User, db: State, id: Int) -> Question {
+  thread = access.thread(db, id)
+  Question {
+    id,
+    title: thread.title,
+    details: thread.details,
+    author: account.name_of(db, thread.author_id),
+    asked_at: thread.asked_at,
+  }
+}
+
+export mutation ask(edit db: State, edit tx: Tx, title: Title, details: Details) -> Int {
+  db.last_thread_id += 1
+  thread = Thread { author_id: tx.user_id, title, details, asked_at: tx.now, active_at: tx.now }
+  db.threads.insert(db.last_thread_id, thread)
+  db.last_thread_id
+}

@@ -1,0 +1,48 @@
+import test_tabs { css }
+import server/scenarios { TestClient, anonymous, kill, start }
+import ./account { joined }
+import ./main { play }
+
+pub fn asks(member: TestClient, title: Str) -> Int { member.send(Server.threads.ask(title, "")) }
+
+test "a member asks a question, and another reads it" with scenarios, test_tabs {
+  play(() => {
+    (ann, bo) = (joined("ann").open_tab("/"), joined("bo"))
+    ann.type("Your question", "Printer is offline")
+    ann.type("Details", "Since Tuesday.")
+    ann.click("Post question")
+    expect ann.address() == "/threads/1"
+
+    tab = bo.open_tab("/threads")
+    tab.click("Printer is offline")
+    expect tab.texts(css("h1")) == ["Printer is offline"]
+    expect tab.is_visible("Since Tuesday.") and tab.texts(css(".byline strong")) == ["ann"]
+    tab.visit("/threads/2")
+    expect tab.is_visible("That thread doesn't exist, or has been deleted.")
+  })
+}
+
+test "a question is posted once, even if it's sent again after a crash" with scenarios {
+  play(() => {
+    ann = joined("ann")
+    same_call = ann.with_header("idempotency-key", "k1")
+    expect asks(same_call, "Printer is offline") == 1
+    kill()
+    start([])
+    expect asks(same_call, "Printer is offline") == 1
+    expect asks(ann, "Mouse is slow") == 2
+    expect anonymous().send(Server.threads.question(1)) fails e and e.kind is :signed_out
+  })
+}
+
+test "the second page of threads starts where the first one ends" with scenarios, test_tabs {
+  play(() => {
+    ann = joined("ann")
+    for number in 1..=22 { _ = asks(ann, "Error {number}") }
+    tab = ann.open_tab("/threads")
+    titles = tab.texts(css(".thread-title"))
+    expect titles.size == 20 and titles[0] == "Error 22" and titles[19] == "Error 3"
+    tab.click("Older threads")
+    expect tab.texts(css(".thread-title")) == ["Error 2", "Error 1"]
+  })
+}
