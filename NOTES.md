@@ -27,3 +27,4 @@ Posts:
 - Nothing is left pointing at a deleted thread.
 
 ## Other rules
+- The search ignores case, accents, common English endings and filler words such as "how", "my" and "not". A repeated word counts once. Only titles are searched, and not details or replies.

@@ -1,0 +1,86 @@
+// What the search counts as a word. Case, accents and common English endings make no difference,
+// and words that any question might have are left out.
+import text_search
+import unicode
+
+// A stretch of a title, which is highlighted if it's a word that the question has too.
+pub data Piece { text: Text, is_shared: Bool }
+
+const filler = """
+  a about after all also am an and any anybody anyone are arent as at be because been being but by
+  can cannot cant could couldnt did didnt do does doesnt doing dont for from get gets getting got
+  had has hasnt have havent having he hello help her here hi his how i if im in into is isnt it its
+  ive just me my no not of on or our please she should so some than thanks that the their them then
+  there these they this those to too us very was wasnt we were what whats when where which while who
+  why will with wont would you your
+  """
+
+const filler_words: Set<Text> = Set.of(filler.words().list().map(word => Text(word)))
+
+// The words of `text` that count, each once, in alphabetical order.
+pub fn of(text: Str) -> List<Text> {
+  var found = List<Text>()
+  for token in tokens(text) {
+    if word_in(token) is some(word) and not found.has(word) { found.push(word) }
+  }
+
+  found.sorted()
+}
+
+// Cuts `title` into pieces, and marks those that are among `asked`, which came from `of`.
+pub fn highlight(title: Str, asked: [Text]) -> List<Piece> {
+  tokens(title).map(token => Piece {
+    text: token,
+    is_shared: word_in(token) is some(word) and asked.has(word),
+  })
+}
+
+// Cuts `text` into words and the gaps between them.
+fn tokens(text: Str) -> List<Text> {
+  var found = List<Text>(), token = "", was_in_word = false
+  for c in text.chars {
+    is_in_word = unicode.is_word_char(c) or (was_in_word and continues_word(token, c))
+    if is_in_word != was_in_word and not token.is_empty() { found.push(replace(edit token, "")) }
+    token.push_char(c)
+    was_in_word = is_in_word
+  }
+
+  if not token.is_empty() { found.push(token) }
+  found
+}
+
+// A hyphen after a short prefix stays inside its word, so that "Wi-Fi" matches "wifi", while
+// "sign-in" still matches "sign in".
+fn continues_word(start: Str, c: Char) -> Bool {
+  c is '\'' | '’' or (c == '-' and start.char_count() <= 2)
+}
+
+fn word_in(token: Str) -> Text? {
+  var word = ""
+  for c in text_search.fold(token).chars {
+    if unicode.is_word_char(c) { word.push_char(c) }
+  }
+
+  if word.is_empty() or filler_words.has(word) { none } else { stem(word) }
+}
+
+// A stem needn't be a real word, so long as a word's forms all get the same one.
+fn stem(word: Str) -> Text {
+  shorter = without(without(word, "s"), "ing")
+  plain = if shorter.ends_with("eed") { shorter } else { without(shorter, "ed") }
+  var root = Text(without(plain, "e"))
+  size = root.size
+  if size <= 3 { return root }
+  if root.ends_with("y") { return "{without(root, "y")}i" }
+  if root[size - 1] is 'a'..='z' and root[size - 1] == root[size - 2] { root.truncate(size - 1) }
+
+  // "Virus" has lost its s, so "viruses" has to lose that one too.
+  without(root, "s")
+}
+
+// Takes an ending off, unless that would leave too little, as in "ring" or "bed".
+fn without(word: Str, ending: Str) -> Str {
+  from word
+
+  if word.strip_suffix(ending) is some(rest) and rest.size >= 3 { rest } else { word }
+}

@@ -1,0 +1,44 @@
+expect of("Why is my printer offline? The PRINTER!") == ["offlin", "printer"]
+expect of("How do I... help, please?").is_empty()
+expect of("").is_empty()
+
+test "different forms of a word match" {
+  (one, other) = each(
+    ("Café", "cafe"),
+    ("Wi-Fi", "wifi"),
+    ("sign-in", "signing in"),
+    ("won’t start", "won't start"),
+    ("laptop's", "laptops"),
+    ("freezes", "freezing"),
+    ("crash", "crashes"),
+    ("stop", "stopped"),
+    ("install", "installing"),
+    ("battery", "batteries"),
+    ("copy", "copied"),
+    ("address", "addresses"),
+    ("virus", "viruses"),
+    ("menu", "menus"),
+    ("speed", "speeding"),
+    ("key", "keys"),
+    ("ПРИНТЕР", "принтер"),
+  )
+  expect of(one) == of(other) and of(one).size == 1
+}
+
+test "words that only look alike don't match" {
+  (one, other) = each(("print", "printer"), ("ring", "red"), ("1000", "100"), ("off", "office"))
+  expect of(one) != of(other)
+}
+
+test "the shared words are highlighted as they were written" {
+  pieces = highlight("My Wi-Fi keeps dropping", of("my wifi drops"))
+  expect pieces.filter(piece => piece.is_shared).map(piece => piece.text) == ["Wi-Fi", "dropping"]
+}
+
+test "highlighting loses nothing of a title" (title: Text, question: Text) {
+  expect highlight(title, of(question)).map(piece => piece.text).join("") == title
+}
+
+test "repeating or reordering words changes nothing" (one: Text, other: Text) {
+  expect of("{one} {other} {one}") == of("{other} {one}")
+}
