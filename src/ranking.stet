@@ -1,0 +1,73 @@
+// Puts threads in order by how well their titles match a question.
+
+// How one title compares with a question: how many of its words the question has, and how many it
+// lacks.
+pub data Match { thread_id: Int, title: Text, shared: Size, unshared: Size }
+
+pub fn compare(asked: [Text], thread_id: Int, title: Str, title_words: [Text]) -> Match {
+  shared = title_words.count(word => asked.has(word))
+  Match { thread_id, title, shared, unshared: title_words.size - shared }
+}
+
+// More shared words win. Between equals, the title with fewer other words is the closer one.
+spec fn is_as_good(one: Match, other: Match) -> Bool {
+  one.shared > other.shared or (one.shared == other.shared and one.unshared <= other.unshared)
+}
+
+// Whether the title's thread is listed, with a score that's at least as good as this title's.
+spec fn is_covered(title: Match, ranked: [Match]) -> Bool {
+  any best in ranked {
+    best.thread_id == title.thread_id and is_as_good(best, title)
+  }
+}
+
+// Returns each thread's best match, with the best thread first. A tie goes to the older thread.
+pub fn rank(matches: [Match]) -> List<Match> {
+  // A thread appears once.
+  claim every i in 0..result.size {
+    every j in 0..i { result[j].thread_id != result[i].thread_id }
+  }
+
+  // Its score is that of a single title, and none of its other titles is better.
+  claim every best in result { matches.has(best) }
+  claim every other in matches { is_covered(other, result) }
+
+  // Better threads come first.
+  claim every i in 0..result.size {
+    every j in 0..i { is_as_good(result[j], result[i]) }
+  }
+
+  in_order = matches.sorted_by(it => (-it.shared, it.unshared, it.thread_id))
+  var ranked = List<Match>(), listed = Set<Int>()
+  for done, candidate in in_order {
+    invariant every id in listed {
+      any best in ranked { best.thread_id == id }
+    }
+
+    invariant every best in ranked {
+      every i in done..in_order.size { is_as_good(best, in_order[i]) }
+    }
+
+    invariant every i in 0..done { is_covered(in_order[i], ranked) }
+
+    if listed.has(candidate.thread_id) { continue }
+    listed.add(candidate.thread_id)
+    ranked.push(candidate)
+  }
+
+  ranked
+}
+
+// However many titles a thread has, it stays below a rival that has one title which shares more
+// words than each of them.
+pub proof fn piling_up_never_wins(matches: [Match], piled_id: Int, rival: Match) {
+  require matches.has(rival)
+  require every title in matches { title.thread_id != piled_id or title.shared < rival.shared }
+
+  spec ranked = rank(matches)
+  claim every i in 0..ranked.size {
+    if ranked[i].thread_id == piled_id {
+      any j in 0..i { ranked[j].thread_id == rival.thread_id }
+    }
+  }
+}
