@@ -40,3 +40,17 @@ fieldset[name=code] { display: contents }
 .byline { display: flex; gap: .6rem; align-items: center; color: var(--muted-foreground) }
 .byline strong { color: var(--foreground) }
 .post-text { white-space: pre-wrap; line-height: 1.6 }
+textarea { min-height: 6rem }
+
+/* Asking */
+.ask { --gap: 1.25rem; width: 100%; max-width: 46rem; margin: 1.5rem auto 0 }
+.ask h1 { font-size: clamp(1.8rem, 5vw, 2.5rem) }
+.ask-box { min-height: 3.25rem; font-size: 1.15rem; box-shadow: 0 6px 24px -12px color-mix(in oklab, var(--primary) 55%, transparent) }
+.ask-box input { font-size: inherit }
+.cards { display: grid; gap: .75rem; margin: 0; padding: 0; list-style: none }
+.cards > li { display: grid; gap: .6rem; margin: 0; padding: 1rem 1.25rem }
+.tinted { border-color: transparent; background: var(--tint); box-shadow: none }
+.hit-heading { display: flex; gap: 1rem; justify-content: space-between; align-items: baseline }
+.hit h3 { font-size: 1.15rem }
+.badge { flex: none; white-space: nowrap }
+mark { padding: 0 .1em; border-radius: .2em; background: var(--highlight); color: var(--foreground) }

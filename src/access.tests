@@ -14,6 +14,7 @@ test "each route keeps users apart" with scenarios {
     :shared("/_calls/reset/*"),
     :shared("/_calls/threads/list"),
     :shared("/_calls/threads/question"),
+    :shared("/_calls/search/find"),
   ])
 }
 

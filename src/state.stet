@@ -5,6 +5,7 @@ import server/saved_state
 import server/store
 import ./roles { Role }
 import ./rules
+import ./words
 
 // A form shows the message that follows each `where`.
 pub type UserName = Text
@@ -24,10 +25,13 @@ pub data Thread {
   active_at: Moment,  // when it was asked or last replied to
 }
 
-pub data ThreadIndexes { activity: store.Index<Moment> }
+pub data ThreadIndexes { activity: store.Index<Moment>, word: store.Index<Text> }
 
 pub ThreadIndexes is store.Indexes<Int, Thread> {
-  fn add_keys(edit self, _id: Int, thread: Thread) { @activity.add(thread.active_at) }
+  fn add_keys(edit self, _id: Int, thread: Thread) {
+    @activity.add(thread.active_at)
+    for word in words.of(thread.title) { @word.add(word) }
+  }
 }
 
 pub type State {

@@ -1,8 +1,10 @@
 // Asking questions, and listing and reading them.
+import calls
 import server/backend { Tx, User }
 import ./access
 import ./account
 import ./state { State, Thread }
+import ./words
 
 pub type Title = state.Title
 pub type Details = state.Details
@@ -16,7 +18,7 @@ pub data Question { id: Int, title: Title, details: Details, author: Text, asked
 
 const page_size = 20
 
-fn summary(db: State, id: Int, thread: Thread) -> Summary {
+pub fn summary(db: State, id: Int, thread: Thread) -> Summary {
   Summary {
     id,
     title: thread.title,
@@ -43,9 +45,25 @@ export query question(_user: User, db: State, id: Int) -> Question {
   }
 }
 
+// Returns the title on one line, or refuses it if no search could ever match it.
+pub fn searchable(title: Title) -> Title {
+  if words.of(title).is_empty() {
+    fail calls.invalid("Add a word that says what the problem is about.")
+  }
+
+  Title.of(title.words().list().join(" ")) else panic("a title with a word in it isn't blank")
+}
+
 export mutation ask(edit db: State, edit tx: Tx, title: Title, details: Details) -> Int {
   db.last_thread_id += 1
-  thread = Thread { author_id: tx.user_id, title, details, asked_at: tx.now, active_at: tx.now }
+  thread = Thread {
+    author_id: tx.user_id,
+    title: searchable(title),
+    details,
+    asked_at: tx.now,
+    active_at: tx.now,
+  }
+
   db.threads.insert(db.last_thread_id, thread)
   db.last_thread_id
 }

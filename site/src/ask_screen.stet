@@ -1,18 +1,85 @@
-// The first screen, where a member asks a question.
+// The first screen. A member types a question, sees the threads that are like it, and can post it.
+import icons { Icon }
 import router
+import ../../src/search { Results }
 import ../../src/threads
-import ./layout { Field, Shell }
+import ./hits { HitCard }
+import ./layout { Shell }
+import ./threads_screen { ThreadList }
 
-view AskScreen() at "/" in Shell {
-  <h1>"What's going wrong?"</h1>
+view AskScreen(edit q: Text = "") at "/" in Shell {
+  live results = await Server.search.find(@q)
+  live recent = await Server.threads.list("")
+
+  // This is kept here, so that it outlasts starting the question over.
+  var details = ""
+
+  <div class="ask stack">
+    <hgroup>
+      <h1>"What's going wrong?"</h1>
+      <p>"Say it in your own words. Someone may have asked already."</p>
+    </hgroup>
+    <div class="input ask-box">
+      <Icon name={icons.search}/>
+      <input
+        type="search"
+        aria-label="Your question"
+        placeholder="Describe the problem in a sentence"
+        maxlength="160"
+        autocomplete="off"
+        autofocus
+        value={edit @q}
+      />
+    </div>
+    if @results.question.is_blank() {
+      <h2>"Recently active"</h2>
+      <ThreadList
+        summaries={@recent.threads[..min(6, @recent.threads.size)]}
+        empty="Nobody has asked anything yet. Yours can be the first question."
+      />
+    } else if @results.word_count == 0 {
+      <p class="muted" role="status">"Keep going. Add a word that says what it's about."</p>
+    } else {
+      <Matches results={@results}/>
+      <PostForm question={@q} has_hits={not @results.hits.is_empty()} details={edit @details}/>
+    }
+  </div>
+}
+
+view Matches(results: Results) {
+  if not results.hits.is_empty() {
+    <p class="muted" role="status">
+      "{results.hits.size.with_noun("thread shares", "threads share")} words with your question."
+    </p>
+    <ol class="cards">
+      for hit in results.hits key hit.thread.id { <HitCard hit={hit} results={results}/> }
+    </ol>
+  }
+}
+
+view PostForm(question: Str, has_hits: Bool, edit details: Text) {
   <form
+    class="card tinted"
     on.submit={
       id = await Server.threads.ask(form)
       router.push("/threads/{id}")
     }
   >
-    <Field label="Your question" name="title" required/>
-    <label>"Details" <textarea name="details"></textarea></label>
-    <button class="primary">"Post question"</button>
+    <hgroup>
+      <h2>
+        if has_hits { "None of these? Go ahead and ask" } else { "Nobody has put it that way yet" }
+      </h2>
+      <p>"Your thread will be called “{question.trim()}”."</p>
+    </hgroup>
+    <input type="hidden" name="title" value={question}/>
+    <label>
+      "Details"
+      <textarea
+        name="details"
+        placeholder="What did you expect, what happened, and what have you tried?"
+        value={edit @details}
+      ></textarea>
+    </label>
+    <footer><button class="primary">"Post question"</button></footer>
   </form>
 }

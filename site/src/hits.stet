@@ -1,0 +1,22 @@
+// The search's results.
+import ../../src/search { Hit, Results }
+import ../../src/words { Piece }
+
+pub view HitCard(hit: Hit, results: Results) {
+  <li class="card hit">
+    <div class="hit-heading">
+      <h3>
+        <a class="thread-title" href="/threads/{hit.thread.id}"><Marked pieces={hit.title}/></a>
+      </h3>
+      <span class="badge score">
+        "{hit.shared} of {results.word_count.with_noun("word", "words")}"
+      </span>
+    </div>
+  </li>
+}
+
+view Marked(pieces: [Piece]) {
+  for i, piece in pieces key i {
+    if piece.is_shared { <mark>{piece.text}</mark> } else { {piece.text} }
+  }
+}

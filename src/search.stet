@@ -1,0 +1,55 @@
+// Finding the threads that share the most words with a question.
+import server/backend { User }
+import ./ranking { Match }
+import ./state { State }
+import ./threads { Summary }
+import ./words { Piece }
+
+pub data Hit { thread: Summary, title: List<Piece>, shared: Int }
+
+// `word_count` is how many of the question's words count.
+pub data Results { question: Text, word_count: Int, hits: List<Hit> }
+
+const most_results = 8
+
+// The threads that the search lists for these words, in order.
+pub fn listed(db: State, asked: [Text]) -> List<Match> {
+  var ranked = ranking.rank(own_titles(db, asked))
+  ranked.truncate(most_results)
+  ranked
+}
+
+fn own_titles(db: State, asked: [Text]) -> List<Match> {
+  var found = Map<Int, Match>()
+  for word in asked {
+    for row in db.threads.all_with_key(it => it.word, word) {
+      id = row.key()
+      if found.has(id) { continue }
+      title = row.value().title
+      found[id] = ranking.compare(asked, id, title, words.of(title))
+    }
+  }
+
+  found.values()
+}
+
+fn hit(db: State, asked: [Text], best: Match) -> Hit {
+  thread = db.threads.get(best.thread_id) else panic("a title leads to a thread that exists")
+  Hit {
+    thread: threads.summary(db, best.thread_id, thread),
+    title: words.highlight(thread.title, asked),
+    shared: best.shared,
+  }
+}
+
+// A question comes from the address, so it can be any length. This is room for the longest title.
+const most_bytes = 640
+
+export query find(_user: User, db: State, question: Text) -> Results {
+  asked = words.of(question.first_bytes(most_bytes))
+  Results {
+    question,
+    word_count: asked.size,
+    hits: listed(db, asked).map(it => hit(db, asked, it)),
+  }
+}

@@ -1,0 +1,53 @@
+import test_tabs { css }
+import server/scenarios { TestClient, kill, start }
+import ./account { joined }
+import ./main { play }
+import ./threads { asks }
+
+// Each thread that's listed, with how many words it shares.
+pub fn finds(member: TestClient, question: Str) -> List<(Int, Int)> {
+  member.send(Server.search.find(question)).hits.map(it => (it.thread.id, it.shared))
+}
+
+test "typing shows the threads that share the most words" with scenarios, test_tabs {
+  play(() => {
+    ann = joined("ann")
+    for title in [
+      "Printer is offline",
+      "Mouse is slow",
+      "Paper jams in the printer",
+      "Out of paper",
+    ] {
+      _ = asks(ann, title)
+    }
+
+    tab = joined("bo").open_tab("/")
+    tab.type("Your question", "why is my printer jamming?")
+    expect tab.texts(css(".hit h3")) == ["Paper jams in the printer", "Printer is offline"]
+    expect tab.texts(css(".hit mark")) == ["jams", "printer", "Printer"]
+    expect tab.texts(css(".hit .score")) == ["2 of 2 words", "1 of 2 words"]
+
+    tab.type("Your question", "keyboard")
+    expect tab.count(css(".hit")) == 0 and tab.is_visible("Nobody has put it that way yet")
+    tab.type("Your question", "how do I")
+    expect tab.is_visible("Keep going. Add a word that says what it's about.")
+  })
+}
+
+test "the best eight threads are listed, even after a restart" with scenarios {
+  play(() => {
+    ann = joined("ann")
+    for number in 1..=10 { _ = asks(ann, "Error {number}") }
+    kill()
+    start([])
+    expect finds(ann, "error 10")
+      == [(10, 2), (1, 1), (2, 1), (3, 1), (4, 1), (5, 1), (6, 1), (7, 1)]
+  })
+}
+
+test "a question that no search could find is refused" with scenarios {
+  play(() => {
+    expect asks(joined("ann"), "Help me please!") fails e
+      and e.message == "Add a word that says what the problem is about."
+  })
+}
