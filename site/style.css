@@ -40,6 +40,14 @@ fieldset[name=code] { display: contents }
 .byline { display: flex; gap: .6rem; align-items: center; color: var(--muted-foreground) }
 .byline strong { color: var(--foreground) }
 .post-text { white-space: pre-wrap; line-height: 1.6 }
+.post-actions { --gap: .25rem; margin-inline-start: -.5rem }
+.post-actions:not(:has(*)) { display: none }
+.post-actions button { color: var(--muted-foreground) }
+.reply-count { min-width: 4.5rem; white-space: nowrap }
+.thread { display: grid; gap: 2rem 3rem; align-items: start }
+.thread > * { min-width: 0 }
+.answer { border-color: var(--success) }
+@media (width > 56rem) { .thread { grid-template-columns: 1fr 20rem } }
 textarea { min-height: 6rem }
 
 /* Asking */
@@ -54,3 +62,4 @@ textarea { min-height: 6rem }
 .hit h3 { font-size: 1.15rem }
 .badge { flex: none; white-space: nowrap }
 mark { padding: 0 .1em; border-radius: .2em; background: var(--highlight); color: var(--foreground) }
+.hit blockquote { margin: 0; padding-inline-start: .75rem; border-inline-start: 3px solid var(--success) }

@@ -1,9 +1,50 @@
 // Who may see and do what. Queries and mutations get their rows from these functions, and don't
 // test the user themselves. An export that takes `Staff` is only for moderators and admins.
 import calls
-import ./state { State, Thread }
+import server/backend { Tx, User }
+import ./roles { Role }
+import ./state { Reply, State, Thread }
+
+// Who is asking. Only this module can make one, so an export can't ask as someone else.
+pub check Viewer { pub readonly id: Text, pub readonly is_moderator: Bool }
+
+pub fn viewer(user: User) -> Viewer {
+  Viewer { id: user.id, is_moderator: user.role >= Role.moderator.rank() }
+}
+
+// A mutation uses this one, so that it judges the same person as `State.rules` does.
+pub fn writer(tx: Tx) -> Viewer {
+  Viewer { id: tx.user_id, is_moderator: tx.role >= Role.moderator.rank() }
+}
+
+// ## Posts
+
+pub type Action = choose_answer | edit_text
+
+// The first row that matches wins.
+table refusal(action: Action, is_author: Bool, is_moderator: Bool) -> Str? {
+  _              | true  | _     => none
+  :edit_text     | false | _     => "Only its author can edit a post."
+  _              | false | true  => none
+  :choose_answer | false | false => "Only the asker or a moderator can choose the answer."
+}
+
+// Queries send the page these answers, so that it offers only what `permit` would allow.
+pub fn Viewer.may(self, action: Action, author_id: Str) -> Bool {
+  refusal(action, @id == author_id, @is_moderator) is none
+}
+
+pub fn Viewer.permit(self, action: Action, author_id: Str) {
+  if refusal(action, @id == author_id, @is_moderator) is some(reason) {
+    fail calls.forbidden(reason)
+  }
+}
 
 // Every member may read every thread.
 pub fn thread(db: State, id: Int) -> Thread {
   db.threads.get(id) else fail calls.not_found("That thread doesn't exist, or has been deleted.")
+}
+
+pub fn reply(db: State, thread_id: Int, id: Int) -> Reply {
+  db.replies.get((thread_id, id)) else fail calls.not_found("That reply has been deleted.")
 }

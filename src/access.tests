@@ -15,6 +15,8 @@ test "each route keeps users apart" with scenarios {
     :shared("/_calls/threads/list"),
     :shared("/_calls/threads/question"),
     :shared("/_calls/search/find"),
+    :shared("/_calls/replies/list"),
+    :shared("/_calls/replies/add"),
   ])
 }
 

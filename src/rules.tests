@@ -2,17 +2,22 @@
 // rule were weakened or removed.
 import server/saved_state
 import ./roles { Role }
-import ./state { Thread }
+import ./state { Reply, Thread }
 
 fn thread_by(author_id: Str) -> Thread {
   start = Moment.epoch()
   Thread { author_id, title: "Printer offline", details: "", asked_at: start, active_at: start }
 }
 
-// Ann has asked questions 1 to 3.
+fn reply_by(author_id: Str) -> Reply {
+  Reply { author_id, text: "Kick it.", posted_at: Moment.epoch() }
+}
+
+// Ann has asked questions 1 to 3, and Bo has replied to the first.
 fn sample_state() -> State {
   var sample = State {}
   for id in 1..=3 { sample.threads.insert(id, thread_by("ann")) }
+  sample.replies.insert((1, 1), reply_by("bo"))
   sample
 }
 
@@ -37,4 +42,11 @@ test "only a moderator can set someone else's name" {
 
 test "nobody posts in someone else's name" {
   expect who_may(db => db.threads.put(9, thread_by("ann"))) == "ann"
+  expect who_may(db => db.replies.put((1, 9), reply_by("bo"))) == "bo"
+}
+
+test "only the asker or a moderator chooses the answer, which is one of the thread's replies" {
+  answered = Thread { ..thread_by("ann"), answer_id: 1 }
+  expect who_may(db => db.threads.put(1, answered)) == "ann mo"
+  expect who_may(db => db.threads.put(2, answered)) == ""
 }

@@ -1,11 +1,13 @@
 // Finding the threads that share the most words with a question.
 import server/backend { User }
+import ./access
 import ./ranking { Match }
 import ./state { State }
 import ./threads { Summary }
 import ./words { Piece }
 
-pub data Hit { thread: Summary, title: List<Piece>, shared: Int }
+// `answer` is the start of the thread's answer.
+pub data Hit { thread: Summary, title: List<Piece>, shared: Int, answer: Text? }
 
 // `word_count` is how many of the question's words count.
 pub data Results { question: Text, word_count: Int, hits: List<Hit> }
@@ -39,7 +41,16 @@ fn hit(db: State, asked: [Text], best: Match) -> Hit {
     thread: threads.summary(db, best.thread_id, thread),
     title: words.highlight(thread.title, asked),
     shared: best.shared,
+    answer: thread.answer_id.map(id => excerpt(access.reply(db, best.thread_id, id).text)),
   }
+}
+
+const excerpt_bytes = 240
+
+fn excerpt(text: Str) -> Text {
+  line = text.words().list().join(" ")
+  if line.size <= excerpt_bytes { return line }
+  "{line.first_bytes(excerpt_bytes).cut_last(' ').0}…"
 }
 
 // A question comes from the address, so it can be any length. This is room for the longest title.

@@ -3,6 +3,7 @@
 import server/members
 import server/saved_state
 import server/store
+import ./invariants
 import ./roles { Role }
 import ./rules
 import ./words
@@ -17,30 +18,45 @@ pub type Title = Text
 
 pub type Details = Text where it.char_count() <= 10_000, "Keep the details to 10,000 characters."
 
+pub type ReplyText = Text
+  where not it.is_blank() and it.char_count() <= 10_000, "Write a reply of up to 10,000 characters."
+
 pub data Thread {
   author_id: Text,
   title: Title,
   details: Details,
   asked_at: Moment,
   active_at: Moment,  // when it was asked or last replied to
+  answer_id: Int? = none,
 }
 
-pub data ThreadIndexes { activity: store.Index<Moment>, word: store.Index<Text> }
+pub data ThreadIndexes {
+  activity: store.Index<Moment>,
+  unanswered: store.Index<Moment>,
+  author: store.Index<Text>,
+  word: store.Index<Text>,
+}
 
 pub ThreadIndexes is store.Indexes<Int, Thread> {
   fn add_keys(edit self, _id: Int, thread: Thread) {
     @activity.add(thread.active_at)
+    if thread.answer_id is none { @unanswered.add(thread.active_at) }
+    @author.add(thread.author_id)
     for word in words.of(thread.title) { @word.add(word) }
   }
 }
+
+pub data Reply { author_id: Text, text: ReplyText, posted_at: Moment }
 
 pub type State {
   // By user id. Show these to others, and not email addresses.
   pub names: store.Table<Text, UserName> = store.Table(),
   pub threads: store.Table<Int, Thread, store.InMemory, ThreadIndexes> = store.Table(),
+  pub replies: store.Table<(Int, Int), Reply> = store.Table(),  // by thread and id
 
   // An id is never used again, so an old link can't lead to a different post.
   pub last_thread_id: Int = 0,
+  pub last_reply_id: Int = 0,
 }
 
 pub State is store.Tables
@@ -67,7 +83,7 @@ pub State is saved_state.Stored {
   // has the prover show that no mutation breaks it. The rules themselves are in rules.stet.
   fn rules(before: State, after: State, edit tx: saved_state.Tx) {
     // A new table won't compile until it's listed here, as a reminder to give it a rule.
-    State { names, threads: _, last_thread_id: _ } = after
+    State { names, threads: _, replies: _, last_thread_id: _, last_reply_id: _ } = after
     is_moderator = tx.role >= Role.moderator.rank()
 
     only_own_name = names.all_changes(before.names, (member_id, _, _) => member_id == tx.user_id)
@@ -78,5 +94,20 @@ pub State is saved_state.Stored {
       rules.posts_only_as(tx.user_id, before, after),
     )
     proved require kept_authors
+
+    kept_answers = tx.keeps_rule(
+      "only the asker or a moderator chooses the answer",
+      is_moderator or rules.answers_only_own(tx.user_id, before, after),
+    )
+    proved require kept_answers
+  }
+
+  // These are proved too, and a release tests them on the rows that it starts with.
+  fn invariants(before: State, after: State, edit checks: saved_state.Checks) {
+    kept_answers = checks.keeps_rule(
+      "a thread's answer is one of its replies",
+      invariants.answers_are_replies(before, after),
+    )
+    proved require kept_answers
   }
 }

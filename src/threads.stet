@@ -1,6 +1,7 @@
 // Asking questions, and listing and reading them.
 import calls
 import server/backend { Tx, User }
+import server/store
 import ./access
 import ./account
 import ./state { State, Thread }
@@ -9,7 +10,16 @@ import ./words
 pub type Title = state.Title
 pub type Details = state.Details
 
-pub data Summary { key id: Int, title: Text, author: Text, active_at: Moment }
+pub data Summary {
+  key id: Int,
+  title: Text,
+  author: Text,
+  active_at: Moment,
+  reply_count: Int,
+  is_answered: Bool,
+}
+
+pub type Filter = everything | unanswered | mine
 
 // `next` is what to pass as `cursor` for the following page, if there is one.
 pub data ThreadPage { threads: List<Summary>, next: Text? }
@@ -24,12 +34,25 @@ pub fn summary(db: State, id: Int, thread: Thread) -> Summary {
     title: thread.title,
     author: account.name_of(db, thread.author_id),
     active_at: thread.active_at,
+    reply_count: db.replies.count_under(id),
+    is_answered: thread.answer_id is not none,
   }
 }
 
-// The most recently active threads come first.
-export query list(_user: User, db: State, cursor: Text) -> ThreadPage {
-  walk = db.threads.all_by(it => it.activity)
+// The most recently active threads come first, or of a member's own, the most recently asked.
+export query list(user: User, db: State, filter: Filter, cursor: Text) -> ThreadPage {
+  match filter {
+    :everything => page_of(db, db.threads.all_by(it => it.activity), cursor)
+    :unanswered => page_of(db, db.threads.all_by(it => it.unanswered), cursor)
+    :mine => page_of(db, db.threads.all_with_key(it => it.author, user.id), cursor)
+  }
+}
+
+fn page_of<K: store.SavedKey>(
+  db: State,
+  take walk: store.Iter<Int, Thread, store.InMemory, store.ByIndex<K>>,
+  cursor: Str,
+) -> ThreadPage {
   page = walk.reversed().page(cursor, page_size, (id, thread) => summary(db, id, thread))
   ThreadPage { threads: page.items, next: page.next }
 }

@@ -9,7 +9,7 @@ import ./threads_screen { ThreadList }
 
 view AskScreen(edit q: Text = "") at "/" in Shell {
   live results = await Server.search.find(@q)
-  live recent = await Server.threads.list("")
+  live recent = await Server.threads.list(:everything, "")
 
   // This is kept here, so that it outlasts starting the question over.
   var details = ""

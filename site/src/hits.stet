@@ -1,6 +1,7 @@
 // The search's results.
 import ../../src/search { Hit, Results }
 import ../../src/words { Piece }
+import ./threads_screen { Progress }
 
 pub view HitCard(hit: Hit, results: Results) {
   <li class="card hit">
@@ -12,6 +13,8 @@ pub view HitCard(hit: Hit, results: Results) {
         "{hit.shared} of {results.word_count.with_noun("word", "words")}"
       </span>
     </div>
+    if hit.answer is some(answer) { <blockquote>{answer}</blockquote> }
+    <div class="row"><Progress thread={hit.thread}/></div>
   </li>
 }
 

@@ -1,13 +1,27 @@
 // One thread.
+import ../../src/replies
 import ../../src/threads
 import ./layout { Shell }
 import ./post { Byline, PostText }
+import ./reply_views { ReplyCard, ReplyForm }
 
 view ThreadScreen(id: Int) at "/threads/{id}" in Shell {
   live question = await Server.threads.question(id)
+  live all_replies = await Server.replies.list(id)
 
   <title>{@question.title}</title>
-  <h1>{@question.title}</h1>
-  <Byline author={@question.author} verb="asked" at={@question.asked_at}/>
-  <PostText text={@question.details}/>
+  <div class="thread">
+    <article class="stack">
+      <h1>{@question.title}</h1>
+      <Byline author={@question.author} verb="asked" at={@question.asked_at}/>
+      <PostText text={@question.details}/>
+      if not @all_replies.is_empty() {
+        <h2>{@all_replies.size.with_noun("reply", "replies")}</h2>
+        <ol class="cards">
+          for listed in @all_replies key listed.reply.id { <ReplyCard listed={listed}/> }
+        </ol>
+      }
+      <ReplyForm thread_id={id}/>
+    </article>
+  </div>
 }

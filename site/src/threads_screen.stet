@@ -1,19 +1,47 @@
 // Browsing the threads.
 import avatar { Avatar }
+import router
 import widgets/relative_time { RelativeTime }
-import ../../src/threads { Summary }
+import widgets/tabs
+import ../../src/threads { Filter, Summary }
 import ./layout { Shell }
 
-view ThreadsScreen(cursor: Text = "") at "/threads" in Shell {
-  live page = await Server.threads.list(cursor)
+table tab_name(filter: Filter) -> Str {
+  :everything => "All"
+  :unanswered => "Unanswered"
+  :mine       => "Asked by you"
+}
+
+table when_empty(filter: Filter) -> Str {
+  :everything => "Nobody has asked anything yet."
+  :unanswered => "No question is waiting for an answer."
+  :mine       => "You haven't asked anything yet."
+}
+
+view ThreadsScreen(show: Filter = :everything, cursor: Text = "") at "/threads" in Shell {
+  live page = await Server.threads.list(show, cursor)
 
   <title>"Threads"</title>
-  <h1>"Threads"</h1>
-  <ThreadList summaries={@page.threads} empty="Nobody has asked anything yet."/>
+  <header>
+    <h1>"Threads"</h1>
+    <a class="button primary" href="/">"Ask a question"</a>
+  </header>
+  <tabs.Tabs
+    id="filter"
+    aria-label="Which threads"
+    items={Filter.all}
+    selected={show}
+    on.select={router.step("/threads?show={value.name}")}
+  >
+    view label(filter) { {tab_name(filter)} }
+  </tabs.Tabs>
+  <tabs.Panel id="filter">
+    <ThreadList summaries={@page.threads} empty={when_empty(show)}/>
+  </tabs.Panel>
   <nav class="row" aria-label="Pages">
-    if not cursor.is_empty() { <a href="/threads">"Newest threads"</a> }
+    if not cursor.is_empty() { <a href="/threads?show={show.name}">"Newest threads"</a> }
     if @page.next is some(next) {
-      <a href="/threads?cursor={next}" class="end">"Older threads"</a>
+      <a href="/threads?show={show.name}&cursor={next}" class="end">"Older threads"</a>
     }
   </nav>
 }
@@ -35,5 +63,17 @@ view ThreadRow(thread: Summary) {
       <a class="thread-title" href="/threads/{thread.id}">{thread.title}</a>
       <small>"{thread.author} · " <RelativeTime at={thread.active_at} is_past={true}/></small>
     </div>
+    <Progress thread={thread}/>
   </li>
+}
+
+pub view Progress(thread: Summary) {
+  if thread.is_answered { <span class="badge success">"Answered"</span> }
+  <small class="muted reply-count">
+    if thread.reply_count == 0 {
+      "No replies"
+    } else {
+      {thread.reply_count.with_noun("reply", "replies")}
+    }
+  </small>
 }

@@ -1,0 +1,55 @@
+// Replying to a thread, and choosing its answer.
+import calls { Seen }
+import server/backend { Tx, User }
+import ./access
+import ./account
+import ./state { State }
+
+pub type ReplyText = state.ReplyText
+
+// A reply as someone saw it when they decided about it. A mutation refuses if that's out of date.
+pub data Reply { thread_id: Int, id: Int, text: ReplyText }
+
+pub data ListedReply {
+  reply: Reply,
+  author: Text,
+  posted_at: Moment,
+  is_answer: Bool,
+  may_choose: Bool,
+}
+
+// The answer comes first, and then the rest in the order that they were written.
+export query list(user: User, db: State, thread_id: Int) -> List<ListedReply> {
+  (viewer, thread) = (access.viewer(user), access.thread(db, thread_id))
+  listed = db.replies.all().under(thread_id).map(row => {
+    (id, saved) = (row.key().1, row.value())
+    ListedReply {
+      reply: Reply { thread_id, id, text: saved.text },
+      author: account.name_of(db, saved.author_id),
+      posted_at: saved.posted_at,
+      is_answer: thread.answer_id == id,
+      may_choose: viewer.may(:choose_answer, thread.author_id),
+    }
+  })
+
+  listed.sorted_by(it => not it.is_answer)
+}
+
+export mutation add(edit db: State, edit tx: Tx, thread_id: Int, text: ReplyText) {
+  var thread = access.thread(db, thread_id)
+  db.last_reply_id += 1
+  reply = state.Reply { author_id: tx.user_id, text, posted_at: tx.now }
+  db.replies.insert((thread_id, db.last_reply_id), reply)
+  thread.active_at = tx.now
+  db.threads.put(thread_id, thread)
+}
+
+export mutation set_answer(edit db: State, edit tx: Tx, seen: Seen<Reply>, is_answer: Bool) {
+  Reply { thread_id, id, .. } = seen.value
+  var thread = access.thread(db, thread_id)
+  access.writer(tx).permit(:choose_answer, thread.author_id)
+  seen.check_unchanged(Reply { thread_id, id, text: access.reply(db, thread_id, id).text })
+  if is_answer { thread.answer_id = id } else if thread.answer_id == id { thread.answer_id = none }
+
+  db.threads.put(thread_id, thread)
+}

@@ -1,0 +1,77 @@
+import test_tabs { css }
+import server/scenarios { TestClient, becomes_true, wait }
+import ./account { joined }
+import ./main { play }
+import ./threads { asks }
+
+pub fn replies_to(member: TestClient, thread_id: Int, text: Str) -> Reply {
+  member.send(Server.replies.add(thread_id, text))
+  listed = member.send(Server.replies.list(thread_id))
+  copy (listed.max_by(it => it.reply.id) else panic("it was just added")).reply
+}
+
+test "the asker chooses an answer, which then leads the thread and shows in the search"
+    with scenarios, test_tabs {
+  play(() => {
+    (ann, bo) = (joined("ann"), joined("bo"))
+    _ = asks(ann, "Printer is offline")
+    (asker, helper) = (ann.open_tab("/threads/1"), bo.open_tab("/threads/1"))
+    for text in ["Kick it.", "Restart the spooler."] {
+      helper.type("Your reply", text)
+      helper.click("Post reply")
+    }
+
+    expect not helper.is_visible("This is the answer")
+    expect becomes_true(2s, () => asker.is_visible("Restart the spooler."))
+    wait(1s)
+    asker.click(css("#reply-2 button", text: "This is the answer"))
+    expect asker.texts(css(".reply .post-text")) == ["Restart the spooler.", "Kick it."]
+    expect asker.texts(css(".answer .post-text")) == ["Restart the spooler."]
+
+    helper.visit("/?q=printer")
+    expect helper.texts(css(".hit blockquote")) == ["Restart the spooler."]
+    expect helper.is_visible("2 replies") and helper.is_visible("Answered")
+  })
+}
+
+test "a reply brings its thread to the top, and an answer takes it off the unanswered list"
+    with scenarios, test_tabs {
+  play(() => {
+    (ann, bo) = (joined("ann"), joined("bo"))
+    (printer, _, _) = (asks(ann, "Printer"), asks(ann, "Mouse"), asks(bo, "Screen"))
+    wait(1m)
+    ann.send(Server.replies.set_answer(Seen.of(replies_to(bo, printer, "Kick it.")), true))
+    tab = bo.open_tab("/threads")
+    expect tab.texts(css(".thread-title")) == ["Printer", "Screen", "Mouse"]
+    expect tab.texts(css(".reply-count")) == ["1 reply", "No replies", "No replies"]
+    tab.click("Unanswered")
+    expect tab.texts(css(".thread-title")) == ["Screen", "Mouse"]
+    tab.click("Asked by you")
+    expect tab.texts(css(".thread-title")) == ["Screen"]
+  })
+}
+
+test "an answer has to be a reply in the asker's own thread" with scenarios {
+  play(() => {
+    (ann, bo) = (joined("ann"), joined("bo"))
+    (printer, mouse) = (asks(ann, "Printer"), asks(ann, "Mouse"))
+    reply = replies_to(bo, printer, "Kick it.")
+    expect bo.send(Server.replies.set_answer(Seen.of(reply), true)) fails e and e.kind is :forbidden
+    elsewhere = Seen.of(Reply { ..reply, thread_id: mouse })
+    expect ann.send(Server.replies.set_answer(elsewhere, true)) fails e and e.kind is :not_found
+  })
+}
+
+test "taking back an earlier answer leaves a newer one alone" with scenarios {
+  play(() => {
+    ann = joined("ann")
+    id = asks(ann, "Printer")
+    (first, second) = (Seen.of(replies_to(ann, id, "One")), Seen.of(replies_to(ann, id, "Two")))
+    ann.send(Server.replies.set_answer(first, true))
+    ann.send(Server.replies.set_answer(second, true))
+    ann.send(Server.replies.set_answer(first, false))
+    expect ann.send(Server.replies.list(id))[0].reply.text == "Two"
+    ann.send(Server.replies.set_answer(second, false))
+    expect not ann.send(Server.replies.list(id)).any(it => it.is_answer)
+  })
+}
