@@ -29,3 +29,5 @@ Posts:
 ## Other rules
 - The search ignores case, accents, common English endings and filler words such as "how", "my" and "not". A repeated word counts once. Only titles are searched, and not details or replies.
 - The search lists at most eight threads. A tie goes to the title with fewer other words, and then to the older thread.
+- A title needs at least one word that the search counts.
+- An asker can delete their thread only while it has no replies.

@@ -19,14 +19,22 @@ pub fn writer(tx: Tx) -> Viewer {
 
 // ## Posts
 
-pub type Action = choose_answer | edit_text
+pub type Action = choose_answer | edit_text | delete | delete_discussion
 
 // The first row that matches wins.
 table refusal(action: Action, is_author: Bool, is_moderator: Bool) -> Str? {
-  _              | true  | _     => none
-  :edit_text     | false | _     => "Only its author can edit a post."
-  _              | false | true  => none
-  :choose_answer | false | false => "Only the asker or a moderator can choose the answer."
+  :edit_text         | false | _     => "Only its author can edit a post."
+  _                  | _     | true  => none
+  :delete_discussion | _     | false => "Others have added to this thread, so only a moderator can delete it."
+  _                  | true  | false => none
+  :choose_answer     | false | false => "Only the asker or a moderator can choose the answer."
+  :delete            | false | false => "Only its author or a moderator can delete a post."
+}
+
+// Deleting a thread is a bigger thing once more than its question would go.
+pub fn deletion_of(db: State, thread_id: Int) -> Action {
+  is_bare = db.replies.count_under(thread_id) == 0
+  if is_bare { :delete } else { :delete_discussion }
 }
 
 // Queries send the page these answers, so that it offers only what `permit` would allow.

@@ -12,3 +12,17 @@ pub fn answers_are_replies(before: State, after: State) -> Bool {
       reply is not none or threads.get(key.0)?.answer_id != key.1
     })
 }
+
+pub fn new_rows_have_threads(before: State, after: State) -> Bool {
+  threads = after.threads
+  after.replies.all_changes(before.replies, (key, _, reply) => reply is none or threads.has(key.0))
+}
+
+pub fn nothing_outlives_its_thread(before: State, after: State) -> Bool {
+  after.threads.all_changes(
+    before.threads,
+    (id, _, thread) => thread is not none or is_unused(after, id),
+  )
+}
+
+fn is_unused(db: State, thread_id: Int) -> Bool { db.replies.count_under(thread_id) == 0 }

@@ -1,5 +1,5 @@
 // Replying to a thread, and choosing its answer.
-import calls { Seen }
+import calls { Edit, Seen }
 import server/backend { Tx, User }
 import ./access
 import ./account
@@ -15,7 +15,10 @@ pub data ListedReply {
   author: Text,
   posted_at: Moment,
   is_answer: Bool,
+  is_edited: Bool,
   may_choose: Bool,
+  may_edit: Bool,
+  may_delete: Bool,
 }
 
 // The answer comes first, and then the rest in the order that they were written.
@@ -28,7 +31,10 @@ export query list(user: User, db: State, thread_id: Int) -> List<ListedReply> {
       author: account.name_of(db, saved.author_id),
       posted_at: saved.posted_at,
       is_answer: thread.answer_id == id,
+      is_edited: saved.is_edited,
       may_choose: viewer.may(:choose_answer, thread.author_id),
+      may_edit: viewer.may(:edit_text, saved.author_id),
+      may_delete: viewer.may(:delete, saved.author_id),
     }
   })
 
@@ -52,4 +58,34 @@ export mutation set_answer(edit db: State, edit tx: Tx, seen: Seen<Reply>, is_an
   if is_answer { thread.answer_id = id } else if thread.answer_id == id { thread.answer_id = none }
 
   db.threads.put(thread_id, thread)
+}
+
+export mutation update(
+  edit db: State,
+  edit tx: Tx,
+  thread_id: Int,
+  id: Int,
+  text: Edit<ReplyText>,
+) -> ReplyText {
+  saved = access.reply(db, thread_id, id)
+  access.writer(tx).permit(:edit_text, saved.author_id)
+  new_text = text.over(saved.text)
+  if new_text != saved.text {
+    db.replies.put((thread_id, id), state.Reply { ..saved, text: new_text, is_edited: true })
+  }
+
+  new_text
+}
+
+export mutation delete(edit db: State, edit tx: Tx, seen: Seen<Reply>) {
+  Reply { thread_id, id, .. } = seen.value
+  var thread = access.thread(db, thread_id)
+  saved = access.reply(db, thread_id, id)
+  access.writer(tx).permit(:delete, saved.author_id)
+  seen.check_unchanged(Reply { thread_id, id, text: saved.text })
+  db.replies.remove((thread_id, id))
+  if thread.answer_id == id {
+    thread.answer_id = none
+    db.threads.put(thread_id, thread)
+  }
 }

@@ -75,3 +75,27 @@ test "taking back an earlier answer leaves a newer one alone" with scenarios {
     expect not ann.send(Server.replies.list(id)).any(it => it.is_answer)
   })
 }
+
+test "its author edits a reply and deletes it, which leaves the thread unanswered"
+    with scenarios, test_tabs {
+  play(() => {
+    (ann, bo) = (joined("ann"), joined("bo"))
+    seen = Seen.of(replies_to(bo, asks(ann, "Printer"), "Kick it."))
+    ann.send(Server.replies.set_answer(seen, true))
+    expect ann.send(Server.replies.delete(seen)) fails e and e.kind is :forbidden
+    expect ann.send(Server.replies.update(1, 1, Edit.of("Kick it.", "No"))) fails e
+      and e.kind is :forbidden
+
+    tab = bo.open_tab("/threads/1")
+    tab.click("Edit reply")
+    tab.type("Reply", "Pat it.")
+    tab.click("Save")
+    expect tab.is_visible("Pat it.") and tab.is_visible("edited")
+    expect ann.send(Server.replies.set_answer(seen, true)) fails e and e.code == "changed_elsewhere"
+
+    tab.click("Delete reply")
+    tab.click(css("dialog button", text: "Delete"))
+    expect tab.count(css(".reply")) == 0
+    expect ann.send(Server.threads.list(:unanswered, "")).threads.size == 1
+  })
+}

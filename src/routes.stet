@@ -8,6 +8,7 @@ import ./people
 import ./reset
 import ./search
 import ./replies
+import ./deleting
 import ./state { database }
 
 // To keep one user from filling the server, add `calls_per_tenant` (`stet doc OVERLOAD`).
@@ -25,6 +26,7 @@ pub fn add(edit router: backend.Router) {
   reset.add_routes(edit router)
   search.add_routes(edit router)
   replies.add_routes(edit router)
+  deleting.add_routes(edit router)
   backend.add_sign_out(edit router, database)
   router.background(() => account_mail.send_codes(database))
   router.background(() => account_mail.send_links(database))

@@ -7,8 +7,43 @@ pub fn posts_only_as(user_id: Str, before: State, after: State) -> Bool {
 }
 
 pub fn answers_only_own(user_id: Str, before: State, after: State) -> Bool {
+  after.threads.all_changes(before.threads, (id, old_thread, new_thread) => {
+    (some(was), some(now)) = (old_thread, new_thread) else return true
+    is_answer_deleted = now.answer_id is none
+      and was.answer_id is some(reply_id)
+      and not after.replies.has((id, reply_id))
+    was.author_id == user_id or now.answer_id == was.answer_id or is_answer_deleted
+  })
+}
+
+pub fn edits_only_own(user_id: Str, before: State, after: State) -> Bool {
+  questions = after.threads.all_changes(before.threads, (_, old_thread, new_thread) => {
+    (some(was), some(now)) = (old_thread, new_thread) else return true
+    was.author_id == user_id or (now.author_id == was.author_id and now.details == was.details)
+  })
+
+  replies = after.replies.all_changes(before.replies, (_, old_reply, new_reply) => {
+    (some(was), some(_)) = (old_reply, new_reply) else return true
+    was.author_id == user_id
+  })
+
+  questions and replies
+}
+
+pub fn deletes_only_own(user_id: Str, before: State, after: State) -> Bool {
+  after.threads.all_changes(
+    before.threads,
+    (_, was, now) => now is not none or was?.author_id == user_id,
+  )
+    and after.replies.all_changes(
+      before.replies,
+      (_, was, now) => now is not none or was?.author_id == user_id,
+    )
+}
+
+pub fn leaves_titles_alone(before: State, after: State) -> Bool {
   after.threads.all_changes(before.threads, (_, old_thread, new_thread) => {
     (some(was), some(now)) = (old_thread, new_thread) else return true
-    was.author_id == user_id or now.answer_id == was.answer_id
+    now.title == was.title
   })
 }

@@ -50,3 +50,23 @@ test "only the asker or a moderator chooses the answer, which is one of the thre
   expect who_may(db => db.threads.put(1, answered)) == "ann mo"
   expect who_may(db => db.threads.put(2, answered)) == ""
 }
+
+test "only its author changes a post's text" {
+  expect who_may(db => db.threads.put(1, Thread { ..thread_by("ann"), details: "New" })) == "ann"
+  expect who_may(db => db.replies.put((1, 1), Reply { ..reply_by("bo"), text: "New" })) == "bo"
+  expect who_may(db => db.threads.put(1, thread_by("mo"))) == ""
+}
+
+test "only its author or a moderator deletes a post" {
+  expect who_may(db => db.threads.remove(2)) == "ann mo"
+  expect who_may(db => db.replies.remove((1, 1))) == "bo mo"
+}
+
+test "only a moderator changes which titles lead to a thread" {
+  expect who_may(db => db.threads.put(1, Thread { ..thread_by("ann"), title: "New" })) == "mo"
+}
+
+test "nothing points at a thread that's gone" {
+  expect who_may(db => db.threads.remove(1)) == ""
+  expect who_may(db => db.replies.put((9, 9), reply_by("bo"))) == ""
+}

@@ -46,7 +46,7 @@ pub ThreadIndexes is store.Indexes<Int, Thread> {
   }
 }
 
-pub data Reply { author_id: Text, text: ReplyText, posted_at: Moment }
+pub data Reply { author_id: Text, text: ReplyText, posted_at: Moment, is_edited: Bool = false }
 
 pub type State {
   // By user id. Show these to others, and not email addresses.
@@ -95,6 +95,24 @@ pub State is saved_state.Stored {
     )
     proved require kept_authors
 
+    kept_text = tx.keeps_rule(
+      "only its author changes a post's text",
+      rules.edits_only_own(tx.user_id, before, after),
+    )
+    proved require kept_text
+
+    kept_posts = tx.keeps_rule(
+      "only its author or a moderator deletes a post",
+      is_moderator or rules.deletes_only_own(tx.user_id, before, after),
+    )
+    proved require kept_posts
+
+    kept_titles = tx.keeps_rule(
+      "only a moderator changes which titles lead to a thread",
+      is_moderator or rules.leaves_titles_alone(before, after),
+    )
+    proved require kept_titles
+
     kept_answers = tx.keeps_rule(
       "only the asker or a moderator chooses the answer",
       is_moderator or rules.answers_only_own(tx.user_id, before, after),
@@ -102,8 +120,18 @@ pub State is saved_state.Stored {
     proved require kept_answers
   }
 
-  // These are proved too, and a release tests them on the rows that it starts with.
+  // These run after every change too, and a release also tests them on the rows that it starts
+  // with.
   fn invariants(before: State, after: State, edit checks: saved_state.Checks) {
+    checks.guard_rule(
+      "nothing is added to a thread that's gone",
+      invariants.new_rows_have_threads(before, after),
+    )
+    checks.guard_rule(
+      "a deleted thread leaves nothing behind",
+      invariants.nothing_outlives_its_thread(before, after),
+    )
+
     kept_answers = checks.keeps_rule(
       "a thread's answer is one of its replies",
       invariants.answers_are_replies(before, after),

@@ -1,6 +1,6 @@
 // Asking questions, and listing and reading them.
-import calls
-import server/backend { Tx, User }
+import calls { Edit }
+import server/backend { Staff, Tx, User }
 import server/store
 import ./access
 import ./account
@@ -24,7 +24,18 @@ pub type Filter = everything | unanswered | mine
 // `next` is what to pass as `cursor` for the following page, if there is one.
 pub data ThreadPage { threads: List<Summary>, next: Text? }
 
-pub data Question { id: Int, title: Title, details: Details, author: Text, asked_at: Moment }
+// A thread as someone saw it when they decided about it. A mutation refuses if that's out of date.
+pub data Outline { id: Int, title: Title, reply_count: Int }
+
+pub data Question {
+  outline: Outline,
+  details: Details,
+  author: Text,
+  asked_at: Moment,
+  may_edit: Bool,
+  may_delete: Bool,
+  may_moderate: Bool,
+}
 
 const page_size = 20
 
@@ -37,6 +48,10 @@ pub fn summary(db: State, id: Int, thread: Thread) -> Summary {
     reply_count: db.replies.count_under(id),
     is_answered: thread.answer_id is not none,
   }
+}
+
+pub fn outline(db: State, id: Int, thread: Thread) -> Outline {
+  Outline { id, title: thread.title, reply_count: db.replies.count_under(id) }
 }
 
 // The most recently active threads come first, or of a member's own, the most recently asked.
@@ -57,14 +72,16 @@ fn page_of<K: store.SavedKey>(
   ThreadPage { threads: page.items, next: page.next }
 }
 
-export query question(_user: User, db: State, id: Int) -> Question {
-  thread = access.thread(db, id)
+export query question(user: User, db: State, id: Int) -> Question {
+  (viewer, thread) = (access.viewer(user), access.thread(db, id))
   Question {
-    id,
-    title: thread.title,
+    outline: outline(db, id, thread),
     details: thread.details,
     author: account.name_of(db, thread.author_id),
     asked_at: thread.asked_at,
+    may_edit: viewer.may(:edit_text, thread.author_id),
+    may_delete: viewer.may(access.deletion_of(db, id), thread.author_id),
+    may_moderate: viewer.is_moderator,
   }
 }
 
@@ -89,4 +106,25 @@ export mutation ask(edit db: State, edit tx: Tx, title: Title, details: Details)
 
   db.threads.insert(db.last_thread_id, thread)
   db.last_thread_id
+}
+
+export mutation update_details(
+  edit db: State,
+  edit tx: Tx,
+  id: Int,
+  details: Edit<Details>,
+) -> Details {
+  var thread = access.thread(db, id)
+  access.writer(tx).permit(:edit_text, thread.author_id)
+  thread.details = details.over(thread.details)
+  db.threads.put(id, thread)
+  thread.details
+}
+
+// The asker can't do this, since it would change other people's searches.
+export mutation reword(_staff: Staff, edit db: State, id: Int, title: Edit<Title>) -> Title {
+  var thread = access.thread(db, id)
+  thread.title = searchable(title.over(thread.title))
+  db.threads.put(id, thread)
+  thread.title
 }

@@ -1,9 +1,15 @@
+import calls { Seen }
 import test_tabs { css }
 import server/scenarios { TestClient, anonymous, kill, start }
-import ./account { joined }
+import ./account { joined, signed_in }
 import ./main { play }
+import ./search { finds }
 
 pub fn asks(member: TestClient, title: Str) -> Int { member.send(Server.threads.ask(title, "")) }
+
+pub fn sees(member: TestClient, id: Int) -> Seen<Outline> {
+  Seen.of(member.send(Server.threads.question(id)).outline)
+}
 
 test "a member asks a question, and another reads it" with scenarios, test_tabs {
   play(() => {
@@ -44,5 +50,27 @@ test "the second page of threads starts where the first one ends" with scenarios
     expect titles.size == 20 and titles[0] == "Error 22" and titles[19] == "Error 3"
     tab.click("Older threads")
     expect tab.texts(css(".thread-title")) == ["Error 2", "Error 1"]
+  })
+}
+
+test "the asker edits the details, but only a moderator rewords the title"
+    with scenarios, test_tabs {
+  play(() => {
+    (ann, mo) = (joined("ann"), signed_in("admin"))
+    tab = ann.open_tab("/threads/{asks(ann, "Pritner")}")
+    tab.click("Edit details")
+    tab.type("Details", "Since Tuesday.")
+    tab.click("Save")
+    expect tab.is_visible("Since Tuesday.") and not tab.is_visible("Reword title")
+    expect ann.send(Server.threads.reword(1, Edit.of("Pritner", "Spam"))) fails e
+      and e.kind is :forbidden
+    expect mo.send(Server.threads.update_details(1, Edit.of("Since Tuesday.", ""))) fails e
+      and e.kind is :forbidden
+
+    office = mo.open_tab("/threads/1")
+    office.click("Reword title")
+    office.type("Title", "Printer")
+    office.click("Save")
+    expect finds(ann, "printer") == [(1, 1)] and finds(ann, "pritner").is_empty()
   })
 }

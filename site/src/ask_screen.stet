@@ -61,6 +61,7 @@ view PostForm(question: Str, has_hits: Bool, edit details: Text) {
   <form
     class="card tinted"
     on.submit={
+      // allow(unchecked-edit): This adds a thread, and its title is what has just been typed.
       id = await Server.threads.ask(form)
       router.push("/threads/{id}")
     }

@@ -12,3 +12,10 @@ pub view Byline(author: Str, verb: Str, at: Moment) {
 pub view PostText(text: Str) {
   if not text.is_blank() { <p class="post-text">{text.trim()}</p> }
 }
+
+pub view EditorButtons(on.cancel) {
+  <footer>
+    <button class="primary">"Save"</button>
+    <button type="button" on.click={on.cancel()}>"Cancel"</button>
+  </footer>
+}

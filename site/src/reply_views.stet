@@ -1,20 +1,36 @@
 // A thread's replies, and the form that adds one.
 import calls
+import editing { Draft }
 import icons { Icon }
-import ../../src/replies { ListedReply }
-import ./post { Byline, PostText }
+import widgets/dialog
+import ../../src/replies { ListedReply, Reply }
+import ./post { Byline, EditorButtons, PostText }
 
 pub view ReplyCard(listed: ListedReply) {
   live decision = calls.deciding_on(listed.reply)
+  var is_editing = false
+
+  action delete() {
+    skip if running
+
+    if await dialog.confirm("Delete this reply?", accept: "Delete", is_destructive: true) {
+      await Server.replies.delete(@decision.seen)
+    }
+  }
 
   <li id="reply-{listed.reply.id}" class="card reply" class.answer={listed.is_answer} tabindex="-1">
     <div class="row">
       <Byline author={listed.author} verb="replied" at={listed.posted_at}/>
+      if listed.is_edited { <small class="muted">"edited"</small> }
       if listed.is_answer {
         <span class="badge success end"><Icon name={icons.check}/>"Answer"</span>
       }
     </div>
-    <PostText text={listed.reply.text}/>
+    if @is_editing {
+      <ReplyEditor reply={listed.reply} on.close={@is_editing = false}/>
+    } else {
+      <PostText text={listed.reply.text}/>
+    }
     <div class="row post-actions">
       if listed.may_choose {
         <button
@@ -29,8 +45,30 @@ pub view ReplyCard(listed: ListedReply) {
           }
         </button>
       }
+      if listed.may_edit and not @is_editing {
+        <button class="ghost small" on.click={@is_editing = true}>"Edit reply"</button>
+      }
+      if listed.may_delete {
+        <button class="ghost small" on.click={delete()}>"Delete reply"</button>
+      }
     </div>
   </li>
+}
+
+view ReplyEditor(reply: Reply, on.close) {
+  var draft = Draft.of(reply.text)
+
+  <form
+    edits={edit @draft}
+    key={reply.id}
+    on.submit={
+      await Server.replies.update(reply.thread_id, reply.id, form)
+      on.close()
+    }
+  >
+    <div><textarea aria-label="Reply" value={edit @draft} required autofocus></textarea></div>
+    <EditorButtons on.cancel={on.close()}/>
+  </form>
 }
 
 pub view ReplyForm(thread_id: Int) {

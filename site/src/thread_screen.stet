@@ -2,19 +2,17 @@
 import ../../src/replies
 import ../../src/threads
 import ./layout { Shell }
-import ./post { Byline, PostText }
+import ./question_views { QuestionPost }
 import ./reply_views { ReplyCard, ReplyForm }
 
 view ThreadScreen(id: Int) at "/threads/{id}" in Shell {
   live question = await Server.threads.question(id)
   live all_replies = await Server.replies.list(id)
 
-  <title>{@question.title}</title>
+  <title>{@question.outline.title}</title>
   <div class="thread">
     <article class="stack">
-      <h1>{@question.title}</h1>
-      <Byline author={@question.author} verb="asked" at={@question.asked_at}/>
-      <PostText text={@question.details}/>
+      <QuestionPost question={@question}/>
       if not @all_replies.is_empty() {
         <h2>{@all_replies.size.with_noun("reply", "replies")}</h2>
         <ol class="cards">

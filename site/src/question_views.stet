@@ -1,0 +1,83 @@
+// The question at the top of a thread, and the forms that edit it.
+import calls
+import editing { Draft }
+import router
+import widgets/dialog
+import ../../src/deleting
+import ../../src/threads { Question }
+import ./layout { Field }
+import ./post { Byline, EditorButtons, PostText }
+
+type Editor = title | details
+
+pub view QuestionPost(question: Question) {
+  live decision = calls.deciding_on(question.outline)
+  var editor: Editor? = none
+
+  action delete() {
+    skip if running
+
+    detail = "Its replies and extra titles go too. This can't be undone."
+    if await dialog.confirm("Delete this thread?", detail, accept: "Delete", is_destructive: true) {
+      await Server.deleting.delete_thread(@decision.seen)
+      router.replace("/threads")
+    }
+  }
+
+  if @editor == :title {
+    <TitleEditor question={question} on.close={@editor = none}/>
+  } else {
+    <h1>{question.outline.title}</h1>
+  }
+  <Byline author={question.author} verb="asked" at={question.asked_at}/>
+  if @editor == :details {
+    <DetailsEditor question={question} on.close={@editor = none}/>
+  } else {
+    <PostText text={question.details}/>
+  }
+  if @editor is none {
+    <div class="row post-actions">
+      if question.may_edit {
+        <button class="ghost small" on.click={@editor = :details}>"Edit details"</button>
+      }
+      if question.may_moderate {
+        <button class="ghost small" on.click={@editor = :title}>"Reword title"</button>
+      }
+      if question.may_delete {
+        <button class="ghost small" on.click={delete()}>"Delete thread"</button>
+      }
+    </div>
+  }
+}
+
+view TitleEditor(question: Question, on.close) {
+  var draft = Draft.of(question.outline.title)
+
+  <form
+    edits={edit @draft}
+    key={question.outline.id}
+    on.submit={
+      await Server.threads.reword(question.outline.id, form)
+      on.close()
+    }
+  >
+    <Field label="Title" value={edit @draft} required autofocus/>
+    <EditorButtons on.cancel={on.close()}/>
+  </form>
+}
+
+view DetailsEditor(question: Question, on.close) {
+  var draft = Draft.of(question.details)
+
+  <form
+    edits={edit @draft}
+    key={question.outline.id}
+    on.submit={
+      await Server.threads.update_details(question.outline.id, form)
+      on.close()
+    }
+  >
+    <div><textarea aria-label="Details" value={edit @draft} autofocus></textarea></div>
+    <EditorButtons on.cancel={on.close()}/>
+  </form>
+}

@@ -1,0 +1,16 @@
+// Deleting a thread, with all that belongs to it.
+import calls { Seen }
+import server/backend { Tx }
+import ./access
+import ./state { State }
+import ./threads { Outline }
+
+export mutation delete_thread(edit db: State, edit tx: Tx, seen: Seen<Outline>) {
+  id = seen.value.id
+  thread = access.thread(db, id)
+  access.writer(tx).permit(access.deletion_of(db, id), thread.author_id)
+  seen.check_unchanged(threads.outline(db, id, thread))
+
+  db.threads.remove(id)
+  for key in db.replies.all().under(id).keys() { db.replies.remove(key) }
+}

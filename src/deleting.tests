@@ -1,0 +1,39 @@
+import test_tabs { css }
+import server/scenarios { TestClient }
+import ./account { joined, signed_in }
+import ./main { play }
+import ./replies { replies_to }
+import ./search { finds }
+import ./threads { asks, sees }
+
+pub fn deletes(member: TestClient, id: Int) {
+  member.send(Server.deleting.delete_thread(sees(member, id)))
+}
+
+test "a deleted thread leaves the search, and its id isn't used again" with scenarios, test_tabs {
+  play(() => {
+    ann = joined("ann")
+    tab = ann.open_tab("/threads/{asks(ann, "Printer")}")
+    tab.click("Delete thread")
+    tab.click(css("dialog button", text: "Delete"))
+    expect tab.address() == "/threads" and tab.is_visible("Nobody has asked anything yet.")
+    expect finds(ann, "printer").is_empty() and asks(ann, "Mouse") == 2
+    expect ann.send(Server.replies.add(1, "Too late")) fails e and e.kind is :not_found
+  })
+}
+
+test "once a thread has a reply, only a moderator can delete it" with scenarios {
+  play(() => {
+    (ann, bo, mo) = (joined("ann"), joined("bo"), signed_in("admin"))
+    id = asks(ann, "Printer")
+    expect deletes(bo, id) fails e and e.kind is :forbidden
+
+    unreplied = sees(mo, id)
+    _ = replies_to(bo, id, "Kick it.")
+    expect not ann.send(Server.threads.question(id)).may_delete
+    expect deletes(ann, id) fails e and e.message.contains("only a moderator")
+    expect mo.send(Server.deleting.delete_thread(unreplied)) fails e
+      and e.code == "changed_elsewhere"
+    deletes(mo, id)
+  })
+}
