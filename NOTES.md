@@ -31,3 +31,5 @@ Posts:
 - The search lists at most eight threads. A tie goes to the title with fewer other words, and then to the older thread.
 - A title needs at least one word that the search counts.
 - An asker can delete their thread only while it has no replies.
+- A wording needs no moderator if its thread already has a title with just those words. Sending the same words twice saves them once.
+- A member can have five wordings waiting for one thread, and can withdraw any that isn't attached.

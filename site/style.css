@@ -63,3 +63,11 @@ textarea { min-height: 6rem }
 .badge { flex: none; white-space: nowrap }
 mark { padding: 0 .1em; border-radius: .2em; background: var(--highlight); color: var(--foreground) }
 .hit blockquote { margin: 0; padding-inline-start: .75rem; border-inline-start: 3px solid var(--success) }
+
+/* Wordings */
+q { font-family: var(--font-heading); font-size: 1.05em; font-style: italic }
+textarea.one-line { min-height: 0; resize: none }
+.thanks { flex-basis: 100% }
+aside.stack { --gap: 1.75rem }
+aside.stack > * { --gap: .75rem }
+aside h2 { font-size: 1.05rem }

@@ -2,8 +2,9 @@
 // test the user themselves. An export that takes `Staff` is only for moderators and admins.
 import calls
 import server/backend { Tx, User }
+import server/private_rows { Private }
 import ./roles { Role }
-import ./state { Reply, State, Thread }
+import ./state { Reply, State, Thread, Wording }
 
 // Who is asking. Only this module can make one, so an export can't ask as someone else.
 pub check Viewer { pub readonly id: Text, pub readonly is_moderator: Bool }
@@ -55,4 +56,30 @@ pub fn thread(db: State, id: Int) -> Thread {
 
 pub fn reply(db: State, thread_id: Int, id: Int) -> Reply {
   db.replies.get((thread_id, id)) else fail calls.not_found("That reply has been deleted.")
+}
+
+// ## Wordings
+
+pub fn read_wording(reader: Viewer, stored: Private<Wording>) -> Wording? {
+  claim (result is not none) == (reader.id == stored.owner or reader.is_moderator)
+
+  stored.read(private_rows.read_as(if reader.is_moderator { stored.owner } else { reader.id }))
+}
+
+const wording_is_gone = "That wording has been withdrawn, or its thread has been deleted."
+
+pub fn own_wording(db: State, sender: Viewer, id: Str) -> Wording {
+  if db.wordings.get(id) is some(stored)
+      and stored.owner == sender.id
+      and read_wording(sender, stored) is some(own) {
+    return own
+  }
+
+  fail calls.not_found(wording_is_gone)
+}
+
+// By id, with the oldest first.
+pub fn own_wordings(db: State, sender: Viewer) -> Map<Text, Wording> {
+  ids = db.wordings.all_with_key(it => it.sender, sender.id).keys()
+  Map.of(ids, id => (id, own_wording(db, sender, id)))
 }

@@ -7,6 +7,8 @@ import ./main { play }
 import ./people { invited }
 import ./replies { replies_to }
 import ./threads { asks }
+import ./wordings
+import ./search
 
 // This fails if a user can see or change what's another's, or use what's only for staff. It finds
 // each export by itself. What every member is meant to share is listed here.
@@ -20,12 +22,12 @@ test "each route keeps users apart" with scenarios {
     :shared("/_calls/search/find"),
     :shared("/_calls/replies/list"),
     :shared("/_calls/replies/add"),
+    :shared_input("POST /_calls/wordings/solved", "thread_id"),
   ])
 }
 
 // The test above lets a `:shared` route send anything. This one plays a scene twice, changing only
-// a secret, and fails if any route then sends an outsider something different. Copy it for each
-// thing that your app hides, such as a private title or a bid.
+// a secret, and fails if any route then sends an outsider something different.
 test "only staff can tell what a member's email address is" with scenarios {
   set_time_limit(5m)
   two_worlds.run(play, worlds => {
@@ -36,6 +38,20 @@ test "only staff can tell what a member's email address is" with scenarios {
       () => admin.post_call(Server.people.invite("Ann", "ann@example.com", :member)),
       () => admin.post_call(Server.people.invite("Ann", "amy@example.com", :member)),
     )
+  })
+}
+
+test "no other member can tell that someone has sent a wording" with scenarios {
+  set_time_limit(5m)
+  two_worlds.run(play, worlds => {
+    (ann, bo) = (joined("ann"), joined("bo"))
+    id = asks(ann, "Printer is offline")
+    _ = worlds.secretly(
+      owner: bo,
+      outsiders: [ann, anonymous()],
+      () => bo.post_call(Server.wordings.solved(id, "My resignation letter is stuck")),
+    )
+    _ = ann.send(Server.search.find("My resignation letter is stuck"))
   })
 }
 

@@ -13,4 +13,5 @@ export mutation delete_thread(edit db: State, edit tx: Tx, seen: Seen<Outline>) 
 
   db.threads.remove(id)
   for key in db.replies.all().under(id).keys() { db.replies.remove(key) }
+  for key in db.wordings.all_with_key(it => it.thread, id).keys() { db.wordings.remove(key) }
 }

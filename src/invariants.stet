@@ -25,4 +25,6 @@ pub fn nothing_outlives_its_thread(before: State, after: State) -> Bool {
   )
 }
 
-fn is_unused(db: State, thread_id: Int) -> Bool { db.replies.count_under(thread_id) == 0 }
+fn is_unused(db: State, thread_id: Int) -> Bool {
+  db.replies.count_under(thread_id) == 0 and db.wordings.count_by(it => it.thread, thread_id) == 0
+}

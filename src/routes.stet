@@ -9,6 +9,7 @@ import ./reset
 import ./search
 import ./replies
 import ./deleting
+import ./wordings
 import ./state { database }
 
 // To keep one user from filling the server, add `calls_per_tenant` (`stet doc OVERLOAD`).
@@ -27,6 +28,7 @@ pub fn add(edit router: backend.Router) {
   search.add_routes(edit router)
   replies.add_routes(edit router)
   deleting.add_routes(edit router)
+  wordings.add_routes(edit router)
   backend.add_sign_out(edit router, database)
   router.background(() => account_mail.send_codes(database))
   router.background(() => account_mail.send_links(database))

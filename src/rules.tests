@@ -1,8 +1,9 @@
 // These tests break each rule on purpose. The mutations never do, so nothing else would notice if a
 // rule were weakened or removed.
+import server/private_rows { Private }
 import server/saved_state
 import ./roles { Role }
-import ./state { Reply, Thread }
+import ./state { Reply, Thread, Wording }
 
 fn thread_by(author_id: Str) -> Thread {
   start = Moment.epoch()
@@ -13,11 +14,22 @@ fn reply_by(author_id: Str) -> Reply {
   Reply { author_id, text: "Kick it.", posted_at: Moment.epoch() }
 }
 
-// Ann has asked questions 1 to 3, and Bo has replied to the first.
+fn wording_by(sender_id: Str) -> Private<Wording> {
+  Private(sender_id, Wording {
+    thread_id: 3,
+    text: "No ink",
+    sent_at: Moment.epoch(),
+    place: none,
+    status: :waiting,
+  })
+}
+
+// Ann has asked questions 1 to 3. Bo has replied to the first, and sent a wording for the third.
 fn sample_state() -> State {
   var sample = State {}
   for id in 1..=3 { sample.threads.insert(id, thread_by("ann")) }
   sample.replies.insert((1, 1), reply_by("bo"))
+  sample.wordings.insert("sent", wording_by("bo"))
   sample
 }
 
@@ -43,6 +55,7 @@ test "only a moderator can set someone else's name" {
 test "nobody posts in someone else's name" {
   expect who_may(db => db.threads.put(9, thread_by("ann"))) == "ann"
   expect who_may(db => db.replies.put((1, 9), reply_by("bo"))) == "bo"
+  expect who_may(db => db.wordings.put("new", wording_by("bo"))) == "bo"
 }
 
 test "only the asker or a moderator chooses the answer, which is one of the thread's replies" {
@@ -67,6 +80,10 @@ test "only a moderator changes which titles lead to a thread" {
 }
 
 test "nothing points at a thread that's gone" {
-  expect who_may(db => db.threads.remove(1)) == ""
+  expect who_may(db => db.threads.remove(each(1, 3))) == ""
   expect who_may(db => db.replies.put((9, 9), reply_by("bo"))) == ""
+}
+
+test "only its sender or a moderator changes a wording" {
+  expect who_may(db => db.wordings.remove("sent")) == "bo mo"
 }

@@ -21,6 +21,17 @@ pub fn listed(db: State, asked: [Text]) -> List<Match> {
   ranked
 }
 
+// Where the search lists a thread for these words, counting from 1.
+pub fn place_of(db: State, thread_id: Int, asked: [Text]) -> Int? {
+  listed(db, asked).find_where(it => it.thread_id == thread_id).map(index => index + 1)
+}
+
+// Whether one of a thread's titles has these words and no others.
+pub fn has_title_with(db: State, thread_id: Int, asked: [Text]) -> Bool {
+  own_titles(db, asked)
+    .any(it => it.thread_id == thread_id and it.shared == asked.size and it.unshared == 0)
+}
+
 fn own_titles(db: State, asked: [Text]) -> List<Match> {
   var found = Map<Int, Match>()
   for word in asked {

@@ -1,6 +1,7 @@
 // What the server saves, and the rules that it follows. Rows are held in memory, and each change is
 // synced to a log on disk before the reply is sent.
 import server/members
+import server/private_rows { Private }
 import server/saved_state
 import server/store
 import ./invariants
@@ -48,11 +49,40 @@ pub ThreadIndexes is store.Indexes<Int, Thread> {
 
 pub data Reply { author_id: Text, text: ReplyText, posted_at: Moment, is_edited: Bool = false }
 
+// A wording is `known` if its thread already had a title with just those words.
+pub type WordingStatus = waiting | attached | known | declined
+
+// How a member put a problem that a thread then solved. `place` is where the search listed the
+// thread for those words at the time, counting from 1, or none if it didn't.
+pub data Wording {
+  thread_id: Int,
+  text: Title,
+  sent_at: Moment,
+  place: Int?,
+  status: WordingStatus,
+}
+
+pub data WordingIndexes {
+  sender: store.Index<Text>,
+  thread: store.Index<Int>,
+  waiting: store.Index<Moment>,
+}
+
+pub WordingIndexes is store.Indexes<Text, Private<Wording>> {
+  fn add_keys(edit self, _id: Text, stored: Private<Wording>) {
+    @sender.add(stored.owner)
+    wording = stored.read_for_index(@thread)
+    @thread.add(wording.thread_id)
+    if wording.status is :waiting { @waiting.add(wording.sent_at) }
+  }
+}
+
 pub type State {
   // By user id. Show these to others, and not email addresses.
   pub names: store.Table<Text, UserName> = store.Table(),
   pub threads: store.Table<Int, Thread, store.InMemory, ThreadIndexes> = store.Table(),
   pub replies: store.Table<(Int, Int), Reply> = store.Table(),  // by thread and id
+  pub wordings: store.Table<Text, Private<Wording>, store.InMemory, WordingIndexes> = store.Table(),
 
   // An id is never used again, so an old link can't lead to a different post.
   pub last_thread_id: Int = 0,
@@ -83,7 +113,7 @@ pub State is saved_state.Stored {
   // has the prover show that no mutation breaks it. The rules themselves are in rules.stet.
   fn rules(before: State, after: State, edit tx: saved_state.Tx) {
     // A new table won't compile until it's listed here, as a reminder to give it a rule.
-    State { names, threads: _, replies: _, last_thread_id: _, last_reply_id: _ } = after
+    State { names, threads: _, replies: _, wordings, last_thread_id: _, last_reply_id: _ } = after
     is_moderator = tx.role >= Role.moderator.rank()
 
     only_own_name = names.all_changes(before.names, (member_id, _, _) => member_id == tx.user_id)
@@ -118,6 +148,16 @@ pub State is saved_state.Stored {
       is_moderator or rules.answers_only_own(tx.user_id, before, after),
     )
     proved require kept_answers
+
+    only_own_wordings = wordings.all_old_rows(before.wordings, stored => {
+      wording = stored.read(private_rows.read_as(stored.owner)) else return false
+      stored.owner == tx.user_id or not after.threads.has(wording.thread_id)
+    })
+
+    tx.guard_rule(
+      "only its sender or a moderator changes a wording, unless its thread is deleted",
+      only_own_wordings or is_moderator,
+    )
   }
 
   // These run after every change too, and a release also tests them on the rows that it starts

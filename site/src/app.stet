@@ -9,6 +9,7 @@ import ./thread_screen
 import ./threads_screen
 import ./people_screen
 import ./reset_screens
+import ./wordings_screen
 import ./sign_in { Welcome }
 
 // The page's settings, which an ordinary app leaves as they are.

@@ -1,20 +1,26 @@
 // The search's results.
 import ../../src/search { Hit, Results }
 import ../../src/words { Piece }
+import ./solved { SolvedButton }
 import ./threads_screen { Progress }
 
 pub view HitCard(hit: Hit, results: Results) {
   <li class="card hit">
     <div class="hit-heading">
       <h3>
-        <a class="thread-title" href="/threads/{hit.thread.id}"><Marked pieces={hit.title}/></a>
+        <a class="thread-title" href="/threads/{hit.thread.id}?q={results.question}">
+          <Marked pieces={hit.title}/>
+        </a>
       </h3>
       <span class="badge score">
         "{hit.shared} of {results.word_count.with_noun("word", "words")}"
       </span>
     </div>
     if hit.answer is some(answer) { <blockquote>{answer}</blockquote> }
-    <div class="row"><Progress thread={hit.thread}/></div>
+    <div class="row">
+      <Progress thread={hit.thread}/>
+      <SolvedButton key={results.question} thread_id={hit.thread.id} wording={results.question}/>
+    </div>
   </li>
 }
 

@@ -36,6 +36,9 @@ pub view Shell(children: view()) in Layout {
       <nav>
         <a href="/" aria-current={current("")}><Icon name={icons.search}/>"Ask"</a>
         <a href="/threads" aria-current={current("threads")}><Icon name={icons.list}/>"Threads"</a>
+        <a href="/wordings" aria-current={current("wordings")}>
+          <Icon name={icons.quote}/>"Your wordings"
+        </a>
       </nav>
       <div class="row"><AccountMenu name={@name} is_moderator={@is_moderator}/></div>
     </header>

@@ -4,8 +4,10 @@ import ../../src/threads
 import ./layout { Shell }
 import ./question_views { QuestionPost }
 import ./reply_views { ReplyCard, ReplyForm }
+import ./solved { SolvedForm }
 
-view ThreadScreen(id: Int) at "/threads/{id}" in Shell {
+// `q` is the search that led here.
+view ThreadScreen(id: Int, q: Text = "") at "/threads/{id}" in Shell {
   live question = await Server.threads.question(id)
   live all_replies = await Server.replies.list(id)
 
@@ -21,5 +23,8 @@ view ThreadScreen(id: Int) at "/threads/{id}" in Shell {
       }
       <ReplyForm thread_id={id}/>
     </article>
+    <aside class="stack">
+      <SolvedForm thread_id={id} question={q}/>
+    </aside>
   </div>
 }

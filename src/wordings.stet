@@ -1,0 +1,59 @@
+// A member says that a thread solved their problem, and how they had put it. The search never reads
+// these wordings, which wait for a moderator.
+import calls
+import server/backend { Tx, User }
+import server/private_rows { Private }
+import ./access
+import ./search
+import ./state { State, Title, Wording }
+import ./threads
+import ./words
+
+pub type Status = state.WordingStatus
+
+pub data OwnWording { key id: Text, text: Text, thread_id: Int, thread_title: Text, status: Status }
+
+// This keeps one member from filling the moderators' queue with a single thread.
+const most_waiting = 5
+
+// Saying the same thing twice saves it once.
+export mutation solved(edit db: State, edit tx: Tx, thread_id: Int, text: Title) -> Status {
+  _ = access.thread(db, thread_id)
+  (tidy, asked) = (threads.searchable(text), words.of(text))
+  earlier =
+    access.own_wordings(db, access.writer(tx)).values().filter(it => it.thread_id == thread_id)
+  if earlier.first_where(it => words.of(it.text) == asked) is some(same) { return same.status }
+  if earlier.count(it => it.status is :waiting) >= most_waiting {
+    fail calls.invalid(
+      "{most_waiting} of your wordings for this thread are already waiting for a moderator."
+    )
+  }
+
+  status: Status = if search.has_title_with(db, thread_id, asked) { :known } else { :waiting }
+  place = search.place_of(db, thread_id, asked)
+  wording = Wording { thread_id, text: tidy, sent_at: tx.now, place, status }
+  db.wordings.insert(tx.new_id(), Private(tx.user_id, wording))
+  status
+}
+
+// The newest come first.
+export query mine(user: User, db: State) -> List<OwnWording> {
+  own = access.own_wordings(db, access.viewer(user)).map((id, wording) => OwnWording {
+    id,
+    text: wording.text,
+    thread_id: wording.thread_id,
+    thread_title: access.thread(db, wording.thread_id).title,
+    status: wording.status,
+  })
+
+  own.reversed()
+}
+
+export mutation withdraw(edit db: State, edit tx: Tx, id: Text) {
+  wording = access.own_wording(db, access.writer(tx), id)
+  if wording.status is :attached {
+    fail calls.forbidden("That wording has been attached, so only a moderator can take it off.")
+  }
+
+  db.wordings.remove(id)
+}

@@ -1,0 +1,74 @@
+import test_tabs { css }
+import server/scenarios { TestClient }
+import ./account { joined, signed_in }
+import ./deleting { deletes }
+import ./main { play }
+import ./search { finds }
+import ./threads { asks }
+
+// Returns the wording's id.
+pub fn solves(member: TestClient, thread_id: Int, text: Str) -> Text {
+  _ = member.send(Server.wordings.solved(thread_id, text))
+  copy member.send(Server.wordings.mine())[0].id
+}
+
+test "a member says that a result solved it, which changes nobody's search"
+    with scenarios, test_tabs {
+  play(() => {
+    (ann, bo) = (joined("ann"), joined("bo"))
+    _ = asks(ann, "Printer is offline")
+    tab = bo.open_tab("/")
+    tab.type("Your question", "printer ignores me")
+    tab.click("This solved it")
+    expect tab.has_text(css(".hit"), "A moderator will look at your wording")
+    expect finds(ann, "ignores").is_empty() and finds(bo, "ignores").is_empty()
+
+    tab.click("Your wordings")
+    expect tab.texts(css("main li q")) == ["printer ignores me"]
+    expect tab.texts(css("main li .badge")) == ["Waiting"]
+    tab.click("Withdraw printer ignores me")
+    expect tab.count(css("main li")) == 0
+  })
+}
+
+test "a question follows its asker to the thread that they open" with scenarios, test_tabs {
+  play(() => {
+    _ = asks(joined("ann"), "Printer is offline")
+    bo = joined("bo")
+    tab = bo.open_tab("/")
+    tab.type("Your question", "printer & scanner 100% dead?")
+    tab.click(css(".hit .thread-title"))
+    expect tab.value("How you would put it") == "printer & scanner 100% dead?"
+    tab.click("This solved it")
+    expect bo.send(Server.wordings.mine()).map(it => it.text) == ["printer & scanner 100% dead?"]
+  })
+}
+
+test "a wording is saved once, and needs no moderator if the thread has it already" with scenarios {
+  play(() => {
+    bo = joined("bo")
+    id = asks(joined("ann"), "Printer is offline")
+    for text in ["Nothing prints", "nothing is PRINTING", "Offline printers"] {
+      _ = solves(bo, id, text)
+    }
+
+    expect bo.send(Server.wordings.mine()).map(it => it.status.name) == ["known", "waiting"]
+
+    for number in 2..=5 { _ = solves(bo, id, "Error {number}") }
+    expect solves(bo, id, "Error 6") fails e and e.message.contains("already waiting")
+    expect solves(bo, id, "Why?") fails e and e.kind is :invalid
+  })
+}
+
+test "only its sender withdraws a wording, and it goes when its thread does" with scenarios {
+  play(() => {
+    (ann, bo) = (joined("ann"), joined("bo"))
+    id = solves(bo, asks(ann, "Printer"), "Nothing prints")
+    for other in [copy ann, signed_in("admin")] {
+      expect other.send(Server.wordings.withdraw(id)) fails e and e.kind is :not_found
+    }
+
+    deletes(ann, 1)
+    expect bo.send(Server.wordings.mine()).is_empty()
+  })
+}
