@@ -30,6 +30,7 @@ Posts:
 - The search ignores case, accents, common English endings and filler words such as "how", "my" and "not". A repeated word counts once. Only titles are searched, and not details or replies.
 - The search lists at most eight threads. A tie goes to the title with fewer other words, and then to the older thread.
 - A title needs at least one word that the search counts.
-- An asker can delete their thread only while it has no replies.
+- An asker can delete their thread only while it has no replies or extra titles.
 - A wording needs no moderator if its thread already has a title with just those words. Sending the same words twice saves them once.
 - A member can have five wordings waiting for one thread, and can withdraw any that isn't attached.
+- A moderator can tidy a wording as they attach it. It's then shown without its sender's name. Taking it off again counts as declining it.

@@ -35,6 +35,7 @@ table refusal(action: Action, is_author: Bool, is_moderator: Bool) -> Str? {
 // Deleting a thread is a bigger thing once more than its question would go.
 pub fn deletion_of(db: State, thread_id: Int) -> Action {
   is_bare = db.replies.count_under(thread_id) == 0
+    and db.extra_titles.count_by(it => it.thread, thread_id) == 0
   if is_bare { :delete } else { :delete_discussion }
 }
 
@@ -68,14 +69,17 @@ pub fn read_wording(reader: Viewer, stored: Private<Wording>) -> Wording? {
 
 const wording_is_gone = "That wording has been withdrawn, or its thread has been deleted."
 
-pub fn own_wording(db: State, sender: Viewer, id: Str) -> Wording {
-  if db.wordings.get(id) is some(stored)
-      and stored.owner == sender.id
-      and read_wording(sender, stored) is some(own) {
-    return own
-  }
+// Returns the sender's id, and the wording.
+pub fn wording(db: State, reader: Viewer, id: Str) -> (Text, Wording) {
+  stored = db.wordings.get(id) else fail calls.not_found(wording_is_gone)
+  found = read_wording(reader, stored) else fail calls.not_found(wording_is_gone)
+  (stored.owner, found)
+}
 
-  fail calls.not_found(wording_is_gone)
+pub fn own_wording(db: State, sender: Viewer, id: Str) -> Wording {
+  (sender_id, found) = wording(db, sender, id)
+  if sender_id != sender.id { fail calls.not_found(wording_is_gone) }
+  found
 }
 
 // By id, with the oldest first.

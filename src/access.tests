@@ -8,7 +8,9 @@ import ./people { invited }
 import ./replies { replies_to }
 import ./threads { asks }
 import ./wordings
+import ./review { teaches }
 import ./search
+import ./reset
 
 // This fails if a user can see or change what's another's, or use what's only for staff. It finds
 // each export by itself. What every member is meant to share is listed here.
@@ -23,6 +25,7 @@ test "each route keeps users apart" with scenarios {
     :shared("/_calls/replies/list"),
     :shared("/_calls/replies/add"),
     :shared_input("POST /_calls/wordings/solved", "thread_id"),
+    :shared("/_calls/titles/attached"),
   ])
 }
 
@@ -51,6 +54,8 @@ test "no other member can tell that someone has sent a wording" with scenarios {
       outsiders: [ann, anonymous()],
       () => bo.post_call(Server.wordings.solved(id, "My resignation letter is stuck")),
     )
+    _ = anonymous().post_call(Server.reset.set_password("a-code", "a-password"))
+    _ = ann.post_call(Server.reset.set_password("a-code", "a-password"))
     _ = ann.send(Server.search.find("My resignation letter is stuck"))
   })
 }
@@ -68,19 +73,20 @@ fn set_up_users(name: Str) -> Customer {
   expect signed_out.post("/_calls/sign_out", "").status() == 204
   ((clerk, _), (leaver, leaver_id)) =
     (invited("clerk-{name}", :moderator), invited("left-{name}", :moderator))
-  post_as(user, name)
+  show_calls(user, admin, name)
   Customer {
     people: [user],
     staff: [copy admin, copy clerk],  // They may see every user's data.
-    staff_only: ["/_calls/people/*", "/_calls/threads/reword"],
+    staff_only: ["/_calls/people/*", "/_calls/threads/reword", "/_calls/review/*"],
     refused: [(signed_out, "/_calls/account/my_name"), (clerk, only_for_admins)],
     leavers: [(leaver, admin.new_call(Server.people.set_disabled(leaver_id, true)))],
   }
 }
 
 // The test can't make up a call whose arguments have to agree, so this shows it those.
-fn post_as(user: TestClient, name: Str) {
+fn show_calls(user: TestClient, admin: TestClient, name: Str) {
   id = asks(user, "Printer of {name}")
   reply = replies_to(user, id, "Kick it.")
   _ = user.send(Server.replies.update(id, reply.id, Edit.of(reply.text, "Pat it.")))
+  admin.send(Server.review.reconsider(teaches(user, admin, id, "No ink for {name}")))
 }

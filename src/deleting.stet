@@ -13,5 +13,9 @@ export mutation delete_thread(edit db: State, edit tx: Tx, seen: Seen<Outline>) 
 
   db.threads.remove(id)
   for key in db.replies.all().under(id).keys() { db.replies.remove(key) }
+  for key in db.extra_titles.all_with_key(it => it.thread, id).keys() {
+    db.extra_titles.remove(key)
+  }
+
   for key in db.wordings.all_with_key(it => it.thread, id).keys() { db.wordings.remove(key) }
 }

@@ -16,6 +16,11 @@ pub fn answers_are_replies(before: State, after: State) -> Bool {
 pub fn new_rows_have_threads(before: State, after: State) -> Bool {
   threads = after.threads
   after.replies.all_changes(before.replies, (key, _, reply) => reply is none or threads.has(key.0))
+    and after.extra_titles.all_new_values(
+      before.extra_titles,
+      it => it.thread_id,
+      id => threads.has(id),
+    )
 }
 
 pub fn nothing_outlives_its_thread(before: State, after: State) -> Bool {
@@ -26,5 +31,7 @@ pub fn nothing_outlives_its_thread(before: State, after: State) -> Bool {
 }
 
 fn is_unused(db: State, thread_id: Int) -> Bool {
-  db.replies.count_under(thread_id) == 0 and db.wordings.count_by(it => it.thread, thread_id) == 0
+  db.replies.count_under(thread_id) == 0
+    and db.extra_titles.count_by(it => it.thread, thread_id) == 0
+    and db.wordings.count_by(it => it.thread, thread_id) == 0
 }

@@ -10,6 +10,8 @@ import ./search
 import ./replies
 import ./deleting
 import ./wordings
+import ./review
+import ./titles
 import ./state { database }
 
 // To keep one user from filling the server, add `calls_per_tenant` (`stet doc OVERLOAD`).
@@ -29,6 +31,8 @@ pub fn add(edit router: backend.Router) {
   replies.add_routes(edit router)
   deleting.add_routes(edit router)
   wordings.add_routes(edit router)
+  review.add_routes(edit router)
+  titles.add_routes(edit router)
   backend.add_sign_out(edit router, database)
   router.background(() => account_mail.send_codes(database))
   router.background(() => account_mail.send_links(database))

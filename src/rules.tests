@@ -3,7 +3,7 @@
 import server/private_rows { Private }
 import server/saved_state
 import ./roles { Role }
-import ./state { Reply, Thread, Wording }
+import ./state { ExtraTitle, Reply, Thread, Wording }
 
 fn thread_by(author_id: Str) -> Thread {
   start = Moment.epoch()
@@ -24,12 +24,14 @@ fn wording_by(sender_id: Str) -> Private<Wording> {
   })
 }
 
-// Ann has asked questions 1 to 3. Bo has replied to the first, and sent a wording for the third.
+// Ann has asked questions 1 to 4. Bo has replied to 1, and sent a wording for 3. 4 has an extra
+// title.
 fn sample_state() -> State {
   var sample = State {}
-  for id in 1..=3 { sample.threads.insert(id, thread_by("ann")) }
+  for id in 1..=4 { sample.threads.insert(id, thread_by("ann")) }
   sample.replies.insert((1, 1), reply_by("bo"))
   sample.wordings.insert("sent", wording_by("bo"))
+  sample.extra_titles.insert("attached", ExtraTitle { thread_id: 4, text: "No ink" })
   sample
 }
 
@@ -77,11 +79,14 @@ test "only its author or a moderator deletes a post" {
 
 test "only a moderator changes which titles lead to a thread" {
   expect who_may(db => db.threads.put(1, Thread { ..thread_by("ann"), title: "New" })) == "mo"
+  expect who_may(db => db.extra_titles.put("new", ExtraTitle { thread_id: 1, text: "New" })) == "mo"
+  expect who_may(db => db.extra_titles.remove("attached")) == "mo"
 }
 
 test "nothing points at a thread that's gone" {
-  expect who_may(db => db.threads.remove(each(1, 3))) == ""
+  expect who_may(db => db.threads.remove(each(1, 3, 4))) == ""
   expect who_may(db => db.replies.put((9, 9), reply_by("bo"))) == ""
+  expect who_may(db => db.extra_titles.put("new", ExtraTitle { thread_id: 9, text: "New" })) == ""
 }
 
 test "only its sender or a moderator changes a wording" {

@@ -6,8 +6,15 @@ import ./state { State }
 import ./threads { Summary }
 import ./words { Piece }
 
-// `answer` is the start of the thread's answer.
-pub data Hit { thread: Summary, title: List<Piece>, shared: Int, answer: Text? }
+// `extra_title` is the one that matched best, unless that's the thread's own. `answer` is the start
+// of the thread's answer.
+pub data Hit {
+  thread: Summary,
+  title: List<Piece>,
+  extra_title: List<Piece>?,
+  shared: Int,
+  answer: Text?,
+}
 
 // `word_count` is how many of the question's words count.
 pub data Results { question: Text, word_count: Int, hits: List<Hit> }
@@ -16,41 +23,50 @@ const most_results = 8
 
 // The threads that the search lists for these words, in order.
 pub fn listed(db: State, asked: [Text]) -> List<Match> {
-  var ranked = ranking.rank(own_titles(db, asked))
+  var ranked = ranking.rank(matching_titles(db, asked))
   ranked.truncate(most_results)
   ranked
 }
 
-// Where the search lists a thread for these words, counting from 1.
-pub fn place_of(db: State, thread_id: Int, asked: [Text]) -> Int? {
-  listed(db, asked).find_where(it => it.thread_id == thread_id).map(index => index + 1)
+// Where a thread comes among those that are `listed`, counting from 1.
+pub fn place_in(found: [Match], thread_id: Int) -> Int? {
+  found.find_where(it => it.thread_id == thread_id).map(index => index + 1)
 }
 
 // Whether one of a thread's titles has these words and no others.
 pub fn has_title_with(db: State, thread_id: Int, asked: [Text]) -> Bool {
-  own_titles(db, asked)
+  matching_titles(db, asked)
     .any(it => it.thread_id == thread_id and it.shared == asked.size and it.unshared == 0)
 }
 
-fn own_titles(db: State, asked: [Text]) -> List<Match> {
-  var found = Map<Int, Match>()
+// Every title that shares a word with the question, whether it's a thread's own or an extra one.
+fn matching_titles(db: State, asked: [Text]) -> List<Match> {
+  var titles = Set<(Int, Text)>()
   for word in asked {
     for row in db.threads.all_with_key(it => it.word, word) {
-      id = row.key()
-      if found.has(id) { continue }
-      title = row.value().title
-      found[id] = ranking.compare(asked, id, title, words.of(title))
+      titles.add((row.key(), row.value().title))
+    }
+
+    for row in db.extra_titles.all_with_key(it => it.word, word) {
+      titles.add((row.value().thread_id, row.value().text))
     }
   }
 
-  found.values()
+  var matches = List<Match>()
+  for (thread_id, title) in titles {
+    matches.push(ranking.compare(asked, thread_id, title, words.of(title)))
+  }
+
+  matches
 }
 
 fn hit(db: State, asked: [Text], best: Match) -> Hit {
   thread = db.threads.get(best.thread_id) else panic("a title leads to a thread that exists")
+  is_own = best.title == thread.title
   Hit {
     thread: threads.summary(db, best.thread_id, thread),
-    title: words.highlight(thread.title, asked),
+    title: words.highlight(thread.title, if is_own { asked } else { [] }),
+    extra_title: if is_own { none } else { words.highlight(best.title, asked) },
     shared: best.shared,
     answer: thread.answer_id.map(id => excerpt(access.reply(db, best.thread_id, id).text)),
   }

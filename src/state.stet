@@ -77,12 +77,25 @@ pub WordingIndexes is store.Indexes<Text, Private<Wording>> {
   }
 }
 
+// A wording that a moderator has attached, under the same id. Every member can see it.
+pub data ExtraTitle { thread_id: Int, text: Title }
+
+pub data TitleIndexes { thread: store.Index<Int>, word: store.Index<Text> }
+
+pub TitleIndexes is store.Indexes<Text, ExtraTitle> {
+  fn add_keys(edit self, _id: Text, title: ExtraTitle) {
+    @thread.add(title.thread_id)
+    for word in words.of(title.text) { @word.add(word) }
+  }
+}
+
 pub type State {
   // By user id. Show these to others, and not email addresses.
   pub names: store.Table<Text, UserName> = store.Table(),
   pub threads: store.Table<Int, Thread, store.InMemory, ThreadIndexes> = store.Table(),
   pub replies: store.Table<(Int, Int), Reply> = store.Table(),  // by thread and id
   pub wordings: store.Table<Text, Private<Wording>, store.InMemory, WordingIndexes> = store.Table(),
+  pub extra_titles: store.Table<Text, ExtraTitle, store.InMemory, TitleIndexes> = store.Table(),
 
   // An id is never used again, so an old link can't lead to a different post.
   pub last_thread_id: Int = 0,
@@ -113,7 +126,16 @@ pub State is saved_state.Stored {
   // has the prover show that no mutation breaks it. The rules themselves are in rules.stet.
   fn rules(before: State, after: State, edit tx: saved_state.Tx) {
     // A new table won't compile until it's listed here, as a reminder to give it a rule.
-    State { names, threads: _, replies: _, wordings, last_thread_id: _, last_reply_id: _ } = after
+    State {
+      names,
+      threads: _,
+      replies: _,
+      wordings,
+      extra_titles: _,
+      last_thread_id: _,
+      last_reply_id: _,
+    } = after
+
     is_moderator = tx.role >= Role.moderator.rank()
 
     only_own_name = names.all_changes(before.names, (member_id, _, _) => member_id == tx.user_id)

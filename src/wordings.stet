@@ -30,7 +30,7 @@ export mutation solved(edit db: State, edit tx: Tx, thread_id: Int, text: Title)
   }
 
   status: Status = if search.has_title_with(db, thread_id, asked) { :known } else { :waiting }
-  place = search.place_of(db, thread_id, asked)
+  place = search.place_in(search.listed(db, asked), thread_id)
   wording = Wording { thread_id, text: tidy, sent_at: tx.now, place, status }
   db.wordings.insert(tx.new_id(), Private(tx.user_id, wording))
   status

@@ -1,0 +1,93 @@
+import tasks
+import server/scenarios { TestClient }
+import ./account { joined, signed_in }
+import ./deleting { deletes }
+import ./main { play }
+import ./people { invited }
+import ./search { finds }
+import ./threads { asks }
+import ./titles
+import ./wordings { solves }
+
+pub fn newest_proposal(moderator: TestClient) -> Seen<Proposal> {
+  Seen.of((moderator.send(Server.review.waiting()).last() else panic("none is waiting")).proposal)
+}
+
+// Has a member send a wording and a moderator attach it, and returns its id.
+pub fn teaches(member: TestClient, moderator: TestClient, thread_id: Int, text: Str) -> Text {
+  id = solves(member, thread_id, text)
+  expect moderator.send(Server.review.attach(newest_proposal(moderator), text)) is :attached
+  id
+}
+
+test "a wording leads to its thread only while it's attached" with scenarios {
+  play(() => {
+    (ann, bo, mo) = (joined("ann"), joined("bo"), signed_in("admin"))
+    id = solves(bo, asks(ann, "Printer is offline"), "Nothing comes out")
+    expect finds(ann, "nothing comes out").is_empty()
+    _ = mo.send(Server.review.attach(newest_proposal(mo), "Nothing comes out"))
+    expect finds(ann, "nothing comes out") == [(1, 3)]
+
+    expect bo.send(Server.wordings.withdraw(id)) fails e and e.kind is :forbidden
+    expect bo.send(Server.review.detach(id)) fails e and e.kind is :forbidden
+    expect deletes(ann, 1) fails e and e.kind is :forbidden
+    mo.send(Server.review.detach(id))
+    expect finds(ann, "nothing comes out").is_empty()
+    expect bo.send(Server.wordings.mine())[0].status is :declined
+  })
+}
+
+test "piling up similar titles doesn't lift a thread, or list it twice" with scenarios {
+  play(() => {
+    (ann, mo) = (joined("ann"), signed_in("admin"))
+    (piled, plain) = (asks(ann, "Printer paper"), asks(ann, "Printer paper jam in tray two"))
+    for text in ["Paper jam", "Printer jam", "Jam of paper again"] {
+      _ = teaches(ann, mo, piled, text)
+    }
+
+    expect finds(ann, "printer paper jam") == [(plain, 3), (piled, 2)]
+
+    deletes(mo, piled)
+    expect finds(ann, "printer paper jam") == [(plain, 3)]
+  })
+}
+
+test "two members' equal wordings make one title" with scenarios {
+  play(() => {
+    (ann, bo, mo) = (joined("ann"), joined("bo"), signed_in("admin"))
+    _ = solves(bo, asks(ann, "Printer"), "nothing is printing")
+    _ = teaches(ann, mo, 1, "Nothing prints")
+    expect mo.send(Server.review.attach(newest_proposal(mo), "nothing is printing")) is :known
+    expect ann.send(Server.titles.attached(1)).map(it => it.text) == ["Nothing prints"]
+  })
+}
+
+test "a wording can't be attached by its sender, or once it's withdrawn" with scenarios {
+  play(() => {
+    (bo, mo) = (joined("bo"), signed_in("admin"))
+    id = solves(bo, asks(bo, "Printer"), "Nothing prints")
+    attaching = Server.review.attach(newest_proposal(mo), "Nothing prints")
+    expect bo.send(attaching) fails e and e.kind is :forbidden
+    bo.send(Server.wordings.withdraw(id))
+    expect mo.send(attaching) fails e and e.message.contains("withdrawn")
+  })
+}
+
+test "of two moderators who decide at once, one wins and the other is told" with scenarios {
+  play(() => {
+    (bo, mo, (max, _)) = (joined("bo"), signed_in("admin"), invited("max", :moderator))
+    _ = solves(bo, asks(bo, "Printer"), "Nothing prints")
+    seen = newest_proposal(mo)
+    replies = simulate(only: [], () => tasks.map_index(2, i => {
+      if i == 0 {
+        mo.post_call(Server.review.attach(seen, "Nothing prints"))
+      } else {
+        max.post_call(Server.review.decline(seen))
+      }
+    }))
+
+    is_refused = replies.map(reply => reply.contains("A moderator has just dealt with"))
+    expect is_refused[0] != is_refused[1]
+    expect finds(bo, "nothing").is_empty() == is_refused[0]
+  })
+}
