@@ -24,8 +24,8 @@ main { overflow-wrap: anywhere }
 .welcome h1 { font-size: clamp(2rem, 5vw, 2.75rem) }
 .bubbles { display: grid; gap: .6rem; justify-items: start; margin: .5rem 0 0; padding: 0; list-style: none }
 .bubbles li { padding: .55rem 1rem; border-radius: 1.1rem 1.1rem 1.1rem .2rem; background: var(--tint); font-family: var(--font-heading) }
-.bubbles li:nth-child(2) { margin-inline-start: 2.5rem; background: var(--highlight) }
-.bubbles li:nth-child(3) { margin-inline-start: 1rem }
+.welcome li:nth-child(2) { margin-inline-start: 2.5rem; background: var(--highlight) }
+.welcome li:nth-child(3) { margin-inline-start: 1rem }
 .sign-in { width: 100%; max-width: 24rem }
 .signed-out { visibility: hidden }
 .sign-in-again { width: 26rem; border: 0; background: none; box-shadow: none }
@@ -71,3 +71,14 @@ textarea.one-line { min-height: 0; resize: none }
 aside.stack { --gap: 1.75rem }
 aside.stack > * { --gap: .75rem }
 aside h2 { font-size: 1.05rem }
+.extra-titles { margin: 0 }
+.extra-titles li { display: flex; gap: .25rem; align-items: center }
+.extra-titles button { flex: none; margin-block: -.25rem; margin-inline-end: -.5rem }
+
+/* Moderating */
+.queues { --column-width: 24rem; align-items: start }
+.proposal { gap: .6rem }
+.queues q { font-size: 1.15rem }
+.queues .end { --gap: .25rem }
+.leads-to { display: flex; gap: .5rem; color: var(--muted-foreground) }
+.leads-to svg { flex: none; margin-top: .15rem }

@@ -10,7 +10,6 @@ import ./threads { asks }
 import ./wordings
 import ./review { teaches }
 import ./search
-import ./reset
 
 // This fails if a user can see or change what's another's, or use what's only for staff. It finds
 // each export by itself. What every member is meant to share is listed here.
@@ -54,8 +53,6 @@ test "no other member can tell that someone has sent a wording" with scenarios {
       outsiders: [ann, anonymous()],
       () => bo.post_call(Server.wordings.solved(id, "My resignation letter is stuck")),
     )
-    _ = anonymous().post_call(Server.reset.set_password("a-code", "a-password"))
-    _ = ann.post_call(Server.reset.set_password("a-code", "a-password"))
     _ = ann.send(Server.search.find("My resignation letter is stuck"))
   })
 }

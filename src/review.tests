@@ -1,5 +1,6 @@
 import tasks
-import server/scenarios { TestClient }
+import test_tabs { css }
+import server/scenarios { TestClient, becomes_true, wait }
 import ./account { joined, signed_in }
 import ./deleting { deletes }
 import ./main { play }
@@ -89,5 +90,63 @@ test "of two moderators who decide at once, one wins and the other is told" with
     is_refused = replies.map(reply => reply.contains("A moderator has just dealt with"))
     expect is_refused[0] != is_refused[1]
     expect finds(bo, "nothing").is_empty() == is_refused[0]
+  })
+}
+
+// ## Through the page
+
+test "a moderator tidies and attaches a wording, and an open search learns it"
+    with scenarios, test_tabs {
+  play(() => {
+    (ann, bo) = (joined("ann"), joined("bo"))
+    _ = solves(bo, asks(ann, "Printer is offline"), "nothing comes out in room 12")
+    (searcher, office) = (ann.open_tab("/?q=nothing"), signed_in("admin").open_tab("/review"))
+    expect searcher.count(css(".hit")) == 0 and not searcher.has_text(css("nav"), "Review")
+
+    office.click("Tidy nothing comes out in room 12")
+    office.type("Wording", "Nothing comes out")
+    office.click("Attach nothing comes out in room 12")
+    expect office.is_visible("No wordings are waiting.")
+    expect becomes_true(2s, () => searcher.texts(css(".hit h3")) == ["Printer is offline"])
+    expect searcher.texts(css(".hit q")) == ["Nothing comes out"]
+    expect searcher.texts(css(".hit mark")) == ["Nothing"]
+
+    office.visit("/threads/1")
+    expect office.texts(css(".extra-titles li")) == ["Nothing comes out"]
+    office.click("Take off Nothing comes out")
+    office.click(css("dialog button", text: "Take off"))
+    expect becomes_true(2s, () => searcher.count(css(".hit")) == 0)
+  })
+}
+
+test "the queue shows where the search puts each wording's thread" with scenarios, test_tabs {
+  play(() => {
+    bo = joined("bo")
+    (printer, _) = (asks(bo, "Printer is offline"), asks(bo, "Printer eats paper"))
+    for text in ["No paper", "Printer ignores paper", "Offline again"] {
+      _ = solves(bo, printer, text)
+    }
+
+    office = signed_in("admin").open_tab("/review")
+    expect office.texts(css("nav .badge")) == ["3"]
+    expect office.texts(css(".standing")) == [
+      "The search misses it “Printer eats paper” comes first.",
+      "Listed at number 2 “Printer eats paper” comes first.",
+      "Already comes first",
+    ]
+  })
+}
+
+test "a decision can be undone, even if its reply was lost" with scenarios, test_tabs {
+  play(() => {
+    bo = joined("bo")
+    _ = solves(bo, asks(bo, "Printer"), "No ink")
+    office = signed_in("admin").open_tab("/review")
+    office.set_network(:lost_reply(1))
+    office.click(each("Attach No ink", "Decline No ink"))
+    wait(5s)
+    expect office.count(css(".proposal")) == 0
+    office.click("Undo")
+    expect office.texts(css(".proposal q")) == ["No ink"] and finds(bo, "ink").is_empty()
   })
 }

@@ -12,6 +12,7 @@ import ./deleting
 import ./wordings
 import ./review
 import ./titles
+import ./backlog
 import ./state { database }
 
 // To keep one user from filling the server, add `calls_per_tenant` (`stet doc OVERLOAD`).
@@ -33,6 +34,7 @@ pub fn add(edit router: backend.Router) {
   wordings.add_routes(edit router)
   review.add_routes(edit router)
   titles.add_routes(edit router)
+  backlog.add_routes(edit router)
   backend.add_sign_out(edit router, database)
   router.background(() => account_mail.send_codes(database))
   router.background(() => account_mail.send_links(database))

@@ -16,6 +16,9 @@ pub view HitCard(hit: Hit, results: Results) {
         "{hit.shared} of {results.word_count.with_noun("word", "words")}"
       </span>
     </div>
+    if hit.extra_title is some(pieces) {
+      <p class="muted">"Also asked as " <q><Marked pieces={pieces}/></q></p>
+    }
     if hit.answer is some(answer) { <blockquote>{answer}</blockquote> }
     <div class="row">
       <Progress thread={hit.thread}/>

@@ -5,7 +5,9 @@ import router
 import widgets/dialog
 import widgets/menus
 import widgets/toasts
+import widgets/tooltips
 import ../../src/account
+import ../../src/backlog
 import ./sign_in { SignInAgain }
 
 // Goes around every screen.
@@ -27,6 +29,8 @@ pub view Plain(children: view()) in Layout { <main class="flow narrow">children(
 pub view Shell(children: view()) in Layout {
   live name = await Server.account.my_name()
   live is_moderator = await Server.account.is_moderator()
+  live waiting = await Server.backlog.count()
+  live to_review = @waiting.wordings
 
   task live { await Server.follow_changes() }
 
@@ -39,6 +43,13 @@ pub view Shell(children: view()) in Layout {
         <a href="/wordings" aria-current={current("wordings")}>
           <Icon name={icons.quote}/>"Your wordings"
         </a>
+        if @is_moderator {
+          <a href="/review" aria-current={current("review")}>
+            <Icon name={icons.inbox}/>
+            "Review"
+            if @to_review > 0 { <span class="badge primary">{@to_review}</span> }
+          </a>
+        }
       </nav>
       <div class="row"><AccountMenu name={@name} is_moderator={@is_moderator}/></div>
     </header>
@@ -46,6 +57,7 @@ pub view Shell(children: view()) in Layout {
   </div>
   <dialog.ConfirmDialog/>
   <toasts.ToastList/>
+  <tooltips.Tooltips/>
 }
 
 fn current(section: Str) -> Literal? {

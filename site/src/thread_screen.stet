@@ -1,6 +1,8 @@
 // One thread.
 import ../../src/replies
 import ../../src/threads
+import ../../src/titles
+import ./extra_titles { ExtraTitles }
 import ./layout { Shell }
 import ./question_views { QuestionPost }
 import ./reply_views { ReplyCard, ReplyForm }
@@ -10,6 +12,7 @@ import ./solved { SolvedForm }
 view ThreadScreen(id: Int, q: Text = "") at "/threads/{id}" in Shell {
   live question = await Server.threads.question(id)
   live all_replies = await Server.replies.list(id)
+  live attached = await Server.titles.attached(id)
 
   <title>{@question.outline.title}</title>
   <div class="thread">
@@ -25,6 +28,7 @@ view ThreadScreen(id: Int, q: Text = "") at "/threads/{id}" in Shell {
     </article>
     <aside class="stack">
       <SolvedForm thread_id={id} question={q}/>
+      <ExtraTitles attached={@attached} may_moderate={@question.may_moderate}/>
     </aside>
   </div>
 }

@@ -1,0 +1,43 @@
+// The other ways in which a thread has been asked.
+import icons { Icon }
+import widgets/dialog
+import ../../src/review
+import ../../src/titles { Attached }
+
+pub view ExtraTitles(attached: [Attached], may_moderate: Bool) {
+  <div class="stack">
+    <h2>"Also asked as"</h2>
+    if attached.is_empty() {
+      <p class="muted">"No other wordings have been attached yet."</p>
+    }
+    <ul class="bubbles extra-titles" tabindex="-1">
+      for title in attached {
+        <li>
+          <span>{title.text}</span>
+          if may_moderate { <DetachButton title={title}/> }
+        </li>
+      }
+    </ul>
+  </div>
+}
+
+view DetachButton(title: Attached) {
+  <button
+    class="ghost icon small"
+    aria-label="Take off {title.text}"
+    data-tip="Take off"
+    on.click={
+      detail = "The search will no longer use “{title.text}”."
+      if await dialog.confirm(
+        "Take this title off?",
+        detail,
+        accept: "Take off",
+        is_destructive: true,
+      ) {
+        await Server.review.detach(title.id)
+      }
+    }
+  >
+    <Icon name={icons.x}/>
+  </button>
+}
