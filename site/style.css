@@ -82,3 +82,6 @@ aside h2 { font-size: 1.05rem }
 .queues .end { --gap: .25rem }
 .leads-to { display: flex; gap: .5rem; color: var(--muted-foreground) }
 .leads-to svg { flex: none; margin-top: .15rem }
+.picker { width: 38rem }
+.picker .card { --gap: .4rem; padding: .75rem 1rem }
+.option-title { flex: 1 }

@@ -35,6 +35,8 @@ table refusal(action: Action, is_author: Bool, is_moderator: Bool) -> Str? {
 // Deleting a thread is a bigger thing once more than its question would go.
 pub fn deletion_of(db: State, thread_id: Int) -> Action {
   is_bare = db.replies.count_under(thread_id) == 0
+    and not db.duplicates.has(thread_id)
+    and db.duplicates.count_by(it => it.main, thread_id) == 0
     and db.extra_titles.count_by(it => it.thread, thread_id) == 0
   if is_bare { :delete } else { :delete_discussion }
 }

@@ -3,6 +3,7 @@ import server/access_test { Customer }
 import server/scenarios { TestClient, anonymous }
 import server/two_worlds
 import ./account { joined, signed_in }
+import ./duplicates { merges }
 import ./main { play }
 import ./people { invited }
 import ./replies { replies_to }
@@ -74,7 +75,9 @@ fn set_up_users(name: Str) -> Customer {
   Customer {
     people: [user],
     staff: [copy admin, copy clerk],  // They may see every user's data.
-    staff_only: ["/_calls/people/*", "/_calls/threads/reword", "/_calls/review/*"],
+    staff_only: [
+      "/_calls/people/*", "/_calls/threads/reword", "/_calls/review/*", "/_calls/duplicates/*",
+    ],
     refused: [(signed_out, "/_calls/account/my_name"), (clerk, only_for_admins)],
     leavers: [(leaver, admin.new_call(Server.people.set_disabled(leaver_id, true)))],
   }
@@ -85,5 +88,6 @@ fn show_calls(user: TestClient, admin: TestClient, name: Str) {
   id = asks(user, "Printer of {name}")
   reply = replies_to(user, id, "Kick it.")
   _ = user.send(Server.replies.update(id, reply.id, Edit.of(reply.text, "Pat it.")))
+  merges(admin, asks(user, "Copier of {name}"), id)
   admin.send(Server.review.reconsider(teaches(user, admin, id, "No ink for {name}")))
 }

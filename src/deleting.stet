@@ -1,4 +1,4 @@
-// Deleting a thread, with all that belongs to it.
+// Deleting a thread, with all that belongs to it. Its duplicates become threads of their own again.
 import calls { Seen }
 import server/backend { Tx }
 import ./access
@@ -13,6 +13,8 @@ export mutation delete_thread(edit db: State, edit tx: Tx, seen: Seen<Outline>) 
 
   db.threads.remove(id)
   for key in db.replies.all().under(id).keys() { db.replies.remove(key) }
+  db.duplicates.remove(id)
+  for key in db.duplicates.all_with_key(it => it.main, id).keys() { db.duplicates.remove(key) }
   for key in db.extra_titles.all_with_key(it => it.thread, id).keys() {
     db.extra_titles.remove(key)
   }

@@ -16,6 +16,11 @@ pub fn answers_are_replies(before: State, after: State) -> Bool {
 pub fn new_rows_have_threads(before: State, after: State) -> Bool {
   threads = after.threads
   after.replies.all_changes(before.replies, (key, _, reply) => reply is none or threads.has(key.0))
+    and after.duplicates.all_changes(
+      before.duplicates,
+      (id, _, row) => row is not some(duplicate)
+        or (threads.has(id) and threads.has(duplicate.main_id)),
+    )
     and after.extra_titles.all_new_values(
       before.extra_titles,
       it => it.thread_id,
@@ -32,6 +37,16 @@ pub fn nothing_outlives_its_thread(before: State, after: State) -> Bool {
 
 fn is_unused(db: State, thread_id: Int) -> Bool {
   db.replies.count_under(thread_id) == 0
+    and not db.duplicates.has(thread_id)
+    and db.duplicates.count_by(it => it.main, thread_id) == 0
     and db.extra_titles.count_by(it => it.thread, thread_id) == 0
     and db.wordings.count_by(it => it.thread, thread_id) == 0
+}
+
+pub fn has_no_chains(before: State, after: State) -> Bool {
+  duplicates = after.duplicates
+  duplicates.all_changes(before.duplicates, (id, _, row) => {
+    duplicate = row else return true
+    not duplicates.has(duplicate.main_id) and duplicates.count_by(it => it.main, id) == 0
+  })
 }

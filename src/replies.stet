@@ -43,6 +43,10 @@ export query list(user: User, db: State, thread_id: Int) -> List<ListedReply> {
 
 export mutation add(edit db: State, edit tx: Tx, thread_id: Int, text: ReplyText) {
   var thread = access.thread(db, thread_id)
+  if db.duplicates.has(thread_id) {
+    fail calls.invalid("This question has been attached to another thread. Reply there instead.")
+  }
+
   db.last_reply_id += 1
   reply = state.Reply { author_id: tx.user_id, text, posted_at: tx.now }
   db.replies.insert((thread_id, db.last_reply_id), reply)

@@ -27,7 +27,7 @@ pub data ListedProposal {
 pub const most_shown = 20
 
 fn proposal_of(db: State, id: Str, wording: Wording) -> Proposal {
-  thread_id = wording.thread_id
+  thread_id = db.main_of(wording.thread_id)
   Proposal { id, text: wording.text, thread_id, thread_title: access.thread(db, thread_id).title }
 }
 
@@ -64,7 +64,7 @@ export mutation attach(
 ) -> Status {
   thread_id = still_waiting(db, tx, seen).thread_id
   title = ExtraTitle { thread_id, text: threads.searchable(text) }
-  status: Status = if search.has_title_with(db, thread_id, words.of(text)) {
+  status: Status = if search.has_title_with(db, db.main_of(thread_id), words.of(text)) {
     :known
   } else {
     :attached

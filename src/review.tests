@@ -59,7 +59,7 @@ test "two members' equal wordings make one title" with scenarios {
     _ = solves(bo, asks(ann, "Printer"), "nothing is printing")
     _ = teaches(ann, mo, 1, "Nothing prints")
     expect mo.send(Server.review.attach(newest_proposal(mo), "nothing is printing")) is :known
-    expect ann.send(Server.titles.attached(1)).map(it => it.text) == ["Nothing prints"]
+    expect ann.send(Server.titles.attached(1)).wordings.map(it => it.text) == ["Nothing prints"]
   })
 }
 

@@ -13,6 +13,7 @@ import ./wordings
 import ./review
 import ./titles
 import ./backlog
+import ./duplicates
 import ./state { database }
 
 // To keep one user from filling the server, add `calls_per_tenant` (`stet doc OVERLOAD`).
@@ -35,6 +36,7 @@ pub fn add(edit router: backend.Router) {
   review.add_routes(edit router)
   titles.add_routes(edit router)
   backlog.add_routes(edit router)
+  duplicates.add_routes(edit router)
   backend.add_sign_out(edit router, database)
   router.background(() => account_mail.send_codes(database))
   router.background(() => account_mail.send_links(database))

@@ -46,5 +46,7 @@ pub fn leaves_titles_alone(before: State, after: State) -> Bool {
   after.threads.all_changes(before.threads, (_, old_thread, new_thread) => {
     (some(was), some(now)) = (old_thread, new_thread) else return true
     now.title == was.title
-  }) and after.extra_titles.all_changes(before.extra_titles, (_, _, _) => false)
+  })
+    and after.duplicates.all_changes(before.duplicates, (_, _, _) => false)
+    and after.extra_titles.all_changes(before.extra_titles, (_, _, _) => false)
 }

@@ -3,7 +3,7 @@
 import server/private_rows { Private }
 import server/saved_state
 import ./roles { Role }
-import ./state { ExtraTitle, Reply, Thread, Wording }
+import ./state { Duplicate, ExtraTitle, Reply, Thread, Wording }
 
 fn thread_by(author_id: Str) -> Thread {
   start = Moment.epoch()
@@ -81,6 +81,7 @@ test "only a moderator changes which titles lead to a thread" {
   expect who_may(db => db.threads.put(1, Thread { ..thread_by("ann"), title: "New" })) == "mo"
   expect who_may(db => db.extra_titles.put("new", ExtraTitle { thread_id: 1, text: "New" })) == "mo"
   expect who_may(db => db.extra_titles.remove("attached")) == "mo"
+  expect who_may(db => db.duplicates.put(2, Duplicate { main_id: 1 })) == "mo"
 }
 
 test "nothing points at a thread that's gone" {
@@ -91,4 +92,12 @@ test "nothing points at a thread that's gone" {
 
 test "only its sender or a moderator changes a wording" {
   expect who_may(db => db.wordings.remove("sent")) == "bo mo"
+}
+
+test "a duplicate leads straight to a main thread that exists" {
+  expect who_may(db => db.duplicates.put(2, Duplicate { main_id: each(2, 9) })) == ""
+  expect who_may(db => {
+    db.duplicates.put(2, Duplicate { main_id: 1 })
+    db.duplicates.put(3, Duplicate { main_id: 2 })
+  }) == ""
 }

@@ -54,7 +54,7 @@ fn matching_titles(db: State, asked: [Text]) -> List<Match> {
 
   var matches = List<Match>()
   for (thread_id, title) in titles {
-    matches.push(ranking.compare(asked, thread_id, title, words.of(title)))
+    matches.push(ranking.compare(asked, db.main_of(thread_id), title, words.of(title)))
   }
 
   matches

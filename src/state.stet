@@ -89,6 +89,15 @@ pub TitleIndexes is store.Indexes<Text, ExtraTitle> {
   }
 }
 
+// A thread that a moderator has attached to another. Its titles lead to that one.
+pub data Duplicate { main_id: Int }
+
+pub data DuplicateIndexes { main: store.Index<Int> }
+
+pub DuplicateIndexes is store.Indexes<Int, Duplicate> {
+  fn add_keys(edit self, _id: Int, duplicate: Duplicate) { @main.add(duplicate.main_id) }
+}
+
 pub type State {
   // By user id. Show these to others, and not email addresses.
   pub names: store.Table<Text, UserName> = store.Table(),
@@ -96,6 +105,7 @@ pub type State {
   pub replies: store.Table<(Int, Int), Reply> = store.Table(),  // by thread and id
   pub wordings: store.Table<Text, Private<Wording>, store.InMemory, WordingIndexes> = store.Table(),
   pub extra_titles: store.Table<Text, ExtraTitle, store.InMemory, TitleIndexes> = store.Table(),
+  pub duplicates: store.Table<Int, Duplicate, store.InMemory, DuplicateIndexes> = store.Table(),
 
   // An id is never used again, so an old link can't lead to a different post.
   pub last_thread_id: Int = 0,
@@ -103,6 +113,11 @@ pub type State {
 }
 
 pub State is store.Tables
+
+// The thread that this one's titles lead to, which is itself unless it's a duplicate.
+pub fn State.main_of(self, thread_id: Int) -> Int {
+  @duplicates.get(thread_id)?.main_id else thread_id
+}
 
 pub const database = saved_state.Database<State>.new()
 
@@ -132,6 +147,7 @@ pub State is saved_state.Stored {
       replies: _,
       wordings,
       extra_titles: _,
+      duplicates: _,
       last_thread_id: _,
       last_reply_id: _,
     } = after
@@ -192,6 +208,11 @@ pub State is saved_state.Stored {
     checks.guard_rule(
       "a deleted thread leaves nothing behind",
       invariants.nothing_outlives_its_thread(before, after),
+    )
+
+    checks.guard_rule(
+      "a main thread isn't itself a duplicate",
+      invariants.has_no_chains(before, after),
     )
 
     kept_answers = checks.keeps_rule(

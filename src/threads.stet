@@ -10,6 +10,8 @@ import ./words
 pub type Title = state.Title
 pub type Details = state.Details
 
+pub data Link { key id: Int, title: Text }
+
 pub data Summary {
   key id: Int,
   title: Text,
@@ -17,6 +19,7 @@ pub data Summary {
   active_at: Moment,
   reply_count: Int,
   is_answered: Bool,
+  is_duplicate: Bool,
 }
 
 pub type Filter = everything | unanswered | mine
@@ -32,12 +35,15 @@ pub data Question {
   details: Details,
   author: Text,
   asked_at: Moment,
+  duplicate_of: Link?,
   may_edit: Bool,
   may_delete: Bool,
   may_moderate: Bool,
 }
 
 const page_size = 20
+
+pub fn link(db: State, id: Int) -> Link { Link { id, title: access.thread(db, id).title } }
 
 pub fn summary(db: State, id: Int, thread: Thread) -> Summary {
   Summary {
@@ -47,6 +53,7 @@ pub fn summary(db: State, id: Int, thread: Thread) -> Summary {
     active_at: thread.active_at,
     reply_count: db.replies.count_under(id),
     is_answered: thread.answer_id is not none,
+    is_duplicate: db.duplicates.has(id),
   }
 }
 
@@ -59,7 +66,8 @@ export query list(user: User, db: State, filter: Filter, cursor: Text) -> Thread
   match filter {
     :everything => page_of(db, db.threads.all_by(it => it.activity), cursor)
     :unanswered => page_of(db, db.threads.all_by(it => it.unanswered), cursor)
-    :mine => page_of(db, db.threads.all_with_key(it => it.author, user.id), cursor)
+    :mine =>
+      page_of(db, db.threads.all_with_key(it => it.author, user.id), cursor, with_duplicates: true)
   }
 }
 
@@ -67,8 +75,12 @@ fn page_of<K: store.SavedKey>(
   db: State,
   take walk: store.Iter<Int, Thread, store.InMemory, store.ByIndex<K>>,
   cursor: Str,
+  with_duplicates: Bool = false,
 ) -> ThreadPage {
-  page = walk.reversed().page(cursor, page_size, (id, thread) => summary(db, id, thread))
+  page = walk.reversed().page(cursor, page_size, (id, thread) => {
+    if with_duplicates or not db.duplicates.has(id) { some(summary(db, id, thread)) } else { none }
+  })
+
   ThreadPage { threads: page.items, next: page.next }
 }
 
@@ -79,6 +91,7 @@ export query question(user: User, db: State, id: Int) -> Question {
     details: thread.details,
     author: account.name_of(db, thread.author_id),
     asked_at: thread.asked_at,
+    duplicate_of: db.duplicates.get(id).map(it => link(db, it.main_id)),
     may_edit: viewer.may(:edit_text, thread.author_id),
     may_delete: viewer.may(access.deletion_of(db, id), thread.author_id),
     may_moderate: viewer.is_moderator,

@@ -29,8 +29,9 @@ export mutation solved(edit db: State, edit tx: Tx, thread_id: Int, text: Title)
     )
   }
 
-  status: Status = if search.has_title_with(db, thread_id, asked) { :known } else { :waiting }
-  place = search.place_in(search.listed(db, asked), thread_id)
+  main_id = db.main_of(thread_id)
+  status: Status = if search.has_title_with(db, main_id, asked) { :known } else { :waiting }
+  place = search.place_in(search.listed(db, asked), main_id)
   wording = Wording { thread_id, text: tidy, sent_at: tx.now, place, status }
   db.wordings.insert(tx.new_id(), Private(tx.user_id, wording))
   status

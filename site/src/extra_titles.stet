@@ -2,16 +2,19 @@
 import icons { Icon }
 import widgets/dialog
 import ../../src/review
-import ../../src/titles { Attached }
+import ../../src/titles { Attached, Titles }
 
-pub view ExtraTitles(attached: [Attached], may_moderate: Bool) {
+pub view ExtraTitles(attached: Titles, may_moderate: Bool) {
   <div class="stack">
     <h2>"Also asked as"</h2>
-    if attached.is_empty() {
+    if attached.duplicates.is_empty() and attached.wordings.is_empty() {
       <p class="muted">"No other wordings have been attached yet."</p>
     }
     <ul class="bubbles extra-titles" tabindex="-1">
-      for title in attached {
+      for duplicate in attached.duplicates {
+        <li><a href="/threads/{duplicate.id}">{duplicate.title}</a></li>
+      }
+      for title in attached.wordings {
         <li>
           <span>{title.text}</span>
           if may_moderate { <DetachButton title={title}/> }

@@ -68,7 +68,11 @@ view ThreadRow(thread: Summary) {
 }
 
 pub view Progress(thread: Summary) {
-  if thread.is_answered { <span class="badge success">"Answered"</span> }
+  if thread.is_duplicate {
+    <span class="badge primary">"Asked before"</span>
+  } else if thread.is_answered {
+    <span class="badge success">"Answered"</span>
+  }
   <small class="muted reply-count">
     if thread.reply_count == 0 {
       "No replies"

@@ -1,0 +1,38 @@
+// Moderators attach a duplicate question to its main thread. Nothing is copied or moved: the
+// duplicate's titles just lead to the main thread until it's reopened.
+import calls { Seen }
+import server/backend { Staff }
+import ./access
+import ./state { Duplicate, State }
+import ./threads { Link }
+
+export mutation attach(_staff: Staff, edit db: State, duplicate: Seen<Link>, main_id: Int) {
+  id = duplicate.value.id
+  duplicate.check_unchanged(threads.link(db, id))
+  check_pair(db, id, main_id)
+
+  // The duplicate's own duplicates go with it, so that there's never a chain to follow.
+  for other_id in db.duplicates.all_with_key(it => it.main, id).keys() {
+    db.duplicates.put(other_id, Duplicate { main_id })
+  }
+
+  db.duplicates.put(id, Duplicate { main_id })
+}
+
+export mutation reopen(_staff: Staff, edit db: State, id: Int) { db.duplicates.remove(id) }
+
+// Refuses unless the thread `id` could become a duplicate of `main_id`.
+pub fn check_pair(db: State, id: Int, main_id: Int) {
+  _ = (access.thread(db, id), access.thread(db, main_id))
+  if id == main_id {
+    fail calls.invalid("A thread can't be a duplicate of itself.")
+  }
+
+  if db.duplicates.has(id) {
+    fail calls.invalid("That question has already been attached to another thread.")
+  }
+
+  if db.duplicates.has(main_id) {
+    fail calls.invalid("The thread that you chose is itself a duplicate. Choose its main thread.")
+  }
+}
