@@ -13,6 +13,8 @@ export mutation delete_thread(edit db: State, edit tx: Tx, seen: Seen<Outline>) 
 
   db.threads.remove(id)
   for key in db.replies.all().under(id).keys() { db.replies.remove(key) }
+  for key in db.flags.all().under(id).keys() { db.flags.remove(key) }
+  for key in db.flags.all_with_key(it => it.main, id).keys() { db.flags.remove(key) }
   db.duplicates.remove(id)
   for key in db.duplicates.all_with_key(it => it.main, id).keys() { db.duplicates.remove(key) }
   for key in db.extra_titles.all_with_key(it => it.thread, id).keys() {

@@ -3,6 +3,7 @@
 import calls { Seen }
 import server/backend { Staff }
 import ./access
+import ./flags
 import ./state { Duplicate, State }
 import ./threads { Link }
 
@@ -17,6 +18,7 @@ export mutation attach(_staff: Staff, edit db: State, duplicate: Seen<Link>, mai
   }
 
   db.duplicates.put(id, Duplicate { main_id })
+  flags.settle(edit db, id, main_id)
 }
 
 export mutation reopen(_staff: Staff, edit db: State, id: Int) { db.duplicates.remove(id) }

@@ -16,6 +16,10 @@ pub fn answers_are_replies(before: State, after: State) -> Bool {
 pub fn new_rows_have_threads(before: State, after: State) -> Bool {
   threads = after.threads
   after.replies.all_changes(before.replies, (key, _, reply) => reply is none or threads.has(key.0))
+    and after.flags.all_changes(
+      before.flags,
+      (key, _, row) => row is not some(flag) or (threads.has(key.0) and threads.has(flag.main_id)),
+    )
     and after.duplicates.all_changes(
       before.duplicates,
       (id, _, row) => row is not some(duplicate)
@@ -37,6 +41,8 @@ pub fn nothing_outlives_its_thread(before: State, after: State) -> Bool {
 
 fn is_unused(db: State, thread_id: Int) -> Bool {
   db.replies.count_under(thread_id) == 0
+    and db.flags.count_under(thread_id) == 0
+    and db.flags.count_by(it => it.main, thread_id) == 0
     and not db.duplicates.has(thread_id)
     and db.duplicates.count_by(it => it.main, thread_id) == 0
     and db.extra_titles.count_by(it => it.thread, thread_id) == 0

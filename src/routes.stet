@@ -14,6 +14,7 @@ import ./review
 import ./titles
 import ./backlog
 import ./duplicates
+import ./flags
 import ./state { database }
 
 // To keep one user from filling the server, add `calls_per_tenant` (`stet doc OVERLOAD`).
@@ -37,6 +38,7 @@ pub fn add(edit router: backend.Router) {
   titles.add_routes(edit router)
   backlog.add_routes(edit router)
   duplicates.add_routes(edit router)
+  flags.add_routes(edit router)
   backend.add_sign_out(edit router, database)
   router.background(() => account_mail.send_codes(database))
   router.background(() => account_mail.send_links(database))

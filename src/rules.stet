@@ -4,6 +4,7 @@ import ./state { State }
 pub fn posts_only_as(user_id: Str, before: State, after: State) -> Bool {
   after.threads.all_new_values(before.threads, thread => thread.author_id, id => id == user_id)
     and after.replies.all_new_values(before.replies, reply => reply.author_id, id => id == user_id)
+    and after.flags.all_changes(before.flags, (key, _, flag) => flag is none or key.1 == user_id)
     and after.wordings.all_new_values(before.wordings, stored => stored.owner, id => id == user_id)
 }
 

@@ -3,7 +3,7 @@
 import server/private_rows { Private }
 import server/saved_state
 import ./roles { Role }
-import ./state { Duplicate, ExtraTitle, Reply, Thread, Wording }
+import ./state { Duplicate, ExtraTitle, Flag, Reply, Thread, Wording }
 
 fn thread_by(author_id: Str) -> Thread {
   start = Moment.epoch()
@@ -58,6 +58,7 @@ test "nobody posts in someone else's name" {
   expect who_may(db => db.threads.put(9, thread_by("ann"))) == "ann"
   expect who_may(db => db.replies.put((1, 9), reply_by("bo"))) == "bo"
   expect who_may(db => db.wordings.put("new", wording_by("bo"))) == "bo"
+  expect who_may(db => db.flags.put((2, "bo"), Flag { main_id: 1 })) == "bo"
 }
 
 test "only the asker or a moderator chooses the answer, which is one of the thread's replies" {

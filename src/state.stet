@@ -98,6 +98,15 @@ pub DuplicateIndexes is store.Indexes<Int, Duplicate> {
   fn add_keys(edit self, _id: Int, duplicate: Duplicate) { @main.add(duplicate.main_id) }
 }
 
+// A member's suggestion that a thread is a duplicate. Its key is that thread's id and theirs.
+pub data Flag { main_id: Int }
+
+pub data FlagIndexes { main: store.Index<Int> }
+
+pub FlagIndexes is store.Indexes<(Int, Text), Flag> {
+  fn add_keys(edit self, _key: (Int, Text), flag: Flag) { @main.add(flag.main_id) }
+}
+
 pub type State {
   // By user id. Show these to others, and not email addresses.
   pub names: store.Table<Text, UserName> = store.Table(),
@@ -106,6 +115,7 @@ pub type State {
   pub wordings: store.Table<Text, Private<Wording>, store.InMemory, WordingIndexes> = store.Table(),
   pub extra_titles: store.Table<Text, ExtraTitle, store.InMemory, TitleIndexes> = store.Table(),
   pub duplicates: store.Table<Int, Duplicate, store.InMemory, DuplicateIndexes> = store.Table(),
+  pub flags: store.Table<(Int, Text), Flag, store.InMemory, FlagIndexes> = store.Table(),
 
   // An id is never used again, so an old link can't lead to a different post.
   pub last_thread_id: Int = 0,
@@ -148,6 +158,7 @@ pub State is saved_state.Stored {
       wordings,
       extra_titles: _,
       duplicates: _,
+      flags: _,
       last_thread_id: _,
       last_reply_id: _,
     } = after

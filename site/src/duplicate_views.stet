@@ -33,7 +33,7 @@ pub view AttachButton(thread: Link) {
   }
 }
 
-view MainPicker(thread: Link, verb: Str, on.choose: Int, on.close) {
+pub view MainPicker(thread: Link, verb: Str, on.choose: Int, on.close) {
   var typed = thread.title
   var chosen: Summary? = none
   live latest = Server.search.find(@typed)

@@ -30,7 +30,7 @@ pub view Shell(children: view()) in Layout {
   live name = await Server.account.my_name()
   live is_moderator = await Server.account.is_moderator()
   live waiting = await Server.backlog.count()
-  live to_review = @waiting.wordings
+  live to_review = @waiting.wordings + @waiting.flags
 
   task live { await Server.follow_changes() }
 

@@ -1,11 +1,14 @@
 // The moderators' queue.
 import ../../src/backlog
+import ../../src/flags
 import ../../src/review
+import ./flag_views { FlagCard }
 import ./layout { Shell }
 import ./proposal_card { ProposalCard }
 
 view ReviewScreen() at "/review" in Shell {
   live proposals = await Server.review.waiting()
+  live pairs = await Server.flags.waiting()
   live waiting = await Server.backlog.count()
 
   <title>"Review"</title>
@@ -18,6 +21,12 @@ view ReviewScreen() at "/review" in Shell {
       <h2>"Wordings that a thread solved"</h2>
       <Queue shown={@proposals.size} total={@waiting.wordings} empty="No wordings are waiting.">
         for listed in @proposals key listed.proposal.id { <ProposalCard listed={listed}/> }
+      </Queue>
+    </section>
+    <section id="flags">
+      <h2>"Questions flagged as duplicates"</h2>
+      <Queue shown={@pairs.size} total={@waiting.flags} empty="No questions are flagged.">
+        for pair in @pairs key "{pair.duplicate.id}-{pair.main.id}" { <FlagCard pair={pair}/> }
       </Queue>
     </section>
   </div>

@@ -1,9 +1,11 @@
 // One thread.
+import ../../src/flags
 import ../../src/replies
 import ../../src/threads { Link }
 import ../../src/titles
 import ./duplicate_views { AttachButton, DuplicateNotice }
 import ./extra_titles { ExtraTitles }
+import ./flag_views { FlagButton }
 import ./layout { Shell }
 import ./question_views { QuestionPost }
 import ./reply_views { ReplyCard, ReplyForm }
@@ -14,6 +16,7 @@ view ThreadScreen(id: Int, q: Text = "") at "/threads/{id}" in Shell {
   live question = await Server.threads.question(id)
   live all_replies = await Server.replies.list(id)
   live attached = await Server.titles.attached(id)
+  live flagged = await Server.flags.mine(id)
   live link = Link { id, title: @question.outline.title }
 
   <title>{@question.outline.title}</title>
@@ -35,7 +38,11 @@ view ThreadScreen(id: Int, q: Text = "") at "/threads/{id}" in Shell {
       <SolvedForm thread_id={id} question={q}/>
       <ExtraTitles attached={@attached} may_moderate={@question.may_moderate}/>
       if @question.duplicate_of is none {
-        if @question.may_moderate { <AttachButton key={id} thread={@link}/> }
+        if @question.may_moderate {
+          <AttachButton key={id} thread={@link}/>
+        } else {
+          <FlagButton key={id} thread={@link} flagged={@flagged}/>
+        }
       }
     </aside>
   </div>

@@ -1,0 +1,59 @@
+import test_tabs { css }
+import server/scenarios
+import ./account { joined, signed_in }
+import ./deleting { deletes }
+import ./duplicates { merges }
+import ./main { play }
+import ./search { finds }
+import ./threads { asks }
+
+test "flags change nothing until a moderator attaches the duplicate" with scenarios, test_tabs {
+  play(() => {
+    (ann, bo) = (joined("ann"), joined("bo"))
+    (sleep, lid) = (asks(ann, "Laptop won't wake"), asks(ann, "Black screen"))
+    tab = bo.open_tab("/threads/{lid}")
+    tab.click("Flag as a duplicate")
+    tab.type("Find the main thread", "laptop")
+    tab.click(css("[role=option]"))
+    tab.click("Tell the moderators")
+    expect tab.texts(css(".own-flag a")) == ["Laptop won't wake"]
+    ann.send(Server.flags.raise(lid, sleep))
+    expect finds(ann, "black screen") == [(lid, 2)]
+
+    office = signed_in("admin").open_tab("/review")
+    expect office.texts(css("nav .badge")) == ["1"] and office.is_visible("Flagged by ann, bo")
+    office.click("Attach Black screen")
+    expect finds(ann, "black screen") == [(sleep, 2)] and office.count(css("#flags li")) == 0
+  })
+}
+
+test "a flag goes once there's nothing left to decide" with scenarios {
+  play(() => {
+    (ann, mo) = (joined("ann"), signed_in("admin"))
+    (one, two) = (asks(ann, "One"), asks(ann, "Two"))
+    bo = joined("bo")
+    bo.send(Server.flags.raise(two, one))
+    match each(0..5) {
+      0 => bo.send(Server.flags.take_back(two))
+      1 => mo.send(Server.flags.dismiss(two, one))
+      2 => merges(mo, one, two)
+      3 => deletes(ann, one)
+      else => deletes(ann, two)
+    }
+
+    expect mo.send(Server.flags.waiting()).is_empty()
+  })
+}
+
+test "dismissing one pair leaves the thread's other flags" with scenarios, test_tabs {
+  play(() => {
+    (ann, bo) = (joined("ann"), joined("bo"))
+    (one, two, three) = (asks(ann, "One"), asks(ann, "Two"), asks(ann, "Three"))
+    ann.send(Server.flags.raise(three, one))
+    bo.send(Server.flags.raise(three, two))
+    expect bo.send(Server.flags.dismiss(three, one)) fails e and e.kind is :forbidden
+    office = signed_in("admin").open_tab("/review")
+    office.click("Keep Three apart from One")
+    expect office.texts(css("#flags a")) == ["Three", "Two"]
+  })
+}
