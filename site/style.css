@@ -85,3 +85,6 @@ aside h2 { font-size: 1.05rem }
 .picker { width: 38rem }
 .picker .card { --gap: .4rem; padding: .75rem 1rem }
 .option-title { flex: 1 }
+.miss-bar { display: inline-flex; gap: .5rem; align-items: center }
+.miss-bar meter { width: 5rem }
+.miss-bar strong { min-width: 2ch }

@@ -79,8 +79,8 @@ fn set_up_users(name: Str) -> Customer {
     people: [user],
     staff: [copy admin, copy clerk],  // They may see every user's data.
     staff_only: [
-      "/_calls/people/*", "/_calls/threads/reword", "/_calls/review/*", "/_calls/flags/waiting",
-      "/_calls/flags/dismiss", "/_calls/duplicates/*",
+      "/_calls/people/*", "/_calls/threads/reword", "/_calls/review/*", "/_calls/misses/*",
+      "/_calls/flags/waiting", "/_calls/flags/dismiss", "/_calls/duplicates/*",
     ],
     refused: [(signed_out, "/_calls/account/my_name"), (clerk, only_for_admins)],
     leavers: [(leaver, admin.new_call(Server.people.set_disabled(leaver_id, true)))],

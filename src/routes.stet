@@ -15,6 +15,7 @@ import ./titles
 import ./backlog
 import ./duplicates
 import ./flags
+import ./misses
 import ./state { database }
 
 // To keep one user from filling the server, add `calls_per_tenant` (`stet doc OVERLOAD`).
@@ -39,6 +40,7 @@ pub fn add(edit router: backend.Router) {
   backlog.add_routes(edit router)
   duplicates.add_routes(edit router)
   flags.add_routes(edit router)
+  misses.add_routes(edit router)
   backend.add_sign_out(edit router, database)
   router.background(() => account_mail.send_codes(database))
   router.background(() => account_mail.send_links(database))

@@ -11,6 +11,7 @@ import ./people_screen
 import ./reset_screens
 import ./wordings_screen
 import ./review_screen
+import ./misses_screen
 import ./sign_in { Welcome }
 
 // The page's settings, which an ordinary app leaves as they are.

@@ -49,6 +49,9 @@ pub view Shell(children: view()) in Layout {
             "Review"
             if @to_review > 0 { <span class="badge primary">{@to_review}</span> }
           </a>
+          <a href="/hard-to-find" aria-current={current("hard-to-find")}>
+            <Icon name={icons.search_x}/>"Hard to find"
+          </a>
         }
       </nav>
       <div class="row"><AccountMenu name={@name} is_moderator={@is_moderator}/></div>
