@@ -13,6 +13,7 @@
 
 main { overflow-wrap: anywhere }
 .shell > main { width: 100%; max-width: 68rem }
+.shell > header nav .badge { background: var(--primary); color: var(--primary-foreground) }
 .brand { font-family: var(--font-heading) }
 .own-name { max-width: 10rem; overflow: hidden; text-overflow: ellipsis; white-space: nowrap }
 .lead { font-size: 1.1rem; color: var(--muted-foreground) }
@@ -43,9 +44,14 @@ fieldset[name=code] { display: contents }
 .post-actions { --gap: .25rem; margin-inline-start: -.5rem }
 .post-actions:not(:has(*)) { display: none }
 .post-actions button { color: var(--muted-foreground) }
-.reply-count { min-width: 4.5rem; white-space: nowrap }
+.progress { display: flex; gap: .25rem .75rem; align-items: center }
+@media (width < 40rem) { .progress { flex-direction: column; align-items: end } }
+.reply-count { text-align: end; min-width: 4.5rem; white-space: nowrap }
 .thread { display: grid; gap: 2rem 3rem; align-items: start }
 .thread > * { min-width: 0 }
+.thread form { max-width: none }
+:is(.thread, .cards) p { margin: 0 }
+:is(.thread, .ask) footer { margin: 0; padding: 0; border: 0 }
 .answer { border-color: var(--success) }
 @media (width > 56rem) { .thread { grid-template-columns: 1fr 20rem } }
 textarea { min-height: 6rem }
@@ -53,11 +59,11 @@ textarea { min-height: 6rem }
 /* Asking */
 .ask { --gap: 1.25rem; width: 100%; max-width: 46rem; margin: 1.5rem auto 0 }
 .ask h1 { font-size: clamp(1.8rem, 5vw, 2.5rem) }
-.ask-box { min-height: 3.25rem; font-size: 1.15rem; box-shadow: 0 6px 24px -12px color-mix(in oklab, var(--primary) 55%, transparent) }
-.ask-box input { font-size: inherit }
+.ask-box { width: 100%; max-width: none; min-height: 3.25rem; font-size: 1.15rem; box-shadow: 0 6px 24px -12px color-mix(in oklab, var(--primary) 55%, transparent) }
 .cards { display: grid; gap: .75rem; margin: 0; padding: 0; list-style: none }
 .cards > li { display: grid; gap: .6rem; margin: 0; padding: 1rem 1.25rem }
 .tinted { border-color: transparent; background: var(--tint); box-shadow: none }
+.tinted button:not(.primary) { border: 1px solid var(--border); background: var(--card) }
 .hit-heading { display: flex; gap: 1rem; justify-content: space-between; align-items: baseline }
 .hit h3 { font-size: 1.15rem }
 .badge { flex: none; white-space: nowrap }
@@ -85,6 +91,7 @@ aside h2 { font-size: 1.05rem }
 .picker { width: 38rem }
 .picker .card { --gap: .4rem; padding: .75rem 1rem }
 .option-title { flex: 1 }
-.miss-bar { display: inline-flex; gap: .5rem; align-items: center }
+td .thread-title { display: block; padding-block: .4rem }
+.miss-bar { display: inline-flex; vertical-align: middle; gap: .5rem; align-items: center }
 .miss-bar meter { width: 5rem }
 .miss-bar strong { min-width: 2ch }

@@ -1,5 +1,4 @@
 // The first screen. A member types a question, sees the threads that are like it, and can post it.
-import icons { Icon }
 import router
 import ../../src/search { Results }
 import ../../src/threads
@@ -19,18 +18,16 @@ view AskScreen(edit q: Text = "") at "/" in Shell {
       <h1>"What's going wrong?"</h1>
       <p>"Say it in your own words. Someone may have asked already."</p>
     </hgroup>
-    <div class="input ask-box">
-      <Icon name={icons.search}/>
-      <input
-        type="search"
-        aria-label="Your question"
-        placeholder="Describe the problem in a sentence"
-        maxlength="160"
-        autocomplete="off"
-        autofocus
-        value={edit @q}
-      />
-    </div>
+    <input
+      class="ask-box"
+      type="search"
+      aria-label="Your question"
+      placeholder="Describe the problem in a sentence"
+      maxlength="160"
+      autocomplete="off"
+      autofocus
+      value={edit @q}
+    />
     if @results.question.is_blank() {
       <h2>"Recently active"</h2>
       <ThreadList
@@ -49,7 +46,8 @@ view AskScreen(edit q: Text = "") at "/" in Shell {
 view Matches(results: Results) {
   if not results.hits.is_empty() {
     <p class="muted" role="status">
-      "{results.hits.size.with_noun("thread shares", "threads share")} words with your question."
+      "{results.hits.size.with_noun("thread shares", "threads share")} words with your question. "
+      if results.hits.size > 3 { <a href="#post">"Skip to posting it"</a> }
     </p>
     <ol class="cards">
       for hit in results.hits key hit.thread.id { <HitCard hit={hit} results={results}/> }
@@ -59,6 +57,7 @@ view Matches(results: Results) {
 
 view PostForm(question: Str, has_hits: Bool, edit details: Text) {
   <form
+    id="post"
     class="card tinted"
     on.submit={
       // allow(unchecked-edit): This adds a thread, and its title is what has just been typed.

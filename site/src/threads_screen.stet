@@ -63,7 +63,7 @@ view ThreadRow(thread: Summary) {
       <a class="thread-title" href="/threads/{thread.id}">{thread.title}</a>
       <small>"{thread.author} · " <RelativeTime at={thread.active_at} is_past={true}/></small>
     </div>
-    <Progress thread={thread}/>
+    <span class="progress"><Progress thread={thread}/></span>
   </li>
 }
 
