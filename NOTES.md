@@ -37,3 +37,4 @@ Posts:
 - A duplicate keeps its page and its replies, but takes no new ones. It's listed only on its main thread and for its asker.
 - If a main thread becomes a duplicate, its own duplicates move to the new main thread, and stay there if it's reopened. If it's deleted, they're reopened.
 - Each person counts once toward a thread's misses. A declined wording isn't a miss, and nor is a duplicate that's older than its main thread or has the same asker.
+- After "This solved it", the page offers to send the last few wordings that the member tried as well. It forgets them at a reload.

@@ -73,7 +73,7 @@ mark { padding: 0 .1em; border-radius: .2em; background: var(--highlight); color
 /* Wordings */
 q { font-family: var(--font-heading); font-size: 1.05em; font-style: italic }
 textarea.one-line { min-height: 0; resize: none }
-.thanks { flex-basis: 100% }
+.thanks { --gap: .5rem; flex-basis: 100% }
 aside.stack { --gap: 1.75rem }
 aside.stack > * { --gap: .75rem }
 aside h2 { font-size: 1.05rem }

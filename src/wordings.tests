@@ -1,5 +1,5 @@
 import test_tabs { css }
-import server/scenarios { TestClient }
+import server/scenarios { TestClient, wait }
 import ./account { joined, signed_in }
 import ./deleting { deletes }
 import ./main { play }
@@ -70,5 +70,24 @@ test "only its sender withdraws a wording, and it goes when its thread does" wit
 
     deletes(ann, 1)
     expect bo.send(Server.wordings.mine()).is_empty()
+  })
+}
+
+test "a wording that found nothing is offered afterward, and saved only if the member agrees"
+    with scenarios, test_tabs {
+  play(() => {
+    _ = asks(joined("ann"), "Printer is offline")
+    bo = joined("bo")
+    tab = bo.open_tab("/")
+    for typed in ["salary review", "nothing", "nothing comes out", "printer"] {
+      tab.type("Your question", typed)
+      wait(3s)
+    }
+
+    if each(true, false) { tab.click(css(".hit .thread-title")) }
+    tab.click("This solved it")
+    expect tab.texts(css(".thanks q")) == ["nothing comes out", "salary review"]
+    tab.click("Send nothing comes out too")
+    expect bo.send(Server.wordings.mine()).map(it => it.text) == ["nothing comes out", "printer"]
   })
 }

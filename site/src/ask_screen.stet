@@ -2,6 +2,7 @@
 import router
 import ../../src/search { Results }
 import ../../src/threads
+import ./attempts
 import ./hits { HitCard }
 import ./layout { Shell }
 import ./threads_screen { ThreadList }
@@ -12,6 +13,15 @@ view AskScreen(edit q: Text = "") at "/" in Shell {
 
   // This is kept here, so that it outlasts starting the question over.
   var details = ""
+
+  // A wording has been tried once its asker has paused to look at the results.
+  task note_attempt {
+    run while @results.word_count > 0
+    restart on @q
+
+    await sleep(2s)
+    attempts.remember(@results.question)
+  }
 
   <div class="ask stack">
     <hgroup>
@@ -62,6 +72,7 @@ view PostForm(question: Str, has_hits: Bool, edit details: Text) {
     on.submit={
       // allow(unchecked-edit): This adds a thread, and its title is what has just been typed.
       id = await Server.threads.ask(form)
+      attempts.forget_all()
       router.push("/threads/{id}")
     }
   >

@@ -1,6 +1,10 @@
 // Saying that a thread solved a problem.
+import calls
 import icons { Icon }
+import widgets/toasts
 import ../../src/wordings { Status }
+import ../../src/threads { Title }
+import ./attempts
 
 table thanks(status: Status) -> Str {
   :waiting            => "Glad it helped. A moderator will look at your wording, so that others can find this too."
@@ -8,23 +12,23 @@ table thanks(status: Status) -> Str {
   :declined           => "Glad it helped. A moderator has already looked at this wording."
 }
 
+fn send(thread_id: Int, wording: Text) -> Status {
+  title = Title.of(wording) else fail calls.invalid("Describe the problem in up to 160 characters.")
+  status = await Server.wordings.solved(thread_id, title)
+  attempts.forget(wording)
+  status
+}
+
 // For a search result. Give it the wording as its key, so that it starts over with a new one.
 pub view SolvedButton(thread_id: Int, wording: Str) {
   var status: Status? = none
 
   if @status is some(status) {
-    <p class="success thanks" role="status">{thanks(status)}</p>
+    <Thanks thread_id={thread_id} status={status}/>
   } else {
-    <form
-      class="end"
-      on.submit={
-        // allow(unchecked-edit): This adds a wording, which is what has just been typed.
-        @status = await Server.wordings.solved(thread_id, form)
-      }
-    >
-      <input type="hidden" name="text" value={wording}/>
-      <button class="small"><Icon name={icons.check}/>"This solved it"</button>
-    </form>
+    <button class="small end" on.click={@status = await send(thread_id, wording)}>
+      <Icon name={icons.check}/>"This solved it"
+    </button>
   }
 }
 
@@ -33,7 +37,7 @@ pub view SolvedForm(thread_id: Int, question: Str) {
   var text = Text(question)
   var status: Status? = none
 
-  <form class="card tinted" on.submit={@status = await Server.wordings.solved(thread_id, form)}>
+  <form class="card tinted" on.submit={@status = await send(thread_id, @text)}>
     <h2>"Did this solve your problem?"</h2>
     <div>
       <label>
@@ -49,7 +53,7 @@ pub view SolvedForm(thread_id: Int, question: Str) {
       </label>
     </div>
     if @status is some(status) {
-      <p class="success" role="status">{thanks(status)}</p>
+      <Thanks thread_id={thread_id} status={status}/>
     } else {
       <button><Icon name={icons.check}/>"This solved it"</button>
       <small class="muted">
@@ -57,4 +61,26 @@ pub view SolvedForm(thread_id: Int, question: Str) {
       </small>
     }
   </form>
+}
+
+view Thanks(thread_id: Int, status: Status) {
+  <div class="stack thanks" tabindex="-1">
+    <p class="success" role="status">{thanks(status)}</p>
+    if not attempts.tried.is_empty() { <p>"Were your earlier tries about this too?"</p> }
+    for wording in attempts.tried {
+      <div class="row">
+        <q>{wording}</q>
+        <button
+          class="small"
+          aria-label="Send {wording} too"
+          on.click={
+            _ = await send(thread_id, wording)
+            toasts.show("Sent “{wording}” too.", kind: :success)
+          }
+        >
+          "Send this too"
+        </button>
+      </div>
+    }
+  </div>
 }
