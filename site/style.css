@@ -41,6 +41,7 @@ fieldset[name=code] { display: contents }
 .byline { display: flex; gap: .6rem; align-items: center; color: var(--muted-foreground) }
 .byline strong { color: var(--foreground) }
 .post-text { white-space: pre-wrap; line-height: 1.6 }
+.format-hint { margin-inline-end: auto }
 .post-actions { --gap: .25rem; margin-inline-start: -.5rem }
 .post-actions:not(:has(*)) { display: none }
 .post-actions button { color: var(--muted-foreground) }

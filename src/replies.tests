@@ -99,3 +99,18 @@ test "its author edits a reply and deletes it, which leaves the thread unanswere
     expect ann.send(Server.threads.list(:unanswered, "")).threads.size == 1
   })
 }
+
+test "a reply shows its code and links, and anything else as plain text" with scenarios, test_tabs {
+  play(() => {
+    ann = joined("ann")
+    _ = replies_to(
+      ann,
+      asks(ann, "Printer"),
+      "<b>Run</b>\n```\nlpq\n```\nSee https://a.example/ink.",
+    )
+    tab = ann.open_tab("/threads/1")
+    expect tab.texts(css(".post-text")) == ["<b>Run</b>", "See https://a.example/ink."]
+    expect tab.is_visible("lpq")
+      and tab.attribute(css(".post-text a"), "href") == "https://a.example/ink"
+  })
+}

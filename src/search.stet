@@ -1,5 +1,6 @@
 // Finding the threads that share the most words with a question.
 import server/backend { User }
+import ../share/post_format
 import ./access
 import ./ranking { Match }
 import ./state { State }
@@ -75,7 +76,7 @@ fn hit(db: State, asked: [Text], best: Match) -> Hit {
 const excerpt_bytes = 240
 
 fn excerpt(text: Str) -> Text {
-  line = text.words().list().join(" ")
+  line = post_format.plain(text).words().list().join(" ")
   if line.size <= excerpt_bytes { return line }
   "{line.first_bytes(excerpt_bytes).cut_last(' ').0}…"
 }

@@ -5,6 +5,7 @@ import ../../src/threads
 import ./attempts
 import ./hits { HitCard }
 import ./layout { Shell }
+import ./post { FormatHint }
 import ./threads_screen { ThreadList }
 
 view AskScreen(edit q: Text = "") at "/" in Shell {
@@ -91,6 +92,6 @@ view PostForm(question: Str, has_hits: Bool, edit details: Text) {
         value={edit @details}
       ></textarea>
     </label>
-    <footer><button class="primary">"Post question"</button></footer>
+    <footer><FormatHint/><button class="primary">"Post question"</button></footer>
   </form>
 }

@@ -1,6 +1,8 @@
 // The parts that questions and replies share.
 import avatar { Avatar }
+import extra/code_view
 import widgets/relative_time { RelativeTime }
+import ../../share/post_format
 
 pub view Byline(author: Str, verb: Str, at: Moment) {
   <p class="byline">
@@ -10,7 +12,33 @@ pub view Byline(author: Str, verb: Str, at: Moment) {
 }
 
 pub view PostText(text: Str) {
-  if not text.is_blank() { <p class="post-text">{text.trim()}</p> }
+  for i, block in post_format.blocks(text) key i {
+    match block {
+      :prose(prose) => <Prose text={prose}/>
+      :code(language, source) => <code_view.Code
+        text={source}
+        language={language}
+        line_numbers={false}
+        wrap={true}
+      />
+    }
+  }
+}
+
+view Prose(text: Str) {
+  <p class="post-text">
+    for i, span in post_format.spans(text) key i {
+      if span.is_link and safe_href(span.text) is some(address) {
+        <a href={address} rel="nofollow ugc noreferrer">{span.text}</a>
+      } else {
+        {span.text}
+      }
+    }
+  </p>
+}
+
+pub view FormatHint() {
+  <small class="muted format-hint">"Put code or an error message between lines of ```."</small>
 }
 
 pub view EditorButtons(on.cancel) {

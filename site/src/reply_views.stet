@@ -4,7 +4,7 @@ import editing { Draft }
 import icons { Icon }
 import widgets/dialog
 import ../../src/replies { ListedReply, Reply }
-import ./post { Byline, EditorButtons, PostText }
+import ./post { Byline, EditorButtons, FormatHint, PostText }
 
 pub view ReplyCard(listed: ListedReply) {
   live decision = calls.deciding_on(listed.reply)
@@ -79,6 +79,6 @@ pub view ReplyForm(thread_id: Int) {
     }
   >
     <div><label>"Your reply" <textarea name="text" required></textarea></label></div>
-    <footer><button class="primary">"Post reply"</button></footer>
+    <footer><FormatHint/><button class="primary">"Post reply"</button></footer>
   </form>
 }

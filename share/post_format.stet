@@ -1,0 +1,64 @@
+// A post is plain text, in which lines of ``` mark off code, and web addresses are links.
+
+pub type Block = prose(Text) | code(language: Text, source: Text)
+
+// Code that's never closed runs to the end of the post.
+pub fn blocks(post: Str) -> List<Block> {
+  var found = List<Block>(), lines = List<Text>(), language: Text? = none
+  for line in post.lines() {
+    if line.trim().strip_prefix("```") is some(label) and not label.has('`') {
+      add_block(edit found, language, lines.join("\n"))
+      lines.clear()
+      language = if language is none { Text(label.trim()) } else { none }
+    } else {
+      lines.push(line)
+    }
+  }
+
+  add_block(edit found, language, lines.join("\n"))
+  found
+}
+
+fn add_block(edit found: List<Block>, language: Text?, text: Str) {
+  if text.is_blank() { return }
+  found.push(if language is some(name) { :code(name, text) } else { :prose(text.trim()) })
+}
+
+// The post without its fences.
+pub fn plain(post: Str) -> Text {
+  texts = blocks(post).map(block => match block {
+    :prose(text) | :code(_, text) => copy text
+  })
+
+  texts.join("\n")
+}
+
+pub data Span { text: Text, is_link: Bool = false }
+
+const ends_address = ascii_set(" \t\r\n<>\"")
+const punctuation = ascii_set(".,;:!?')")
+
+pub fn spans(prose: Str) -> List<Span> {
+  var found = List<Span>(), rest = prose
+  while ["https://", "http://"].filter_map(scheme => rest.find_bytes(scheme)).min() is some(start) {
+    address = address_at(rest[start..])
+    found.push(Span { text: rest[..start] })
+    found.push(Span { text: address, is_link: true })
+    rest = rest[start + address.size..]
+  }
+
+  found.push(Span { text: rest })
+  found
+}
+
+// Punctuation at the end of an address belongs to the sentence, unless it closes a bracket that the
+// address opened.
+fn address_at(text: Str) -> Str {
+  var address = text[..text.find_in(ends_address) else text.size]
+  while address.bytes.last() is some(last) and punctuation.has(last) {
+    if last == ')' and address.has('(') { break }
+    address = address[..address.size - 1]
+  }
+
+  address
+}
