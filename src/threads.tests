@@ -74,3 +74,14 @@ test "the asker edits the details, but only a moderator rewords the title"
     expect finds(ann, "printer") == [(1, 1)] and finds(ann, "pritner").is_empty()
   })
 }
+
+test "a member's posts follow a change of name" with scenarios, test_tabs {
+  play(() => {
+    admin = signed_in("admin")
+    id = asks(admin, "Printer")
+    tab = admin.open_tab("/account")
+    tab.type("The name on your posts", "Mo")
+    tab.click("Change name")
+    expect joined("bo").send(Server.threads.question(id)).author == "Mo"
+  })
+}
