@@ -93,6 +93,19 @@ test "of two moderators who decide at once, one wins and the other is told" with
   })
 }
 
+test "a wording is attached once, even if the server crashes or its disk fails" with scenarios {
+  set_time_limit(2m)
+  play(() => {
+    (bo, mo) = (joined("bo"), signed_in("admin"))
+    _ = solves(bo, asks(bo, "Printer"), "No ink")
+    attaching = Server.review.attach(newest_proposal(mo), "No ink")
+    same_call = mo.with_header("idempotency-key", "k1")
+    _ = simulate(() => same_call.post_call(attaching))
+    expect same_call.send(attaching) is :attached
+    expect bo.send(Server.titles.attached(1)).wordings.size == 1 and finds(bo, "ink") == [(1, 1)]
+  })
+}
+
 // ## Through the page
 
 test "a moderator tidies and attaches a wording, and an open search learns it"
