@@ -16,21 +16,24 @@ pub data OwnWording { key id: Text, text: Text, thread_id: Int, thread_title: Te
 // This keeps one member from filling the moderators' queue with a single thread.
 const most_waiting = 5
 
-// Saying the same thing twice saves it once.
+// Saying the same thing twice saves it once, unless the title that made it known has since gone.
 export mutation solved(edit db: State, edit tx: Tx, thread_id: Int, text: Title) -> Status {
   _ = access.thread(db, thread_id)
-  (tidy, asked) = (threads.searchable(text), words.of(text))
-  earlier =
-    access.own_wordings(db, access.writer(tx)).values().filter(it => it.thread_id == thread_id)
-  if earlier.first_where(it => words.of(it.text) == asked) is some(same) { return same.status }
+  (tidy, asked, main_id) = (threads.searchable(text), words.of(text), db.main_of(thread_id))
+  status: Status = if search.has_title_with(db, main_id, asked) { :known } else { :waiting }
+
+  own = access.own_wordings(db, access.writer(tx)).values()
+  earlier = own.filter(it => it.thread_id == thread_id)
+  if earlier.last_where(it => words.of(it.text) == asked) is some(same) {
+    if same.status is not :known or status is :known { return same.status }
+  }
+
   if earlier.count(it => it.status is :waiting) >= most_waiting {
     fail calls.invalid(
       "{most_waiting} of your wordings for this thread are already waiting for a moderator."
     )
   }
 
-  main_id = db.main_of(thread_id)
-  status: Status = if search.has_title_with(db, main_id, asked) { :known } else { :waiting }
   place = search.place_in(search.listed(db, asked), main_id)
   wording = Wording { thread_id, text: tidy, sent_at: tx.now, place, status }
   db.wordings.insert(tx.new_id(), Private(tx.user_id, wording))

@@ -3,6 +3,7 @@ import server/scenarios { TestClient, wait }
 import ./account { joined, signed_in }
 import ./deleting { deletes }
 import ./main { play }
+import ./review { teaches }
 import ./search { finds }
 import ./threads { asks }
 
@@ -89,5 +90,17 @@ test "a wording that found nothing is offered afterward, and saved only if the m
     expect tab.texts(css(".thanks q")) == ["nothing comes out", "salary review"]
     tab.click("Send nothing comes out too")
     expect bo.send(Server.wordings.mine()).map(it => it.text) == ["nothing comes out", "printer"]
+  })
+}
+
+test "a wording that was known can be sent again once its title has been taken off" with scenarios {
+  play(() => {
+    (ann, bo, mo) = (joined("ann"), joined("bo"), signed_in("admin"))
+    title_id = teaches(ann, mo, asks(ann, "Printer"), "No ink")
+    sending = Server.wordings.solved(1, "No ink")
+    expect bo.send(sending) is :known
+    mo.send(Server.review.detach(title_id))
+    for _ in 0..2 { expect bo.send(sending) is :waiting }
+    expect mo.send(Server.review.waiting()).size == 1
   })
 }
