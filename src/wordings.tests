@@ -104,3 +104,14 @@ test "a wording that was known can be sent again once its title has been taken o
     expect mo.send(Server.review.waiting()).size == 1
   })
 }
+
+test "a wording that has just been sent isn't offered as an earlier try" with scenarios, test_tabs {
+  play(() => {
+    _ = asks(joined("ann"), "Printer is offline")
+    tab = joined("bo").open_tab("/")
+    tab.type("Your question", "printer")
+    tab.click("This solved it")
+    wait(5s)
+    expect tab.count(css(".thanks")) == 1 and tab.count(css(".thanks q")) == 0
+  })
+}

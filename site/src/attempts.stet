@@ -3,11 +3,17 @@
 
 pub var tried: List<Text> = []
 
+// A quick member can send a wording before it has been remembered.
+var last_sent = ""
+
 const most_kept = 4
 
-pub fn remember(question: Str) { @tried = with_attempt(@tried, question.trim()) }
+pub fn remember(question: Str) {
+  if question != @last_sent { @tried = with_attempt(@tried, question.trim()) }
+}
 
-pub fn forget(question: Str) {
+pub fn mark_sent(question: Str) {
+  @last_sent = question
   @tried.retain(other => not is_same_attempt(other, question.trim()))
 }
 

@@ -15,7 +15,7 @@ table thanks(status: Status) -> Str {
 fn send(thread_id: Int, wording: Text) -> Status {
   title = Title.of(wording) else fail calls.invalid("Describe the problem in up to 160 characters.")
   status = await Server.wordings.solved(thread_id, title)
-  attempts.forget(wording)
+  attempts.mark_sent(wording)
   status
 }
 
