@@ -16,6 +16,8 @@ main { overflow-wrap: anywhere }
 .shell > header nav .badge { background: var(--primary); color: var(--primary-foreground) }
 .brand { font-family: var(--font-heading) }
 .own-name { max-width: 10rem; overflow: hidden; text-overflow: ellipsis; white-space: nowrap }
+/* On a tablet, a moderator's links need the whole bar. */
+@media (40rem <= width < 68rem) { .brand-name, .own-name { display: none } }
 .lead { font-size: 1.1rem; color: var(--muted-foreground) }
 .short-form { max-width: 28rem }
 
@@ -47,7 +49,8 @@ fieldset[name=code] { display: contents }
 .post-actions button { color: var(--muted-foreground) }
 .progress { display: flex; gap: .25rem .75rem; align-items: center }
 @media (width < 40rem) { .progress { flex-direction: column; align-items: end } }
-.reply-count { text-align: end; min-width: 4.5rem; white-space: nowrap }
+.reply-count { min-width: 4.5rem; white-space: nowrap }
+.progress .reply-count { text-align: end }
 .thread { display: grid; gap: 2rem 3rem; align-items: start }
 .thread > * { min-width: 0 }
 .thread form { max-width: none }
@@ -60,6 +63,7 @@ textarea { min-height: 6rem }
 /* Asking */
 .ask { --gap: 1.25rem; width: 100%; max-width: 46rem; margin: 1.5rem auto 0 }
 .ask h1 { font-size: clamp(1.8rem, 5vw, 2.5rem) }
+.ask > h2 { margin-top: 1rem }
 .ask-box { width: 100%; max-width: none; min-height: 3.25rem; font-size: 1.15rem; box-shadow: 0 6px 24px -12px color-mix(in oklab, var(--primary) 55%, transparent) }
 .cards { display: grid; gap: .75rem; margin: 0; padding: 0; list-style: none }
 .cards > li { display: grid; gap: .6rem; margin: 0; padding: 1rem 1.25rem }
@@ -74,7 +78,7 @@ mark { padding: 0 .1em; border-radius: .2em; background: var(--highlight); color
 /* Wordings */
 q { font-family: var(--font-heading); font-size: 1.05em; font-style: italic }
 textarea.one-line { min-height: 0; resize: none }
-.thanks { --gap: .5rem; flex-basis: 100% }
+.thanks { padding-top: .75rem; border-top: 1px solid var(--border); --gap: .5rem; flex-basis: 100% }
 aside.stack { --gap: 1.75rem }
 aside.stack > * { --gap: .75rem }
 aside h2 { font-size: 1.05rem }

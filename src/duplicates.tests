@@ -95,3 +95,16 @@ test "two moderators can't make two threads duplicates of each other" with scena
     expect finds(moderators[0], "one two").size == 1
   })
 }
+
+test "on a screen that's behind, a duplicate can't be flagged, and its solve goes to the main thread"
+    with scenarios {
+  play(() => {
+    (ann, mo) = (joined("ann"), signed_in("admin"))
+    (one, two, three) = (asks(ann, "One"), asks(ann, "Two"), asks(ann, "Three"))
+    merges(mo, two, one)
+    expect ann.send(Server.flags.raise(two, three)) fails e and e.message.contains("already")
+    expect merges(mo, two, three) fails e and e.message.contains("already")
+    _ = solves(ann, two, "Four")
+    expect newest_proposal(mo).value.thread_id == one
+  })
+}

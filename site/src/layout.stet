@@ -36,7 +36,9 @@ pub view Shell(children: view()) in Layout {
 
   <div class="shell">
     <header>
-      <a class="brand" href="/"><Icon name={icons.messages_square}/>"Every Way of Asking"</a>
+      <a class="brand" href="/" aria-label="Every Way of Asking">
+        <Icon name={icons.messages_square}/><span class="brand-name">"Every Way of Asking"</span>
+      </a>
       <nav>
         <a href="/" aria-current={current("")}><Icon name={icons.search}/>"Ask"</a>
         <a href="/threads" aria-current={current("threads")}><Icon name={icons.list}/>"Threads"</a>

@@ -17,7 +17,8 @@ pub view QuestionPost(question: Question) {
   action delete() {
     skip if running
 
-    detail = "Its replies and extra titles go too. This can't be undone."
+    detail =
+      "Its replies and extra titles go too, and any duplicates are reopened. This can't be undone."
     if await dialog.confirm("Delete this thread?", detail, accept: "Delete", is_destructive: true) {
       await Server.deleting.delete_thread(@decision.seen)
       router.replace("/threads")

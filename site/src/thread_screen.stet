@@ -34,16 +34,16 @@ view ThreadScreen(id: Int, q: Text = "") at "/threads/{id}" in Shell {
       }
       if @question.duplicate_of is none { <ReplyForm thread_id={id}/> }
     </article>
-    <aside class="stack">
-      <SolvedForm thread_id={id} question={q}/>
-      <ExtraTitles attached={@attached} may_moderate={@question.may_moderate}/>
-      if @question.duplicate_of is none {
+    if @question.duplicate_of is none {
+      <aside class="stack">
+        <SolvedForm thread_id={id} question={q}/>
+        <ExtraTitles attached={@attached} may_moderate={@question.may_moderate}/>
         if @question.may_moderate {
           <AttachButton key={id} thread={@link}/>
         } else {
           <FlagButton key={id} thread={@link} flagged={@flagged}/>
         }
-      }
-    </aside>
+      </aside>
+    }
   </div>
 }
