@@ -3,6 +3,7 @@
 ## Open questions
 - **Is a newly posted question searchable before a moderator has seen it?** We say yes, since it's an existing thread. Its title leads only to itself until a moderator attaches it to another thread, and only a moderator can reword it.
 - **What is failing to find a thread?** We count someone who posted a duplicate of it, or who said that it solved a wording for which the search didn't list it. Searches that lead nowhere aren't recorded, since nobody knows which thread they were after.
+- **Which language do members write in?** We assume English for filler words and endings. Other languages match on whole words, which won't help one that's written without spaces.
 - **May visitors read the forum?** We say no. Anyone can join, and everything is behind the sign-in.
 
 ## Rules that must always hold
@@ -38,3 +39,4 @@ Posts:
 - If a main thread becomes a duplicate, its own duplicates move to the new main thread, and stay there if it's reopened. If it's deleted, they're reopened.
 - Each person counts once toward a thread's misses. A declined wording isn't a miss, and nor is a duplicate that's older than its main thread or has the same asker.
 - After "This solved it", the page offers to send the last few wordings that the member tried as well. It forgets them at a reload.
+- A member has one flag on a thread, which only they and the moderators see. It changes nothing until a moderator attaches the duplicate.

@@ -7,10 +7,10 @@ import ./duplicates { merges }
 import ./main { play }
 import ./people { invited }
 import ./replies { replies_to }
-import ./threads { asks }
-import ./wordings
 import ./review { teaches }
 import ./search
+import ./threads { asks }
+import ./wordings
 
 // This fails if a user can see or change what's another's, or use what's only for staff. It finds
 // each export by itself. What every member is meant to share is listed here.

@@ -24,7 +24,7 @@ pub data ListedProposal {
 }
 
 // Each one takes a search, so the rest come up as these are dealt with.
-pub const most_shown = 20
+const most_shown = 20
 
 fn proposal_of(db: State, id: Str, wording: Wording) -> Proposal {
   thread_id = db.main_of(wording.thread_id)

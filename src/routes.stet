@@ -3,20 +3,20 @@ import server/backend
 import server/http
 import ./account
 import ./account_mail
-import ./threads
-import ./people
-import ./reset
-import ./search
-import ./replies
-import ./deleting
-import ./wordings
-import ./review
-import ./titles
 import ./backlog
+import ./deleting
 import ./duplicates
 import ./flags
 import ./misses
+import ./people
+import ./replies
+import ./reset
+import ./review
+import ./search
 import ./state { database }
+import ./threads
+import ./titles
+import ./wordings
 
 // To keep one user from filling the server, add `calls_per_tenant` (`stet doc OVERLOAD`).
 pub fn config() -> http.Config {
@@ -28,19 +28,19 @@ pub fn config() -> http.Config {
 // A file's add_routes serves its queries and mutations.
 pub fn add(edit router: backend.Router) {
   account.add_routes(edit router)
-  threads.add_routes(edit router)
-  people.add_routes(edit router)
-  reset.add_routes(edit router)
-  search.add_routes(edit router)
-  replies.add_routes(edit router)
-  deleting.add_routes(edit router)
-  wordings.add_routes(edit router)
-  review.add_routes(edit router)
-  titles.add_routes(edit router)
   backlog.add_routes(edit router)
+  deleting.add_routes(edit router)
   duplicates.add_routes(edit router)
   flags.add_routes(edit router)
   misses.add_routes(edit router)
+  people.add_routes(edit router)
+  replies.add_routes(edit router)
+  reset.add_routes(edit router)
+  review.add_routes(edit router)
+  search.add_routes(edit router)
+  threads.add_routes(edit router)
+  titles.add_routes(edit router)
+  wordings.add_routes(edit router)
   backend.add_sign_out(edit router, database)
   router.background(() => account_mail.send_codes(database))
   router.background(() => account_mail.send_links(database))

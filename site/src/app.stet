@@ -2,17 +2,17 @@
 // import that file here.
 import calls { CallError }
 import site
-import ./layout { Layout }
 import ./account_screen
 import ./ask_screen
-import ./thread_screen
-import ./threads_screen
+import ./layout { Layout }
+import ./misses_screen
 import ./people_screen
 import ./reset_screens
-import ./wordings_screen
 import ./review_screen
-import ./misses_screen
 import ./sign_in { Welcome }
+import ./thread_screen
+import ./threads_screen
+import ./wordings_screen
 
 // The page's settings, which an ordinary app leaves as they are.
 const config = site.Config {}
