@@ -58,6 +58,11 @@ test "a miss is dated by when the question was asked" with scenarios, test_tabs 
     expect tab.is_visible("Printer")
     tab.click("7 days")
     expect not tab.is_visible("Printer")
+
+    _ = solves(joined("cy"), main, "Blank pages")
+    wait(2h)
+    tab.click("All time")
+    expect column(tab, 2) == ["2"] and column(tab, 7) == ["2 hours ago"]
   })
 }
 

@@ -163,3 +163,18 @@ test "a decision can be undone, even if its reply was lost" with scenarios, test
     expect office.texts(css(".proposal q")) == ["No ink"] and finds(bo, "ink").is_empty()
   })
 }
+
+test "a long queue shows its oldest wordings, and says how many more there are"
+    with scenarios, test_tabs {
+  play(() => {
+    bo = joined("bo")
+    for number in 1..=23 {
+      _ = solves(bo, asks(bo, "Printer {number}"), "Error {number}")
+    }
+
+    office = signed_in("admin").open_tab("/review")
+    shown = office.texts(css(".proposal q"))
+    expect shown.size == 20 and shown[0] == "Error 1" and shown[19] == "Error 20"
+    expect office.is_visible("3 more will come up as you go.")
+  })
+}
