@@ -1,14 +1,11 @@
 # Notes
 
 ## Open questions
-- **Is a newly posted question searchable before a moderator has seen it?** We say yes, since it's an existing thread. Its title leads only to itself until a moderator attaches it to another thread, and only a moderator can reword it.
-- **What is failing to find a thread?** We count someone who posted a duplicate of it, or who said that it solved a wording for which the search didn't list it. Searches that lead nowhere aren't recorded, since nobody knows which thread they were after.
-- **Which language do members write in?** We assume English for filler words and endings. Other languages match on whole words, which won't help one that's written without spaces.
-- **May visitors read the forum?** We say no. Anyone can join, and everything is behind the sign-in.
+There are none.
 
 ## Rules that must always hold
 Who may see and do what:
-- A visitor can only join, sign in or reset their password.
+- Reading needs a sign-in. A visitor can only join, sign in or reset their password.
 - A member can search, read every thread, ask, reply, say that a thread solved their wording, and flag a duplicate.
 - A moderator can also attach and decline wordings, attach and reopen duplicates, reword titles, delete any post, see which threads are hard to find, and invite and disable members.
 - An admin can also give out roles.
@@ -17,6 +14,7 @@ The search:
 - The threads that share the most words with a question come first.
 - A thread is scored by its single best title, so piling up similar titles never lifts it.
 - A thread appears once in the results.
+- The search, its highlighting and "the search already knows this wording" agree on which words are the same.
 - A member's wording affects nobody's search until a moderator attaches it. Until then, only that member and the moderators can see it.
 - Only a moderator can change which titles lead to an existing thread.
 - A duplicate always leads straight to a main thread, which exists and isn't itself a duplicate.
@@ -29,6 +27,8 @@ Posts:
 
 ## Other rules
 - The search ignores case, accents, common English endings and filler words such as "how", "my" and "not". A repeated word counts once. Only titles are searched, and not details or replies.
+- Endings and filler words are English. Other languages match on whole words, which won't help one that's written without spaces.
+- A posted question is searchable at once by its own title.
 - The search lists at most eight threads. A tie goes to the title with fewer other words, and then to the older thread.
 - A title needs at least one word that the search counts.
 - An asker can delete their thread only while it has no replies or extra titles, and isn't a duplicate.
@@ -37,6 +37,7 @@ Posts:
 - A moderator can tidy a wording as they attach it. It's then shown without its sender's name. Taking it off again counts as declining it.
 - A duplicate keeps its page and its replies, but takes no new ones. It's listed only on its main thread and for its asker.
 - If a main thread becomes a duplicate, its own duplicates move to the new main thread, and stay there if it's reopened. If it's deleted, they're reopened.
+- Someone has missed a thread if they posted a duplicate of it, or said that it solved a wording for which the search didn't list it. Searches that lead nowhere aren't recorded.
 - Each person counts once toward a thread's misses. A declined wording isn't a miss, and nor is a duplicate that's older than its main thread or has the same asker.
 - After "This solved it", the page offers to send the last few wordings that the member tried as well. It forgets them at a reload.
 - A member has one flag on a thread, which only they and the moderators see. It changes nothing until a moderator attaches the duplicate.

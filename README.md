@@ -2,7 +2,7 @@
 
 A help forum where each duplicate question teaches the search another way that people describe the same problem. It's a web page and its server, written in Stet.
 
-A member types a question and sees the threads that share the most words with it. They can say that one solved it, or go ahead and ask. Moderators attach the solved wordings and any duplicates to the main thread as extra titles, and see which threads people most often fail to find. SPEC.md is the brief, and NOTES.md has the rules and the open questions.
+A member types a question and sees the threads that share the most words with it. They can say that one solved it, or go ahead and ask. Moderators attach the solved wordings and any duplicates to the main thread as extra titles, and see which threads people most often fail to find. SPEC.md is the brief, and NOTES.md has the rules.
 
     ADMIN_EMAIL=you@example.com ADMIN_PASSWORD=… stet run --watch    # serves http://127.0.0.1:8081
     stet prove --thorough
