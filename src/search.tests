@@ -34,6 +34,38 @@ test "typing shows the threads that share the most words" with scenarios, test_t
   })
 }
 
+test "a short word is counted and highlighted in its other forms" with scenarios, test_tabs {
+  play(() => {
+    ann = joined("ann")
+    for title in ["VPN slow", "Using the VPN abroad"] { _ = asks(ann, title) }
+    tab = ann.open_tab("/")
+    tab.type("Your question", "How do I use the VPN?")
+    expect tab.texts(css(".hit h3")) == ["Using the VPN abroad", "VPN slow"]
+    expect tab.texts(css(".hit mark")) == ["Using", "VPN", "VPN"]
+    expect tab.texts(css(".hit .score")) == ["2 of 2 words", "1 of 2 words"]
+    for question in ["used", "uses"] { expect finds(ann, question) == [(2, 1)] }
+  })
+}
+
+test "a short word is found where an ending changes its spelling" with scenarios {
+  play(() => {
+    ann = joined("ann")
+    for title in ["Too many tries", "Battery dies overnight"] { _ = asks(ann, title) }
+    for question in ["try", "tried", "trying"] { expect finds(ann, question) == [(1, 1)] }
+    expect finds(ann, "battery died") == [(2, 2)]
+  })
+}
+
+test "a word of two letters finds its plural" with scenarios {
+  play(() => {
+    ann = joined("ann")
+    for title in ["Ads keep appearing", "Two PCs share one name"] { _ = asks(ann, title) }
+    expect finds(ann, "ad") == [(1, 1)]
+    expect finds(ann, "PC") == [(2, 1)]
+    expect finds(ann, "add").is_empty()
+  })
+}
+
 test "the best eight threads are listed, even after a restart" with scenarios {
   play(() => {
     ann = joined("ann")
