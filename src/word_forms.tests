@@ -21,7 +21,7 @@ fn forms(word: Str, is_doubled: Bool = false) -> List<Text> {
 }
 
 const plain_verbs = """
-  use age ice owe axe eye dye die lie tie sue cue toe add err air aim go ok ski sky try dry fly pay
+  use age ice owe axe eye dye die lie tie sue cue toe add err air aim ok ski try dry fly pay
   key fix box row bus gas ssh cc dm ping free need feed seed speed glue queue view sync cache change
   parse browse pause close lose pass press miss guess bias buzz test load boot mail type style quote
   file fill plane role roll pole poll tile till hope tape stripe note site scrape pipe time name
@@ -35,6 +35,7 @@ const doubling_verbs = """
 
 const nouns = """
   ad pc tv id ip vm ui cd os app cpu api mp3 led fee pie lens plus thing ring bit byte menu cookie
+  go sky
   """
 
 // Each of these is one word in all its forms.
@@ -59,7 +60,10 @@ fn made_up_words() -> List<List<Text>> {
       }
     }
 
-    for end in "y ay oy oe eed ain oot ease".words() { all.push(forms("{start}{end}")) }
+    for end in "ay oy oe eed ain oot ease".words() { all.push(forms("{start}{end}")) }
+
+    // After one letter, -ies is from -ie, as in "dies".
+    if start.size > 1 { all.push(forms("{start}y")) }
   }
 
   all

@@ -2,6 +2,7 @@
 // and words that any question might have are left out.
 import text_search
 import unicode
+import ./endings
 
 // A stretch of a title, which is highlighted if it's a word that the question has too.
 pub data Piece { text: Text, is_shared: Bool }
@@ -61,26 +62,5 @@ fn word_in(token: Str) -> Text? {
     if unicode.is_word_char(c) { word.push_char(c) }
   }
 
-  if word.is_empty() or filler_words.has(word) { none } else { stem(word) }
-}
-
-// A stem needn't be a real word, so long as a word's forms all get the same one.
-fn stem(word: Str) -> Text {
-  shorter = without(without(word, "s"), "ing")
-  plain = if shorter.ends_with("eed") { shorter } else { without(shorter, "ed") }
-  var root = Text(without(plain, "e"))
-  size = root.size
-  if size <= 3 { return root }
-  if root.ends_with("y") { return "{without(root, "y")}i" }
-  if root[size - 1] is 'a'..='z' and root[size - 1] == root[size - 2] { root.truncate(size - 1) }
-
-  // "Virus" has lost its s, so "viruses" has to lose that one too.
-  without(root, "s")
-}
-
-// Takes an ending off, unless that would leave too little, as in "ring" or "bed".
-fn without(word: Str, ending: Str) -> Str {
-  from word
-
-  if word.strip_suffix(ending) is some(rest) and rest.size >= 3 { rest } else { word }
+  if word.is_empty() or filler_words.has(word) { none } else { endings.stem(word) }
 }

@@ -20,13 +20,27 @@ test "different forms of a word match" {
     ("menu", "menus"),
     ("speed", "speeding"),
     ("key", "keys"),
+    ("go", "going"),
+    ("set", "settings"),
+    ("panic", "panicked"),
+    ("quiz", "quizzes"),
+    ("focus", "focussed"),
+    ("age", "ageing"),
+    ("SMS", "SMSes"),
     ("ПРИНТЕР", "принтер"),
   )
   expect of(one) == of(other) and of(one).size == 1
 }
 
 test "words that only look alike don't match" {
-  (one, other) = each(("print", "printer"), ("ring", "red"), ("1000", "100"), ("off", "office"))
+  (one, other) = each(
+    ("print", "printer"),
+    ("ring", "red"),
+    ("1000", "100"),
+    ("off", "office"),
+    ("string", "str"),
+    ("iOS", "IO"),
+  )
   expect of(one) != of(other)
 }
 
