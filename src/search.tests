@@ -66,6 +66,29 @@ test "a word of two letters finds its plural" with scenarios {
   })
 }
 
+test "fill and file aren't counted as one word" with scenarios, test_tabs {
+  play(() => {
+    ann = joined("ann")
+    for title in ["PDF file", "Filling in a PDF form"] { _ = asks(ann, title) }
+    tab = ann.open_tab("/")
+    tab.type("Your question", "fill PDF")
+    expect tab.texts(css(".hit h3")) == ["Filling in a PDF form", "PDF file"]
+    expect tab.texts(css(".hit mark")) == ["Filling", "PDF", "PDF"]
+    expect tab.texts(css(".hit .score")) == ["2 of 2 words", "1 of 2 words"]
+    expect finds(ann, "files") == [(1, 1)]
+  })
+}
+
+test "a silent e makes another word" with scenarios {
+  play(() => {
+    ann = joined("ann")
+    for title in ["Change my plan", "Roll back an update"] { _ = asks(ann, title) }
+    for question in ["plane", "role"] { expect finds(ann, question).is_empty() }
+    expect finds(ann, "planned") == [(1, 1)]
+    expect finds(ann, "rolling") == [(2, 1)]
+  })
+}
+
 test "the best eight threads are listed, even after a restart" with scenarios {
   play(() => {
     ann = joined("ann")

@@ -61,6 +61,22 @@ test "a wording is saved once, and needs no moderator if the thread has it alrea
   })
 }
 
+test "a wording is known only if its words are forms of a title's" with scenarios, test_tabs {
+  play(() => {
+    _ = asks(joined("ann"), "Change my plan")
+    tab = joined("bo").open_tab("/")
+    tab.type("Your question", "changing plans")
+    tab.click("This solved it")
+    expect tab.has_text(css(".hit"), "The search already knows this wording")
+    tab.type("Your question", "change planes")
+    tab.click("This solved it")
+    expect tab.has_text(css(".hit"), "A moderator will look at your wording")
+
+    waiting = signed_in("admin").send(Server.review.waiting())
+    expect waiting.map(it => it.proposal.text) == ["change planes"]
+  })
+}
+
 test "only its sender withdraws a wording, and it goes when its thread does" with scenarios {
   play(() => {
     (ann, bo) = (joined("ann"), joined("bo"))
