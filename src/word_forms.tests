@@ -1,4 +1,10 @@
 // Puts endings on words as English spelling does, and checks which the search takes for the same.
+import server/scenarios
+import ./account { joined }
+import ./main { play }
+import ./search
+import ./threads { asks }
+import ./wordings
 import ./words
 
 // `is_doubled` says that the last letter is written twice before -ed and -ing, as in "planned".
@@ -21,21 +27,23 @@ fn forms(word: Str, is_doubled: Bool = false) -> List<Text> {
 }
 
 const plain_verbs = """
-  use age ice owe axe eye dye die lie tie sue cue toe add err air aim ok ski try dry fly pay
-  key fix box row bus gas ssh cc dm ping free need feed seed speed glue queue view sync cache change
-  parse browse pause close lose pass press miss guess bias buzz test load boot mail type style quote
-  file fill plane role roll pole poll tile till hope tape stripe note site scrape pipe time name
-  paste route guide range breathe suit aid string agree proceed process exceed copy taxi focus erase
-  reuse issue update delete install enable display
+  add age agree aid aim air axe bathe bias boot box breathe browse bus buzz cache cc change close
+  clothe copy cue delete die display dm dry dye enable erase err exceed eye feed file fill fix fly
+  focus free gas glue guess guide hope ice install issue key lapse lie load lose mail miss name need
+  note ok owe parse pass paste pause pay ping pipe plane pole poll press proceed process queue quote
+  range rate reuse role roll route row scale scrape seed sing site ski speed ssh stall state string
+  stripe style sue suit sync tape taxi tense test tie tile till time toe try type update use view
   """
 
 const doubling_verbs = """
-  up gel log tag tap hop pin zip ban map plan scan scrap strip quit quiz shred embed cancel dial
+  ban cancel dial embed gel hop log map pan pin plan quit quiz rat scan scrap shred stat strip tag
+  tap tub up zip
   """
 
 const nouns = """
-  ad pc tv id ip vm ui cd os app cpu api mp3 led fee pie lens plus thing ring bit byte menu cookie
-  go sky
+  ad aide api app bit breath brow byte cast caste cd cloth cookie cpu cv cve fee go guid id ip lap
+  led lens loss menu mod mode mp3 os pane par past pc pie plus ring sky suite ten thing tube tv ui
+  vm
   """
 
 // Each of these is one word in all its forms.
@@ -76,4 +84,40 @@ test "a word matches its forms in -s, -es, -ed and -ing, however short it is" {
   })
 
   expect unmatched.map(word => word[0]).join(" ") == ""
+}
+
+test "no form of a word matches a form of another" {
+  var word_with = Map<List<Text>, Text>(), confused = List<Text>()
+  for word in everyday_words() + made_up_words() {
+    for stems in Set.of(word.map(form => words.of(form))) {
+      if word_with.get(stems) is some(other) { confused.push("{other}={word[0]}") }
+      word_with[stems] = word[0]
+    }
+  }
+
+  expect confused.join(" ") == ""
+}
+
+test "the search, its highlighting and known wordings agree on which words are the same"
+    with scenarios {
+  play(() => {
+    ann = joined("ann")
+    alike = [
+      forms("file"),
+      forms("fill"),
+      forms("plan", is_doubled: true),
+      forms("plane"),
+      forms("use"),
+    ]
+    own = alike[each(0..alike.size)]
+    title = own[3]
+    id = asks(ann, title)
+    for question in alike.flat_map(word => copy word) {
+      is_same = own.has(question)
+      hits = ann.send(Server.search.find(question)).hits
+      expect hits.size == if is_same { 1 } else { 0 }
+      expect hits.all(it => it.title == [words.Piece { text: title, is_shared: true }])
+      expect (ann.send(Server.wordings.solved(id, question)) is :known) == is_same
+    }
+  })
 }
