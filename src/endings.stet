@@ -1,6 +1,6 @@
 // Takes the endings -s, -es, -ed and -ing off English words, going by their spelling.
 
-// A stem needn't be a real word, so long as a word's forms all get the same one.
+// A stem needn't be a real word, so long as a word's forms all get it, and other words don't.
 pub fn stem(word: Str) -> Text {
   singular = without_s(word)
   if (exceptions.get(word) else exceptions.get(singular)) is some(listed) { return listed }
@@ -28,6 +28,13 @@ const exceptions: Map<Text, Text> = stems_by_form([
   // These have forms that look like another word's.
   "die dying, eye eying, lie lying, tie tying, vie vying, free freed, knee kneed, tee teed",
   "gel gelled gelling, go goes, ok oked oking, ski skied, up upped upping",
+
+  // These would lose the silent e that tells them from another word.
+  "aide, belle, borne, caste, coupe, grille, lathe, suite, bathe bathed bathing",
+  "binge binged bingeing binging, breathe breathed breathing, clothe clothed clothing",
+  "guide guided guiding, loathe loathed loathing, lunge lunged lunging, paste pasted pasting",
+  "range ranged ranging, route routed routeing routing, singe singed singeing",
+  "teethe teethed teething, tinge tinged tingeing tinging",
 ])
 
 fn stems_by_form(lines: [Str]) -> Map<Text, Text> {
@@ -69,17 +76,31 @@ fn before_ending(word: Str, ending: Str) -> Str? {
   if start.size >= 2 { start } else { none }
 }
 
+// A word of one syllable keeps an e that its forms show, as the single n of "planed" does beside
+// "planned". Any other e has to go, since "cached" is spelled as if it came from "cach".
 fn has_spare_e(word: Str) -> Bool {
   start = word.strip_suffix("e") else return false
-  word.size > 3 and not start.ends_with("e")
+  if word.size <= 3 or start.ends_with("e") { return false }
+
+  rest = after_first_vowel(start) else return true
+  could_be_doubled = rest.size == 1 and not "aeiouwxy".has(rest[0])
+  not (rest.is_empty() or could_be_doubled)
 }
 
-// An ending doubles the last consonant of "plan", but "add" isn't a form of "ad".
+// An ending doubles the last consonant of "plan", but "add" and "fill" have two of their own.
 fn has_spare_consonant(word: Str) -> Bool {
   if word.size <= 3 { return false }
   last = word.size - 1
   is_consonant = word[last] is 'a'..='z' and not is_vowel(word, last)
-  is_consonant and word[last] == word[last - 1]
+  is_consonant and word[last] == word[last - 1] and after_first_vowel(word) != "ll"
+}
+
+fn after_first_vowel(word: Str) -> Str? {
+  for at in 0..word.size {
+    if is_vowel(word, at) { return word[at + 1..] }
+  }
+
+  none
 }
 
 // This takes each run of vowels for a syllable.

@@ -12,14 +12,18 @@ fn forms(word: Str, is_doubled: Bool = false) -> List<Text> {
   (start, last) = (word[..word.size - 1], word[word.size - 1..])
   has_es = ["s", "x", "z", "ch", "sh", "go"].any(it => word.ends_with(it))
   plural = if has_es { "{word}es" } else { "{word}s" }
-  if is_doubled { return [word, plural, "{word}{last}ed", "{word}{last}ing"] }
+  if is_doubled {
+    doubled = "{word}{last}"
+    return [word, if last == "z" { "{doubled}es" } else { plural }, "{doubled}ed", "{doubled}ing"]
+  }
+
   if word.strip_suffix("ie") is some(rest) { return [word, plural, "{word}d", "{rest}ying"] }
   if last == "e" {
     keeps_e = ["ee", "oe", "ye"].any(it => word.ends_with(it))
     return [word, plural, "{word}d", "{if keeps_e { word } else { start }}ing"]
   }
 
-  if last == "y" and start[start.size - 1] is not ('a' | 'e' | 'o' | 'u') {
+  if last == "y" and start[start.size - 1] is not ('a' | 'e' | 'o') {
     return [word, "{start}ies", "{start}ied", "{word}ing"]
   }
 
@@ -29,28 +33,29 @@ fn forms(word: Str, is_doubled: Bool = false) -> List<Text> {
 const plain_verbs = """
   add age agree aid aim air axe bathe bias boot box breathe browse bus buzz cache cc change close
   clothe copy cue delete die display dm dry dye enable erase err exceed eye feed file fill fix fly
-  focus free gas glue guess guide hope ice install issue key lapse lie load lose mail miss name need
+  focus free glue guess guide hope ice install issue key lapse lie load lose mail miss name need
   note ok owe parse pass paste pause pay ping pipe plane pole poll press proceed process queue quote
-  range rate reuse role roll route row scale scrape seed sing site ski speed ssh stall state string
+  range rate reuse role roll route row scale scrape seed site ski speed ssh stall state string
   stripe style sue suit sync tape taxi tense test tie tile till time toe try type update use view
   """
 
 const doubling_verbs = """
-  ban cancel dial embed gel hop log map pan pin plan quit quiz rat scan scrap shred stat strip tag
-  tap tub up zip
+  ban cancel dial embed gas gel hop log map pan pin plan quit quiz rat scan scrap shred stat strip
+  tag tap tub up zip
   """
 
-const nouns = """
+// These are only given an -s or -es.
+const other_words = """
   ad aide api app bit breath brow byte cast caste cd cloth cookie cpu cv cve fee go guid id ip lap
-  led lens loss menu mod mode mp3 os pane par past pc pie plus ring sky suite ten thing tube tv ui
-  vm
+  led lens loss menu mod mode mp3 os pane par past pc pie plus ring sing sky suite ten thing tube tv
+  ui vm
   """
 
 // Each of these is one word in all its forms.
 fn everyday_words() -> List<List<Text>> {
   plain_verbs.words().list().map(word => forms(word))
     + doubling_verbs.words().list().map(word => forms(word, is_doubled: true))
-    + nouns.words().list().map(word => forms(word)[..2].map(form => Text(form)))
+    + other_words.words().list().map(word => forms(word)[..2].map(form => Text(form)))
 }
 
 // Every likely shape of one syllable, so that no list of exceptions could pass in place of a rule.
@@ -90,8 +95,8 @@ test "no form of a word matches a form of another" {
   var word_with = Map<List<Text>, Text>(), confused = List<Text>()
   for word in everyday_words() + made_up_words() {
     for stems in Set.of(word.map(form => words.of(form))) {
-      if word_with.get(stems) is some(other) { confused.push("{other}={word[0]}") }
-      word_with[stems] = word[0]
+      first = word_with.get_or_insert(stems, word[0])
+      if first != word[0] { confused.push("{first}={word[0]}") }
     }
   }
 

@@ -21,6 +21,7 @@ test "different forms of a word match" {
     ("speed", "speeding"),
     ("key", "keys"),
     ("go", "going"),
+    ("sing", "singing"),
     ("set", "settings"),
     ("panic", "panicked"),
     ("quiz", "quizzes"),
