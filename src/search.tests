@@ -89,6 +89,20 @@ test "a silent e makes another word" with scenarios {
   })
 }
 
+test "64 bit finds 64-bit, and wifi still finds Wi-Fi" with scenarios, test_tabs {
+  play(() => {
+    ann = joined("ann")
+    for title in ["64-bit driver missing", "Wi-Fi drops"] { _ = asks(ann, title) }
+    for question in ["64 bit", "64-bit"] { expect finds(ann, question) == [(1, 2)] }
+    expect finds(ann, "wifi") == [(2, 1)]
+
+    tab = ann.open_tab("/")
+    tab.type("Your question", each("64 bit", "64-bit"))
+    expect tab.texts(css(".hit mark")) == ["64", "bit"]
+    expect tab.texts(css(".hit .score")) == ["2 of 2 words"]
+  })
+}
+
 test "the best eight threads are listed, even after a restart" with scenarios {
   play(() => {
     ann = joined("ann")
