@@ -45,6 +45,12 @@ test "words that only look alike don't match" {
   expect of(one) != of(other)
 }
 
+test "a hyphen after a number counts as a space" (before: Text, number: u16, after: Text) {
+  for start in ["{before}{number}", "{before} {number}"] {
+    expect of("{start}-{after}") == of("{start} {after}")
+  }
+}
+
 test "the shared words are highlighted as they were written" {
   pieces = highlight("My Wi-Fi keeps dropping", of("my wifi drops"))
   expect pieces.filter(piece => piece.is_shared).map(piece => piece.text) == ["Wi-Fi", "dropping"]
