@@ -10,6 +10,15 @@ A member types a question and sees the threads that share the most words with it
 
 Those need Node 22.15 or later. Anyone can join, with a mailed code that `stet run` prints. The admin makes moderators under People, in the account menu. Admins can demote or disable each other.
 
+## Which words match
+A word matches its regular forms in -s, -es, -ed and -ing, so "use" finds "using" and "PC" finds "PCs". Words of one syllable that differ by a silent e stay apart: "filed" goes with "file", and "filled" with "fill". The rules go by spelling alone, so they have limits:
+- Irregular forms don't match, such as "froze" and "freeze". A single letter has no forms, so "XS" doesn't match "X".
+- A form that could be from two words goes with just one. "Skied" matches "ski" and not "sky", and "axes" matches "axe" and not "ax".
+- A word that looks like a form of another is taken for one, so "news" matches "new", and "UPS" matches "up".
+- A silent e is ignored in a longer word, so "locale" matches "local". It's also ignored where a word's forms wouldn't show it, as after two consonants, so "forte" matches "fort".
+
+src/endings.stet lists some common words as exceptions, such as "bus", "iOS", "paste" and "suite". To mend another, add it there and run `stet accept`. Saved titles follow at the next start.
+
 ## What's proved, and what's tested
 Proved:
 - The ranking lists each matching thread once, with the score of its single best title, and with better threads first. However many titles a thread has, it stays below a rival with one title that shares more words than each of them. Finding the matching titles, counting their words and keeping the first eight are only tested, by examples and against a plain model.
@@ -20,11 +29,11 @@ Proved:
 
 Checked on every change, but not proved: a main thread is never itself a duplicate, a deleted thread leaves nothing behind, and only its sender or a moderator changes a wording.
 
-Everything else is only tested, including the review queue, the figures under Hard to find, and the whole page. The tests include stale screens, moderators acting at once, lost replies and crashes.
+Everything else is only tested, including which words match, the review queue, the figures under Hard to find, and the whole page. The tests include stale screens, moderators acting at once, lost replies and crashes.
 
 ## Where things are
 - src/state.stet has the saved data, rules.stet and invariants.stet say how it may change, and access.stet says who may do what.
-- The search is src/words.stet, ranking.stet and search.stet. It took 10 to 40 ms over 10,000 generated threads.
+- The search is src/words.stet, endings.stet, ranking.stet and search.stet. It took 10 to 40 ms over 10,000 generated threads, and about 70 ms for the longest question.
 - The page starts in site/src/app.stet.
 
 The page uses Stet's look, data_table, code_view, dialog, combobox, tabs, menus, toasts, tooltips and icons. The main search isn't a combobox, since each result has an answer to read and a button of its own. The lists of threads and the review queue aren't data tables, since they're titles and cards in a fixed order. There are too few commands to need shortcuts.
