@@ -64,8 +64,9 @@ fn without_ed_or_ing(word: Str) -> Text {
 // These are only the start of a word, as in "string" or "shed". Other runs of consonants are taken
 // for abbreviations, as in "SSHing".
 const opening_consonants: Set<Text> = Set.of(
-  "bl br ch cl cr dr fl fr gl gr pl pr sch scr sh shr sl sp spr squ st str sw th thr thw tr tw wr"
-    .words().list().map(start => Text(start))
+  "bl br ch cl cr dr fl fr gl gr pl pr sch scr sh shr sl sp spr squ st str sw th thr thw tr tw wr".words()
+    .list()
+    .map(start => Text(start))
 )
 
 // One letter isn't enough to have an ending, as in "ring" or "bed".
