@@ -5,13 +5,37 @@
 pub data Match { thread_id: Int, title: Text, shared: Size, unshared: Size }
 
 pub fn compare(asked: [Text], thread_id: Int, title: Str, title_words: [Text]) -> Match {
+  claim result.thread_id == thread_id and result.title == title
+  claim result.unshared == title_words.count(word => not asked.has(word))
+
+  // The score is how many of the question's words the title has, as in "2 of 3 words".
+  claim if asked.all_distinct(word => word) and title_words.all_distinct(word => word) {
+    result.shared == asked.count(word => title_words.has(word))
+  }
+
+  proof sharing_is_mutual(asked, title_words)
   shared = title_words.count(word => asked.has(word))
   Match { thread_id, title, shared, unshared: title_words.size - shared }
 }
 
-// More shared words win. Between equals, the title with fewer other words is the closer one.
+proof fn sharing_is_mutual(one: [Text], other: [Text]) {
+  claim if one.all_distinct(word => word) and other.all_distinct(word => word) {
+    one.count(word => other.has(word)) == other.count(word => one.has(word))
+  }
+
+  if one.all_distinct(word => word) and other.all_distinct(word => word) {
+    (left, right) = (one.filter(word => other.has(word)), other.filter(word => one.has(word)))
+    pigeonhole(left, word => word, right)
+    pigeonhole(right, word => word, left)
+  }
+}
+
+// More shared words win. Between equals, the title with fewer other words is the closer one, and
+// then the older thread, which has the lower id.
 spec fn is_as_good(one: Match, other: Match) -> Bool {
-  one.shared > other.shared or (one.shared == other.shared and one.unshared <= other.unshared)
+  if one.shared != other.shared { return one.shared > other.shared }
+  if one.unshared != other.unshared { return one.unshared < other.unshared }
+  one.thread_id <= other.thread_id
 }
 
 // Whether the title's thread is listed, with a score that's at least as good as this title's.

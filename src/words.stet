@@ -20,6 +20,8 @@ const filler_words: Set<Text> = Set.of(filler.words().list().map(word => Text(wo
 
 // The words of `text` that count, each once, in alphabetical order.
 pub fn of(text: Str) -> List<Text> {
+  claim result.all_distinct(word => word)
+
   var found = List<Text>()
   for token in tokens(text) {
     if word_in(token) is some(word) and not found.has(word) { found.push(word) }
