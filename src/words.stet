@@ -21,6 +21,13 @@ const filler_words: Set<Text> = Set.of(filler.words().list().map(word => Text(wo
 // The words of `text` that count, each once, in alphabetical order.
 pub fn of(text: Str) -> List<Text> {
   claim result.all_distinct(word => word)
+  claim every word in result {
+    any token in tokens(text) { word_in(token) == word }
+  }
+
+  claim every token in tokens(text) {
+    if word_in(token) is some(word) { result.has(word) }
+  }
 
   var found = List<Text>()
   for token in tokens(text) {
@@ -32,6 +39,16 @@ pub fn of(text: Str) -> List<Text> {
 
 // Cuts `title` into pieces, and marks those that are among `asked`, which came from `of`.
 pub fn highlight(title: Str, asked: [Text]) -> List<Piece> {
+  // The words that are marked are just those that the search counts as shared.
+  spec shared = of(title).filter(word => asked.has(word))
+  claim every piece in result {
+    piece.is_shared == (word_in(piece.text) is some(word) and shared.has(word))
+  }
+
+  claim every word in shared {
+    any piece in result { piece.is_shared and word_in(piece.text) == word }
+  }
+
   tokens(title).map(token => Piece {
     text: token,
     is_shared: word_in(token) is some(word) and asked.has(word),
