@@ -1,5 +1,6 @@
 // How the saved rows have to agree with one another. `State.invariants` holds every change to
 // these.
+import ./rules
 import ./state { State }
 
 pub fn answers_are_replies(before: State, after: State) -> Bool {
@@ -28,6 +29,11 @@ pub fn new_rows_have_threads(before: State, after: State) -> Bool {
     and after.extra_titles.all_new_values(
       before.extra_titles,
       it => it.thread_id,
+      id => threads.has(id),
+    )
+    and after.wordings.all_new_values(
+      before.wordings,
+      stored => rules.look_inside(stored).thread_id,
       id => threads.has(id),
     )
 }

@@ -1,5 +1,11 @@
 // What one change may do to the saved data. `State.rules` holds every change to these.
-import ./state { State }
+import server/private_rows { Private }
+import ./state { State, Wording }
+
+// A claim in main.stet lets only the rules and the invariants call this.
+pub fn look_inside(stored: Private<Wording>) -> Wording {
+  stored.read(private_rows.read_as(stored.owner)) else panic("its owner can read it")
+}
 
 pub fn posts_only_as(user_id: Str, before: State, after: State) -> Bool {
   after.threads.all_new_values(before.threads, thread => thread.author_id, id => id == user_id)

@@ -14,24 +14,28 @@ fn reply_by(author_id: Str) -> Reply {
   Reply { author_id, text: "Kick it.", posted_at: Moment.epoch() }
 }
 
-fn wording_by(sender_id: Str) -> Private<Wording> {
-  Private(sender_id, Wording {
-    thread_id: 3,
-    text: "No ink",
-    sent_at: Moment.epoch(),
-    place: none,
-    status: :waiting,
-  })
+const no_ink = Wording {
+  thread_id: 3,
+  text: "No ink",
+  sent_at: Moment.epoch(),
+  place: none,
+  status: :waiting,
 }
 
-// Ann has asked questions 1 to 4. Bo has replied to 1, and sent a wording for 3. 4 has an extra
-// title.
+fn wording_by(sender_id: Str, wording: Wording = no_ink) -> Private<Wording> {
+  Private(sender_id, wording)
+}
+
+// Ann has asked questions 1 to 8. Bo has replied to 1, sent a wording for 3, and flagged 6 as a
+// duplicate of 5. 4 has an extra title, and 8 is a duplicate of 7.
 fn sample_state() -> State {
   var sample = State {}
-  for id in 1..=4 { sample.threads.insert(id, thread_by("ann")) }
+  for id in 1..=8 { sample.threads.insert(id, thread_by("ann")) }
   sample.replies.insert((1, 1), reply_by("bo"))
   sample.wordings.insert("sent", wording_by("bo"))
   sample.extra_titles.insert("attached", ExtraTitle { thread_id: 4, text: "No ink" })
+  sample.flags.insert((6, "bo"), Flag { main_id: 5 })
+  sample.duplicates.insert(8, Duplicate { main_id: 7 })
   sample
 }
 
@@ -86,9 +90,16 @@ test "only a moderator changes which titles lead to a thread" {
 }
 
 test "nothing points at a thread that's gone" {
-  expect who_may(db => db.threads.remove(each(1, 3, 4))) == ""
+  expect who_may(db => db.threads.remove(each(1, 3, 4, 5, 6, 7, 8))) == ""
   expect who_may(db => db.replies.put((9, 9), reply_by("bo"))) == ""
   expect who_may(db => db.extra_titles.put("new", ExtraTitle { thread_id: 9, text: "New" })) == ""
+  expect who_may(db => db.flags.put((9, "bo"), Flag { main_id: 1 })) == ""
+  expect who_may(db => db.flags.put((1, "bo"), Flag { main_id: 9 })) == ""
+  expect who_may(db => db.duplicates.put(9, Duplicate { main_id: 1 })) == ""
+  for id in ["new", "sent"] {
+    expect who_may(db => db.wordings.put(id, wording_by("bo", Wording { ..no_ink, thread_id: 9 })))
+      == ""
+  }
 }
 
 test "only its sender or a moderator changes a wording" {
