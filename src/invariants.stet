@@ -33,8 +33,8 @@ pub fn new_rows_have_threads(before: State, after: State) -> Bool {
     )
     and after.wordings.all_new_values(
       before.wordings,
-      stored => rules.look_inside(stored).thread_id,
-      id => threads.has(id),
+      stored => rules.look_inside(stored)?.thread_id,
+      found => found is some(id) and threads.has(id),
     )
 }
 

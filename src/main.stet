@@ -18,7 +18,11 @@ import ./routes
 import ./state { database }
 
 // Only these can look inside a member's saved wording.
-claim never uses private_rows.read_as except [access.read_wording, state.State.rules, state.State.invariants]
+claim never uses private_rows.read_as except [
+  access.read_wording,
+  state.State.rules,
+  state.State.invariants,
+]
 
 fn main() {
   system.private_file_modes()  // so that this machine's other users can't read what it saves

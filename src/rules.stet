@@ -3,8 +3,10 @@ import server/private_rows { Private }
 import ./state { State, Wording }
 
 // A claim in main.stet lets only the rules and the invariants call this.
-pub fn look_inside(stored: Private<Wording>) -> Wording {
-  stored.read(private_rows.read_as(stored.owner)) else panic("its owner can read it")
+pub fn look_inside(stored: Private<Wording>) -> Wording? {
+  claim result is not none
+
+  stored.read(private_rows.read_as(stored.owner))
 }
 
 pub fn posts_only_as(user_id: Str, before: State, after: State) -> Bool {

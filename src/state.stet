@@ -70,6 +70,10 @@ pub data WordingIndexes {
 
 pub WordingIndexes is store.Indexes<Text, Private<Wording>> {
   fn add_keys(edit self, _id: Text, stored: Private<Wording>) {
+    claim every id: Int {
+      @thread.has(id) == ((old @thread).has(id) or rules.look_inside(stored)?.thread_id == id)
+    }
+
     @sender.add(stored.owner)
     wording = stored.read_for_index(@thread)
     @thread.add(wording.thread_id)
@@ -84,8 +88,30 @@ pub data TitleIndexes { thread: store.Index<Int>, word: store.Index<Text> }
 
 pub TitleIndexes is store.Indexes<Text, ExtraTitle> {
   fn add_keys(edit self, _id: Text, title: ExtraTitle) {
+    claim every id: Int {
+      @thread.has(id) == ((old @thread).has(id) or id == title.thread_id)
+    }
+
+    claim every word: Text {
+      @word.has(word) == ((old @word).has(word) or words.of(title.text).has(word))
+    }
+
     @thread.add(title.thread_id)
-    for word in words.of(title.text) { @word.add(word) }
+    add_words(edit @word, words.of(title.text))
+  }
+}
+
+fn add_words(edit index: store.Index<Text>, title_words: [Text]) {
+  claim every word: Text {
+    index.has(word) == ((old index).has(word) or title_words.has(word))
+  }
+
+  for done, added in title_words {
+    invariant every word: Text {
+      index.has(word) == ((old index).has(word) or title_words[..done].has(word))
+    }
+
+    index.add(added)
   }
 }
 
