@@ -11,14 +11,29 @@ export mutation attach(_staff: Staff, edit db: State, duplicate: Seen<Link>, mai
   id = duplicate.value.id
   duplicate.check_unchanged(threads.link(db, id))
   check_pair(db, id, main_id)
+  point_to_main(edit db, id, main_id)
+  flags.settle(edit db, id, main_id)
+}
 
+fn point_to_main(edit db: State, id: Int, main_id: Int) {
   // The duplicate's own duplicates go with it, so that there's never a chain to follow.
-  for other_id in db.duplicates.all_with_key(it => it.main, id).keys() {
+  claim every key: Int {
+    was = (old db).duplicates.row(key)?.main_id
+    db.duplicates.row(key)?.main_id == if key == id or was == id { some(main_id) } else { was }
+  }
+
+  followers = db.duplicates.all_with_key(it => it.main, id).keys()
+  for done, other_id in followers {
+    invariant every key: Int {
+      was = (old db).duplicates.row(key)?.main_id
+      db.duplicates.row(key)?.main_id
+        == if followers[..done].has(key) { some(main_id) } else { was }
+    }
+
     db.duplicates.put(other_id, Duplicate { main_id })
   }
 
   db.duplicates.put(id, Duplicate { main_id })
-  flags.settle(edit db, id, main_id)
 }
 
 export mutation reopen(_staff: Staff, edit db: State, id: Int) { db.duplicates.remove(id) }

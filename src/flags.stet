@@ -3,6 +3,7 @@
 import server/backend { Staff, Tx, User }
 import ./account
 import ./duplicates
+import ./rows { remove_all }
 import ./state { Flag, State }
 import ./threads { Link }
 
@@ -49,12 +50,12 @@ export mutation dismiss(_staff: Staff, edit db: State, thread_id: Int, main_id: 
 // Removes the flags that are settled now that `thread_id` is attached to `main_id`. Those include
 // any that had the two the other way round, which now lead from the main thread to itself.
 pub fn settle(edit db: State, thread_id: Int, main_id: Int) {
-  for key in db.flags.all().under(thread_id).keys() { db.flags.remove(key) }
+  remove_all(edit db.flags, db.flags.all().under(thread_id).keys())
   remove_pair(edit db, main_id, main_id)
 }
 
 fn remove_pair(edit db: State, thread_id: Int, main_id: Int) {
-  for (key, flag) in db.flags.all().under(thread_id).to_list() {
-    if db.main_of(flag.main_id) == main_id { db.flags.remove(key) }
-  }
+  on_thread = db.flags.all().under(thread_id).to_list()
+  in_pair = on_thread.filter(((_, flag)) => db.main_of(flag.main_id) == main_id)
+  remove_all(edit db.flags, in_pair.map(((key, _)) => key))
 }

@@ -3,6 +3,69 @@
 import ./rules
 import ./state { State }
 
+// ## What's always true of all the rows
+
+pub spec fn is_valid(db: State) -> Bool {
+  duplicates_lead_to_main_threads(db)
+    and extra_titles_have_threads(db)
+    and replies_have_threads(db)
+    and flags_have_threads(db)
+    and wordings_have_threads(db)
+    and answers_exist(db)
+}
+
+spec fn exists(db: State, thread_id: Int) -> Bool { db.threads.row(thread_id) is not none }
+
+pub spec fn is_main(db: State, thread_id: Int) -> Bool {
+  exists(db, thread_id) and db.duplicates.row(thread_id) is none
+}
+
+pub spec fn duplicates_lead_to_main_threads(db: State) -> Bool {
+  every id: Int {
+    if db.duplicates.row(id) is some(duplicate) {
+      exists(db, id) and is_main(db, duplicate.main_id)
+    }
+  }
+}
+
+spec fn extra_titles_have_threads(db: State) -> Bool {
+  every id: Text {
+    if db.extra_titles.row(id) is some(title) { exists(db, title.thread_id) }
+  }
+}
+
+spec fn replies_have_threads(db: State) -> Bool {
+  every key: (Int, Int) {
+    if db.replies.row(key) is not none { exists(db, key.0) }
+  }
+}
+
+spec fn flags_have_threads(db: State) -> Bool {
+  every key: (Int, Text) {
+    if db.flags.row(key) is some(flag) { exists(db, key.0) and exists(db, flag.main_id) }
+  }
+}
+
+spec fn wordings_have_threads(db: State) -> Bool {
+  every id: Text {
+    if db.wordings.row(id) is some(stored) and rules.look_inside(stored) is some(wording) {
+      exists(db, wording.thread_id)
+    }
+  }
+}
+
+spec fn answers_exist(db: State) -> Bool {
+  every id: Int {
+    if db.threads.row(id)?.answer_id is some(reply_id) {
+      db.replies.row((id, reply_id)) is not none
+    }
+  }
+}
+
+pub proof fn a_new_forum_is_valid() { claim is_valid(State {}) }
+
+// ## What's checked of the rows that a change touches
+
 pub fn answers_are_replies(before: State, after: State) -> Bool {
   State { threads, replies, .. } = after
   threads.all_changes(before.threads, (id, old_thread, new_thread) => {
@@ -38,6 +101,16 @@ pub fn new_rows_have_threads(before: State, after: State) -> Bool {
     )
 }
 
+// The prover can't follow the check above into the private rows that a release starts with. So this
+// walks them all, but only while `before` has none.
+pub fn first_wordings_have_threads(before: State, after: State) -> Bool {
+  claim if result and before.wordings.size() == 0 { wordings_have_threads(after) }
+
+  before.wordings.size() > 0 or after.wordings.all().values().all(stored => {
+    rules.look_inside(stored) is some(wording) and after.threads.has(wording.thread_id)
+  })
+}
+
 pub fn nothing_outlives_its_thread(before: State, after: State) -> Bool {
   after.threads.all_changes(
     before.threads,
@@ -57,8 +130,12 @@ fn is_unused(db: State, thread_id: Int) -> Bool {
 
 pub fn has_no_chains(before: State, after: State) -> Bool {
   duplicates = after.duplicates
-  duplicates.all_changes(before.duplicates, (id, _, row) => {
-    duplicate = row else return true
-    not duplicates.has(duplicate.main_id) and duplicates.count_by(it => it.main, id) == 0
-  })
+  duplicates.all_changes(
+    before.duplicates,
+    (_, _, row) => row is not some(duplicate) or not duplicates.has(duplicate.main_id),
+  )
+    and duplicates.all_changes(
+      before.duplicates,
+      (id, _, row) => row is none or duplicates.count_by(it => it.main, id) == 0,
+    )
 }

@@ -107,7 +107,8 @@ test "only its sender or a moderator changes a wording" {
 }
 
 test "a duplicate leads straight to a main thread that exists" {
-  expect who_may(db => db.duplicates.put(2, Duplicate { main_id: each(2, 9) })) == ""
+  expect who_may(db => db.duplicates.put(2, Duplicate { main_id: each(2, 8, 9) })) == ""
+  expect who_may(db => db.duplicates.put(7, Duplicate { main_id: 1 })) == ""
   expect who_may(db => {
     db.duplicates.put(2, Duplicate { main_id: 1 })
     db.duplicates.put(3, Duplicate { main_id: 2 })

@@ -232,6 +232,11 @@ pub State is saved_state.Stored {
       "only its sender or a moderator changes a wording, unless its thread is deleted",
       only_own_wordings or is_moderator,
     )
+
+    // Every mutation keeps the rows valid by itself, with no help from the guards in `invariants`.
+    if not tx.skips_proof {
+      proved require if invariants.is_valid(before) { invariants.is_valid(after) }
+    }
   }
 
   // These run after every change too, and a release also tests them on the rows that it starts
@@ -241,6 +246,12 @@ pub State is saved_state.Stored {
       "nothing is added to a thread that's gone",
       invariants.new_rows_have_threads(before, after),
     )
+
+    checks.guard_rule(
+      "a wording's thread exists",
+      invariants.first_wordings_have_threads(before, after),
+    )
+
     checks.guard_rule(
       "a deleted thread leaves nothing behind",
       invariants.nothing_outlives_its_thread(before, after),
@@ -256,5 +267,15 @@ pub State is saved_state.Stored {
       invariants.answers_are_replies(before, after),
     )
     proved require kept_answers
+
+    // So a release doesn't start on rows that aren't valid, whichever build saved them. The first
+    // line is a step toward the second.
+    proved require if invariants.is_valid(before) and checks.have_passed() {
+      invariants.duplicates_lead_to_main_threads(after)
+    }
+
+    proved require if invariants.is_valid(before) and checks.have_passed() {
+      invariants.is_valid(after)
+    }
   }
 }
