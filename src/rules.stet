@@ -59,3 +59,27 @@ pub fn leaves_titles_alone(before: State, after: State) -> Bool {
     and after.duplicates.all_changes(before.duplicates, (_, _, _) => false)
     and after.extra_titles.all_changes(before.extra_titles, (_, _, _) => false)
 }
+
+pub fn changes_only_own_wordings(user_id: Str, before: State, after: State) -> Bool {
+  after.wordings.all_old_rows(before.wordings, stored => {
+    stored.owner == user_id
+      or (look_inside(stored) is some(wording) and not after.threads.has(wording.thread_id))
+  })
+}
+
+pub fn keeps_wordings_as_sent(is_moderator: Bool, before: State, after: State) -> Bool {
+  after.wordings.all_changes(before.wordings, (_, old_row, new_row) => {
+    (some(old_stored), some(new_stored)) = (old_row, new_row) else return true
+    (some(was), some(now)) = (look_inside(old_stored), look_inside(new_stored)) else return false
+    is_moderator
+      and new_stored.owner == old_stored.owner
+      and now == Wording { ..was, status: now.status }
+  })
+}
+
+pub fn changes_only_own_flags(user_id: Str, before: State, after: State) -> Bool {
+  after.flags.all_changes(before.flags, (key, old_flag, _) => {
+    flag = old_flag else return true
+    key.1 == user_id or not after.threads.has(key.0) or not after.threads.has(flag.main_id)
+  })
+}

@@ -104,6 +104,34 @@ test "nothing points at a thread that's gone" {
 
 test "only its sender or a moderator changes a wording" {
   expect who_may(db => db.wordings.remove("sent")) == "bo mo"
+  expect who_may(db => {
+    db.threads.remove(3)
+    db.wordings.remove("sent")
+  }) == "ann mo"
+}
+
+test "a wording stays as it was sent, apart from the status that a moderator gives it" {
+  declined = Wording { ..no_ink, status: :declined }
+  expect who_may(db => db.wordings.put("sent", wording_by("bo", declined))) == "mo"
+  expect who_may(db => db.wordings.put("sent", wording_by("mo"))) == ""
+
+  altered = each(
+    Wording { ..no_ink, text: "I quit" },
+    Wording { ..no_ink, thread_id: 2 },
+    Wording { ..no_ink, place: 1 },
+  )
+  expect who_may(db => db.wordings.put("sent", wording_by("bo", altered))) == ""
+}
+
+test "only its sender or a moderator removes a flag, unless one of its threads is deleted" {
+  expect who_may(db => db.flags.remove((6, "bo"))) == "bo mo"
+  expect who_may(db => db.flags.put((6, "bo"), Flag { main_id: 1 })) == "bo"
+
+  (deleted_id, allowed) = each((5, "ann mo"), (6, "ann mo"), (2, "mo"))
+  expect who_may(db => {
+    db.threads.remove(deleted_id)
+    db.flags.remove((6, "bo"))
+  }) == allowed
 }
 
 test "a duplicate leads straight to a main thread that exists" {

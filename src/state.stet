@@ -180,7 +180,7 @@ pub State is saved_state.Stored {
       names,
       threads: _,
       replies: _,
-      wordings,
+      wordings: _,
       extra_titles: _,
       duplicates: _,
       flags: _,
@@ -223,15 +223,23 @@ pub State is saved_state.Stored {
     )
     proved require kept_answers
 
-    only_own_wordings = wordings.all_old_rows(before.wordings, stored => {
-      wording = stored.read(private_rows.read_as(stored.owner)) else return false
-      stored.owner == tx.user_id or not after.threads.has(wording.thread_id)
-    })
-
-    tx.guard_rule(
+    kept_wordings = tx.keeps_rule(
       "only its sender or a moderator changes a wording, unless its thread is deleted",
-      only_own_wordings or is_moderator,
+      is_moderator or rules.changes_only_own_wordings(tx.user_id, before, after),
     )
+    proved require kept_wordings
+
+    kept_words = tx.keeps_rule(
+      "a wording stays as it was sent, apart from the status that a moderator gives it",
+      rules.keeps_wordings_as_sent(is_moderator, before, after),
+    )
+    proved require kept_words
+
+    kept_flags = tx.keeps_rule(
+      "only its sender or a moderator removes a flag, unless one of its threads is deleted",
+      is_moderator or rules.changes_only_own_flags(tx.user_id, before, after),
+    )
+    proved require kept_flags
 
     // Every mutation keeps the rows valid by itself, with no help from the guards in `invariants`.
     if not tx.skips_proof {
