@@ -3,6 +3,7 @@ import server/backend { User }
 import server/private_rows { Private }
 import ../share/post_format
 import ./access
+import ./matching
 import ./ranking { Match }
 import ./state { State, Wording }
 import ./threads { Summary }
@@ -25,7 +26,7 @@ const most_results = 8
 
 // The threads that the search lists for these words, in order.
 pub fn listed(db: State, asked: [Text]) -> List<Match> {
-  var ranked = ranking.rank(matching_titles(db, asked))
+  var ranked = ranking.rank(matching.titles(db, asked))
   ranked.truncate(most_results)
   ranked
 }
@@ -37,29 +38,8 @@ pub fn place_in(found: [Match], thread_id: Int) -> Int? {
 
 // Whether one of a thread's titles has these words and no others.
 pub fn has_title_with(db: State, thread_id: Int, asked: [Text]) -> Bool {
-  matching_titles(db, asked)
+  matching.titles(db, asked)
     .any(it => it.thread_id == thread_id and it.shared == asked.size and it.unshared == 0)
-}
-
-// Every title that shares a word with the question, whether it's a thread's own or an extra one.
-fn matching_titles(db: State, asked: [Text]) -> List<Match> {
-  var titles = Set<(Int, Text)>()
-  for word in asked {
-    for row in db.threads.all_with_key(it => it.word, word) {
-      titles.add((row.key(), row.value().title))
-    }
-
-    for row in db.extra_titles.all_with_key(it => it.word, word) {
-      titles.add((row.value().thread_id, row.value().text))
-    }
-  }
-
-  var matches = List<Match>()
-  for (thread_id, title) in titles {
-    matches.push(ranking.compare(asked, db.main_of(thread_id), title, words.of(title)))
-  }
-
-  matches
 }
 
 fn hit(db: State, asked: [Text], best: Match) -> Hit {

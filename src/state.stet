@@ -40,10 +40,14 @@ pub data ThreadIndexes {
 
 pub ThreadIndexes is store.Indexes<Int, Thread> {
   fn add_keys(edit self, _id: Int, thread: Thread) {
+    claim every word: Text {
+      @word.has(word) == ((old @word).has(word) or words.of(thread.title).has(word))
+    }
+
     @activity.add(thread.active_at)
     if thread.answer_id is none { @unanswered.add(thread.active_at) }
     @author.add(thread.author_id)
-    for word in words.of(thread.title) { @word.add(word) }
+    add_words(edit @word, words.of(thread.title))
   }
 }
 
