@@ -10,12 +10,16 @@ pub fn compare(asked: [Text], thread_id: Int, title: Str, title_words: [Text]) -
 
   // The score is how many of the question's words the title has, as in "2 of 3 words".
   claim if asked.all_distinct(word => word) and title_words.all_distinct(word => word) {
-    result.shared == asked.count(word => title_words.has(word))
+    result.shared == count_shared(asked, title_words)
   }
 
   proof sharing_is_mutual(asked, title_words)
   shared = title_words.count(word => asked.has(word))
   Match { thread_id, title, shared, unshared: title_words.size - shared }
+}
+
+pub spec fn count_shared(asked: [Text], title_words: [Text]) -> Int {
+  asked.count(word => title_words.has(word))
 }
 
 proof fn sharing_is_mutual(one: [Text], other: [Text]) {
@@ -32,14 +36,14 @@ proof fn sharing_is_mutual(one: [Text], other: [Text]) {
 
 // More shared words win. Between equals, the title with fewer other words is the closer one, and
 // then the older thread, which has the lower id.
-spec fn is_as_good(one: Match, other: Match) -> Bool {
+pub spec fn is_as_good(one: Match, other: Match) -> Bool {
   if one.shared != other.shared { return one.shared > other.shared }
   if one.unshared != other.unshared { return one.unshared < other.unshared }
   one.thread_id <= other.thread_id
 }
 
 // Whether the title's thread is listed, with a score that's at least as good as this title's.
-spec fn is_covered(title: Match, ranked: [Match]) -> Bool {
+pub spec fn is_covered(title: Match, ranked: [Match]) -> Bool {
   any best in ranked {
     best.thread_id == title.thread_id and is_as_good(best, title)
   }
@@ -79,6 +83,34 @@ pub fn rank(matches: [Match]) -> List<Match> {
     ranked.push(candidate)
   }
 
+  ranked
+}
+
+// Whether each thread appears once, with the better ones first.
+pub spec fn is_in_order(ranked: [Match]) -> Bool {
+  every i in 0..ranked.size {
+    every j in 0..i {
+      ranked[j].thread_id != ranked[i].thread_id and is_as_good(ranked[j], ranked[i])
+    }
+  }
+}
+
+// Whether eight other threads come before this title.
+pub spec fn is_crowded_out(title: Match, ranked: [Match]) -> Bool {
+  ranked.size == 8 and every best in ranked {
+    best.thread_id != title.thread_id and is_as_good(best, title)
+  }
+}
+
+const most_results = 8
+
+pub fn first_few(matches: [Match]) -> List<Match> {
+  claim result.size <= 8 and is_in_order(result)
+  claim every best in result { matches.has(best) }
+  claim every other in matches { is_covered(other, result) or is_crowded_out(other, result) }
+
+  var ranked = rank(matches)
+  ranked.truncate(most_results)
   ranked
 }
 

@@ -3,8 +3,9 @@ import server/backend { User }
 import server/private_rows { Private }
 import ../share/post_format
 import ./access
-import ./matching
-import ./ranking { Match }
+import ./invariants { is_main, is_valid }
+import ./matching { is_match, is_title, score, shares_a_word }
+import ./ranking { Match, is_covered, is_crowded_out, is_in_order }
 import ./state { State, Wording }
 import ./threads { Summary }
 import ./words { Piece }
@@ -22,13 +23,62 @@ pub data Hit {
 // `word_count` is how many of the question's words count.
 pub data Results { question: Text, word_count: Int, hits: List<Hit> }
 
-const most_results = 8
-
 // The threads that the search lists for these words, in order.
 pub fn listed(db: State, asked: [Text]) -> List<Match> {
-  var ranked = ranking.rank(matching.titles(db, asked))
-  ranked.truncate(most_results)
-  ranked
+  // There are at most eight threads. Each appears once, and better ones come first.
+  claim result.size <= 8 and is_in_order(result)
+
+  // A thread's score is that of a single title that leads to it, and says how many of the
+  // question's words that title has.
+  claim every best in result { is_match(db, asked, best) }
+  claim if asked.all_distinct(word => word) {
+    every best in result {
+      best.shared == ranking.count_shared(asked, words.of(best.title))
+    }
+  }
+
+  // None of its other titles is better, and a thread is only left out for eight better ones.
+  claim every id: Int {
+    every title: Text {
+      if is_title(db, id, title) and shares_a_word(asked, title) {
+        is_covered(score(db, asked, id, title), result)
+          or is_crowded_out(score(db, asked, id, title), result)
+      }
+    }
+  }
+
+  // No result is a duplicate or a deleted thread.
+  claim if is_valid(db) {
+    every best in result { is_main(db, best.thread_id) }
+  }
+
+  ranking.first_few(matching.titles(db, asked))
+}
+
+// However many titles lead to a thread, it stays below a rival that has one title which shares more
+// words than each of them.
+pub proof fn piling_up_never_wins(
+  db: State,
+  asked: [Text],
+  piled_id: Int,
+  rival_id: Int,
+  title: Text,
+) {
+  spec rival = score(db, asked, rival_id, title)
+  spec is_outdone = every piled: Match {
+    if is_match(db, asked, piled) and piled.thread_id == piled_id { piled.shared < rival.shared }
+  }
+
+  claim if is_title(db, rival_id, title)
+      and shares_a_word(asked, title)
+      and is_outdone
+      and listed(db, asked) returns found {
+    every i in 0..found.size {
+      if found[i].thread_id == piled_id {
+        any j in 0..i { found[j].thread_id == rival.thread_id }
+      }
+    }
+  }
 }
 
 // Where a thread comes among those that are `listed`, counting from 1.
@@ -43,6 +93,13 @@ pub fn has_title_with(db: State, thread_id: Int, asked: [Text]) -> Bool {
 }
 
 fn hit(db: State, asked: [Text], best: Match) -> Hit {
+  // So the panic below can't happen while the rows are valid, as every change keeps them.
+  proved require if is_valid(db) { db.threads.row(best.thread_id) is not none }
+  claim if is_valid(db) { succeeds }
+  claim if succeeds {
+    result.thread.id == best.thread_id and result.shared == best.shared
+  }
+
   thread = db.threads.get(best.thread_id) else panic("a title leads to a thread that exists")
   is_own = best.title == thread.title
   Hit {
@@ -66,6 +123,21 @@ fn excerpt(text: Str) -> Text {
 const most_bytes = 640
 
 export query find(_user: User, db: State, question: Text) -> Results {
+  claim if is_valid(db) { succeeds }
+
+  // The page is sent just the threads that are `listed`, in that order and with those scores.
+  spec counted = words.of(question.first_bytes(640))
+  spec found = listed(db, counted)
+  claim if succeeds {
+    result.word_count == counted.size and result.hits.size == found.size
+  }
+
+  claim if succeeds {
+    every i in 0..found.size {
+      result.hits[i].thread.id == found[i].thread_id and result.hits[i].shared == found[i].shared
+    }
+  }
+
   asked = words.of(question.first_bytes(most_bytes))
   Results {
     question,
