@@ -13,6 +13,10 @@ pub fn compare(asked: [Text], thread_id: Int, title: Str, title_words: [Text]) -
     result.shared == count_shared(asked, title_words)
   }
 
+  claim if asked.all_distinct(word => word) and title_words.all_distinct(word => word) {
+    (result.shared == asked.size and result.unshared == 0) == are_same_words(asked, title_words)
+  }
+
   proof sharing_is_mutual(asked, title_words)
   shared = title_words.count(word => asked.has(word))
   Match { thread_id, title, shared, unshared: title_words.size - shared }
@@ -20,6 +24,10 @@ pub fn compare(asked: [Text], thread_id: Int, title: Str, title_words: [Text]) -
 
 pub spec fn count_shared(asked: [Text], title_words: [Text]) -> Int {
   asked.count(word => title_words.has(word))
+}
+
+pub spec fn are_same_words(one: [Text], other: [Text]) -> Bool {
+  (every word in one { other.has(word) }) and (every word in other { one.has(word) })
 }
 
 proof fn sharing_is_mutual(one: [Text], other: [Text]) {

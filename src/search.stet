@@ -88,6 +88,16 @@ pub fn place_in(found: [Match], thread_id: Int) -> Int? {
 
 // Whether one of a thread's titles has these words and no others.
 pub fn has_title_with(db: State, thread_id: Int, asked: [Text]) -> Bool {
+  claim if asked.size > 0 and asked.all_distinct(word => word) {
+    result == any id: Int {
+      any title: Text {
+        is_title(db, id, title)
+          and score(db, asked, id, title).thread_id == thread_id
+          and ranking.are_same_words(asked, words.of(title))
+      }
+    }
+  }
+
   matching.titles(db, asked)
     .any(it => it.thread_id == thread_id and it.shared == asked.size and it.unshared == 0)
 }
