@@ -4,6 +4,7 @@ import server/backend { Staff, Tx, User }
 import server/private_rows { Private }
 import ./access { Viewer }
 import ./account
+import ./rules
 import ./search
 import ./state { ExtraTitle, State, Title, Wording }
 import ./threads
@@ -103,6 +104,15 @@ fn still_waiting(db: State, tx: Tx, seen: Seen<Proposal>) -> Wording {
 }
 
 fn set_status(edit db: State, tx: Tx, id: Str, status: Status) {
+  claim db.wordings.differs_only_at(old db.wordings, id)
+  claim if succeeds {
+    (old db).wordings.row(id) is some(was)
+      and db.wordings.row(id) is some(now)
+      and now.owner == was.owner
+      and rules.look_inside(was) is some(sent)
+      and rules.look_inside(now) == Wording { ..sent, status }
+  }
+
   (sender_id, wording) = access.wording(db, access.writer(tx), id)
   db.wordings.put(id, Private(sender_id, Wording { ..wording, status }))
 }
