@@ -11,6 +11,8 @@ import ./review { teaches }
 import ./search
 import ./threads { asks }
 import ./wordings
+import ./flags
+import ./reset
 
 // This fails if a user can see or change what's another's, or use what's only for staff. It finds
 // each export by itself. What every member is meant to share is listed here.
@@ -47,10 +49,11 @@ test "only staff can tell what a member's email address is" with scenarios {
   })
 }
 
+// Ann is invited, here and below, since that shows the test how to call `reset.set_password`.
 test "no other member can tell that someone has sent a wording" with scenarios {
   set_time_limit(5m)
   two_worlds.run(play, worlds => {
-    (ann, bo) = (joined("ann"), joined("bo"))
+    (ann, bo) = (invited("ann").0, joined("bo"))
     id = asks(ann, "Printer is offline")
     _ = worlds.secretly(
       owner: bo,
@@ -58,6 +61,24 @@ test "no other member can tell that someone has sent a wording" with scenarios {
       () => bo.post_call(Server.wordings.solved(id, "My resignation letter is stuck")),
     )
     _ = ann.send(Server.search.find("My resignation letter is stuck"))
+  })
+}
+
+// Cy has a flag on the same thread, and the main thread changes meanwhile.
+test "no other member can tell that someone has raised a flag" with scenarios {
+  set_time_limit(5m)
+  two_worlds.run(play, worlds => {
+    (ann, bo, cy) = (invited("ann").0, joined("bo"), joined("cy"))
+    (printer, ink, paper) = (asks(ann, "Printer"), asks(ann, "No ink"), asks(ann, "No paper"))
+    _ = worlds.secretly(
+      owner: bo,
+      outsiders: [ann, cy, anonymous()],
+      () => bo.post_call(Server.flags.raise(ink, printer)),
+    )
+
+    cy.send(Server.flags.raise(ink, printer))
+    merges(signed_in("admin"), printer, paper)
+    _ = ann.send(Server.search.find("Printer ink"))
   })
 }
 

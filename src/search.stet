@@ -1,12 +1,11 @@
 // Finding the threads that share the most words with a question.
 import server/backend { User }
-import server/private_rows { Private }
 import ../share/post_format
 import ./access
 import ./invariants { is_main, is_valid }
 import ./matching { is_match, is_title, score, shares_a_word }
 import ./ranking { Match, is_covered, is_crowded_out, is_in_order }
-import ./state { State, Wording }
+import ./state { State }
 import ./threads { Summary }
 import ./words { Piece }
 
@@ -154,21 +153,4 @@ export query find(_user: User, db: State, question: Text) -> Results {
     word_count: asked.size,
     hits: listed(db, asked).map(it => hit(db, asked, it)),
   }
-}
-
-// Nothing calls this. It proves that sending, changing or withdrawing a wording makes no difference
-// to what anyone's search returns. Attaching one does, since that adds an extra title.
-pub fn ignores_wordings(
-  edit db: State,
-  user: User,
-  question: Text,
-  id: Text,
-  wording: Private<Wording>?,
-) -> Bool fails nothing {
-  claim result
-
-  before = some(find(user, db, question)) catch _ { none }
-  if wording is some(sent) { db.wordings.put(id, sent) } else { db.wordings.remove(id) }
-  after = some(find(user, db, question)) catch _ { none }
-  before == after
 }

@@ -42,6 +42,10 @@ export mutation solved(edit db: State, edit tx: Tx, thread_id: Int, text: Title)
 
 // The newest come first.
 export query mine(user: User, db: State) -> List<OwnWording> {
+  claim if succeeds {
+    every shown in result { db.wordings.row(shown.id)?.owner == user.id }
+  }
+
   own = access.own_wordings(db, access.viewer(user)).map((id, wording) => OwnWording {
     id,
     text: wording.text,
