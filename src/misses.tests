@@ -3,6 +3,7 @@ import server/scenarios { wait }
 import ./account { joined, signed_in }
 import ./duplicates { merges }
 import ./main { play }
+import ./replies { replies_to }
 import ./review { newest_proposal, teaches }
 import ./threads { asks }
 import ./wordings { solves }
@@ -53,6 +54,7 @@ test "a miss is dated by when the question was asked" with scenarios, test_tabs 
     (main, duplicate) = (asks(joined("ann"), "Printer"), asks(joined("bo"), "No ink"))
     wait(24h * 8)
     mo = signed_in("admin")
+    _ = replies_to(mo, duplicate, "This has come up before.")
     merges(mo, duplicate, main)
     tab = mo.open_tab("/hard-to-find")
     expect tab.is_visible("Printer")
@@ -66,4 +68,5 @@ test "a miss is dated by when the question was asked" with scenarios, test_tabs 
   })
 }
 
+expect is_within(:week, 168h) and not is_within(:week, 168h + 1ms)
 expect is_within(:month, 720h) and not is_within(:month, 721h) and is_within(:ever, 99_999h)

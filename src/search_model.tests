@@ -1,5 +1,5 @@
 // Compares the real search with a slow, plain model while people ask, attach, reopen and delete at
-// random. This covers what the ranking's proof doesn't, which is gathering the right titles.
+// random. The search's proofs go by the saved rows, and this goes by what people did.
 import random
 import server/scenarios { TestClient }
 import ./account { joined, signed_in }
@@ -12,9 +12,9 @@ import ./threads { asks }
 import ./wordings
 
 // A thread that isn't a duplicate leads to itself.
-data ModelThread { id: Int, leads_to: Int, titles: List<Text> }
+pub data ModelThread { id: Int, leads_to: Int, titles: List<Text> }
 
-fn expected(model: [ModelThread], question: Str) -> List<(Int, Int)> {
+pub fn expected(model: [ModelThread], question: Str) -> List<(Int, Int)> {
   var scores = List<(Int, Int, Int)>()
   for main in model {
     titles = model.filter(it => it.leads_to == main.id).flat_map(it => copy it.titles)
@@ -31,7 +31,7 @@ fn expected(model: [ModelThread], question: Str) -> List<(Int, Int)> {
   scores.map(score => (score.2, -score.0))
 }
 
-fn some_words(edit rng: random.Rng) -> Text {
+pub fn some_words(edit rng: random.Rng) -> Text {
   var all: List<Text> = ["ink", "jam", "lid", "fan", "tab", "log", "pin"]
   rng.shuffle(edit all)
   all[..1 + rng.below(4)].join(" ")
