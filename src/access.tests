@@ -12,7 +12,6 @@ import ./search
 import ./threads { asks }
 import ./wordings
 import ./flags
-import ./reset
 
 // This fails if a user can see or change what's another's, or use what's only for staff. It finds
 // each export by itself. What every member is meant to share is listed here.

@@ -83,3 +83,12 @@ pub fn changes_only_own_flags(user_id: Str, before: State, after: State) -> Bool
     key.1 == user_id or not after.threads.has(key.0) or not after.threads.has(flag.main_id)
   })
 }
+
+// The search and the report on misses both take the thread with the lower id to be the older one.
+pub fn numbers_threads_in_order(before: State, after: State) -> Bool {
+  after.last_thread_id >= before.last_thread_id
+    and after.threads.all_changes(
+      before.threads,
+      (id, was, _) => was is not none or before.last_thread_id < id <= after.last_thread_id,
+    )
+}

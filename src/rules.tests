@@ -29,7 +29,7 @@ fn wording_by(sender_id: Str, wording: Wording = no_ink) -> Private<Wording> {
 // Ann has asked questions 1 to 8. Bo has replied to 1, sent a wording for 3, and flagged 6 as a
 // duplicate of 5. 4 has an extra title, and 8 is a duplicate of 7.
 fn sample_state() -> State {
-  var sample = State {}
+  var sample = State { last_thread_id: 8 }
   for id in 1..=8 { sample.threads.insert(id, thread_by("ann")) }
   sample.replies.insert((1, 1), reply_by("bo"))
   sample.wordings.insert("sent", wording_by("bo"))
@@ -37,6 +37,11 @@ fn sample_state() -> State {
   sample.flags.insert((6, "bo"), Flag { main_id: 5 })
   sample.duplicates.insert(8, Duplicate { main_id: 7 })
   sample
+}
+
+fn add_thread(edit db: State, id: Int, last_id: Int) {
+  db.threads.put(id, thread_by("ann"))
+  db.last_thread_id = last_id
 }
 
 // Whether the rules let someone make this edit to the sample. Mo is the only moderator.
@@ -59,7 +64,7 @@ test "only a moderator can set someone else's name" {
 }
 
 test "nobody posts in someone else's name" {
-  expect who_may(db => db.threads.put(9, thread_by("ann"))) == "ann"
+  expect who_may(db => add_thread(edit db, 9, last_id: 9)) == "ann"
   expect who_may(db => db.replies.put((1, 9), reply_by("bo"))) == "bo"
   expect who_may(db => db.wordings.put("new", wording_by("bo"))) == "bo"
   expect who_may(db => db.flags.put((2, "bo"), Flag { main_id: 1 })) == "bo"
@@ -141,4 +146,9 @@ test "a duplicate leads straight to a main thread that exists" {
     db.duplicates.put(2, Duplicate { main_id: 1 })
     db.duplicates.put(3, Duplicate { main_id: 2 })
   }) == ""
+}
+
+test "a new thread has a higher id than any before it" {
+  expect who_may(db => add_thread(edit db, each(0, 10), last_id: 9)) == ""
+  expect who_may(db => { db.last_thread_id = 7 }) == ""
 }

@@ -245,6 +245,12 @@ pub State is saved_state.Stored {
     )
     proved require kept_flags
 
+    kept_order = tx.keeps_rule(
+      "a new thread has a higher id than any before it",
+      rules.numbers_threads_in_order(before, after),
+    )
+    proved require kept_order
+
     // Every mutation keeps the rows valid by itself, with no help from the guards in `invariants`.
     if not tx.skips_proof {
       proved require if invariants.is_valid(before) { invariants.is_valid(after) }
