@@ -8,6 +8,13 @@ import ./state { State }
 import ./threads { Outline }
 
 export mutation delete_thread(edit db: State, edit tx: Tx, seen: Seen<Outline>) {
+  claim if succeeds { db.threads.row(seen.value.id) is none }
+
+  // A moderator can delete any thread, as long as their screen is up to date.
+  claim if old tx.role > 0 and (old db).threads.row(seen.value.id) is some(saved) {
+    succeeds == (seen.value == threads.outline(old db, seen.value.id, saved))
+  }
+
   id = seen.value.id
   thread = access.thread(db, id)
   access.writer(tx).permit(access.deletion_of(db, id), thread.author_id)

@@ -4,10 +4,16 @@ import calls { Seen }
 import server/backend { Staff }
 import ./access
 import ./flags
+import ./invariants { is_main }
 import ./state { Duplicate, State }
 import ./threads { Link }
 
 export mutation attach(_staff: Staff, edit db: State, duplicate: Seen<Link>, main_id: Int) {
+  spec shown = duplicate.value
+  spec is_up_to_date = (old db).threads.row(shown.id)?.title == shown.title
+  claim succeeds == (is_up_to_date and can_pair(old db, shown.id, main_id))
+  claim if succeeds { db.duplicates.row(shown.id)?.main_id == main_id }
+
   id = duplicate.value.id
   duplicate.check_unchanged(threads.link(db, id))
   check_pair(db, id, main_id)
@@ -37,6 +43,10 @@ fn point_to_main(edit db: State, id: Int, main_id: Int) {
 }
 
 export mutation reopen(_staff: Staff, edit db: State, id: Int) { db.duplicates.remove(id) }
+
+pub spec fn can_pair(db: State, id: Int, main_id: Int) -> Bool {
+  id != main_id and is_main(db, id) and is_main(db, main_id)
+}
 
 // Refuses unless the thread `id` could become a duplicate of `main_id`.
 pub fn check_pair(db: State, id: Int, main_id: Int) {

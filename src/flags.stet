@@ -11,6 +11,9 @@ pub data FlaggedPair { duplicate: Link, main: Link, flagged_by: List<Text> }
 
 // This replaces any flag that the member already has on the thread.
 export mutation raise(edit db: State, edit tx: Tx, thread_id: Int, main_id: Int) {
+  claim succeeds == duplicates.can_pair(old db, thread_id, main_id)
+  claim if succeeds { db.flags.row((thread_id, tx.user_id))?.main_id == main_id }
+
   duplicates.check_pair(db, thread_id, main_id)
   db.flags.put((thread_id, tx.user_id), Flag { main_id })
 }
@@ -55,6 +58,14 @@ pub fn settle(edit db: State, thread_id: Int, main_id: Int) {
 }
 
 fn remove_pair(edit db: State, thread_id: Int, main_id: Int) {
+  claim every key: (Int, Text) {
+    was = (old db).flags.row(key)
+    is_in_pair = key.0 == thread_id
+      and was is some(flag)
+      and (db.duplicates.row(flag.main_id)?.main_id else flag.main_id) == main_id
+    db.flags.row(key) == if is_in_pair { none } else { was }
+  }
+
   on_thread = db.flags.all().under(thread_id).to_list()
   in_pair = on_thread.filter(((_, flag)) => db.main_of(flag.main_id) == main_id)
   remove_all(edit db.flags, in_pair.map(((key, _)) => key))

@@ -108,6 +108,9 @@ pub fn searchable(title: Title) -> Title {
 }
 
 export mutation ask(edit db: State, edit tx: Tx, title: Title, details: Details) -> Int {
+  claim succeeds == (words.of(title).size > 0)
+  claim if succeeds { db.threads.row(result)?.details == details }
+
   db.last_thread_id += 1
   thread = Thread {
     author_id: tx.user_id,
