@@ -110,13 +110,7 @@ fn add_words(edit index: store.Index<Text>, title_words: [Text]) {
     index.has(word) == ((old index).has(word) or title_words.has(word))
   }
 
-  for done, added in title_words {
-    invariant every word: Text {
-      index.has(word) == ((old index).has(word) or title_words[..done].has(word))
-    }
-
-    index.add(added)
-  }
+  for added in title_words { index.add(added) }
 }
 
 // A thread that a moderator has attached to another. Its titles lead to that one.
