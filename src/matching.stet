@@ -97,18 +97,20 @@ fn own_titles_with(db: State, word: Text) -> List<(Int, Text)> {
     }
   }
 
-  rows = db.threads.all_with_key(it => it.word, word).to_list()
-  prove every id: Int {
-    if db.threads.rows_with(it => it.word, word).has(id) { rows.map(row => row.0).has(id) }
-  }
-
+  // This reads just the titles, since a thread's details can be long.
+  ids = db.threads.all_with_key(it => it.word, word).keys()
   prove every id: Int {
     if db.threads.row(id) is some(thread) and words.of(thread.title).has(word) {
-      db.threads.rows_with(it => it.word, word).has(id)
+      db.threads.rows_with(it => it.word, word).has(id) and ids.has(id)
     }
   }
 
-  rows.map(((id, thread)) => (id, Text(thread.title)))
+  ids.map(
+    id => (
+      id,
+      db.threads.read(id, thread => Text(thread.title)) else panic("the index has just found it"),
+    )
+  )
 }
 
 fn extra_titles_with(db: State, word: Text) -> List<(Int, Text)> {
