@@ -16,6 +16,7 @@ The search:
 - A thread appears once in the results.
 - The search, its highlighting and "the search already knows this wording" agree on which words are the same.
 - A member's wording affects nobody's search until a moderator attaches it. Until then, only that member and the moderators can see it.
+- A flag changes nobody's search. Only its sender and the moderators can see it.
 - Only a moderator can change which titles lead to an existing thread.
 - A duplicate always leads straight to a main thread, which exists and isn't itself a duplicate.
 
@@ -23,6 +24,9 @@ Posts:
 - Nobody posts, flags or sends a wording in someone else's name.
 - Only its author can change the text of a question or a reply. Only they or a moderator can delete it.
 - Only the asker or a moderator chooses a thread's answer, which is one of its replies.
+- Only its sender or a moderator can remove a flag or a wording, unless it goes with a deleted thread.
+- A wording stays as it was sent, apart from the status that a moderator gives it.
+- A new thread has a higher id than any before it.
 - Nothing is left pointing at a deleted thread.
 
 ## Other rules
@@ -42,5 +46,7 @@ Posts:
 - If a main thread becomes a duplicate, its own duplicates move to the new main thread, and stay there if it's reopened. If it's deleted, they're reopened.
 - Someone has missed a thread if they posted a duplicate of it, or said that it solved a wording for which the search didn't list it. Searches that lead nowhere aren't recorded.
 - Each person counts once toward a thread's misses. A declined wording isn't a miss, and nor is a duplicate that's older than its main thread or has the same asker.
+- Someone has found a thread if it solved a wording for which the search listed it, even a declined one, and they didn't also miss it in that period. A duplicate's wordings count for its main thread.
+- Hard to find puts the most missed thread first, then the least found, and then the older one.
 - After "This solved it", the page offers to send the last few wordings that the member tried as well. It forgets them at a reload.
-- A member has one flag on a thread, which only they and the moderators see. It changes nothing until a moderator attaches the duplicate.
+- A member has one flag on a thread. It changes nothing until a moderator attaches the duplicate.

@@ -20,20 +20,40 @@ A word matches its regular forms in -s, -es, -ed and -ing, so "use" finds "using
 src/endings.stet lists some common words as exceptions, such as "bus", "iOS", "paste" and "suite". To mend another, add it there and run `stet accept`. Saved titles follow at the next start.
 
 ## What's proved, and what's tested
-Proved:
-- The ranking lists each matching thread once, with the score of its single best title, and with better threads first. However many titles a thread has, it stays below a rival with one title that shares more words than each of them. Finding the matching titles, counting their words and keeping the first eight are only tested, by examples and against a plain model.
-- Saving, changing or removing a member's wording makes no difference to what any search returns. Only a moderator can add or remove an extra title, attach or reopen a duplicate, or reword a thread.
+The proofs take Stet's word for how its store and indexes work. Unless a line says otherwise, they don't rule out a panic.
+
+Proved of the search, from the saved rows to the query's result:
+- It lists at most eight threads, each once, with the score of its single best title. That score is how many of the question's words the title has. More shared words come first, then the title with fewer other words, and then the older thread. A thread that shares a word is only left out for eight better ones.
+- However many titles a thread has, it stays below a rival with one title that shares more words than each of them.
+- It never lists a duplicate or a deleted thread, and never fails or panics because a result's thread or answer has gone.
+- Highlighting a title marks just the words that the search counts as shared, and the test for a known wording passes just when a title has the same words. How text is cut into words and their endings, which title is highlighted, and the status that a wording then gets are only tested.
+- Saving, changing or removing a wording or a flag makes no difference to what anyone's search returns.
+
+Proved of every mutation, including any that's added later, and also checked on every change:
+- A duplicate leads straight to a main thread, which exists and isn't a duplicate. No reply, flag, wording or extra title refers to a thread that's gone, and a thread's answer is one of its replies. A release doesn't start on saved rows that break these.
+- Only a moderator can add or remove an extra title, attach or reopen a duplicate, or reword a thread.
 - Nobody posts, flags or sends a wording in someone else's name. Only its author changes a question's details or a reply, and only they or a moderator can delete it.
-- Only the asker or a moderator chooses a thread's answer, and it's one of that thread's replies.
-- Queries and mutations can only look inside a saved wording through one function, which lets in just its sender and the moderators. That it's told who is really asking, and that nothing else gives a wording away, are only tested.
+- Only the asker or a moderator chooses a thread's answer.
+- Only its sender or a moderator removes a flag or a wording, unless it goes with a deleted thread. A saved wording never changes, apart from the status that a moderator gives it.
+- A new thread has a higher id than any before it, which is what "older" goes by.
 
-Checked on every change, but not proved: a main thread is never itself a duplicate, a deleted thread leaves nothing behind, and only its sender or a moderator changes a wording.
+Proved of particular mutations:
+- Deleting a thread removes its replies, flags, wordings, extra titles and links to duplicates, and no other thread's. A moderator whose screen is up to date is never refused.
+- A flag or an attachment is accepted and saved just when it pairs two different main threads, and for an attachment, the duplicate's title is the one that was shown. A question is accepted just when its title has a word that counts. That other fair requests are accepted is only tested.
 
-Everything else is only tested, including which words match, the review queue, the figures under Hard to find, and the whole page. The tests include stale screens, moderators acting at once, lost replies and crashes.
+Proved of what's private:
+- Someone else's flag makes no difference to what a member's queries return, or to how they refuse. Nor does a wording, except that the list of a member's own is only proved to have nobody else's in it. This covers the queries that src/privacy.stet names, which today are all that read the tables for a member.
+- Queries and mutations can only look inside a saved wording through one function, which lets in just its sender and the moderators. That it's told who is really asking is only tested.
+
+That no mutation gives away a flag or a wording is only tested, by playing a scene with the secret and without it. How long a reply takes isn't covered.
+
+Checked on every change, but not proved: only a moderator can set someone else's name.
+
+Everything else is only tested, including who may call what, which words match, the review queue and the whole page. The figures under Hard to find, each wording's status and the search are compared with plain models, over random histories. The tests also include stale screens, moderators acting at once, lost replies and crashes.
 
 ## Where things are
-- src/state.stet has the saved data, rules.stet and invariants.stet say how it may change, and access.stet says who may do what.
-- The search is src/words.stet, endings.stet, ranking.stet and search.stet. It took 10 to 40 ms over 10,000 generated threads, and about 70 ms for the longest question.
+- src/state.stet has the saved data, rules.stet and invariants.stet say how it may change, and access.stet says who may do what. privacy.stet has the proofs about wordings and flags.
+- The search is src/words.stet, endings.stet, matching.stet, ranking.stet and search.stet. It took 10 to 40 ms over 10,000 generated threads, and about 70 ms for the longest question.
 - The page starts in site/src/app.stet.
 
 The page uses Stet's look, data_table, code_view, dialog, combobox, tabs, menus, toasts, tooltips and icons. The main search isn't a combobox, since each result has an answer to read and a button of its own. The lists of threads and the review queue aren't data tables, since they're titles and cards in a fixed order. There are too few commands to need shortcuts.

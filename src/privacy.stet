@@ -90,6 +90,7 @@ fn answer(user: User, db: State, asked: Query) -> Answer {
   }
 }
 
+// Someone else's flag makes no difference to what a member is told.
 pub fn hides_flags(
   edit db: State,
   user: User,
@@ -108,6 +109,7 @@ pub fn hides_flags(
   proof_only(identical(before, after))
 }
 
+// Nor does anyone's wording.
 pub fn hides_wordings(
   edit db: State,
   user: User,
@@ -117,7 +119,8 @@ pub fn hides_wordings(
 ) -> ProofOnly<Bool> fails nothing {
   claim result
 
-  // The list of a member's own wordings walks the changed table, which a proof can't follow.
+  // The list of a member's own wordings walks the changed table, which this proof can't follow. So
+  // `wordings.mine` has a claim of its own.
   if asked is :own_wordings or user.role > 0 { return proof_only(true) }
 
   before = outcome(() => answer(user, db, asked))

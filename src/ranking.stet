@@ -13,6 +13,7 @@ pub fn compare(asked: [Text], thread_id: Int, title: Str, title_words: [Text]) -
     result.shared == count_shared(asked, title_words)
   }
 
+  // Only a title with just the question's words gets a perfect score.
   claim if asked.all_distinct(word => word) and title_words.all_distinct(word => word) {
     (result.shared == asked.size and result.unshared == 0) == are_same_words(asked, title_words)
   }
