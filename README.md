@@ -38,7 +38,7 @@ Proved of every mutation, including any that's added later, and also checked on 
 - A new thread has a higher id than any before it, which is what "older" goes by.
 
 Proved of particular mutations:
-- Deleting a thread removes its replies, flags, wordings, extra titles and links to duplicates, and no other thread's. A moderator whose screen is up to date is never refused.
+- Deleting a thread removes every reply, flag, wording, extra title and duplicate's link that refers to it, and no others. A moderator whose screen is up to date is never refused.
 - A flag or an attachment is accepted and saved just when it pairs two different main threads, and for an attachment, the duplicate's title is the one that was shown. A question is accepted just when its title has a word that counts. That other fair requests are accepted is only tested.
 
 Proved of what's private:
