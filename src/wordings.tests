@@ -61,6 +61,15 @@ test "a wording is saved once, and needs no moderator if the thread has it alrea
   })
 }
 
+test "a wording that needs no moderator is accepted while five others wait" with scenarios {
+  play(() => {
+    bo = joined("bo")
+    id = asks(joined("ann"), "Printer is offline")
+    for number in 1..=5 { _ = solves(bo, id, "Error {number}") }
+    expect bo.send(Server.wordings.solved(id, "Offline printer")) is :known
+  })
+}
+
 test "a wording is known only if its words are forms of a title's" with scenarios, test_tabs {
   play(() => {
     _ = asks(joined("ann"), "Change my plan")
