@@ -1,0 +1,80 @@
+// One member keeps saying that threads solved their problem, while a moderator works at random.
+// Each reply is judged by what the member's screens showed just before it.
+import random
+import server/scenarios { TestClient }
+import ./account { joined, signed_in }
+import ./duplicates { merges }
+import ./main { play }
+import ./review { newest_proposal }
+import ./threads { asks }
+import ./titles
+import ./wordings { OwnWording }
+
+// There are few, so that they're often repeated. The first three are the threads' titles.
+const texts: List<Text> = ["ink", "jam", "lid", "fan", "tab", "log", "pin", "cap", "dot", "hum"]
+
+fn main_of(member: TestClient, id: Int) -> Int {
+  member.send(Server.threads.question(id)).duplicate_of?.id else id
+}
+
+fn titles_for(member: TestClient, main_id: Int) -> List<Text> {
+  extra = member.send(Server.titles.attached(main_id))
+  [Text(texts[main_id - 1])]
+    + extra.duplicates.map(it => it.title)
+    + extra.wordings.map(it => it.text)
+}
+
+fn sent_for(member: TestClient, id: Int) -> List<OwnWording> {
+  member.send(Server.wordings.mine()).filter(it => it.thread_id == id)
+}
+
+fn solve(member: TestClient, id: Int, text: Text) {
+  is_known = titles_for(member, main_of(member, id)).has(text)
+  before = sent_for(member, id)
+  _ = member.send(Server.wordings.solved(id, text)) catch refusal {
+    // Nobody is turned away unless they would give the moderators a sixth to look at.
+    expect not is_known and before.count(it => it.status is :waiting) >= 5
+    expect refusal.message.contains("already waiting")
+    return
+  }
+
+  expect sent_for(member, id).any(it => it.text == text)
+}
+
+fn moderate(moderator: TestClient, edit rng: random.Rng, id: Int) {
+  kind = rng.below(6)
+  if kind == 0 { return moderator.send(Server.duplicates.reopen(id)) }
+  if kind <= 2 {
+    main_id = main_of(moderator, 1 + rng.below(3))
+    if main_of(moderator, id) == id and main_id != id { merges(moderator, id, main_id) }
+    return
+  }
+
+  if moderator.send(Server.review.waiting()).is_empty() { return }
+  seen = newest_proposal(moderator)
+  match kind {
+    3 => moderator.send(Server.review.decline(seen))
+    4 => _ = moderator.send(Server.review.attach(seen, seen.value.text))
+    else => _ = moderator.send(Server.review.attach(seen, texts[rng.below(3)]))
+  }
+}
+
+type Seed = Int where 0 <= it < 20
+
+test "saying that a thread solved it follows the rules, whatever has gone before" (seed: Seed)
+    with scenarios {
+  set_time_limit(5m)
+  play(() => {
+    (member, moderator) = (joined("ann"), signed_in("admin"))
+    for title in texts[..3] { _ = asks(moderator, title) }
+    var rng = random.new(seed)
+    for _ in 0..60 {
+      id = 1 + rng.below(3)
+      if rng.below(4) == 0 {
+        moderate(moderator, edit rng, id)
+      } else {
+        solve(member, id, texts[rng.below(texts.size)])
+      }
+    }
+  })
+}
