@@ -114,7 +114,7 @@ fn Model.solve(edit self, client: TestClient, sent: Act, thread_id: Int, text: S
     }
   }
 
-  if earlier.count(it => it.status is :waiting) >= 5 {
+  if status is :waiting and earlier.count(it => it.status is :waiting) >= 5 {
     expect client.send(call) fails e and e.message.contains("already waiting")
     return
   }

@@ -28,7 +28,7 @@ export mutation solved(edit db: State, edit tx: Tx, thread_id: Int, text: Title)
     if same.status is not :known or status is :known { return same.status }
   }
 
-  if earlier.count(it => it.status is :waiting) >= most_waiting {
+  if status is :waiting and earlier.count(it => it.status is :waiting) >= most_waiting {
     fail calls.invalid(
       "{most_waiting} of your wordings for this thread are already waiting for a moderator."
     )
