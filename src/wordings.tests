@@ -2,10 +2,12 @@ import test_tabs { css }
 import server/scenarios { TestClient, wait }
 import ./account { joined, signed_in }
 import ./deleting { deletes }
+import ./duplicates { merges }
 import ./main { play }
-import ./review { teaches }
+import ./review { newest_proposal, teaches }
 import ./search { finds }
 import ./threads { asks }
+import ./misses
 
 // Returns the wording's id.
 pub fn solves(member: TestClient, thread_id: Int, text: Str) -> Text {
@@ -127,6 +129,34 @@ test "a wording that was known can be sent again once its title has been taken o
     mo.send(Server.review.detach(title_id))
     for _ in 0..2 { expect bo.send(sending) is :waiting }
     expect mo.send(Server.review.waiting()).size == 1
+  })
+}
+
+test "a wording that was sent for a duplicate isn't saved again for its main thread"
+    with scenarios {
+  play(() => {
+    (bo, mo) = (joined("bo"), signed_in("admin"))
+    (printer, ink) = (asks(mo, "Printer"), asks(mo, "No ink"))
+    _ = solves(bo, ink, "Blank pages")
+    merges(mo, ink, printer)
+    _ = solves(bo, printer, "Blank pages")
+    expect mo.send(Server.review.waiting()).map(it => it.proposal.text) == ["Blank pages"]
+
+    for number in 2..=5 { _ = solves(bo, printer, "Error {number}") }
+    for id in [printer, ink] {
+      expect solves(bo, id, "Error 6") fails e and e.message.contains("already waiting")
+    }
+  })
+}
+
+test "a wording that was tidied into a known one is still saved once" with scenarios {
+  play(() => {
+    (bo, mo) = (joined("bo"), signed_in("admin"))
+    _ = solves(bo, asks(mo, "Printer"), "Pritner")
+    expect mo.send(Server.review.attach(newest_proposal(mo), "Printer")) is :known
+    _ = solves(bo, 1, "Pritner")
+    expect bo.send(Server.wordings.mine()).map(it => it.text) == ["Pritner"]
+    expect mo.send(Server.misses.hard_to_find(:ever)).map(it => it.failed_searches) == [1]
   })
 }
 
