@@ -24,21 +24,29 @@ fn titles_for(member: TestClient, main_id: Int) -> List<Text> {
     + extra.wordings.map(it => it.text)
 }
 
-fn sent_for(member: TestClient, id: Int) -> List<OwnWording> {
-  member.send(Server.wordings.mine()).filter(it => it.thread_id == id)
+// A duplicate's wordings count for its main thread.
+fn sent_for(member: TestClient, main_id: Int) -> List<OwnWording> {
+  leading_there = [1, 2, 3].filter(id => main_of(member, id) == main_id)
+  member.send(Server.wordings.mine()).filter(it => leading_there.has(it.thread_id))
 }
 
+fn count_waiting(sent: [OwnWording]) -> Int { sent.count(it => it.status is :waiting) }
+
 fn solve(member: TestClient, id: Int, text: Text) {
-  is_known = titles_for(member, main_of(member, id)).has(text)
-  before = sent_for(member, id)
+  main_id = main_of(member, id)
+  (is_known, before) = (titles_for(member, main_id).has(text), sent_for(member, main_id))
   _ = member.send(Server.wordings.solved(id, text)) catch refusal {
     // Nobody is turned away unless they would give the moderators a sixth to look at.
-    expect not is_known and before.count(it => it.status is :waiting) >= 5
+    expect not is_known and count_waiting(before) >= 5
     expect refusal.message.contains("already waiting")
     return
   }
 
-  expect sent_for(member, id).any(it => it.text == text)
+  // Joining two threads can bring repeats and a longer queue together, but a member can't.
+  after = sent_for(member, main_id)
+  expect 1 <= after.count(it => it.text == text) <= max(1, before.count(it => it.text == text))
+  expect count_waiting(after) <= max(5, count_waiting(before))
+  expect after.filter(it => it.text != text) == before.filter(it => it.text != text)
 }
 
 fn moderate(moderator: TestClient, edit rng: random.Rng, id: Int) {
