@@ -105,13 +105,14 @@ fn Model.ask(edit self, client: TestClient, act: Act, text: Str) {
 fn Model.solve(edit self, client: TestClient, sent: Act, thread_id: Int, text: Str) {
   call = Server.wordings.solved(thread_id, text)
   status: Status = if @knows(thread_id, text) { :known } else { :waiting }
-  earlier = @wordings.filter(it => it.sent.member == sent.member and it.thread_id == thread_id)
-  if earlier.last_where(it => have_same_words(it.text, text)) is some(same) {
-    has_lost_its_title = same.status is :known and status is :waiting
-    if not has_lost_its_title {
-      expect client.send(call) == same.status
-      return
-    }
+  earlier = @wordings.filter(
+    it => it.sent.member == sent.member and @main_of(it.thread_id) == @main_of(thread_id)
+  )
+
+  repeats = earlier.filter(it => have_same_words(it.text, text))
+  if repeats.last_where(it => it.status is not :known or status is :known) is some(same) {
+    expect client.send(call) == same.status
+    return
   }
 
   if status is :waiting and earlier.count(it => it.status is :waiting) >= 5 {
@@ -120,6 +121,7 @@ fn Model.solve(edit self, client: TestClient, sent: Act, thread_id: Int, text: S
   }
 
   expect client.send(call) == status
+  @wordings.retain(it => it.id != repeats.last()?.id)
   was_listed = search_model.expected(@threads, text).any(it => it.0 == @main_of(thread_id))
   id = copy client.send(Server.wordings.mine())[0].id
   @wordings.push(ModelWording { id, thread_id, text, sent, was_listed, status })

@@ -16,19 +16,20 @@ pub data OwnWording { key id: Text, text: Text, thread_id: Int, thread_title: Te
 // This keeps one member from filling the moderators' queue with a single thread.
 const most_waiting = 5
 
-// Saying the same thing twice saves it once, unless the title that made it known has since gone.
+// Saying the same thing twice saves it once, even if it was first said of one of the duplicates.
 export mutation solved(edit db: State, edit tx: Tx, thread_id: Int, text: Title) -> Status {
   _ = access.thread(db, thread_id)
   (tidy, asked, main_id) = (threads.searchable(text), words.of(text), db.main_of(thread_id))
   status: Status = if search.has_title_with(db, main_id, asked) { :known } else { :waiting }
 
-  own = access.own_wordings(db, access.writer(tx)).values()
-  earlier = own.filter(it => it.thread_id == thread_id)
-  if earlier.last_where(it => words.of(it.text) == asked) is some(same) {
-    if same.status is not :known or status is :known { return same.status }
+  var earlier = access.own_wordings(db, access.writer(tx))
+  earlier.retain((_, it) => db.main_of(it.thread_id) == main_id)
+  repeats = earlier.keys().filter(id => words.of(earlier[id].text) == asked)
+  for id in reverse repeats {
+    if earlier[id].status is not :known or status is :known { return earlier[id].status }
   }
 
-  if status is :waiting and earlier.count(it => it.status is :waiting) >= most_waiting {
+  if status is :waiting and earlier.count((_, it) => it.status is :waiting) >= most_waiting {
     fail calls.invalid(
       "{most_waiting} of your wordings for this thread are already waiting for a moderator."
     )
@@ -37,6 +38,9 @@ export mutation solved(edit db: State, edit tx: Tx, thread_id: Int, text: Title)
   place = search.place_in(search.listed(db, asked), main_id)
   wording = Wording { thread_id, text: tidy, sent_at: tx.now, place, status }
   db.wordings.insert(tx.new_id(), Private(tx.user_id, wording))
+
+  // That one was known, but no title has its words now. So the new one takes its place.
+  if repeats.last() is some(id) { remove_own(edit db, tx, id) }
   status
 }
 
@@ -57,7 +61,9 @@ export query mine(user: User, db: State) -> List<OwnWording> {
   own.reversed()
 }
 
-export mutation withdraw(edit db: State, edit tx: Tx, id: Text) {
+export mutation withdraw(edit db: State, edit tx: Tx, id: Text) { remove_own(edit db, tx, id) }
+
+fn remove_own(edit db: State, tx: Tx, id: Str) {
   wording = access.own_wording(db, access.writer(tx), id)
   if wording.status is :attached {
     fail calls.forbidden("That wording has been attached, so only a moderator can take it off.")
