@@ -170,3 +170,16 @@ test "a wording that has just been sent isn't offered as an earlier try" with sc
     expect tab.count(css(".thanks")) == 1 and tab.count(css(".thanks q")) == 0
   })
 }
+
+test "a wording that was tidied into other words isn't said to be known" with scenarios, test_tabs {
+  play(() => {
+    (bo, mo) = (joined("bo"), signed_in("admin"))
+    _ = solves(bo, asks(mo, "Printer"), "Nothing in room 12")
+    _ = mo.send(Server.review.attach(newest_proposal(mo), "Blank pages"))
+    tab = bo.open_tab("/threads/1?q=Nothing in room 12")
+    tab.click("This solved it")
+    expect finds(bo, "Nothing in room 12").is_empty()
+    expect tab.texts(css(".thanks p"))
+      == ["Glad it helped. A moderator has already looked at this wording."]
+  })
+}
