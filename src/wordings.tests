@@ -1,3 +1,4 @@
+import calls { Edit }
 import test_tabs { css }
 import server/scenarios { TestClient, wait }
 import ./account { joined, signed_in }
@@ -6,7 +7,7 @@ import ./duplicates { merges }
 import ./main { play }
 import ./review { newest_proposal, teaches }
 import ./search { finds }
-import ./threads { asks }
+import ./threads { asks, sees }
 import ./misses
 
 // Returns the wording's id.
@@ -181,5 +182,33 @@ test "a wording that was tidied into other words isn't said to be known" with sc
     expect finds(bo, "Nothing in room 12").is_empty()
     expect tab.texts(css(".thanks p"))
       == ["Glad it helped. A moderator has already looked at this wording."]
+  })
+}
+
+test "the page only says that the search knows a wording if it does" with scenarios, test_tabs {
+  play(() => {
+    (bo, mo) = (joined("bo"), signed_in("admin"))
+    id = solves(bo, asks(mo, each("Printer", "No ink", "Toner")), "No ink")
+    if not mo.send(Server.review.waiting()).is_empty() {
+      seen = newest_proposal(mo)
+      match each(0..3) {
+        0 => {}
+        1 => mo.send(Server.review.decline(seen))
+        else => _ = mo.send(Server.review.attach(seen, each("No ink", "Ink is low", "Toner")))
+      }
+    }
+
+    match each(0..3) {
+      0 => {}
+      1 => mo.send(Server.review.detach(id))
+      else => _ = mo.send(Server.threads.reword(1, Edit.of(sees(mo, 1).value.title, "Copier")))
+    }
+
+    tab = bo.open_tab("/threads/1?q=No ink")
+    tab.click("This solved it")
+    if tab.has_text(css(".thanks"), "knows") {
+      titles = tab.texts(css("h1")) + tab.texts(css(".extra-titles li"))
+      expect titles.has("No ink") and finds(bo, "No ink") == [(1, 1)]
+    }
   })
 }
