@@ -6,10 +6,11 @@ import ../../src/wordings { Status }
 import ../../src/threads { Title }
 import ./attempts
 
+// An attached wording may have been tidied into other words.
 table thanks(status: Status) -> Str {
-  :waiting            => "Glad it helped. A moderator will look at your wording, so that others can find this too."
-  :attached or :known => "Glad it helped. The search already knows this wording."
-  :declined           => "Glad it helped. A moderator has already looked at this wording."
+  :waiting               => "Glad it helped. A moderator will look at your wording, so that others can find this too."
+  :known                 => "Glad it helped. The search already knows this wording."
+  :attached or :declined => "Glad it helped. A moderator has already looked at this wording."
 }
 
 fn send(thread_id: Int, wording: Text) -> Status {
