@@ -5,6 +5,10 @@ expect blocks("```\nnever closed") == [:code("", "never closed")]
 expect blocks("```on one line```") == [:prose("```on one line```")]
 expect blocks(" \n").is_empty()
 
+expect blocks("```\nls\n``` Then reboot.") == [:code("", "ls"), :prose("Then reboot.")]
+expect blocks("It says:\n```No such file") == [:prose("It says:"), :code("", "No such file")]
+expect plain("```sudo apt update\nsudo reboot\n```") == "sudo apt update\nsudo reboot"
+
 fn links(prose: Str) -> List<Text> { spans(prose).filter(it => it.is_link).map(it => it.text) }
 
 expect links("See https://a.example/x, or (http://b.example).")
