@@ -9,6 +9,31 @@ expect blocks("```\nls\n``` Then reboot.") == [:code("", "ls"), :prose("Then reb
 expect blocks("It says:\n```No such file") == [:prose("It says:"), :code("", "No such file")]
 expect plain("```sudo apt update\nsudo reboot\n```") == "sudo apt update\nsudo reboot"
 
+// A line of a post, which has up to three words.
+data Line { has_fence: Bool, is_indented: Bool, word_count: u8 }
+
+test "every word of a post is shown, in order" (lines: List<Line>) {
+  var post = "", written = List<Text>()
+  for line in lines {
+    if line.is_indented { post.add("  ") }
+    if line.has_fence { post.add("```") }
+    for _ in 0..line.word_count % 4 {
+      post.add("w{written.size} ")
+      written.push("w{written.size}")
+    }
+
+    post.add("\n")
+  }
+
+  // The page shows a block's language above its code.
+  shown = blocks(post).map(block => match block {
+    :prose(text) => copy text
+    :code(language, source) => "{language} {source}"
+  })
+
+  expect shown.join(" ").words().list().join(" ") == written.join(" ")
+}
+
 fn links(prose: Str) -> List<Text> { spans(prose).filter(it => it.is_link).map(it => it.text) }
 
 expect links("See https://a.example/x, or (http://b.example).")
