@@ -2,14 +2,20 @@
 
 pub type Block = prose(Text) | code(language: Text, source: Text)
 
-// Code that's never closed runs to the end of the post.
+// Code that's never closed runs to the end of the post. A single word after an opening
+// ``` names the language, and any other text after a ``` is the first line of what follows.
 pub fn blocks(post: Str) -> List<Block> {
   var found = List<Block>(), lines = List<Text>(), language: Text? = none
   for line in post.lines() {
     if line.trim().strip_prefix("```") is some(label) and not label.has('`') {
       add_block(edit found, language, lines.join("\n"))
       lines.clear()
-      language = if language is none { Text(label.trim()) } else { none }
+      language = if language is none { Text("") } else { none }
+      if language is not none and label.words().list().size == 1 {
+        language = Text(label.trim())
+      } else if not label.is_blank() {
+        lines.push(label.trim())
+      }
     } else {
       lines.push(line)
     }
@@ -20,8 +26,11 @@ pub fn blocks(post: Str) -> List<Block> {
 }
 
 fn add_block(edit found: List<Block>, language: Text?, text: Str) {
-  if text.is_blank() { return }
-  found.push(if language is some(name) { :code(name, text) } else { :prose(text.trim()) })
+  if not text.is_blank() {
+    found.push(if language is some(name) { :code(name, text) } else { :prose(text.trim()) })
+  } else if language is some(word) and not word.is_empty() {
+    found.push(:code("", word))  // With no code below it, the word is the code.
+  }
 }
 
 // The post without its fences.
