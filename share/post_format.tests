@@ -40,6 +40,11 @@ expect links("See https://a.example/x, or (http://b.example).")
   == ["https://a.example/x", "http://b.example"]
 
 expect links("https://a.example/Ink_(printer).") == ["https://a.example/Ink_(printer)"]
+expect links("(See https://a.example/Ink_(printer))") == ["https://a.example/Ink_(printer)"]
+
+expect links("Open “https://a.example/x” or `https://a.example/y`")
+  == ["https://a.example/x", "https://a.example/y"]
+
 expect links("javascript:alert(1)").is_empty()
 
 test "finding links loses none of the text" (parts: List<Text>) {
