@@ -47,6 +47,19 @@ expect links("Open “https://a.example/x” or `https://a.example/y`")
 
 expect links("javascript:alert(1)").is_empty()
 
+test "a link is just the address, however a sentence sets it off" {
+  for path in ["", "/é", "/a,b.c?d=e#f", "/Ink_(printer)", "/(a)(b)/c", "/?tags[]=1", "/?tags[0]"] {
+    address = "https://a.example{path}"
+    for marks in [
+      "|", "(|)", "((|))", "[|]", "[a](|)", "<|>", "'|'", "\"|\"", "‘|’", "“|”", "«|»", "`|`",
+    ] {
+      for end in ["", ".", ", and", "?!", "…", "\nNext", "\u{a0}next"] {
+        expect links("See {marks.replace("|", address)}{end}") == [address]
+      }
+    }
+  }
+}
+
 test "finding links loses none of the text" (parts: List<Text>) {
   prose = parts.join("http://")
   expect spans(prose).map(it => it.text).join("") == prose
