@@ -44,8 +44,7 @@ pub fn plain(post: Str) -> Text {
 
 pub data Span { text: Text, is_link: Bool = false }
 
-const ends_address = ascii_set(" \t\r\n<>\"")
-const punctuation = ascii_set(".,;:!?')")
+const punctuation = ascii_set(".,;:!?'")
 
 pub fn spans(prose: Str) -> List<Span> {
   var found = List<Span>(), rest = prose
@@ -60,14 +59,21 @@ pub fn spans(prose: Str) -> List<Span> {
   found
 }
 
-// Punctuation at the end of an address belongs to the sentence, unless it closes a bracket that the
-// address opened.
+// Punctuation at the end of an address belongs to the sentence, as does a bracket that the address
+// didn't open.
 fn address_at(text: Str) -> Str {
-  var address = text[..text.find_in(ends_address) else text.size]
-  while address.bytes.last() is some(last) and punctuation.has(last) {
-    if last == ')' and address.has('(') { break }
-    address = address[..address.size - 1]
+  var size = 0, open_brackets = 0
+  for c in text.chars {
+    if c is '(' | '[' { open_brackets += 1 }
+    if c is ')' | ']' { open_brackets -= 1 }
+    if open_brackets < 0 or ends_address(c) { break }
+    size += c.utf8_size()
   }
 
-  address
+  while size > 0 and punctuation.has(text[size - 1]) { size -= 1 }
+  text[..size]
+}
+
+fn ends_address(c: Char) -> Bool {
+  c.is_space() or c is '<' | '>' | '"' | '`' | '“' | '”' | '‘' | '’' | '«' | '»' | '…'
 }
