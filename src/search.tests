@@ -103,6 +103,18 @@ test "64 bit finds 64-bit, and wifi still finds Wi-Fi" with scenarios, test_tabs
   })
 }
 
+test "a contraction isn't taken for a word of its own" with scenarios {
+  play(() => {
+    ann = joined("ann")
+    for title in ["Apple ID locked", "There's no sound", "Mail from my boss"] {
+      _ = asks(ann, title)
+    }
+
+    expect finds(ann, each("I'd like a refund", "There's no ink")).is_empty()
+    expect finds(ann, "boss's mail") == [(3, 2)]
+  })
+}
+
 test "the best eight threads are listed, even after a restart" with scenarios {
   play(() => {
     ann = joined("ann")
