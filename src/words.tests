@@ -51,6 +51,19 @@ test "a hyphen after a number counts as a space" (before: Text, number: u16, aft
   }
 }
 
+test "a contraction or a possessive counts as the word that it's made from" {
+  others = "boss bus OS iOS PC printer address news key X 90"
+  for word in "{filler} {others}".words() {
+    for ending in ["s", "d", "ll", "re", "ve", "m"] {
+      expect of("{word}'{ending}") == of(word) and of("{word}’{ending}") == of(word)
+    }
+  }
+
+  for verb in "are ca could did do does had has have is should was were wo would".words() {
+    expect of("{verb}n't").is_empty()
+  }
+}
+
 test "the shared words are highlighted as they were written" {
   pieces = highlight("My Wi-Fi keeps dropping", of("my wifi drops"))
   expect pieces.filter(piece => piece.is_shared).map(piece => piece.text) == ["Wi-Fi", "dropping"]
