@@ -33,6 +33,7 @@ Posts:
 - The search ignores case, accents, common English endings and filler words such as "how", "my" and "not". A repeated word counts once. Only titles are searched, and not details or replies.
 - A word matches its regular forms in -s, -es, -ed and -ing, even a short one such as "use" or "PC".
 - Two words of one syllable that differ by a silent e are different words, and each keeps its own forms. README.md has the limits of this rule and the last.
+- A contraction or a possessive counts as the word that it's made from, so "I'd" doesn't match "ID".
 - A hyphen after a number counts as a space, as in "64-bit". After a prefix of one or two letters it's ignored, so "Wi-Fi" matches "wifi".
 - Endings and filler words are English. Other languages match on whole words, which won't help one that's written without spaces.
 - A posted question is searchable at once by its own title.

@@ -10,10 +10,10 @@ pub data Piece { text: Text, is_shared: Bool }
 const filler = """
   a about after all also am an and any anybody anyone are arent as at be because been being but by
   can cannot cant could couldnt did didnt do does doesnt doing dont for from get gets getting got
-  had has hasnt have havent having he hello help her here hi his how i if im in into is isnt it its
-  ive just me my no not of on or our please she should so some than thanks that the their them then
-  there these they this those to too us very was wasnt we were what whats when where which while who
-  why will with wont would you your
+  had hadnt has hasnt have havent having he hello help her here hi his how i if im in into is isnt
+  it its ive just me my no not of on or our please she should shouldnt so some than thanks that the
+  their them then there these they this those to too us very was wasnt we were werent what whats
+  when where which while who why will with wont would wouldnt you your
   """
 
 const filler_words: Set<Text> = Set.of(filler.words().list().map(word => Text(word)))
@@ -79,10 +79,16 @@ fn ends_in_digit(text: Str) -> Bool {
   text.chars.list().last() is some(last) and unicode.is_digit(last)
 }
 
+// What follows the apostrophe in "I'd" or "printer's", which isn't part of the word.
+const contractions: List<Text> = ["d", "ll", "m", "re", "s", "ve"]
+
 fn word_in(token: Str) -> Text? {
   var word = ""
-  for c in text_search.fold(token).chars {
-    if unicode.is_word_char(c) { word.push_char(c) }
+  for part in text_search.fold(token).replace("’", "'").split('\'') {
+    if not word.is_empty() and contractions.has(part) { continue }
+    for c in part.chars {
+      if unicode.is_word_char(c) { word.push_char(c) }
+    }
   }
 
   if word.is_empty() or filler_words.has(word) { none } else { endings.stem(word) }
