@@ -103,6 +103,14 @@ test "64 bit finds 64-bit, and wifi still finds Wi-Fi" with scenarios, test_tabs
   })
 }
 
+test "wifi finds a Wi-Fi that was pasted with a no-break hyphen" with scenarios {
+  play(() => {
+    ann = joined("ann")
+    _ = asks(ann, "Wi\u{2011}Fi drops")
+    for question in ["wifi", "Wi-Fi"] { expect finds(ann, question) == [(1, 1)] }
+  })
+}
+
 test "a contraction isn't taken for a word of its own" with scenarios {
   play(() => {
     ann = joined("ann")
