@@ -64,6 +64,21 @@ test "a contraction or a possessive counts as the word that it's made from" {
   }
 }
 
+type Key = Int where 0 <= it < 7
+
+test "text counts the same whether it's typed or typeset" (keys: List<Key>) {
+  typed = keys.map(key => Text(["w", "i", "é", "6", "-", "'", " "][key])).join("")
+  for (plain, typeset) in [
+    ("-", "\u{2010}"),
+    ("-", "\u{2011}"),
+    ("'", "’"),
+    (" ", "\u{a0}"),
+    ("é", "e\u{301}"),
+  ] {
+    expect of(typed.replace(plain, typeset)) == of(typed)
+  }
+}
+
 test "the shared words are highlighted as they were written" {
   pieces = highlight("My Wi-Fi keeps dropping", of("my wifi drops"))
   expect pieces.filter(piece => piece.is_shared).map(piece => piece.text) == ["Wi-Fi", "dropping"]
