@@ -72,7 +72,9 @@ fn tokens(text: Str) -> List<Text> {
 // A hyphen after a short prefix stays inside its word, so that "Wi-Fi" matches "wifi", while
 // "sign-in" still matches "sign in". A number isn't a prefix, so "64-bit" matches "64 bit".
 fn continues_word(start: Str, c: Char) -> Bool {
-  c is '\'' | '’' or (c == '-' and start.char_count() <= 2 and not ends_in_digit(start))
+  is_hyphen = c is '-' | '\u{2010}' | '\u{2011}'
+  c is '\'' | '’'
+    or (is_hyphen and unicode.nfc(start).char_count() <= 2 and not ends_in_digit(start))
 }
 
 fn ends_in_digit(text: Str) -> Bool {
