@@ -37,3 +37,14 @@ test "once a thread has a reply, only a moderator can delete it" with scenarios 
     deletes(mo, id)
   })
 }
+
+test "a reply that the moderator hasn't seen isn't deleted with its thread" with scenarios {
+  play(() => {
+    (ann, bo, mo) = (joined("ann"), joined("bo"), signed_in("admin"))
+    spam = replies_to(ann, asks(ann, "Printer"), "Cheap watches")
+    seen = sees(mo, 1)
+    ann.send(Server.replies.delete(Seen.of(spam)))
+    _ = replies_to(bo, 1, "Restart the spooler.")
+    expect mo.send(Server.deleting.delete_thread(seen)) fails e and e.code == "changed_elsewhere"
+  })
+}
