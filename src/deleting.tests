@@ -1,8 +1,11 @@
+import calls { Edit }
 import test_tabs { css }
 import server/scenarios { TestClient }
 import ./account { joined, signed_in }
+import ./duplicates { merges }
 import ./main { play }
 import ./replies { replies_to }
+import ./review { teaches }
 import ./search { finds }
 import ./threads { asks, sees }
 
@@ -46,5 +49,29 @@ test "a reply that the moderator hasn't seen isn't deleted with its thread" with
     ann.send(Server.replies.delete(Seen.of(spam)))
     _ = replies_to(bo, 1, "Restart the spooler.")
     expect mo.send(Server.deleting.delete_thread(seen)) fails e and e.code == "changed_elsewhere"
+  })
+}
+
+type Change = reply | edit_details | reword | teach | gain_duplicate | become_duplicate
+
+test "a thread is only deleted as the moderator last saw it" with scenarios {
+  set_time_limit(2m)
+  play(() => {
+    (ann, mo) = (joined("ann"), signed_in("admin"))
+    (id, other) = (asks(ann, "Printer"), asks(ann, "Copier"))
+    first_reply = replies_to(ann, id, "Cheap watches")
+    seen = sees(mo, id)
+    if each(false, true) { ann.send(Server.replies.delete(Seen.of(first_reply))) }
+    match Change.all[each(0..Change.all.size)] {
+      :reply => _ = replies_to(ann, id, "Kick it.")
+      :edit_details => _ = ann.send(Server.threads.update_details(id, Edit.of("", "It's offline.")))
+      :reword => _ = mo.send(Server.threads.reword(id, Edit.of("Printer", "Printer offline")))
+      :teach => _ = teaches(ann, mo, id, "No ink")
+      :gain_duplicate => merges(mo, other, id)
+      :become_duplicate => merges(mo, id, other)
+    }
+
+    expect mo.send(Server.deleting.delete_thread(seen)) fails e and e.code == "changed_elsewhere"
+    deletes(mo, id)
   })
 }
