@@ -28,11 +28,20 @@ pub type Filter = everything | unanswered | mine
 pub data ThreadPage { threads: List<Summary>, next: Text? }
 
 // A thread as someone saw it when they decided about it. A mutation refuses if that's out of date.
-pub data Outline { id: Int, title: Title, reply_count: Int }
+// Replies' ids only go up, so the count and the newest id together show any that came or went.
+pub data Outline {
+  id: Int,
+  title: Title,
+  details: Details,
+  reply_count: Int,
+  newest_reply_id: Int?,
+  main_id: Int,
+  duplicate_ids: List<Int>,
+  extra_title_ids: List<Text>,
+}
 
 pub data Question {
   outline: Outline,
-  details: Details,
   author: Text,
   asked_at: Moment,
   duplicate_of: Link?,
@@ -58,7 +67,16 @@ pub fn summary(db: State, id: Int, thread: Thread) -> Summary {
 }
 
 pub fn outline(db: State, id: Int, thread: Thread) -> Outline {
-  Outline { id, title: thread.title, reply_count: db.replies.count_under(id) }
+  Outline {
+    id,
+    title: thread.title,
+    details: thread.details,
+    reply_count: db.replies.count_under(id),
+    newest_reply_id: db.replies.all().under(id).reversed().limit(1).keys().first()?.1,
+    main_id: db.main_of(id),
+    duplicate_ids: db.duplicates.all_with_key(it => it.main, id).keys(),
+    extra_title_ids: db.extra_titles.all_with_key(it => it.thread, id).keys(),
+  }
 }
 
 // The most recently active threads come first, or of a member's own, the most recently asked.
@@ -88,7 +106,6 @@ export query question(user: User, db: State, id: Int) -> Question {
   (viewer, thread) = (access.viewer(user), access.thread(db, id))
   Question {
     outline: outline(db, id, thread),
-    details: thread.details,
     author: account.name_of(db, thread.author_id),
     asked_at: thread.asked_at,
     duplicate_of: db.duplicates.get(id).map(it => link(db, it.main_id)),

@@ -34,7 +34,7 @@ pub view QuestionPost(question: Question) {
   if @editor == :details {
     <DetailsEditor question={question} on.close={@editor = none}/>
   } else {
-    <PostText text={question.details}/>
+    <PostText text={question.outline.details}/>
   }
   if @editor is none {
     <div class="row post-actions">
@@ -68,7 +68,7 @@ view TitleEditor(question: Question, on.close) {
 }
 
 view DetailsEditor(question: Question, on.close) {
-  var draft = Draft.of(question.details)
+  var draft = Draft.of(question.outline.details)
 
   <form
     edits={edit @draft}
