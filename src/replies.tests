@@ -114,3 +114,14 @@ test "a reply shows its code and links, and anything else as plain text" with sc
       and tab.attribute(css(".post-text a"), "href") == "https://a.example/ink"
   })
 }
+
+test "a thread that's flooded with replies is shown a part at a time" with scenarios, test_tabs {
+  set_time_limit(2m)
+  play(() => {
+    (ann, eve) = (joined("ann"), joined("eve"))
+    id = asks(ann, "Printer")
+    for number in 1..=120 { eve.send(Server.replies.add(id, "Spam {number}")) }
+    tab = ann.open_tab("/threads/{id}")
+    expect tab.is_visible("120 replies") and tab.count(css(".reply")) == 50
+  })
+}
