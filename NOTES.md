@@ -41,6 +41,8 @@ Posts:
 - A title needs at least one word that the search counts.
 - An asker can delete their thread only while it has no replies or extra titles, and isn't a duplicate.
 - Deleting a thread is refused if its title, its details, or which replies and extra titles it has, have changed since it was shown.
+- A thread shows 50 replies to a page, with its answer first. Posting a reply goes to the last page.
+- The review screen shows 20 wordings, the oldest first, and 20 flagged pairs, those on the oldest threads first.
 - A wording needs no moderator if its thread already has a title with just those words. Sending the same words twice for a thread or its duplicates saves them once. If they were known, and no title has them now, they're replaced by a wording that waits.
 - A member can have five wordings waiting for one thread and its duplicates, and can withdraw any that isn't attached.
 - A moderator can tidy a wording as they attach it. It's then shown without its sender's name. Taking it off again counts as declining it.

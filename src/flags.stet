@@ -38,11 +38,16 @@ pub fn by_pair(db: State) -> Map<(Int, Int), List<Text>> {
   pairs
 }
 
+// The rest come up as these are dealt with.
+const most_shown = 20
+
+// Flags on older threads come first.
 export query waiting(_staff: Staff, db: State) -> List<FlaggedPair> {
-  by_pair(db).map((pair, member_ids) => FlaggedPair {
+  pairs = by_pair(db)
+  pairs.keys()[..min(most_shown, pairs.size)].map(pair => FlaggedPair {
     duplicate: threads.link(db, pair.0),
     main: threads.link(db, pair.1),
-    flagged_by: member_ids.map(id => account.name_of(db, id)).sorted(),
+    flagged_by: pairs[pair].map(id => account.name_of(db, id)).sorted(),
   })
 }
 

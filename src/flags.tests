@@ -57,3 +57,20 @@ test "dismissing one pair leaves the thread's other flags" with scenarios, test_
     expect office.texts(css("#flags a")) == ["Three", "Two"]
   })
 }
+
+test "a long queue shows the flags on its oldest threads, and says how many more there are"
+    with scenarios, test_tabs {
+  play(() => {
+    bo = joined("bo")
+    main_id = asks(bo, "Printer")
+    for number in 1..=22 {
+      bo.send(Server.flags.raise(asks(bo, "Error {number}"), main_id))
+    }
+
+    office = signed_in("admin").open_tab("/review")
+    expect office.texts(css("#flags q")) == List.filled_by(20, i => "Error {i + 1}")
+    expect office.is_visible("2 more will come up as you go.")
+    office.click("Keep Error 1 apart from Printer")
+    expect office.texts(css("#flags q")) == List.filled_by(20, i => "Error {i + 2}")
+  })
+}

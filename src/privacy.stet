@@ -64,7 +64,7 @@ pub type Query =
   | own_wordings
   | threads(threads.Filter, Text)
   | question(Int)
-  | replies(Int)
+  | replies(Int, Int)
   | titles(Int)
 
 type Answer =
@@ -74,7 +74,7 @@ type Answer =
   | own_wordings(List<wordings.OwnWording>)
   | threads(threads.ThreadPage)
   | question(threads.Question)
-  | replies(List<replies.ListedReply>)
+  | replies(replies.ReplyPage)
   | titles(titles.Titles)
 
 fn answer(user: User, db: State, asked: Query) -> Answer {
@@ -85,7 +85,7 @@ fn answer(user: User, db: State, asked: Query) -> Answer {
     :own_wordings => :own_wordings(wordings.mine(user, db))
     :threads(filter, cursor) => :threads(threads.list(user, db, filter, cursor))
     :question(id) => :question(threads.question(user, db, id))
-    :replies(id) => :replies(replies.list(user, db, id))
+    :replies(id, page) => :replies(replies.list(user, db, id, page))
     :titles(id) => :titles(titles.attached(user, db, id))
   }
 }

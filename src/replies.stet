@@ -21,11 +21,20 @@ pub data ListedReply {
   may_delete: Bool,
 }
 
-// The answer comes first, and then the rest in the order that they were written.
-export query list(user: User, db: State, thread_id: Int) -> List<ListedReply> {
+// Pages are numbered from 1, and a thread with no replies has one.
+pub data ReplyPage { replies: List<ListedReply>, number: Int, page_count: Int }
+
+const page_size = 50
+
+// The answer comes first, and then the rest in the order that they were written. `page` comes from
+// the address, and replies may have been deleted since, so this gives the nearest page there is.
+export query list(user: User, db: State, thread_id: Int, page: Int) -> ReplyPage {
   (viewer, thread) = (access.viewer(user), access.thread(db, thread_id))
-  listed = db.replies.all().under(thread_id).map(row => {
-    (id, saved) = (row.key().1, row.value())
+  keys = db.replies.all().under(thread_id).keys().sorted_by(key => thread.answer_id != key.1)
+  page_count = max(1, keys.size.ceil_div(page_size))
+  number = page.clamp(1, page_count)
+  replies = keys[(number - 1) * page_size..min(number * page_size, keys.size)].map(((_, id)) => {
+    saved = access.reply(db, thread_id, id)
     ListedReply {
       reply: Reply { thread_id, id, text: saved.text },
       author: account.name_of(db, saved.author_id),
@@ -38,7 +47,7 @@ export query list(user: User, db: State, thread_id: Int) -> List<ListedReply> {
     }
   })
 
-  listed.sorted_by(it => not it.is_answer)
+  ReplyPage { replies, number, page_count }
 }
 
 export mutation add(edit db: State, edit tx: Tx, thread_id: Int, text: ReplyText) {

@@ -6,7 +6,7 @@ import ./threads { asks }
 
 pub fn replies_to(member: TestClient, thread_id: Int, text: Str) -> Reply {
   member.send(Server.replies.add(thread_id, text))
-  listed = member.send(Server.replies.list(thread_id))
+  listed = member.send(Server.replies.list(thread_id, Int.max_value())).replies
   copy (listed.max_by(it => it.reply.id) else panic("it was just added")).reply
 }
 
@@ -70,9 +70,9 @@ test "taking back an earlier answer leaves a newer one alone" with scenarios {
     ann.send(Server.replies.set_answer(first, true))
     ann.send(Server.replies.set_answer(second, true))
     ann.send(Server.replies.set_answer(first, false))
-    expect ann.send(Server.replies.list(id))[0].reply.text == "Two"
+    expect ann.send(Server.replies.list(id, 1)).replies[0].reply.text == "Two"
     ann.send(Server.replies.set_answer(second, false))
-    expect not ann.send(Server.replies.list(id)).any(it => it.is_answer)
+    expect not ann.send(Server.replies.list(id, 1)).replies.any(it => it.is_answer)
   })
 }
 
@@ -123,5 +123,31 @@ test "a thread that's flooded with replies is shown a part at a time" with scena
     for number in 1..=120 { eve.send(Server.replies.add(id, "Spam {number}")) }
     tab = ann.open_tab("/threads/{id}")
     expect tab.is_visible("120 replies") and tab.count(css(".reply")) == 50
+  })
+}
+
+test "each reply is on one page, the answer leads, and a new reply is shown to its author"
+    with scenarios, test_tabs {
+  set_time_limit(2m)
+  play(() => {
+    (ann, bo) = (joined("ann"), joined("bo"))
+    id = asks(ann, "Printer")
+    for number in 1..=99 { bo.send(Server.replies.add(id, "{number}")) }
+    ann.send(Server.replies.set_answer(Seen.of(replies_to(bo, id, "100")), true))
+
+    tab = ann.open_tab("/threads/{id}?q=no ink")
+    expect tab.texts(css(".reply .post-text")) == [Text("100")] + List.filled_by(49, i => "{i + 1}")
+    expect tab.is_visible("Page 1 of 2") and not tab.is_visible("Earlier replies")
+    tab.click("Later replies")
+    expect tab.texts(css(".reply .post-text")) == List.filled_by(50, i => "{i + 50}")
+    expect not tab.is_visible("Later replies") and tab.value("How you would put it") == "no ink"
+
+    tab.click("Earlier replies")
+    tab.type("Your reply", "Thanks.")
+    tab.click("Post reply")
+    expect tab.texts(css(".reply .post-text")) == ["Thanks."] and tab.is_visible("Page 3 of 3")
+    tab.click("Delete reply")
+    tab.click(css("dialog button", text: "Delete"))
+    expect tab.is_visible("Page 2 of 2")
   })
 }

@@ -71,11 +71,12 @@ view ReplyEditor(reply: Reply, on.close) {
   </form>
 }
 
-pub view ReplyForm(thread_id: Int) {
+pub view ReplyForm(thread_id: Int, on.post) {
   <form
     on.submit={
       await Server.replies.add(thread_id, form)
       form.reset()
+      on.post()
     }
   >
     <div><label>"Your reply" <textarea name="text" required></textarea></label></div>

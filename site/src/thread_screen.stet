@@ -11,10 +11,10 @@ import ./question_views { QuestionPost }
 import ./reply_views { ReplyCard, ReplyForm }
 import ./solved { SolvedForm }
 
-// `q` is the search that led here.
-view ThreadScreen(id: Int, q: Text = "") at "/threads/{id}" in Shell {
+// `q` is the search that led here, and `page` is which page of the replies to show.
+view ThreadScreen(id: Int, q: Text = "", edit page: Int = 1) at "/threads/{id}" in Shell {
   live question = await Server.threads.question(id)
-  live all_replies = await Server.replies.list(id)
+  live shown = await Server.replies.list(id, @page)
   live attached = await Server.titles.attached(id)
   live flagged = await Server.flags.mine(id)
   live link = Link { id, title: @question.outline.title }
@@ -26,13 +26,26 @@ view ThreadScreen(id: Int, q: Text = "") at "/threads/{id}" in Shell {
         <DuplicateNotice id={id} main={main} may_moderate={@question.may_moderate}/>
       }
       <QuestionPost question={@question}/>
-      if not @all_replies.is_empty() {
-        <h2>{@all_replies.size.with_noun("reply", "replies")}</h2>
+      if not @shown.replies.is_empty() {
+        <h2>{@question.outline.reply_count.with_noun("reply", "replies")}</h2>
         <ol class="cards">
-          for listed in @all_replies key listed.reply.id { <ReplyCard listed={listed}/> }
+          for listed in @shown.replies key listed.reply.id { <ReplyCard listed={listed}/> }
         </ol>
       }
-      if @question.duplicate_of is none { <ReplyForm thread_id={id}/> }
+      if @shown.page_count > 1 {
+        <nav class="row" aria-label="Pages of replies">
+          <span class="muted">"Page {@shown.number} of {@shown.page_count}"</span>
+          if @shown.number > 1 {
+            <a href="/threads/{id}?q={q}&page={@shown.number - 1}">"Earlier replies"</a>
+          }
+          if @shown.number < @shown.page_count {
+            <a href="/threads/{id}?q={q}&page={@shown.number + 1}">"Later replies"</a>
+          }
+        </nav>
+      }
+      if @question.duplicate_of is none {
+        <ReplyForm thread_id={id} on.post={@page = @shown.page_count}/>
+      }
     </article>
     if @question.duplicate_of is none {
       <aside class="stack">
