@@ -39,3 +39,18 @@ test "no screen that others need keeps growing with what a member sends" with sc
     expect rows_on_screens(mo) == before
   })
 }
+
+test "a member can't post questions without end, and keeps what they typed"
+    with scenarios, test_tabs {
+  set_time_limit(2m)
+  play(() => {
+    eve = joined("eve")
+    for number in 1..=300 { _ = asks(eve, "Printer {number}") }
+    tab = eve.open_tab("/")
+    tab.type("Your question", "Printer again")
+    tab.type("Details", "A long story.")
+    tab.click("Post question")
+    expect tab.has_text(css("#post"), "You've reached the limit for one day.")
+    expect tab.value("Details") == "A long story."
+  })
+}
