@@ -1,6 +1,8 @@
 // What one member can do to everyone else by sending a great deal.
+import random
+import tasks
 import test_tabs { css }
-import server/scenarios { TestClient }
+import server/scenarios { TestClient, kill, start, wait }
 import ./account { joined, signed_in }
 import ./flags
 import ./main { play }
@@ -52,5 +54,43 @@ test "a member can't post questions without end, and keeps what they typed"
     tab.click("Post question")
     expect tab.has_text(css("#post"), "You've reached the limit for one day.")
     expect tab.value("Details") == "A long story."
+  })
+}
+
+// Each of these adds a row, about a thread that the member hasn't used for one before.
+fn add_any_row(member: TestClient, edit rng: random.Rng, id: Int) {
+  match rng.below(4) {
+    0 => _ = asks(member, "Error {id}")
+    1 => member.send(Server.replies.add(id, "Kick it."))
+    2 => _ = member.send(Server.wordings.solved(id, "No ink"))
+    else => member.send(Server.flags.raise(id, 1))
+  }
+}
+
+test "a member adds just 300 things in a day, of any kinds, and a moderator any number"
+    with scenarios {
+  set_time_limit(5m)
+  play(() => {
+    (mo, eve, ann) = (signed_in("admin"), joined("eve"), joined("ann"))
+    for number in 1..=303 { _ = asks(mo, "Printer {number}") }
+    var rng = random.new(each(1, 2))
+    for id in 2..=299 { add_any_row(eve, edit rng, id) }
+
+    // Calls that come together can't all have the last two places.
+    statuses = tasks.map_index(5, i => eve.post_call(Server.replies.add(1, "Me {i}")).status())
+    expect statuses.sorted() == [200, 200, 409, 409, 409]
+
+    // She can still take things back, but neither that nor a restart gives her more.
+    eve.send(Server.wordings.withdraw(eve.send(Server.wordings.mine())[0].id))
+    kill()
+    start([])
+    wait(23h)
+    for _ in 0..12 {
+      expect add_any_row(eve, edit rng, 300) fails e and e.message.contains("limit for one day")
+    }
+
+    add_any_row(ann, edit rng, 300)
+    wait(1h)
+    for id in 300..=303 { add_any_row(eve, edit rng, id) }
   })
 }
