@@ -41,6 +41,7 @@ Posts:
 - A title needs at least one word that the search counts.
 - An asker can delete their thread only while it has no replies or extra titles, and isn't a duplicate.
 - Deleting a thread is refused if its title, its details, or which replies and extra titles it has, have changed since it was shown.
+- A member can add 300 questions, replies, wordings and flags in all in a day, which starts with the first of them. Deleting one gives nothing back. Moderators have no limit.
 - A thread shows 50 replies to a page, with its answer first. Posting a reply goes to the last page.
 - The review screen shows 20 wordings, the oldest first, and 20 flagged pairs, those on the oldest threads first.
 - A wording needs no moderator if its thread already has a title with just those words. Sending the same words twice for a thread or its duplicates saves them once. If they were known, and no title has them now, they're replaced by a wording that waits.

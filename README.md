@@ -39,7 +39,7 @@ Proved of every mutation, including any that's added later, and also checked on 
 
 Proved of particular mutations:
 - Deleting a thread removes every reply, flag, wording, extra title and duplicate's link that refers to it, and no others. A moderator whose screen is up to date is never refused.
-- A flag or an attachment is accepted and saved just when it pairs two different main threads, and for an attachment, the duplicate's title is the one that was shown. A question is accepted just when its title has a word that counts. That other fair requests are accepted is only tested.
+- A flag or an attachment is accepted and saved just when it pairs two different main threads, and for an attachment, the duplicate's title is the one that was shown. A question is accepted just when its title has a word that counts. A member's daily limit is applied afterward, and can still refuse a flag or a question. That other fair requests are accepted is only tested.
 
 Proved of what's private:
 - Someone else's flag makes no difference to what a member's queries return, or to how they refuse. Nor does a wording, except that the list of a member's own is only proved to have nobody else's in it. This covers the queries that src/privacy.stet names, which today are all that read the tables for a member.
@@ -47,7 +47,7 @@ Proved of what's private:
 
 That no mutation gives away a flag or a wording is only tested, by playing a scene with the secret and without it. How long a reply takes isn't covered.
 
-Checked on every change, but not proved: only a moderator can set someone else's name.
+Checked on every change, but not proved: only a moderator can set someone else's name, and a member stays within the daily limit. Counting toward that limit is only tested.
 
 Everything else is only tested, including who may call what, which words match, the review queue and the whole page. The figures under Hard to find, each wording's status and the search are compared with plain models, over random histories. The tests also include stale screens, moderators acting at once, lost replies and crashes.
 

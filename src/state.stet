@@ -4,6 +4,7 @@ import server/members
 import server/private_rows { Private }
 import server/saved_state
 import server/store
+import ./allowance
 import ./invariants
 import ./roles { Role }
 import ./rules
@@ -140,6 +141,7 @@ pub type State {
   pub extra_titles: store.Table<Text, ExtraTitle, store.InMemory, TitleIndexes> = store.Table(),
   pub duplicates: store.Table<Int, Duplicate, store.InMemory, DuplicateIndexes> = store.Table(),
   pub flags: store.Table<(Int, Text), Flag, store.InMemory, FlagIndexes> = store.Table(),
+  pub days: store.Table<Text, allowance.Day> = store.Table(),  // by user id
 
   // An id is never used again, so an old link can't lead to a different post.
   pub last_thread_id: Int = 0,
@@ -170,6 +172,13 @@ pub State is saved_state.Stored {
   keeps_jobs = true
   staff_role = Role.moderator.rank()  // The lowest rank for an export that takes `Staff`.
 
+  // This runs just before the rules.
+  fn add_to_change(before: State, edit after: State, edit tx: saved_state.Tx) {
+    if tx.role < Role.moderator.rank() {
+      allowance.count_new_rows(before, edit after, tx.user_id, tx.now)
+    }
+  }
+
   // This runs after every change, and nothing is saved if a rule is broken. `proved require` also
   // has the prover show that no mutation breaks it. The rules themselves are in rules.stet.
   fn rules(before: State, after: State, edit tx: saved_state.Tx) {
@@ -182,6 +191,7 @@ pub State is saved_state.Stored {
       extra_titles: _,
       duplicates: _,
       flags: _,
+      days: _,
       last_thread_id: _,
       last_reply_id: _,
     } = after
@@ -190,6 +200,12 @@ pub State is saved_state.Stored {
 
     only_own_name = names.all_changes(before.names, (member_id, _, _) => member_id == tx.user_id)
     tx.guard_rule("only a moderator can set someone else's name", only_own_name or is_moderator)
+
+    tx.guard_rule(
+      "a member adds only so much in a day",
+      allowance.is_within_limit(before, after),
+      message: "You've reached the limit for one day. Please try again tomorrow.",
+    )
 
     kept_authors = tx.keeps_rule(
       "nobody posts in someone else's name",
