@@ -1,7 +1,11 @@
 # Notes
 
 ## Open questions
-There are none.
+- **May two members have the same name?** Today they may, so a member can call themselves "Admin", or take another's name, and their posts then look like that person's. The alternatives are unique names, which would turn away a second John Smith, or a badge on moderators' posts.
+- **Is 300 a day the right limit for a member, and should anyone be able to join?** The limit is for each account, so someone with many addresses can still flood the forum. Disabling them leaves their posts, wordings and flags, which moderators remove one at a time. The alternatives are invitations only, or a way to remove all that an account has sent.
+- **Whose title is a wording that was sent for a duplicate?** The moderator is shown the main thread as they attach it, but it's saved on the duplicate. So deleting the duplicate takes that title off the main thread, and reopening it takes the title along. The alternative is to save it on the thread that the moderator saw.
+- **Should a decline be final?** A member can withdraw a declined wording and send it again, which puts it back in the queue and counts as a miss again. And a declined wording counts as finding its thread, if the search listed that. The alternatives are to keep a declined wording, and to count it as neither.
+- **Are the limits on which words match acceptable?** README.md lists them. In a forum about computers, "HTTPS" matches "HTTP", "UPS" matches "up", and "C++" matches "C#". The alternative is a longer list of exceptions, and symbols that count.
 
 ## Rules that must always hold
 Who may see and do what:
@@ -21,7 +25,7 @@ The search:
 - A duplicate always leads straight to a main thread, which exists and isn't itself a duplicate.
 
 Posts:
-- Nobody posts, flags or sends a wording in someone else's name.
+- Nobody posts, flags or sends a wording in someone else's name. This goes by account, and the first open question is about the names that are shown.
 - Only its author can change the text of a question or a reply. Only they or a moderator can delete it.
 - Only the asker or a moderator chooses a thread's answer, which is one of its replies.
 - Only its sender or a moderator can remove a flag or a wording, unless it goes with a deleted thread.
@@ -42,6 +46,7 @@ Posts:
 - An asker can delete their thread only while it has no replies or extra titles, and isn't a duplicate.
 - Deleting a thread is refused if its title, its details, or which replies and extra titles it has, have changed since it was shown.
 - A member can add 300 questions, replies, wordings and flags in all in a day, which starts with the first of them. Deleting one gives nothing back. Moderators have no limit.
+- A post shows all of its text, apart from its ``` marks. A single word after an opening ``` names the code's language.
 - A thread shows 50 replies to a page, with its answer first. Posting a reply goes to the last page.
 - The review screen shows 20 wordings, the oldest first, and 20 flagged pairs, those on the oldest threads first.
 - A wording needs no moderator if its thread already has a title with just those words. Sending the same words twice for a thread or its duplicates saves them once. If they were known, and no title has them now, they're replaced by a wording that waits.

@@ -15,6 +15,7 @@ A word matches its regular forms in -s, -es, -ed and -ing, so "use" finds "using
 - Irregular forms don't match, such as "froze" and "freeze". A single letter has no forms, so "XS" doesn't match "X".
 - A form that could be from two words goes with just one. "Skied" matches "ski" and not "sky", and "axes" matches "axe" and not "ax".
 - A word that looks like a form of another is taken for one, so "news" matches "new", and "UPS" matches "up".
+- Symbols are ignored, so "C++" matches "C#".
 - A silent e is ignored in a longer word, so "locale" matches "local". It's also ignored where a word's forms wouldn't show it, as after two consonants, so "forte" matches "fort".
 
 src/endings.stet lists some common words as exceptions, such as "bus", "iOS", "paste" and "suite". To mend another, add it there and run `stet accept`. Saved titles follow at the next start.
@@ -31,14 +32,14 @@ Proved of the search, from the saved rows to the query's result:
 
 Proved of every mutation, including any that's added later, and also checked on every change:
 - A duplicate leads straight to a main thread, which exists and isn't a duplicate. No reply, flag, wording or extra title refers to a thread that's gone, and a thread's answer is one of its replies. A release doesn't start on saved rows that break these.
-- Only a moderator can add or remove an extra title, attach or reopen a duplicate, or reword a thread.
-- Nobody posts, flags or sends a wording in someone else's name. Only its author changes a question's details or a reply, and only they or a moderator can delete it.
+- Only a moderator can add or remove an extra title, attach or reopen a duplicate, or reword a thread. That a wording only becomes a title when they attach it, and stops being one when they take it off, is only tested.
+- Nobody posts, flags or sends a wording from someone else's account, though two accounts can have the same name. Only its author changes a question's details or a reply, and only they or a moderator can delete it.
 - Only the asker or a moderator chooses a thread's answer.
 - Only its sender or a moderator removes a flag or a wording, unless it goes with a deleted thread. A saved wording never changes, apart from the status that a moderator gives it.
 - A new thread has a higher id than any before it, which is what "older" goes by.
 
 Proved of particular mutations:
-- Deleting a thread removes every reply, flag, wording, extra title and duplicate's link that refers to it, and no others. A moderator whose screen is up to date is never refused.
+- Deleting a thread removes every reply, flag, wording, extra title and duplicate's link that refers to it, and no others. A moderator is refused just when the outline that their screen was sent is out of date. That an outline shows whatever a thread has gained is only tested.
 - A flag or an attachment is accepted and saved just when it pairs two different main threads, and for an attachment, the duplicate's title is the one that was shown. A question is accepted just when its title has a word that counts. A member's daily limit is applied afterward, and can still refuse a flag or a question. That other fair requests are accepted is only tested.
 
 Proved of what's private:
@@ -49,11 +50,11 @@ That no mutation gives away a flag or a wording is only tested, by playing a sce
 
 Checked on every change, but not proved: only a moderator can set someone else's name, and a member stays within the daily limit. Counting toward that limit is only tested.
 
-Everything else is only tested, including who may call what, which words match, the review queue and the whole page. The figures under Hard to find, each wording's status and the search are compared with plain models, over random histories. The tests also include stale screens, moderators acting at once, lost replies and crashes.
+Everything else is only tested, including who may call what, which words match, the review queue and the whole page. The figures under Hard to find, each wording's status and the search are compared with plain models, over random histories. The tests also include stale screens, floods from one member, moderators acting at once, lost replies and crashes.
 
 ## Where things are
-- src/state.stet has the saved data, rules.stet and invariants.stet say how it may change, and access.stet says who may do what. privacy.stet has the proofs about wordings and flags.
-- The search is src/words.stet, endings.stet, matching.stet, ranking.stet and search.stet. It took 10 to 40 ms over 10,000 generated threads, and about 70 ms for the longest question.
+- src/state.stet has the saved data, rules.stet and invariants.stet say how it may change, access.stet says who may do what, and allowance.stet how much. privacy.stet has the proofs about wordings and flags.
+- The search is src/words.stet, endings.stet, matching.stet, ranking.stet and search.stet. It took 10 to 40 ms over 10,000 generated threads, and about 70 ms for the longest question. Titles that are made to be slow, with 80 words that the question has too, add about 35 ms for each 300, and ten times that to the review screen.
 - The page starts in site/src/app.stet.
 
 The page uses Stet's look, data_table, code_view, dialog, combobox, tabs, menus, toasts, tooltips and icons. The main search isn't a combobox, since each result has an answer to read and a button of its own. The lists of threads and the review queue aren't data tables, since they're titles and cards in a fixed order. There are too few commands to need shortcuts.
