@@ -39,7 +39,7 @@ export mutation solved(edit db: State, edit tx: Tx, thread_id: Int, text: Title)
   wording = Wording { thread_id, text: tidy, sent_at: tx.now, place, status }
   db.wordings.insert(tx.new_id(), Private(tx.user_id, wording))
 
-  // That one was known, but no title has its words now. So the new one takes its place.
+  // A repeat only gets this far if it was known, and no title has its words now. It's replaced.
   if repeats.last() is some(id) { remove_own(edit db, tx, id) }
   status
 }
