@@ -2,10 +2,7 @@
 
 ## Open questions
 - **May two members have the same name?** Today they may, so a member can call themselves "Admin", or take another's name, and their posts then look like that person's. The alternatives are unique names, which would turn away a second John Smith, or a badge on moderators' posts.
-- **Is 300 a day the right limit for a member, and should anyone be able to join?** The limit is for each account, so someone with many addresses can still flood the forum. Disabling them leaves their posts, wordings and flags, which moderators remove one at a time. The alternatives are invitations only, or a way to remove all that an account has sent.
 - **Whose title is a wording that was sent for a duplicate?** The moderator is shown the main thread as they attach it, but it's saved on the duplicate. So deleting the duplicate takes that title off the main thread, and reopening it takes the title along. The alternative is to save it on the thread that the moderator saw.
-- **Should a decline be final?** A member can withdraw a declined wording and send it again, which puts it back in the queue and counts as a miss again. And a declined wording counts as finding its thread, if the search listed that. The alternatives are to keep a declined wording, and to count it as neither.
-- **Are the limits on which words match acceptable?** README.md lists them. In a forum about computers, "HTTPS" matches "HTTP", "UPS" matches "up", and "C++" matches "C#". The alternative is a longer list of exceptions, and symbols that count.
 
 ## Rules that must always hold
 Who may see and do what:
@@ -37,6 +34,7 @@ Posts:
 - The search ignores case, accents, common English endings and filler words such as "how", "my" and "not". A repeated word counts once. Only titles are searched, and not details or replies.
 - A word matches its regular forms in -s, -es, -ed and -ing, even a short one such as "use" or "PC".
 - Two words of one syllable that differ by a silent e are different words, and each keeps its own forms. README.md has the limits of this rule and the last.
+- The limits on which words match are accepted, such as that "HTTPS" matches "HTTP".
 - A contraction or a possessive counts as the word that it's made from, so "I'd" doesn't match "ID".
 - A hyphen after a number counts as a space, as in "64-bit". After a prefix of one or two letters it's ignored, so "Wi-Fi" matches "wifi".
 - Endings and filler words are English. Other languages match on whole words, which won't help one that's written without spaces.
@@ -45,12 +43,14 @@ Posts:
 - A title needs at least one word that the search counts.
 - An asker can delete their thread only while it has no replies or extra titles, and isn't a duplicate.
 - Deleting a thread is refused if its title, its details, or which replies and extra titles it has, have changed since it was shown.
+- Anyone may join. Disabling an account leaves its posts, wordings and flags, which moderators remove one at a time.
 - A member can add 300 questions, replies, wordings and flags in all in a day, which starts with the first of them. Deleting one gives nothing back. Moderators have no limit.
 - A post shows all of its text, apart from its ``` marks. A single word after an opening ``` names the code's language.
 - A thread shows 50 replies to a page, with its answer first. Posting a reply goes to the last page.
 - The review screen shows 20 wordings, the oldest first, and 20 flagged pairs, those on the oldest threads first.
 - A wording needs no moderator if its thread already has a title with just those words. Sending the same words twice for a thread or its duplicates saves them once. If they were known, and no title has them now, they're replaced by a wording that waits.
 - A member can have five wordings waiting for one thread and its duplicates, and can withdraw any that isn't attached.
+- A member can withdraw a declined wording and send it again, which puts it back in the queue.
 - A moderator can tidy a wording as they attach it. It's then shown without its sender's name. Taking it off again counts as declining it.
 - A duplicate keeps its page and its replies, but takes no new ones. It's listed only on its main thread and for its asker.
 - If a main thread becomes a duplicate, its own duplicates move to the new main thread, and stay there if it's reopened. If it's deleted, they're reopened.

@@ -133,6 +133,18 @@ test "a wording that was known can be sent again once its title has been taken o
   })
 }
 
+test "a declined wording waits again only once it's been withdrawn" with scenarios {
+  play(() => {
+    (bo, mo) = (joined("bo"), signed_in("admin"))
+    id = solves(bo, asks(mo, "Printer"), "No ink")
+    mo.send(Server.review.decline(newest_proposal(mo)))
+    sending = Server.wordings.solved(1, "No ink")
+    expect bo.send(sending) is :declined and mo.send(Server.review.waiting()).is_empty()
+    bo.send(Server.wordings.withdraw(id))
+    expect bo.send(sending) is :waiting and newest_proposal(mo).value.text == "No ink"
+  })
+}
+
 test "a wording that was sent for a duplicate isn't saved again for its main thread"
     with scenarios {
   play(() => {
