@@ -3,6 +3,7 @@ import server/scenarios { TestClient, kill, start }
 import ./account { joined }
 import ./main { play }
 import ./threads { asks }
+import ./wordings
 
 // Each thread that's listed, with how many words it shares.
 pub fn finds(member: TestClient, question: Str) -> List<(Int, Int)> {
@@ -120,6 +121,43 @@ test "a contraction isn't taken for a word of its own" with scenarios {
 
     expect finds(ann, each("I'd like a refund", "There's no ink")).is_empty()
     expect finds(ann, "boss's mail") == [(3, 2)]
+  })
+}
+
+test "C, C++ and C# are three different words" with scenarios, test_tabs {
+  play(() => {
+    (ann, bo) = (joined("ann"), joined("bo"))
+    titles = ["C", "C++", "C#"].map(language => "Split a string in {language}")
+    for title in titles { _ = asks(ann, title) }
+    expect finds(bo, "C") == [(1, 1)] and finds(bo, "c++") == [(2, 1)]
+    expect finds(bo, "C#?") == [(3, 1)]
+
+    tab = bo.open_tab("/")
+    tab.type("Your question", "c# split")
+    expect tab.texts(css(".hit h3")) == [titles[2], titles[0], titles[1]]
+    expect tab.texts(css(".hit .score")) == ["2 of 2 words", "1 of 2 words", "1 of 2 words"]
+    expect tab.texts(css(".hit mark")) == ["Split", "C#", "Split", "Split"]
+
+    // The marks also have to survive in the thread's address.
+    tab.type("Your question", "split string C++")
+    tab.click(css(".hit .thread-title", text: titles[0]))
+    tab.click("This solved it")
+    expect tab.has_text(css(".thanks"), "A moderator will look at your wording")
+    expect bo.send(Server.wordings.mine()).map(it => (it.text, it.status.name))
+      == [("split string C++", "waiting")]
+    expect bo.send(Server.wordings.solved(2, "split string C++")) is :known
+  })
+}
+
+test "only a word of one letter takes ++, and it ends there" with scenarios {
+  play(() => {
+    ann = joined("ann")
+    for title in ["C++17 flag is rejected", "Ctrl+C copies nothing", "Notepad++ crashes"] {
+      _ = asks(ann, title)
+    }
+
+    for question in ["C++", "17"] { expect finds(ann, question) == [(1, 1)] }
+    expect finds(ann, "C") == [(2, 1)] and finds(ann, "notepad") == [(3, 1)]
   })
 }
 
