@@ -51,8 +51,35 @@ test "a hyphen after a number counts as a space" (before: Text, number: u16, aft
   }
 }
 
+// Each is given as it's written, and as it counts. The first six are one letter.
+const starts: List<(Text, Text)> = [
+  ("C", "c"), ("c", "c"), ("A", "a"), ("É", "e"), ("e\u{301}", "e"), ("Ж", "ж"),
+  ("5", "5"), ("17", "17"), ("VC", "vc"), ("e-C", "ec"), ("Notepad", "notepad"),
+]
+
+type Start = Int where 0 <= it < 11
+type Symbol = Int where 0 <= it < 4
+
+test "a letter keeps the ++ or # right after it, and no other symbol counts" (
+  parts: List<(Start, Symbol, Symbol, Symbol)>,
+) {
+  var text = "", counted = List<Text>(), marked = List<Text>()
+  for (start, first, second, third) in parts {
+    (written, plain) = starts[start]
+    symbols = [first, second, third].map(it => Text(["+", "#", " ", "?"][it])).join("")
+    kept = ["++", "#"].first_where(marks => start < 6 and symbols.starts_with(marks)) else ""
+    text.add("{written}{symbols}")
+    if "{plain}{kept}" == "a" { continue }  // That's filler.
+    counted.push("{plain}{kept}")
+    marked.push("{written}{kept}")
+  }
+
+  expect of(text) == Set.of(counted).into_list().sorted()
+  expect highlight(text, of(text)).filter(it => it.is_shared).map(it => it.text) == marked
+}
+
 test "a contraction or a possessive counts as the word that it's made from" {
-  others = "boss bus OS iOS PC printer address news key X 90"
+  others = "boss bus OS iOS PC printer address news key X 90 C++ C#"
   for word in "{filler} {others}".words() {
     for ending in ["s", "d", "ll", "re", "ve", "m"] {
       expect of("{word}'{ending}") == of(word) and of("{word}’{ending}") == of(word)
