@@ -37,6 +37,7 @@ Posts:
 - The limits on which words match are accepted, such as that "HTTPS" matches "HTTP".
 - A contraction or a possessive counts as the word that it's made from, so "I'd" doesn't match "ID".
 - A hyphen after a number counts as a space, as in "64-bit". After a prefix of one or two letters it's ignored, so "Wi-Fi" matches "wifi".
+- A word of one letter that's directly followed by "++" or "#" takes those marks as part of itself, and ends there. Its possessive still counts as that word, so "C#'s" is just "C#". Other symbols are ignored.
 - Endings and filler words are English. Other languages match on whole words, which won't help one that's written without spaces.
 - A posted question is searchable at once by its own title.
 - The search lists at most eight threads. A tie goes to the title with fewer other words, and then to the older thread.

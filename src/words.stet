@@ -57,16 +57,46 @@ pub fn highlight(title: Str, asked: [Text]) -> List<Piece> {
 
 // Cuts `text` into words and the gaps between them.
 fn tokens(text: Str) -> List<Text> {
-  var found = List<Text>(), token = "", was_in_word = false
+  var found = List<Text>(), rest = text
+  while not rest.is_empty() {
+    var token = first_word_or_gap(rest)
+    token.add(marks_taken_by(token, rest[token.size..]))
+    rest = rest[token.size..]
+    found.push(token)
+  }
+
+  found
+}
+
+fn first_word_or_gap(text: Str) -> Text {
+  var token = "", was_in_word = false
   for c in text.chars {
     is_in_word = unicode.is_word_char(c) or (was_in_word and continues_word(token, c))
-    if is_in_word != was_in_word and not token.is_empty() { found.push(replace(edit token, "")) }
+    if is_in_word != was_in_word and not token.is_empty() { break }
     token.push_char(c)
     was_in_word = is_in_word
   }
 
-  if not token.is_empty() { found.push(token) }
-  found
+  token
+}
+
+// A word of one letter takes a "++" or a "#" that follows it, and ends there, so that "C", "C++"
+// and "C#" differ. A possessive goes along, or the s of "C#'s" would count as another word.
+fn marks_taken_by(token: Str, rest: Str) -> Text {
+  marks: Str = if rest.starts_with("++") { "++" } else { "#" }
+  after = rest.strip_prefix(marks) else return ""
+  if is_one_letter(token) { "{marks}{leading_contraction(after)}" } else { "" }
+}
+
+fn is_one_letter(token: Str) -> Bool {
+  unicode.nfc(token).chars.list() is [only] and unicode.is_letter(only)
+}
+
+fn leading_contraction(text: Str) -> Text {
+  apostrophe: Str = if text.starts_with("’") { "’" } else { "'" }
+  after = text.strip_prefix(apostrophe) else return ""
+  (ending, _) = unicode.split_prefix_where(after, unicode.is_word_char)
+  if contractions.has(text_search.fold(ending)) { "{apostrophe}{ending}" } else { "" }
 }
 
 // A hyphen after a short prefix stays inside its word, so that "Wi-Fi" matches "wifi", while
@@ -89,7 +119,7 @@ fn word_in(token: Str) -> Text? {
   for part in text_search.fold(token).replace("’", "'").split('\'') {
     if not word.is_empty() and contractions.has(part) { continue }
     for c in part.chars {
-      if unicode.is_word_char(c) { word.push_char(c) }
+      if unicode.is_word_char(c) or (c is '+' | '#' and not word.is_empty()) { word.push_char(c) }
     }
   }
 
