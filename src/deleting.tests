@@ -1,13 +1,15 @@
 import calls { Edit }
-import test_tabs { css }
+import test_tabs { BrowserTab, css }
 import server/scenarios { TestClient }
 import ./account { joined, signed_in }
 import ./duplicates { merges }
 import ./main { play }
+import ./people { invited }
 import ./replies { replies_to }
-import ./review { teaches }
+import ./review { newest_proposal, teaches }
 import ./search { finds }
 import ./threads { asks, sees }
+import ./wordings { solves }
 
 pub fn deletes(member: TestClient, id: Int) {
   member.send(Server.deleting.delete_thread(sees(member, id)))
@@ -73,5 +75,50 @@ test "a thread is only deleted as the moderator last saw it" with scenarios {
 
     expect mo.send(Server.deleting.delete_thread(seen)) fails e and e.code == "changed_elsewhere"
     deletes(mo, id)
+  })
+}
+
+// ## Deleting a duplicate
+
+// Thread 2 is a duplicate of thread 1. Returns Ann, and a moderator.
+fn forum_with_duplicate() -> (TestClient, TestClient) {
+  (ann, bo, (mo, _)) = (joined("ann"), joined("bo"), invited("mo", :moderator))
+  _ = (asks(ann, "Printer is offline"), asks(bo, "Cannot print anything"))
+  _ = solves(ann, 2, "Spooler stuck")
+  merges(mo, 2, 1)
+  _ = mo.send(Server.review.attach(newest_proposal(mo), "Spooler stuck"))
+  (ann, mo)
+}
+
+// What the open confirmation has in quotation marks, in order.
+fn quoted(tab: BrowserTab) -> List<Text> {
+  tab.texts(css("dialog"))[0].split_text("“").list()[1..].map(it => Text(it.cut_text("”").0))
+}
+
+test "deleting a duplicate says which titles its main thread will lose" with scenarios, test_tabs {
+  play(() => {
+    (ann, mo) = forum_with_duplicate()
+    tab = mo.open_tab("/threads/2")
+    tab.click("Delete thread")
+    expect quoted(tab) == ["Printer is offline", "Cannot print anything", "Spooler stuck"]
+    expect not tab.has_text(css("dialog"), "more")
+    tab.click("Cancel")
+    expect finds(ann, "spooler") == [(1, 1)]
+
+    tab.click("Delete thread")
+    tab.click(css("dialog button", text: "Delete"))
+    expect finds(ann, "spooler").is_empty()
+  })
+}
+
+test "the confirmation quotes ten titles, and counts the rest" with scenarios, test_tabs {
+  play(() => {
+    (ann, mo) = forum_with_duplicate()
+    for number in 2..=12 { _ = teaches(ann, mo, 2, "Error {number}") }
+    tab = mo.open_tab("/threads/2")
+    tab.click("Delete thread")
+    expect quoted(tab)[..3] == ["Printer is offline", "Cannot print anything", "Spooler stuck"]
+    expect quoted(tab)[3..] == List.filled_by(8, i => "Error {i + 2}")
+    expect tab.has_text(css("dialog"), "and 3 more")
   })
 }
