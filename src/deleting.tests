@@ -1,6 +1,7 @@
 import calls { Edit }
+import random
 import test_tabs { BrowserTab, css }
-import server/scenarios { TestClient }
+import server/scenarios { TestClient, wait }
 import ./account { joined, signed_in }
 import ./duplicates { merges }
 import ./main { play }
@@ -9,6 +10,7 @@ import ./replies { replies_to }
 import ./review { newest_proposal, teaches }
 import ./search { finds }
 import ./threads { asks, sees }
+import ./titles
 import ./wordings { solves }
 
 pub fn deletes(member: TestClient, id: Int) {
@@ -54,7 +56,7 @@ test "a reply that the moderator hasn't seen isn't deleted with its thread" with
   })
 }
 
-type Change = reply | edit_details | reword | teach | gain_duplicate | become_duplicate
+type Change = reply | edit_details | reword | teach | tidy_again | gain_duplicate | become_duplicate
 
 test "a thread is only deleted as the moderator last saw it" with scenarios {
   set_time_limit(2m)
@@ -62,13 +64,19 @@ test "a thread is only deleted as the moderator last saw it" with scenarios {
     (ann, mo) = (joined("ann"), signed_in("admin"))
     (id, other) = (asks(ann, "Printer"), asks(ann, "Copier"))
     first_reply = replies_to(ann, id, "Cheap watches")
+    change = Change.all[each(0..Change.all.size)]
+    if change is :tidy_again { _ = teaches(ann, mo, id, "Paper jam") }
     seen = sees(mo, id)
     if each(false, true) { ann.send(Server.replies.delete(Seen.of(first_reply))) }
-    match Change.all[each(0..Change.all.size)] {
+    match change {
       :reply => _ = replies_to(ann, id, "Kick it.")
       :edit_details => _ = ann.send(Server.threads.update_details(id, Edit.of("", "It's offline.")))
       :reword => _ = mo.send(Server.threads.reword(id, Edit.of("Printer", "Printer offline")))
       :teach => _ = teaches(ann, mo, id, "No ink")
+      :tidy_again => {
+        mo.send(Server.review.reconsider(seen.value.extra_title_ids[0]))
+        _ = mo.send(Server.review.attach(newest_proposal(mo), "Paper is stuck"))
+      }
       :gain_duplicate => merges(mo, other, id)
       :become_duplicate => merges(mo, id, other)
     }
@@ -120,5 +128,57 @@ test "the confirmation quotes ten titles, and counts the rest" with scenarios, t
     expect quoted(tab)[..3] == ["Printer is offline", "Cannot print anything", "Spooler stuck"]
     expect quoted(tab)[3..] == List.filled_by(8, i => "Error {i + 2}")
     expect tab.has_text(css("dialog"), "and 3 more")
+  })
+}
+
+fn titles_of_main(member: TestClient) -> List<Text> {
+  extra = member.send(Server.titles.attached(1))
+  extra.duplicates.map(it => it.title) + extra.wordings.map(it => it.text)
+}
+
+// Sends a wording for one of the threads, and has it attached, tidied, taken off or declined.
+fn add_any_wording(member: TestClient, moderator: TestClient, edit rng: random.Rng, number: Int) {
+  id = solves(member, [1, 2, 2, 2, 3][rng.below(5)], "Error {number}")
+  (seen, kind) = (newest_proposal(moderator), rng.below(6))
+  if kind == 0 { return moderator.send(Server.review.decline(seen)) }
+  _ = moderator.send(
+    Server.review.attach(seen, if kind == 1 { "Fault {number}" } else { seen.value.text })
+  )
+  if kind == 2 { moderator.send(Server.review.detach(id)) }
+}
+
+test "a main thread loses just the titles that the confirmation told of" with scenarios, test_tabs {
+  set_time_limit(5m)
+  play(() => {
+    (ann, mo) = (joined("ann"), signed_in("admin"))
+    for title in ["Printer", "Copier", "Scanner"] { _ = asks(ann, title) }
+    for id in [2, 3] { merges(mo, id, 1) }
+    var rng = random.new(each(1, 2)), number = 0
+    wording_count = each(0, 1, 8, 9, 10)
+    while sees(mo, 2).value.extra_title_ids.size < wording_count {
+      number += 1
+      add_any_wording(ann, mo, edit rng, number)
+    }
+
+    _ = solves(ann, 2, "Still waiting")
+    tab = mo.open_tab("/threads/2")
+    tab.click("Delete thread")
+
+    // A title that comes while the confirmation is open has to be in a new one.
+    if each(false, true) {
+      _ = teaches(ann, mo, 2, "Latecomer")
+      wait(2s)
+      tab.click(css("dialog button", text: "Delete"))
+      expect titles_of_main(ann).has("Latecomer")
+      tab.click("Delete thread")
+    }
+
+    (before, told, confirmation) = (titles_of_main(ann), quoted(tab), tab.texts(css("dialog"))[0])
+    tab.click(css("dialog button", text: "Delete"))
+    after = titles_of_main(ann)
+    lost = before.filter(title => not after.has(title))
+    expect told == [Text("Printer")] + lost[..min(10, lost.size)]
+    expect confirmation.contains("more") == (lost.size > 10)
+    if lost.size > 10 { expect confirmation.contains("and {lost.size - 10} more") }
   })
 }
