@@ -2,7 +2,6 @@
 
 ## Open questions
 - **May two members have the same name?** Today they may, so a member can call themselves "Admin", or take another's name, and their posts then look like that person's. The alternatives are unique names, which would turn away a second John Smith, or a badge on moderators' posts.
-- **Whose title is a wording that was sent for a duplicate?** The moderator is shown the main thread as they attach it, but it's saved on the duplicate. So deleting the duplicate takes that title off the main thread, and reopening it takes the title along. The alternative is to save it on the thread that the moderator saw.
 
 ## Rules that must always hold
 Who may see and do what:
@@ -43,7 +42,9 @@ Posts:
 - The search lists at most eight threads. A tie goes to the title with fewer other words, and then to the older thread.
 - A title needs at least one word that the search counts.
 - An asker can delete their thread only while it has no replies or extra titles, and isn't a duplicate.
-- Deleting a thread is refused if its title, its details, or which replies and extra titles it has, have changed since it was shown.
+- Deleting a thread is refused if its title, its details, which replies and extra titles it has, or the words of its first nine extra titles have changed since it was shown.
+- A wording belongs to the thread that it was sent for, and goes with it when that's deleted or reopened, even if it was attached while that was a duplicate.
+- The confirmation for deleting a duplicate names the main thread, and quotes the titles that it will lose: the duplicate's own, and then its attached wordings in the order that they were sent. It quotes ten at most, and says how many more there are.
 - Anyone may join. Disabling an account leaves its posts, wordings and flags, which moderators remove one at a time.
 - A member can add 300 questions, replies, wordings and flags in all in a day, which starts with the first of them. Deleting one gives nothing back. Moderators have no limit.
 - A post shows all of its text, apart from its ``` marks. A single word after an opening ``` names the code's language.

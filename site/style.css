@@ -95,6 +95,8 @@ aside h2 { font-size: 1.05rem }
 .leads-to svg { flex: none; margin-top: .15rem }
 .picker { width: 38rem }
 .picker .card { --gap: .4rem; padding: .75rem 1rem }
+/* Long text scrolls by itself. Otherwise the dialog would open at its buttons, past the start. */
+dialog.confirm p { max-height: 60dvh; overflow-y: auto; white-space: pre-line; overflow-wrap: anywhere }
 .option-title { flex: 1 }
 td .thread-title { display: block; padding-block: .4rem }
 .miss-bar { display: inline-flex; vertical-align: middle; gap: .5rem; align-items: center }

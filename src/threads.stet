@@ -38,6 +38,7 @@ pub data Outline {
   main_id: Int,
   duplicate_ids: List<Int>,
   extra_title_ids: List<Text>,
+  first_extra_titles: List<Text>,
 }
 
 pub data Question {
@@ -51,6 +52,9 @@ pub data Question {
 }
 
 const page_size = 20
+
+// Deleting a duplicate quotes ten titles at most, and the first is its own.
+const most_extra_titles_quoted = 9
 
 pub fn link(db: State, id: Int) -> Link { Link { id, title: access.thread(db, id).title } }
 
@@ -67,6 +71,7 @@ pub fn summary(db: State, id: Int, thread: Thread) -> Summary {
 }
 
 pub fn outline(db: State, id: Int, thread: Thread) -> Outline {
+  quoted = db.extra_titles.all_with_key(it => it.thread, id).limit(most_extra_titles_quoted)
   Outline {
     id,
     title: thread.title,
@@ -76,6 +81,7 @@ pub fn outline(db: State, id: Int, thread: Thread) -> Outline {
     main_id: db.main_of(id),
     duplicate_ids: db.duplicates.all_with_key(it => it.main, id).keys(),
     extra_title_ids: db.extra_titles.all_with_key(it => it.thread, id).keys(),
+    first_extra_titles: quoted.values().map(title => Text(title.text)),
   }
 }
 

@@ -17,8 +17,7 @@ pub view QuestionPost(question: Question) {
   action delete() {
     skip if running
 
-    detail =
-      "Its replies and extra titles go too, and any duplicates are reopened. This can't be undone."
+    detail = what_deleting_takes(question)
     if await dialog.confirm("Delete this thread?", detail, accept: "Delete", is_destructive: true) {
       await Server.deleting.delete_thread(@decision.seen)
       router.replace("/threads")
@@ -49,6 +48,20 @@ pub view QuestionPost(question: Question) {
       }
     </div>
   }
+}
+
+fn what_deleting_takes(question: Question) -> Text {
+  main = question.duplicate_of else {
+    return "Its replies and extra titles go too, and any duplicates are reopened. This can't be undone."
+  }
+
+  outline = question.outline
+  these: Str = if outline.extra_title_ids.is_empty() { "this title" } else { "these titles" }
+  var lines: List<Text> = ["Its main thread, “{main.title}”, will lose {these}:"]
+  for title in [Text(outline.title)] + outline.first_extra_titles { lines.push("•\u{a0}“{title}”") }
+  unquoted = outline.extra_title_ids.size - outline.first_extra_titles.size
+  if unquoted > 0 { lines.push("…and {unquoted.with_commas()} more.") }
+  "{lines.join("\n")}\n\nThe duplicate's replies go too. This can't be undone."
 }
 
 view TitleEditor(question: Question, on.close) {
