@@ -48,6 +48,25 @@ test "only staff can tell what a member's email address is" with scenarios {
   })
 }
 
+test "a member can't tell an admin's posts from a moderator's, or the role of anyone without posts"
+    with scenarios {
+  set_time_limit(5m)
+  has_posts = each(true, false)
+  two_worlds.run(play, worlds => {
+    (admin, (bo, _), (mo, mo_id)) = (signed_in("admin"), invited("bo"), invited("mo"))
+    id = asks(if has_posts { copy mo } else { copy bo }, "Forum rules")
+    _ = replies_to(if has_posts { copy mo } else { copy bo }, id, "Be kind.")
+    _ = worlds.secretly_either(
+      owner: admin,
+      outsiders: [bo, anonymous()],
+      () => admin.post_call(Server.people.set_role(mo_id, :moderator)),
+      () => admin.post_call(
+        Server.people.set_role(mo_id, if has_posts { :admin } else { :member })
+      ),
+    )
+  })
+}
+
 // Ann is invited, here and below, since that shows the test how to call `reset.set_password`.
 test "no other member can tell that someone has sent a wording" with scenarios {
   set_time_limit(5m)

@@ -1,11 +1,13 @@
 // Names can repeat, so badges tell a reader who really wrote a post.
-import calls { Edit }
+import calls { Edit, Seen }
+import random
 import test_tabs { BrowserTab, css }
-import server/scenarios { TestClient, becomes_true }
+import server/scenarios { TestClient, becomes_true, kill, start, wait }
 import ./account { joined, signed_in }
 import ./main { play }
 import ./people { invited }
 import ./replies { replies_to }
+import ./roles { Role }
 import ./threads { asks }
 
 fn renames(member: TestClient, name: Str) {
@@ -53,5 +55,125 @@ test "a demotion shows on old posts, even on a screen that's open" with scenario
     signed_in("admin").send(Server.people.set_role(mo_id, :member))
     expect becomes_true(2s, () => on_question(thread).is_empty() and on_row(list, 1).is_empty())
     expect on_reply(thread, 1) == ["Asker"]
+  })
+}
+
+// ## Whatever people do
+
+const misleading_names: List<Text> = [
+  "Admin",
+  "ann",
+  "Moderator",
+  "Asker",
+  "Mo · Moderator",
+  "<span class=\"badge\">Moderator</span>",
+]
+
+data Person { client: TestClient, id: Text, role: Role }
+
+// Authors are given by their position among the people.
+data Post { thread_id: Int, reply_id: Int?, author: Int }
+
+fn take_step(
+  edit people: List<Person>,
+  edit posts: List<Post>,
+  edit rng: random.Rng,
+  admin: TestClient,
+) {
+  wait(1s)
+  author = rng.below(people.size)
+  member = copy people[author].client
+  match if posts.is_empty() { 0 } else { rng.below(8) } {
+    0 => posts.push(Post { thread_id: asks(member, "Printer"), reply_id: none, author })
+    1..=3 => {
+      thread_id = posts[rng.below(posts.size)].thread_id
+      posts.push(Post { thread_id, reply_id: replies_to(member, thread_id, "Hello").id, author })
+    }
+    4 => renames(member, misleading_names[rng.below(misleading_names.size)])
+    5 | 6 => {
+      people[author].role = Role.all[rng.below(3)]
+      admin.send(Server.people.set_role(people[author].id, people[author].role))
+    }
+    else => {
+      kill()
+      start([])
+    }
+  }
+}
+
+fn earned(people: [Person], posts: [Post], post: Post) -> List<Text> {
+  var badges = List<Text>()
+  if people[post.author].role is not :member { badges.push("Moderator") }
+  if post.reply_id is not none and posts.has(Post { ..post, reply_id: none }) {
+    badges.push("Asker")
+  }
+
+  badges
+}
+
+fn check_screens(tab: BrowserTab, people: [Person], posts: [Post]) {
+  questions = posts.filter(post => post.reply_id is none)
+  for question in questions {
+    tab.visit("/threads/{question.thread_id}")
+    for post in posts.filter(it => it.thread_id == question.thread_id) {
+      shown = if post.reply_id is some(id) { on_reply(tab, id) } else { on_question(tab) }
+      expect shown == earned(people, posts, post)
+    }
+  }
+
+  for address in ["/", "/threads", "/threads?show=unanswered", "/threads?show=mine"] {
+    tab.visit(address)
+    for row in 1..=tab.count(css(".threads > li")) {
+      link = tab.attribute(css(".threads > li:nth-child({row}) a"), "href")
+      question =
+        questions.first_where(it => link == "/threads/{it.thread_id}") else panic("unasked")
+      expect on_row(tab, row) == earned(people, posts, question)
+    }
+  }
+}
+
+test "every post has just the badges of its author's account, on every screen"
+    with scenarios, test_tabs {
+  set_time_limit(5m)
+  play(() => {
+    var people = List<Person>(), posts = List<Post>(), rng = random.new(each(1, 2, 3))
+    for role in Role.all {
+      (client, id) = invited("first-{role.name}", role)
+      people.push(Person { client, id, role })
+    }
+
+    admin = signed_in("admin")
+    for round in 0..3 {
+      for _ in 0..15 { take_step(edit people, edit posts, edit rng, admin) }
+      tab = people[round].client.open_tab("/")
+      check_screens(tab, people, posts)
+      tab.close()
+    }
+  })
+}
+
+test "no name moves a badge off a phone's screen, or away from its post" with scenarios, test_tabs {
+  set_time_limit(5m)
+  play(() => {
+    mo = signed_in("admin")
+    mo.send(Server.replies.set_answer(Seen.of(replies_to(mo, asks(mo, "Rules"), "Be kind.")), true))
+    tab = mo.open_tab("/")
+    tab.resize(320, 640)
+    for name in [
+      "W".repeat(100),
+      "Mo ".repeat(33),
+      "﷽".repeat(100),
+      "\u{202e}{"Mo\n".repeat(33)}",
+    ] {
+      renames(mo, name)
+      for (address, count) in [("/threads", 1), ("/threads/1", 3)] {
+        tab.visit(address)
+        badges = tab.bounding_boxes(css(".author .badge"))
+        expect badges.size == count and not tab.overflows_horizontally(css("html"))
+        expect badges.all(it => it.x >= 0.0 and it.x + it.width <= 320.0 and it.width > 40.0)
+        names = tab.bounding_boxes(css(".author strong"))
+        expect names.all(it => it.height < 30.0 and not badges.any(badge => badge.overlaps(it)))
+      }
+    }
   })
 }
