@@ -1,8 +1,5 @@
 # Notes
 
-## Open questions
-- **May two members have the same name?** Today they may, so a member can call themselves "Admin", or take another's name, and their posts then look like that person's. The alternatives are unique names, which would turn away a second John Smith, or a badge on moderators' posts.
-
 ## Rules that must always hold
 Who may see and do what:
 - Reading needs a sign-in. A visitor can only join, sign in or reset their password.
@@ -21,7 +18,8 @@ The search:
 - A duplicate always leads straight to a main thread, which exists and isn't itself a duplicate.
 
 Posts:
-- Nobody posts, flags or sends a wording in someone else's name. This goes by account, and the first open question is about the names that are shown.
+- Nobody posts, flags or sends a wording in someone else's name. This goes by account, since names may repeat.
+- Nothing that a member can type or do gives their post a badge that isn't theirs.
 - Only its author can change the text of a question or a reply. Only they or a moderator can delete it.
 - Only the asker or a moderator chooses a thread's answer, which is one of its replies.
 - Only its sender or a moderator can remove a flag or a wording, unless it goes with a deleted thread.
@@ -47,6 +45,9 @@ Posts:
 - The confirmation for deleting a duplicate names the main thread, and quotes the titles that it will lose: the duplicate's own, and then its attached wordings in the order that they were sent. It quotes ten at most, and says how many more there are.
 - Anyone may join. Disabling an account leaves its posts, wordings and flags, which moderators remove one at a time.
 - A member can add 300 questions, replies, wordings and flags in all in a day, which starts with the first of them. Deleting one gives nothing back. Moderators have no limit.
+- A question or a reply by a moderator or an admin has a "Moderator" badge wherever its author's name is shown, the lists of threads included. A reply from the account that asked the question has an "Asker" badge, and can have both.
+- Badges go by account and by its role today, so a promotion or a demotion shows on old posts. Disabling an account doesn't change them. Members learn nothing else about an account.
+- A badge looks unlike any text in a name. A name that doesn't fit on one line is cut short.
 - A post shows all of its text, apart from its ``` marks. A single word after an opening ``` names the code's language.
 - A thread shows 50 replies to a page, with its answer first. Posting a reply goes to the last page.
 - The review screen shows 20 wordings, the oldest first, and 20 flagged pairs, those on the oldest threads first.

@@ -40,8 +40,14 @@ fieldset[name=code] { display: contents }
 /* Threads and posts */
 .thread-title { color: var(--foreground); font-weight: 600; text-decoration: none }
 .thread-title:hover { color: var(--primary-text); text-decoration: underline }
-.byline { display: flex; gap: .6rem; align-items: center; color: var(--muted-foreground) }
+.byline { display: flex; min-width: 0; gap: .6rem; align-items: center; color: var(--muted-foreground) }
 .byline strong { color: var(--foreground) }
+.signature { display: flex; flex-wrap: wrap; min-width: 0; gap: 0 .3em; align-items: center }
+.author { display: flex; flex-wrap: wrap; min-width: 0; gap: .1rem .35rem; align-items: center }
+/* A name stays inside one line of its own, so that it can't push a badge away or draw over one. */
+.author strong { overflow: hidden; text-overflow: ellipsis; white-space: nowrap }
+small .author strong { font-weight: inherit }
+.badge.moderator { background: var(--primary); color: var(--primary-foreground) }
 .post-text { white-space: pre-wrap; line-height: 1.6 }
 .format-hint { margin-inline-end: auto }
 .post-actions { --gap: .25rem; margin-inline-start: -.5rem }
@@ -56,6 +62,7 @@ fieldset[name=code] { display: contents }
 .thread form { max-width: none }
 :is(.thread, .cards) p { margin: 0 }
 :is(.thread, .ask) footer { margin: 0; padding: 0; border: 0 }
+.reply > .row { min-width: 0 }
 .answer { border-color: var(--success) }
 @media (width > 56rem) { .thread { grid-template-columns: 1fr 20rem } }
 textarea { min-height: 6rem }
@@ -66,7 +73,7 @@ textarea { min-height: 6rem }
 .ask > h2 { margin-top: 1rem }
 .ask-box { width: 100%; max-width: none; min-height: 3.25rem; font-size: 1.15rem; box-shadow: 0 6px 24px -12px color-mix(in oklab, var(--primary) 55%, transparent) }
 .cards { display: grid; gap: .75rem; margin: 0; padding: 0; list-style: none }
-.cards > li { display: grid; gap: .6rem; margin: 0; padding: 1rem 1.25rem }
+.cards > li { display: grid; min-width: 0; gap: .6rem; margin: 0; padding: 1rem 1.25rem }
 .tinted { border-color: transparent; background: var(--tint); box-shadow: none }
 .tinted button:not(.primary) { border: 1px solid var(--border); background: var(--card) }
 .hit-heading { display: flex; gap: 1rem; justify-content: space-between; align-items: baseline }

@@ -2,12 +2,15 @@
 import calls { Edit, Seen }
 import random
 import test_tabs { BrowserTab, css }
+import server/saved_state
 import server/scenarios { TestClient, becomes_true, kill, start, wait }
 import ./account { joined, signed_in }
 import ./main { play }
+import ./moderators
 import ./people { invited }
 import ./replies { replies_to }
 import ./roles { Role }
+import ./state { State }
 import ./threads { asks }
 
 fn renames(member: TestClient, name: Str) {
@@ -56,6 +59,13 @@ test "a demotion shows on old posts, even on a screen that's open" with scenario
     expect becomes_true(2s, () => on_question(thread).is_empty() and on_row(list, 1).is_empty())
     expect on_reply(thread, 1) == ["Asker"]
   })
+}
+
+test "a start takes the badge from someone who has lost the role under another release" {
+  var db = State {}
+  db.moderators.insert("bo", ())
+  moderators.copy_all_roles(edit db, saved_state.fake_tx("", Moment.epoch(), 0).members)
+  expect not moderators.includes(db, "bo")
 }
 
 // ## Whatever people do

@@ -3,6 +3,7 @@ import calls { Edit, Seen }
 import server/backend { Tx, User }
 import ./access
 import ./account
+import ./moderators
 import ./state { State }
 
 pub type ReplyText = state.ReplyText
@@ -13,6 +14,8 @@ pub data Reply { thread_id: Int, id: Int, text: ReplyText }
 pub data ListedReply {
   reply: Reply,
   author: Text,
+  is_by_moderator: Bool,
+  is_by_asker: Bool,
   posted_at: Moment,
   is_answer: Bool,
   is_edited: Bool,
@@ -38,6 +41,8 @@ export query list(user: User, db: State, thread_id: Int, page: Int) -> ReplyPage
     ListedReply {
       reply: Reply { thread_id, id, text: saved.text },
       author: account.name_of(db, saved.author_id),
+      is_by_moderator: moderators.includes(db, saved.author_id),
+      is_by_asker: saved.author_id == thread.author_id,
       posted_at: saved.posted_at,
       is_answer: thread.answer_id == id,
       is_edited: saved.is_edited,

@@ -63,6 +63,11 @@ test "only a moderator can set someone else's name" {
   expect who_may(db => db.names.put("ann", "Ann")) == "ann mo"
 }
 
+// No account in the sample has a role.
+test "a Moderator badge only comes with the role" {
+  expect who_may(db => db.moderators.put("bo", ())) == ""
+}
+
 test "nobody posts in someone else's name" {
   expect who_may(db => add_thread(edit db, 9, last_id: 9)) == "ann"
   expect who_may(db => db.replies.put((1, 9), reply_by("bo"))) == "bo"

@@ -6,6 +6,7 @@ import server/saved_state
 import server/store
 import ./allowance
 import ./invariants
+import ./moderators
 import ./roles { Role }
 import ./rules
 import ./words
@@ -135,6 +136,7 @@ pub FlagIndexes is store.Indexes<(Int, Text), Flag> {
 pub type State {
   // By user id. Show these to others, and not email addresses.
   pub names: store.Table<Text, UserName> = store.Table(),
+  pub moderators: store.Table<Text, ()> = store.Table(),  // by user id, including the admins
   pub threads: store.Table<Int, Thread, store.InMemory, ThreadIndexes> = store.Table(),
   pub replies: store.Table<(Int, Int), Reply> = store.Table(),  // by thread and id
   pub wordings: store.Table<Text, Private<Wording>, store.InMemory, WordingIndexes> = store.Table(),
@@ -177,6 +179,8 @@ pub State is saved_state.Stored {
     if tx.role < Role.moderator.rank() {
       allowance.count_new_rows(before, edit after, tx.user_id, tx.now)
     }
+
+    for given in tx.members.new_roles() { moderators.copy_role(edit after, tx.members, given.id) }
   }
 
   // This runs after every change, and nothing is saved if a rule is broken. `proved require` also
@@ -185,6 +189,7 @@ pub State is saved_state.Stored {
     // A new table won't compile until it's listed here, as a reminder to give it a rule.
     State {
       names,
+      moderators: _,
       threads: _,
       replies: _,
       wordings: _,
@@ -200,6 +205,11 @@ pub State is saved_state.Stored {
 
     only_own_name = names.all_changes(before.names, (member_id, _, _) => member_id == tx.user_id)
     tx.guard_rule("only a moderator can set someone else's name", only_own_name or is_moderator)
+
+    tx.guard_rule(
+      "a Moderator badge comes and goes only with the role",
+      moderators.agree_with_roles(before, after, tx.members),
+    )
 
     tx.guard_rule(
       "a member adds only so much in a day",

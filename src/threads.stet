@@ -4,6 +4,7 @@ import server/backend { Staff, Tx, User }
 import server/store
 import ./access
 import ./account
+import ./moderators
 import ./state { State, Thread }
 import ./words
 
@@ -16,6 +17,7 @@ pub data Summary {
   key id: Int,
   title: Text,
   author: Text,
+  is_by_moderator: Bool,
   active_at: Moment,
   reply_count: Int,
   is_answered: Bool,
@@ -44,6 +46,7 @@ pub data Outline {
 pub data Question {
   outline: Outline,
   author: Text,
+  is_by_moderator: Bool,
   asked_at: Moment,
   duplicate_of: Link?,
   may_edit: Bool,
@@ -63,6 +66,7 @@ pub fn summary(db: State, id: Int, thread: Thread) -> Summary {
     id,
     title: thread.title,
     author: account.name_of(db, thread.author_id),
+    is_by_moderator: moderators.includes(db, thread.author_id),
     active_at: thread.active_at,
     reply_count: db.replies.count_under(id),
     is_answered: thread.answer_id is not none,
@@ -113,6 +117,7 @@ export query question(user: User, db: State, id: Int) -> Question {
   Question {
     outline: outline(db, id, thread),
     author: account.name_of(db, thread.author_id),
+    is_by_moderator: moderators.includes(db, thread.author_id),
     asked_at: thread.asked_at,
     duplicate_of: db.duplicates.get(id).map(it => link(db, it.main_id)),
     may_edit: viewer.may(:edit_text, thread.author_id),

@@ -1,14 +1,29 @@
 // The parts that questions and replies share.
 import avatar { Avatar }
+import icons { Icon }
 import extra/code_view
 import widgets/relative_time { RelativeTime }
 import ../../share/post_format
 
-pub view Byline(author: Str, verb: Str, at: Moment) {
+pub view Byline(author: Str, is_moderator: Bool, verb: Str, at: Moment, is_asker: Bool = false) {
   <p class="byline">
     <Avatar name={author}/>
-    <span><strong>{author}</strong> " {verb} " <RelativeTime at={at} is_past={true}/></span>
+    <span class="signature">
+      <Author name={author} is_moderator={is_moderator} is_asker={is_asker}/>
+      <span>" {verb} " <RelativeTime at={at} is_past={true}/></span>
+    </span>
   </p>
+}
+
+// Anyone can take any name, so a post never shows one without its account's badges.
+pub view Author(name: Str, is_moderator: Bool, is_asker: Bool = false) {
+  <span class="author">
+    <strong title={name}>{name}</strong>
+    if is_moderator {
+      <span class="badge moderator"><Icon name={icons.shield_check}/>"Moderator"</span>
+    }
+    if is_asker { <span class="badge primary">"Asker"</span> }
+  </span>
 }
 
 pub view PostText(text: Str) {

@@ -29,7 +29,12 @@ pub view QuestionPost(question: Question) {
   } else {
     <h1>{question.outline.title}</h1>
   }
-  <Byline author={question.author} verb="asked" at={question.asked_at}/>
+  <Byline
+    author={question.author}
+    is_moderator={question.is_by_moderator}
+    verb="asked"
+    at={question.asked_at}
+  />
   if @editor == :details {
     <DetailsEditor question={question} on.close={@editor = none}/>
   } else {
@@ -51,9 +56,8 @@ pub view QuestionPost(question: Question) {
 }
 
 fn what_deleting_takes(question: Question) -> Text {
-  main = question.duplicate_of else {
-    return "Its replies and extra titles go too, and any duplicates are reopened. This can't be undone."
-  }
+  main = question.duplicate_of
+    else return "Its replies and extra titles go too, and any duplicates are reopened. This can't be undone."
 
   outline = question.outline
   these: Str = if outline.extra_title_ids.is_empty() { "this title" } else { "these titles" }

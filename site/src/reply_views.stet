@@ -20,7 +20,13 @@ pub view ReplyCard(listed: ListedReply) {
 
   <li id="reply-{listed.reply.id}" class="card reply" class.answer={listed.is_answer} tabindex="-1">
     <div class="row">
-      <Byline author={listed.author} verb="replied" at={listed.posted_at}/>
+      <Byline
+        author={listed.author}
+        is_moderator={listed.is_by_moderator}
+        is_asker={listed.is_by_asker}
+        verb="replied"
+        at={listed.posted_at}
+      />
       if listed.is_edited { <small class="muted">"edited"</small> }
       if listed.is_answer {
         <span class="badge success end"><Icon name={icons.check}/>"Answer"</span>

@@ -5,6 +5,7 @@ import widgets/relative_time { RelativeTime }
 import widgets/tabs
 import ../../src/threads { Filter, Summary }
 import ./layout { Shell }
+import ./post { Author }
 
 table tab_name(filter: Filter) -> Str {
   :everything => "All"
@@ -61,7 +62,10 @@ view ThreadRow(thread: Summary) {
     <Avatar name={thread.author}/>
     <div>
       <a class="thread-title" href="/threads/{thread.id}">{thread.title}</a>
-      <small>"{thread.author} · " <RelativeTime at={thread.active_at} is_past={true}/></small>
+      <small class="signature">
+        <Author name={thread.author} is_moderator={thread.is_by_moderator}/>
+        <span>" · " <RelativeTime at={thread.active_at} is_past={true}/></span>
+      </small>
     </div>
     <span class="progress"><Progress thread={thread}/></span>
   </li>
