@@ -69,8 +69,12 @@ fn tokens(text: Str) -> List<Text> {
 }
 
 fn first_word_or_gap(text: Str) -> Text {
+  claim text.starts_with(result)
+
   var token = "", was_in_word = false
   for c in text.chars {
+    invariant text == token + _rest
+
     is_in_word = unicode.is_word_char(c) or (was_in_word and continues_word(token, c))
     if is_in_word != was_in_word and not token.is_empty() { break }
     token.push_char(c)
@@ -83,6 +87,8 @@ fn first_word_or_gap(text: Str) -> Text {
 // A word of one letter takes a "++" or a "#" that follows it, and ends there, so that "C", "C++"
 // and "C#" differ. A possessive goes along, or the s of "C#'s" would count as another word.
 fn marks_taken_by(token: Str, rest: Str) -> Text {
+  claim rest.starts_with(result)
+
   marks: Str = if rest.starts_with("++") { "++" } else { "#" }
   after = rest.strip_prefix(marks) else return ""
   if is_one_letter(token) { "{marks}{leading_contraction(after)}" } else { "" }
