@@ -12,7 +12,8 @@ The search:
 - A thread is scored by its single best title, so piling up similar titles never lifts it.
 - A thread appears once in the results.
 - The search, its highlighting and "the search already knows this wording" agree on which words are the same.
-- A member's wording affects nobody's search until a moderator attaches it. Until then, only that member and the moderators can see it.
+- A member's wording affects searches only while a moderator has it attached. Until then, only that member and the moderators can see it.
+- An extra title exists just while its wording's status is attached, and is on the thread that the wording was sent for.
 - A flag changes nobody's search. Only its sender and the moderators can see it.
 - Only a moderator can change which titles lead to an existing thread.
 - A duplicate always leads straight to a main thread, which exists and isn't itself a duplicate.

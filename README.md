@@ -31,8 +31,8 @@ Proved of the search, from the saved rows to the query's result:
 - Saving, changing or removing a wording or a flag makes no difference to what anyone's search returns.
 
 Proved of every mutation, including any that's added later, and also checked on every change:
-- A duplicate leads straight to a main thread, which exists and isn't a duplicate. No reply, flag, wording or extra title refers to a thread that's gone, and a thread's answer is one of its replies. A release doesn't start on saved rows that break these.
-- Only a moderator can add or remove an extra title, attach or reopen a duplicate, or reword a thread. That a wording only becomes a title when they attach it, and stops being one when they take it off, is only tested.
+- A duplicate leads straight to a main thread, which exists and isn't a duplicate. No reply, flag, wording or extra title refers to a thread that's gone, and a thread's answer is one of its replies. An extra title exists just while its wording's status is attached, and is on the thread that the wording was sent for. A release doesn't start on saved rows that break these.
+- Only a moderator can add or remove an extra title, attach or reopen a duplicate, or reword a thread. That Attach, Decline and Take off each give a wording the right status is only tested.
 - Nobody posts, flags or sends a wording from someone else's account, though two accounts can have the same name. Only its author changes a question's details or a reply, and only they or a moderator can delete it.
 - Only the asker or a moderator chooses a thread's answer.
 - Only its sender or a moderator removes a flag or a wording, unless it goes with a deleted thread. A saved wording never changes, apart from the status that a moderator gives it.

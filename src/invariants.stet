@@ -11,6 +11,7 @@ pub spec fn is_valid(db: State) -> Bool {
     and replies_have_threads(db)
     and flags_have_threads(db)
     and wordings_have_threads(db)
+    and extra_titles_are_attached_wordings(db)
     and answers_exist(db)
 }
 
@@ -50,6 +51,19 @@ spec fn wordings_have_threads(db: State) -> Bool {
   every id: Text {
     if db.wordings.row(id) is some(stored) and rules.look_inside(stored) is some(wording) {
       exists(db, wording.thread_id)
+    }
+  }
+}
+
+// An extra title exists just while the wording with its id is attached, and is on the same thread.
+spec fn extra_titles_are_attached_wordings(db: State) -> Bool {
+  every id: Text {
+    if db.wordings.row(id) is some(stored)
+        and rules.look_inside(stored) is some(wording)
+        and wording.status is :attached {
+      db.extra_titles.row(id)?.thread_id == wording.thread_id
+    } else {
+      db.extra_titles.row(id) is none
     }
   }
 }
@@ -109,6 +123,30 @@ pub fn first_wordings_have_threads(before: State, after: State) -> Bool {
   before.wordings.size() > 0 or after.wordings.all().values().all(stored => {
     rules.look_inside(stored) is some(wording) and after.threads.has(wording.thread_id)
   })
+}
+
+pub fn titles_follow_wordings(before: State, after: State) -> Bool {
+  after.wordings.all_changes(before.wordings, (id, _, _) => title_follows_wording(after, id))
+    and after.extra_titles.all_changes(
+      before.extra_titles,
+      (id, _, _) => title_follows_wording(after, id),
+    )
+}
+
+// As above, the prover needs a walk of the rows that a release starts with.
+pub fn first_titles_follow_wordings(before: State, after: State) -> Bool {
+  claim if result and before.wordings.size() == 0 { extra_titles_are_attached_wordings(after) }
+
+  before.wordings.size() > 0
+    or (after.wordings.all().keys().all(id => title_follows_wording(after, id))
+      and after.extra_titles.all().keys().all(id => title_follows_wording(after, id)))
+}
+
+fn title_follows_wording(db: State, id: Text) -> Bool {
+  title = db.extra_titles.get(id)
+  stored = db.wordings.get(id) else return title is none
+  wording = rules.look_inside(stored) else return false
+  if wording.status is :attached { title?.thread_id == wording.thread_id } else { title is none }
 }
 
 pub fn nothing_outlives_its_thread(before: State, after: State) -> Bool {

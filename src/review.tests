@@ -38,6 +38,17 @@ test "a wording leads to its thread only while it's attached" with scenarios {
   })
 }
 
+test "a wording that's declined or taken off finds nothing" with scenarios, test_tabs {
+  play(() => {
+    (ann, bo, (mo, _)) = (joined("ann"), joined("bo"), invited("mo", :moderator))
+    _ = solves(bo, asks(ann, "Printer is offline"), "Spooler stuck")
+    mo.send(Server.review.decline(newest_proposal(mo)))
+    mo.send(Server.review.detach(teaches(bo, mo, 1, "Toner light blinks")))
+    for question in ["spooler", "toner"] { expect finds(ann, question).is_empty() }
+    expect bo.open_tab("/wordings").texts(css("main li .badge")) == ["Not attached", "Not attached"]
+  })
+}
+
 test "piling up similar titles doesn't lift a thread, or list it twice" with scenarios {
   play(() => {
     (ann, mo) = (joined("ann"), signed_in("admin"))

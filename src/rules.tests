@@ -3,7 +3,7 @@
 import server/private_rows { Private }
 import server/saved_state
 import ./roles { Role }
-import ./state { Duplicate, ExtraTitle, Flag, Reply, Thread, Wording }
+import ./state { Duplicate, ExtraTitle, Flag, Reply, Thread, Wording, WordingStatus }
 
 fn thread_by(author_id: Str) -> Thread {
   start = Moment.epoch()
@@ -22,17 +22,20 @@ const no_ink = Wording {
   status: :waiting,
 }
 
+const attached = Wording { ..no_ink, thread_id: 4, status: :attached }
+
 fn wording_by(sender_id: Str, wording: Wording = no_ink) -> Private<Wording> {
   Private(sender_id, wording)
 }
 
 // Ann has asked questions 1 to 8. Bo has replied to 1, sent a wording for 3, and flagged 6 as a
-// duplicate of 5. 4 has an extra title, and 8 is a duplicate of 7.
+// duplicate of 5. His wording for 4 is attached, and 8 is a duplicate of 7.
 fn sample_state() -> State {
   var sample = State { last_thread_id: 8 }
   for id in 1..=8 { sample.threads.insert(id, thread_by("ann")) }
   sample.replies.insert((1, 1), reply_by("bo"))
   sample.wordings.insert("sent", wording_by("bo"))
+  sample.wordings.insert("attached", wording_by("bo", attached))
   sample.extra_titles.insert("attached", ExtraTitle { thread_id: 4, text: "No ink" })
   sample.flags.insert((6, "bo"), Flag { main_id: 5 })
   sample.duplicates.insert(8, Duplicate { main_id: 7 })
@@ -42,6 +45,17 @@ fn sample_state() -> State {
 fn add_thread(edit db: State, id: Int, last_id: Int) {
   db.threads.put(id, thread_by("ann"))
   db.last_thread_id = last_id
+}
+
+// Sets the status of Bo's wording for 3 or 4, and gives it an extra title or none.
+fn decide(edit db: State, thread_id: Int, status: WordingStatus, has_title: Bool) {
+  id: Text = if thread_id == 3 { "sent" } else { "attached" }
+  db.wordings.put(id, wording_by("bo", Wording { ..no_ink, thread_id, status }))
+  if has_title {
+    db.extra_titles.put(id, ExtraTitle { thread_id, text: "No ink" })
+  } else {
+    db.extra_titles.remove(id)
+  }
 }
 
 // Whether the rules let someone make this edit to the sample. Mo is the only moderator.
@@ -94,9 +108,33 @@ test "only its author or a moderator deletes a post" {
 
 test "only a moderator changes which titles lead to a thread" {
   expect who_may(db => db.threads.put(1, Thread { ..thread_by("ann"), title: "New" })) == "mo"
-  expect who_may(db => db.extra_titles.put("new", ExtraTitle { thread_id: 1, text: "New" })) == "mo"
-  expect who_may(db => db.extra_titles.remove("attached")) == "mo"
+  expect who_may(db => decide(edit db, 3, :attached, has_title: true)) == "mo"
+  expect who_may(db => db.extra_titles.put("attached", ExtraTitle { thread_id: 4, text: "New" }))
+    == "mo"
+  expect who_may(db => {
+    db.extra_titles.remove("attached")
+    db.wordings.remove("attached")
+  }) == "mo"
+
   expect who_may(db => db.duplicates.put(2, Duplicate { main_id: 1 })) == "mo"
+}
+
+test "an extra title exists just while its wording is attached" {
+  (thread_id, has_title) = (each(3, 4), each(true, false))
+  for status in WordingStatus.all {
+    expect is_allowed("mo", db => decide(edit db, thread_id, status, has_title))
+      == (has_title == (status is :attached))
+  }
+
+  expect who_may(db => db.extra_titles.put("new", ExtraTitle { thread_id: 1, text: "New" })) == ""
+  expect who_may(db => db.wordings.put("new", wording_by("bo", attached))) == ""
+  expect who_may(db => db.extra_titles.remove("attached")) == ""
+  expect who_may(db => db.wordings.remove("attached")) == ""
+}
+
+test "an extra title is on the thread that its wording was sent for" {
+  expect who_may(db => db.extra_titles.put("attached", ExtraTitle { thread_id: 1, text: "No ink" }))
+    == ""
 }
 
 test "nothing points at a thread that's gone" {

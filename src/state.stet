@@ -291,6 +291,12 @@ pub State is saved_state.Stored {
     )
 
     checks.guard_rule(
+      "an extra title exists just while its wording is attached",
+      invariants.titles_follow_wordings(before, after)
+        and invariants.first_titles_follow_wordings(before, after),
+    )
+
+    checks.guard_rule(
       "a deleted thread leaves nothing behind",
       invariants.nothing_outlives_its_thread(before, after),
     )
