@@ -8,7 +8,7 @@ A member types a question and sees the threads that share the most words with it
     stet prove --thorough
     stet test --thorough --scripts
 
-Those need Node 22.15 or later. Anyone can join, with a mailed code that `stet run` prints. The admin makes moderators under People, in the account menu. Admins can demote or disable each other.
+Those need Node 22.15 or later, and a test of the badges on a phone needs Chromium. Anyone can join, with a mailed code that `stet run` prints. The admin makes moderators under People, in the account menu. Admins can demote or disable each other.
 
 ## Which words match
 A word matches its regular forms in -s, -es, -ed and -ing, so "use" finds "using" and "PC" finds "PCs". Words of one syllable that differ by a silent e stay apart: "filed" goes with "file", and "filled" with "fill". The rules go by spelling alone, so they have limits:
@@ -39,7 +39,7 @@ Proved of every mutation, including any that's added later, and also checked on 
 - A new thread has a higher id than any before it, which is what "older" goes by.
 
 Proved of particular mutations:
-- Deleting a thread removes every reply, flag, wording, extra title and duplicate's link that refers to it, and no others. A moderator is refused just when the outline that their screen was sent is out of date. That an outline shows whatever a thread has gained is only tested.
+- Deleting a thread removes every reply, flag, wording, extra title and duplicate's link that refers to it, and no others. A moderator is refused just when the outline that their screen was sent is out of date. That an outline shows whatever a thread has gained is only tested, and so is what the confirmation quotes.
 - A flag or an attachment is accepted and saved just when it pairs two different main threads, and for an attachment, the duplicate's title is the one that was shown. A question is accepted just when its title has a word that counts. A member's daily limit is applied afterward, and can still refuse a flag or a question. That other fair requests are accepted is only tested.
 
 Proved of what's private:
@@ -48,12 +48,12 @@ Proved of what's private:
 
 That no mutation gives away a flag or a wording is only tested, by playing a scene with the secret and without it. How long a reply takes isn't covered.
 
-Checked on every change, but not proved: only a moderator can set someone else's name, and a member stays within the daily limit. Counting toward that limit is only tested.
+Checked on every change, but not proved: only a moderator can set someone else's name, a member stays within the daily limit, and an account gains or loses the Moderator badge only to agree with its role. Counting toward that limit is only tested. So is that the badge follows each change of role, and that each post shows its author's badges.
 
-Everything else is only tested, including who may call what, which words match, the review queue and the whole page. The figures under Hard to find, each wording's status and the search are compared with plain models, over random histories. The tests also include stale screens, floods from one member, moderators acting at once, lost replies and crashes.
+Everything else is only tested, including who may call what, which words match, the review queue and the whole page. The figures under Hard to find, each wording's status, the badges and the search are compared with plain models, over random histories. The tests also include stale screens, floods from one member, moderators acting at once, lost replies and crashes.
 
 ## Where things are
-- src/state.stet has the saved data, rules.stet and invariants.stet say how it may change, access.stet says who may do what, and allowance.stet how much. privacy.stet has the proofs about wordings and flags.
+- src/state.stet has the saved data, rules.stet and invariants.stet say how it may change, access.stet says who may do what, and allowance.stet how much. privacy.stet has the proofs about wordings and flags. moderators.stet keeps a copy of who has that role, for the badges.
 - The search is src/words.stet, endings.stet, matching.stet, ranking.stet and search.stet. It took 10 to 40 ms over 10,000 generated threads, and about 70 ms for the longest question. Titles that are made to be slow, with 80 words that the question has too, add about 35 ms for each 300, and ten times that to the review screen.
 - The page starts in site/src/app.stet.
 
