@@ -3,7 +3,7 @@
 ## Rules that must always hold
 Who may see and do what:
 - Reading needs a sign-in. A visitor can only join, sign in or reset their password.
-- A member can search, read every thread, ask, reply, say that a thread solved their wording, and flag a duplicate.
+- A member can search, read every thread, follow one, ask, reply, say that a thread solved their wording, and flag a duplicate.
 - A moderator can also attach and decline wordings, attach and reopen duplicates, reword titles, delete any post, see which threads are hard to find, and invite and disable members.
 - An admin can also give out roles.
 
@@ -27,6 +27,10 @@ Posts:
 - A wording stays as it was sent, apart from the status that a moderator gives it.
 - A new thread has a higher id than any before it.
 - Nothing is left pointing at a deleted thread.
+
+Following:
+- A reply that's new to someone stays new until they've been shown it, mark it read or unfollow, or it's deleted.
+- Nobody else, even an admin, is shown whether someone follows a thread or what they've read.
 
 ## Other rules
 - The search ignores case, accents, common English endings and filler words such as "how", "my" and "not". A repeated word counts once. Only titles are searched, and not details or replies.
@@ -64,3 +68,16 @@ Posts:
 - Hard to find puts the most missed thread first, then the least found, and then the older one.
 - After "This solved it", the page offers to send the last few wordings that the member tried as well. It forgets them at a reload.
 - A member has one flag on a thread. It changes nothing until a moderator attaches the duplicate.
+- Asking or replying follows that thread. So does Follow, which is on a main thread's page and on a search result with no answer. Following a duplicate is refused. "This solved it" and flagging follow nothing.
+- Unfollowing drops that thread's news, and lasts until the member presses Follow or replies there. Following a thread that they already follow keeps its news.
+- When a duplicate is attached, its followers start following the main thread, unless they had unfollowed that. They keep both if it's reopened. A duplicate that only moves along with its main thread makes no news or follows.
+- In a forum that was saved before there was following, people follow what they asked or replied to, and its main thread, with nothing new.
+- News is what somebody else did to a thread while the member followed it: a reply until it's deleted, "Answer chosen" while that reply is the answer, and "Attached to" while the thread is a duplicate. An edit isn't news. A choice or an attachment that's undone and then made again is news again.
+- Updates lists each thread that has news once, 20 to a page, with the latest of the news that's left first, and then the older thread. A row leads to the page with its oldest new reply, or else to the first. The navigation counts the threads.
+- Opening a thread clears just the news that its page shows, and what arrives there, but in a hidden tab not until that's looked at. So only the first page clears "Answer chosen", and any page clears "Attached to". A search result clears nothing.
+- A new reply is marked "New" until the member reloads or leaves the thread.
+- "Mark these read" clears the listed rows as they were shown, and nothing that came later.
+- Someone is mailed once they have news that's an hour old and that no earlier mail counted, at most once in 24 hours, and up to ten minutes late. A mail counts all the news that they have as it's sent, however young. It gives the number of threads, links to Updates and says how to turn it off, and has no titles, names or text from posts.
+- The mail's switch is under Your account, and starts on. A disabled account gets no mail. Once the switch is back on or the account is enabled, news that came meanwhile is mailed as usual.
+- A mail that fails is tried again for as long as it's still due, even if the relay refused it.
+- Following and reading don't count toward the daily limit, and work once it's reached.
