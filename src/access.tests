@@ -30,6 +30,7 @@ test "each route keeps users apart" with scenarios {
     :shared("/_calls/flags/raise"),
     :shared("/_calls/flags/mine"),
     :shared("/_calls/flags/take_back"),
+    :shared_input("/_calls/follows/*", "thread_id"),
   ])
 }
 

@@ -4,6 +4,7 @@ import calls { Seen }
 import server/backend { Staff }
 import ./access
 import ./flags
+import ./follows
 import ./invariants { is_main }
 import ./state { Duplicate, State }
 import ./threads { Link }
@@ -19,6 +20,7 @@ export mutation attach(_staff: Staff, edit db: State, duplicate: Seen<Link>, mai
   check_pair(db, id, main_id)
   point_to_main(edit db, id, main_id)
   flags.settle(edit db, id, main_id)
+  follows.pass_on(edit db, id, main_id)
 }
 
 fn point_to_main(edit db: State, id: Int, main_id: Int) {
@@ -28,12 +30,11 @@ fn point_to_main(edit db: State, id: Int, main_id: Int) {
     db.duplicates.row(key)?.main_id == if key == id or was == id { some(main_id) } else { was }
   }
 
-  followers = db.duplicates.all_with_key(it => it.main, id).keys()
-  for done, other_id in followers {
+  moving = db.duplicates.all_with_key(it => it.main, id).keys()
+  for done, other_id in moving {
     invariant every key: Int {
       was = (old db).duplicates.row(key)?.main_id
-      db.duplicates.row(key)?.main_id
-        == if followers[..done].has(key) { some(main_id) } else { was }
+      db.duplicates.row(key)?.main_id == if moving[..done].has(key) { some(main_id) } else { was }
     }
 
     db.duplicates.put(other_id, Duplicate { main_id })

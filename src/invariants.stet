@@ -10,6 +10,7 @@ pub spec fn is_valid(db: State) -> Bool {
     and extra_titles_have_threads(db)
     and replies_have_threads(db)
     and flags_have_threads(db)
+    and follows_have_threads(db)
     and wordings_have_threads(db)
     and extra_titles_are_attached_wordings(db)
     and answers_exist(db)
@@ -44,6 +45,12 @@ spec fn replies_have_threads(db: State) -> Bool {
 spec fn flags_have_threads(db: State) -> Bool {
   every key: (Int, Text) {
     if db.flags.row(key) is some(flag) { exists(db, key.0) and exists(db, flag.main_id) }
+  }
+}
+
+spec fn follows_have_threads(db: State) -> Bool {
+  every key: (Int, Text) {
+    if db.follows.row(key) is not none { exists(db, key.0) }
   }
 }
 
@@ -97,6 +104,10 @@ pub fn new_rows_have_threads(before: State, after: State) -> Bool {
     and after.flags.all_changes(
       before.flags,
       (key, _, row) => row is not some(flag) or (threads.has(key.0) and threads.has(flag.main_id)),
+    )
+    and after.follows.all_changes(
+      before.follows,
+      (key, _, row) => row is none or threads.has(key.0),
     )
     and after.duplicates.all_changes(
       before.duplicates,
@@ -160,6 +171,7 @@ fn is_unused(db: State, thread_id: Int) -> Bool {
   db.replies.count_under(thread_id) == 0
     and db.flags.count_under(thread_id) == 0
     and db.flags.count_by(it => it.main, thread_id) == 0
+    and db.follows.count_under(thread_id) == 0
     and not db.duplicates.has(thread_id)
     and db.duplicates.count_by(it => it.main, thread_id) == 0
     and db.extra_titles.count_by(it => it.thread, thread_id) == 0

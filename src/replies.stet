@@ -3,6 +3,7 @@ import calls { Edit, Seen }
 import server/backend { Tx, User }
 import ./access
 import ./account
+import ./follows
 import ./moderators
 import ./state { State }
 
@@ -66,6 +67,7 @@ export mutation add(edit db: State, edit tx: Tx, thread_id: Int, text: ReplyText
   db.replies.insert((thread_id, db.last_reply_id), reply)
   thread.active_at = tx.now
   db.threads.put(thread_id, thread)
+  follows.start(edit db, thread_id, tx.user_id)
 }
 
 export mutation set_answer(edit db: State, edit tx: Tx, seen: Seen<Reply>, is_answer: Bool) {

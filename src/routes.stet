@@ -7,6 +7,7 @@ import ./backlog
 import ./deleting
 import ./duplicates
 import ./flags
+import ./follows
 import ./misses
 import ./people
 import ./replies
@@ -32,6 +33,7 @@ pub fn add(edit router: backend.Router) {
   deleting.add_routes(edit router)
   duplicates.add_routes(edit router)
   flags.add_routes(edit router)
+  follows.add_routes(edit router)
   misses.add_routes(edit router)
   people.add_routes(edit router)
   replies.add_routes(edit router)

@@ -84,6 +84,14 @@ pub fn changes_only_own_flags(user_id: Str, before: State, after: State) -> Bool
   })
 }
 
+// Someone else can add a follow, as a moderator does by attaching a duplicate.
+pub fn changes_only_own_follows(user_id: Str, before: State, after: State) -> Bool {
+  after.follows.all_changes(
+    before.follows,
+    (key, was, _) => was is none or key.1 == user_id or not after.threads.has(key.0),
+  )
+}
+
 // The search and the report on misses both take the thread with the lower id to be the older one.
 pub fn numbers_threads_in_order(before: State, after: State) -> Bool {
   after.last_thread_id >= before.last_thread_id

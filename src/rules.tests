@@ -59,9 +59,8 @@ fn decide(edit db: State, thread_id: Int, status: WordingStatus, has_title: Bool
 }
 
 // Whether the rules let someone make this edit to the sample. Mo is the only moderator.
-fn is_allowed(user_id: Str, make_edit: fn(edit State)) -> Bool {
+fn is_allowed(user_id: Str, make_edit: fn(edit State), before: State = sample_state()) -> Bool {
   role: Role = if user_id == "mo" { :moderator } else { :member }
-  before = sample_state()
   var after = copy before, tx = saved_state.fake_tx(user_id, Moment.epoch(), role.rank())
   make_edit(edit after)
   saved_state.run_rules(before, after, edit tx)
@@ -69,8 +68,8 @@ fn is_allowed(user_id: Str, make_edit: fn(edit State)) -> Bool {
 }
 
 // Which of Ann, Bo and Mo may make this edit.
-fn who_may(make_edit: fn(edit State)) -> Text {
-  ["ann", "bo", "mo"].filter(user_id => is_allowed(user_id, make_edit)).join(" ")
+fn who_may(make_edit: fn(edit State), before: State = sample_state()) -> Text {
+  ["ann", "bo", "mo"].filter(user_id => is_allowed(user_id, make_edit, before)).join(" ")
 }
 
 test "only a moderator can set someone else's name" {
@@ -194,4 +193,28 @@ test "a duplicate leads straight to a main thread that exists" {
 test "a new thread has a higher id than any before it" {
   expect who_may(db => add_thread(edit db, each(0, 10), last_id: 9)) == ""
   expect who_may(db => { db.last_thread_id = 7 }) == ""
+}
+
+// Bo also follows thread 2, and has unfollowed 1.
+fn with_follows() -> State {
+  var sample = sample_state()
+  sample.follows.insert((2, "bo"), :following)
+  sample.follows.insert((1, "bo"), :unfollowed)
+  sample
+}
+
+test "nobody else changes or removes a member's follow, unless its thread is deleted" {
+  before = with_follows()
+  expect who_may(db => db.follows.put((2, "bo"), :unfollowed), before) == "bo"
+  expect who_may(db => db.follows.put((1, "bo"), :following), before) == "bo"
+  expect who_may(db => db.follows.remove((each(1, 2), "bo")), before) == "bo"
+  expect who_may(db => {
+    db.threads.remove(2)
+    db.follows.remove((2, "bo"))
+  }, before) == "ann mo"
+}
+
+test "no follow points at a thread that's gone" {
+  expect who_may(db => db.threads.remove(2), with_follows()) == ""
+  expect who_may(db => db.follows.put((9, "bo"), :unfollowed)) == ""
 }

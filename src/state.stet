@@ -133,6 +133,9 @@ pub FlagIndexes is store.Indexes<(Int, Text), Flag> {
   fn add_keys(edit self, _key: (Int, Text), flag: Flag) { @main.add(flag.main_id) }
 }
 
+// Unfollowing is saved, so that attaching a duplicate doesn't undo it.
+pub type Follow = following | unfollowed
+
 pub type State {
   // By user id. Show these to others, and not email addresses.
   pub names: store.Table<Text, UserName> = store.Table(),
@@ -143,7 +146,8 @@ pub type State {
   pub extra_titles: store.Table<Text, ExtraTitle, store.InMemory, TitleIndexes> = store.Table(),
   pub duplicates: store.Table<Int, Duplicate, store.InMemory, DuplicateIndexes> = store.Table(),
   pub flags: store.Table<(Int, Text), Flag, store.InMemory, FlagIndexes> = store.Table(),
-  pub days: store.Table<Text, allowance.Day> = store.Table(),  // by user id
+  pub follows: store.Table<(Int, Text), Follow> = store.Table(),  // by thread and user id
+  pub days: store.Table<Text, allowance.Day> = store.Table(),     // by user id
 
   // An id is never used again, so an old link can't lead to a different post.
   pub last_thread_id: Int = 0,
@@ -196,6 +200,7 @@ pub State is saved_state.Stored {
       extra_titles: _,
       duplicates: _,
       flags: _,
+      follows: _,
       days: _,
       last_thread_id: _,
       last_reply_id: _,
@@ -264,6 +269,12 @@ pub State is saved_state.Stored {
       is_moderator or rules.changes_only_own_flags(tx.user_id, before, after),
     )
     proved require kept_flags
+
+    kept_follows = tx.keeps_rule(
+      "nobody else changes or removes a member's follow, unless its thread is deleted",
+      rules.changes_only_own_follows(tx.user_id, before, after),
+    )
+    proved require kept_follows
 
     kept_order = tx.keeps_rule(
       "a new thread has a higher id than any before it",

@@ -4,6 +4,7 @@ import server/backend { Staff, Tx, User }
 import server/store
 import ./access
 import ./account
+import ./follows
 import ./moderators
 import ./state { State, Thread }
 import ./words
@@ -149,6 +150,7 @@ export mutation ask(edit db: State, edit tx: Tx, title: Title, details: Details)
   }
 
   db.threads.insert(db.last_thread_id, thread)
+  follows.start(edit db, db.last_thread_id, tx.user_id)
   db.last_thread_id
 }
 

@@ -1,6 +1,8 @@
 // The search's results.
+import ../../src/follows
 import ../../src/search { Hit, Results }
 import ../../src/words { Piece }
+import ./follow_button { FollowButton }
 import ./solved { SolvedButton }
 import ./threads_screen { Progress }
 
@@ -22,9 +24,19 @@ pub view HitCard(hit: Hit, results: Results) {
     if hit.answer is some(answer) { <blockquote>{answer}</blockquote> }
     <div class="row">
       <Progress thread={hit.thread}/>
+      if not hit.thread.is_answered { <FollowHit thread_id={hit.thread.id}/> }
       <SolvedButton key={results.question} thread_id={hit.thread.id} wording={results.question}/>
     </div>
   </li>
+}
+
+// This has a query of its own, so that the search is the same for everyone.
+view FollowHit(thread_id: Int) {
+  live following = Server.follows.is_following(thread_id)
+
+  if @following is some(is_following) {
+    <FollowButton thread_id={thread_id} is_following={is_following} is_small={true}/>
+  }
 }
 
 view Marked(pieces: [Piece]) {

@@ -1,11 +1,13 @@
 // One thread.
 import ../../src/flags
+import ../../src/follows
 import ../../src/replies
 import ../../src/threads { Link }
 import ../../src/titles
 import ./duplicate_views { AttachButton, DuplicateNotice }
 import ./extra_titles { ExtraTitles }
 import ./flag_views { FlagButton }
+import ./follow_button { FollowButton }
 import ./layout { Shell }
 import ./question_views { QuestionPost }
 import ./reply_views { ReplyCard, ReplyForm }
@@ -17,6 +19,7 @@ view ThreadScreen(id: Int, q: Text = "", edit page: Int = 1) at "/threads/{id}" 
   live shown = await Server.replies.list(id, @page)
   live attached = await Server.titles.attached(id)
   live flagged = await Server.flags.mine(id)
+  live is_following = await Server.follows.is_following(id)
   live link = Link { id, title: @question.outline.title }
 
   <title>{@question.outline.title}</title>
@@ -49,6 +52,7 @@ view ThreadScreen(id: Int, q: Text = "", edit page: Int = 1) at "/threads/{id}" 
     </article>
     if @question.duplicate_of is none {
       <aside class="stack">
+        <FollowButton thread_id={id} is_following={@is_following}/>
         <SolvedForm thread_id={id} question={q}/>
         <ExtraTitles attached={@attached} may_moderate={@question.may_moderate}/>
         if @question.may_moderate {

@@ -1,0 +1,42 @@
+// Who follows which thread.
+import calls
+import server/backend { Tx, User }
+import ./access
+import ./state { State }
+
+export query is_following(user: User, db: State, thread_id: Int) -> Bool {
+  db.follows.get((thread_id, user.id)) is some(:following)
+}
+
+export mutation follow(edit db: State, edit tx: Tx, thread_id: Int) {
+  _ = access.thread(db, thread_id)
+  if db.duplicates.has(thread_id) {
+    fail calls.invalid("This question has been attached to another thread. Follow that instead.")
+  }
+
+  start(edit db, thread_id, tx.user_id)
+}
+
+export mutation unfollow(edit db: State, edit tx: Tx, thread_id: Int) {
+  _ = access.thread(db, thread_id)
+  db.follows.put((thread_id, tx.user_id), :unfollowed)
+}
+
+// For someone who has asked, replied or pressed Follow.
+pub fn start(edit db: State, thread_id: Int, user_id: Str) {
+  db.follows.put((thread_id, user_id), :following)
+}
+
+// This leaves alone anyone who follows the thread already, or has unfollowed it.
+fn start_unless_decided(edit db: State, thread_id: Int, user_id: Str) {
+  if not db.follows.has((thread_id, user_id)) {
+    db.follows.insert((thread_id, user_id), :following)
+  }
+}
+
+// A duplicate's followers are waiting for what its main thread says.
+pub fn pass_on(edit db: State, duplicate_id: Int, main_id: Int) {
+  for (key, row) in db.follows.all().under(duplicate_id).to_list() {
+    if row is :following { start_unless_decided(edit db, main_id, key.1) }
+  }
+}
