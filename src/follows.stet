@@ -28,7 +28,7 @@ pub fn start(edit db: State, thread_id: Int, user_id: Str) {
 }
 
 // This leaves alone anyone who follows the thread already, or has unfollowed it.
-fn start_unless_decided(edit db: State, thread_id: Int, user_id: Str) {
+pub fn start_unless_decided(edit db: State, thread_id: Int, user_id: Str) {
   if not db.follows.has((thread_id, user_id)) {
     db.follows.insert((thread_id, user_id), :following)
   }

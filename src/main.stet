@@ -14,6 +14,7 @@ import server/private_rows
 import server/rules
 import server/saved_state
 import ./access
+import ./first_follows
 import ./moderators
 import ./people
 import ./privacy  // so that its claims are proved
@@ -38,6 +39,7 @@ fn main() {
     earlier_pages.remember(edit page, database.upload_folder().path)
     people.add_first_admin()
     database.change(rules.no_caller(), (db, tx) => moderators.copy_all_roles(edit db, tx.members))
+    first_follows.add()
 
     // Up to four cores serve requests. They share what's provided above, and each has its own
     // copy of anything that's created inside this call (stet doc SERVICE.cores).

@@ -152,6 +152,7 @@ pub type State {
   // An id is never used again, so an old link can't lead to a different post.
   pub last_thread_id: Int = 0,
   pub last_reply_id: Int = 0,
+  pub has_first_follows: Bool = false,
 }
 
 pub State is store.Tables
@@ -204,6 +205,7 @@ pub State is saved_state.Stored {
       days: _,
       last_thread_id: _,
       last_reply_id: _,
+      has_first_follows: _,
     } = after
 
     is_moderator = tx.role >= Role.moderator.rank()

@@ -1,0 +1,96 @@
+import server/members
+import server/saved_state
+import server/scenarios { TestClient, kill, start }
+import server/store
+import ./account { signed_in }
+import ./duplicates { merges }
+import ./follows { followed_by, unfollows }
+import ./main
+import ./roles { Role }
+import ./state { Duplicate, Reply, Thread }
+
+// The tables that the last release saved this forum in.
+type EarlierState {
+  names: store.Table<Text, Text> = store.Table(),
+  threads: store.Table<Int, Thread> = store.Table(),
+  replies: store.Table<(Int, Int), Reply> = store.Table(),
+  duplicates: store.Table<Int, Duplicate> = store.Table(),
+  last_thread_id: Int = 0,
+  last_reply_id: Int = 0,
+}
+
+EarlierState is store.Tables
+
+EarlierState is saved_state.Stored {
+  keeps_members = true
+  keeps_jobs = true
+
+  fn rules(_before: EarlierState, _after: EarlierState, edit _tx: saved_state.Tx) {}
+}
+
+const earlier = saved_state.Database<EarlierState>.new()
+
+fn add_person(name: Str, role: Role) -> Text {
+  password = members.hash_password("a-password", earlier)
+  earlier.change(rules.no_caller(), (db, tx) => {
+    id = copy members.add_account(edit tx, "{name}@example.com", password, earlier).id
+    members.confirm_address(edit tx, id, "{name}@example.com", members.allowed_by_app(), earlier)
+    members.set_role(edit tx, id, role.rank(), members.allowed_by_app(), earlier)
+    db.names.insert(id, name)
+    id
+  })
+}
+
+// Ann asked thread 1 and Cy replied, and Bo's thread 2 was attached to it. Mo asked thread 3.
+fn save_earlier_forum() {
+  with saved_state.Store = earlier.open(state.store_options) {
+    (ann, bo, cy) =
+      (add_person("ann", :member), add_person("bo", :member), add_person("cy", :member))
+    mo = add_person("mo", :moderator)
+    earlier.change(rules.no_caller(), (db, tx) => {
+      asked = [(ann, "Printer is offline"), (bo, "Cannot print anything"), (mo, "Forum rules")]
+      for (author_id, title) in asked {
+        db.last_thread_id += 1
+        thread = Thread { author_id, title, details: "", asked_at: tx.now, active_at: tx.now }
+        db.threads.insert(db.last_thread_id, thread)
+      }
+
+      db.last_reply_id = 1
+      db.replies.insert((1, 1), Reply { author_id: cy, text: "Kick it.", posted_at: tx.now })
+      _ = db.threads.update(1, thread => { thread.answer_id = 1 })
+      db.duplicates.insert(2, Duplicate { main_id: 1 })
+    })
+
+    earlier.close()
+  }
+}
+
+fn either_release() -> u8 {
+  if Env.get("RELEASE") != "earlier" { return main.main() }
+  save_earlier_forum() catch e { panic("the earlier forum wasn't saved: {e}") }
+  0
+}
+
+// Plays a scene that begins just after the upgrade. It's given Ann, Bo, Cy and Mo.
+fn play_upgraded(scene: fn(TestClient, TestClient, TestClient, TestClient)) {
+  scenarios.run(either_release, autostart: false, settings: main.scene_settings(), () => {
+    expect scenarios.run_command("RELEASE=earlier DATA=data").exit_code == 0
+    start([])
+    scene(signed_in("ann"), signed_in("bo"), signed_in("cy"), signed_in("mo"))
+  })
+}
+
+test "in a forum saved earlier, people follow their own posts and those posts' main threads"
+    with scenarios {
+  play_upgraded((ann, bo, cy, mo) => {
+    expect followed_by(ann) == [1] and followed_by(bo) == [1, 2]
+    expect followed_by(cy) == [1] and followed_by(mo) == [3]
+
+    // Bo's thread only moves along, and a restart doesn't make follows of that.
+    for member in [bo, cy] { unfollows(member, 1) }
+    merges(mo, 1, 3)
+    kill()
+    start([])
+    expect followed_by(ann) == [1, 3] and followed_by(bo) == [2] and followed_by(cy).is_empty()
+  })
+}
