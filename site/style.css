@@ -18,6 +18,13 @@ main { overflow-wrap: anywhere }
 .own-name { max-width: 10rem; overflow: hidden; text-overflow: ellipsis; white-space: nowrap }
 /* On a tablet, a moderator's links need the whole bar. */
 @media (40rem <= width < 68rem) { .brand-name, .own-name { display: none } }
+/* A moderator has six links, which need more room still. */
+.shell > header:has(nav > :nth-child(6)) {
+  .own-name { max-width: 6rem }
+  @media (68rem <= width < 82rem) { .brand-name, .own-name { display: none } }
+  @media (48rem < width < 60rem) { nav svg { display: none } nav a { min-width: 44px; padding-inline: .35rem; justify-content: center } }
+  @media (width < 24rem) { nav a { font-size: 10px } }
+}
 .lead { font-size: 1.1rem; color: var(--muted-foreground) }
 .short-form { max-width: 28rem }
 
@@ -66,6 +73,9 @@ small .author strong { font-weight: inherit }
 .answer { border-color: var(--success) }
 @media (width > 56rem) { .thread { grid-template-columns: 1fr 20rem } }
 textarea { min-height: 6rem }
+
+/* Updates */
+.news { display: flex; flex-wrap: wrap; gap: 0 1rem }
 
 /* Asking */
 .ask { --gap: 1.25rem; width: 100%; max-width: 46rem; margin: 1.5rem auto 0 }

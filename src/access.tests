@@ -132,6 +132,7 @@ fn show_calls(user: TestClient, admin: TestClient, name: Str) {
   id = asks(user, "Printer of {name}")
   reply = replies_to(user, id, "Kick it.")
   _ = user.send(Server.replies.update(id, reply.id, Edit.of(reply.text, "Pat it.")))
+  _ = replies_to(admin, asks(user, "Scanner of {name}"), "Kick it, {name}.")
   merges(admin, asks(user, "Copier of {name}"), id)
   admin.send(Server.review.reconsider(teaches(user, admin, id, "No ink for {name}")))
 }

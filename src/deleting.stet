@@ -41,6 +41,10 @@ fn remove_thread(edit db: State, id: Int) {
     db.follows.row(key) == unless(key.0 == id, (old db).follows.row(key))
   }
 
+  claim every key: (Int, Text) {
+    db.unread.row(key) == unless(key.0 == id, (old db).unread.row(key))
+  }
+
   claim every key: Int {
     duplicate = (old db).duplicates.row(key)
     db.duplicates.row(key) == unless(key == id or duplicate?.main_id == id, duplicate)
@@ -62,6 +66,7 @@ fn remove_thread(edit db: State, id: Int) {
   remove_all(edit db.flags, db.flags.all().under(id).keys())
   remove_all(edit db.flags, db.flags.all_with_key(it => it.main, id).keys())
   remove_all(edit db.follows, db.follows.all().under(id).keys())
+  remove_all(edit db.unread, db.unread.all().under(id).keys())
   db.duplicates.remove(id)
   remove_all(edit db.duplicates, db.duplicates.all_with_key(it => it.main, id).keys())
   remove_all(edit db.extra_titles, db.extra_titles.all_with_key(it => it.thread, id).keys())

@@ -2,10 +2,11 @@
 import calls
 import server/backend { Tx, User }
 import ./access
+import ./news
 import ./state { State }
 
 export query is_following(user: User, db: State, thread_id: Int) -> Bool {
-  db.follows.get((thread_id, user.id)) is some(:following)
+  news.follower(db, thread_id, user.id) is not none
 }
 
 export mutation follow(edit db: State, edit tx: Tx, thread_id: Int) {
@@ -22,21 +23,23 @@ export mutation unfollow(edit db: State, edit tx: Tx, thread_id: Int) {
   db.follows.put((thread_id, tx.user_id), :unfollowed)
 }
 
-// For someone who has asked, replied or pressed Follow.
+// For someone who has asked, replied or pressed Follow. If they follow already, their news stays.
 pub fn start(edit db: State, thread_id: Int, user_id: Str) {
-  db.follows.put((thread_id, user_id), :following)
+  if news.follower(db, thread_id, user_id) is none {
+    db.follows.put((thread_id, user_id), :following(news.fresh_bookmark(db)))
+  }
 }
 
 // This leaves alone anyone who follows the thread already, or has unfollowed it.
 pub fn start_unless_decided(edit db: State, thread_id: Int, user_id: Str) {
   if not db.follows.has((thread_id, user_id)) {
-    db.follows.insert((thread_id, user_id), :following)
+    db.follows.insert((thread_id, user_id), :following(news.fresh_bookmark(db)))
   }
 }
 
 // A duplicate's followers are waiting for what its main thread says.
 pub fn pass_on(edit db: State, duplicate_id: Int, main_id: Int) {
   for (key, row) in db.follows.all().under(duplicate_id).to_list() {
-    if row is :following { start_unless_decided(edit db, main_id, key.1) }
+    if row is :following(_) { start_unless_decided(edit db, main_id, key.1) }
   }
 }

@@ -50,7 +50,7 @@ spec fn flags_have_threads(db: State) -> Bool {
 
 spec fn follows_have_threads(db: State) -> Bool {
   every key: (Int, Text) {
-    if db.follows.row(key) is not none { exists(db, key.0) }
+    if db.follows.row(key) is not none or db.unread.row(key) is not none { exists(db, key.0) }
   }
 }
 
@@ -109,6 +109,7 @@ pub fn new_rows_have_threads(before: State, after: State) -> Bool {
       before.follows,
       (key, _, row) => row is none or threads.has(key.0),
     )
+    and after.unread.all_changes(before.unread, (key, _, row) => row is none or threads.has(key.0))
     and after.duplicates.all_changes(
       before.duplicates,
       (id, _, row) => row is not some(duplicate)
@@ -172,6 +173,7 @@ fn is_unused(db: State, thread_id: Int) -> Bool {
     and db.flags.count_under(thread_id) == 0
     and db.flags.count_by(it => it.main, thread_id) == 0
     and db.follows.count_under(thread_id) == 0
+    and db.unread.count_under(thread_id) == 0
     and not db.duplicates.has(thread_id)
     and db.duplicates.count_by(it => it.main, thread_id) == 0
     and db.extra_titles.count_by(it => it.thread, thread_id) == 0

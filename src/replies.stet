@@ -30,11 +30,21 @@ pub data ReplyPage { replies: List<ListedReply>, number: Int, page_count: Int }
 
 const page_size = 50
 
-// The answer comes first, and then the rest in the order that they were written. `page` comes from
-// the address, and replies may have been deleted since, so this gives the nearest page there is.
+// The answer comes first, and then the rest in the order that they were written.
+fn in_order(db: State, thread_id: Int, answer_id: Int?) -> List<(Int, Int)> {
+  db.replies.all().under(thread_id).keys().sorted_by(key => answer_id != key.1)
+}
+
+pub fn page_with(db: State, thread_id: Int, id: Int) -> Int {
+  keys = in_order(db, thread_id, access.thread(db, thread_id).answer_id)
+  (keys.find((thread_id, id)) else panic("a thread lists each of its replies")) / page_size + 1
+}
+
+// `page` comes from the address, and replies may have been deleted since, so this gives the nearest
+// page there is.
 export query list(user: User, db: State, thread_id: Int, page: Int) -> ReplyPage {
   (viewer, thread) = (access.viewer(user), access.thread(db, thread_id))
-  keys = db.replies.all().under(thread_id).keys().sorted_by(key => thread.answer_id != key.1)
+  keys = in_order(db, thread_id, thread.answer_id)
   page_count = max(1, keys.size.ceil_div(page_size))
   number = page.clamp(1, page_count)
   replies = keys[(number - 1) * page_size..min(number * page_size, keys.size)].map(((_, id)) => {

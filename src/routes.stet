@@ -17,6 +17,7 @@ import ./search
 import ./state { database }
 import ./threads
 import ./titles
+import ./updates
 import ./wordings
 
 // To keep one user from filling the server, add `calls_per_tenant` (`stet doc OVERLOAD`).
@@ -42,6 +43,7 @@ pub fn add(edit router: backend.Router) {
   search.add_routes(edit router)
   threads.add_routes(edit router)
   titles.add_routes(edit router)
+  updates.add_routes(edit router)
   wordings.add_routes(edit router)
   backend.add_sign_out(edit router, database)
   router.background(() => account_mail.send_codes(database))

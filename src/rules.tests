@@ -3,7 +3,7 @@
 import server/private_rows { Private }
 import server/saved_state
 import ./roles { Role }
-import ./state { Duplicate, ExtraTitle, Flag, Reply, Thread, Wording, WordingStatus }
+import ./state { Bookmark, Duplicate, ExtraTitle, Flag, Reply, Thread, Wording, WordingStatus }
 
 fn thread_by(author_id: Str) -> Thread {
   start = Moment.epoch()
@@ -198,7 +198,7 @@ test "a new thread has a higher id than any before it" {
 // Bo also follows thread 2, and has unfollowed 1.
 fn with_follows() -> State {
   var sample = sample_state()
-  sample.follows.insert((2, "bo"), :following)
+  sample.follows.insert((2, "bo"), :following(Bookmark { last_reply_id: 0 }))
   sample.follows.insert((1, "bo"), :unfollowed)
   sample
 }
@@ -206,7 +206,10 @@ fn with_follows() -> State {
 test "nobody else changes or removes a member's follow, unless its thread is deleted" {
   before = with_follows()
   expect who_may(db => db.follows.put((2, "bo"), :unfollowed), before) == "bo"
-  expect who_may(db => db.follows.put((1, "bo"), :following), before) == "bo"
+  expect who_may(db => db.follows.put((1, "bo"), :following(Bookmark { last_reply_id: 0 })), before)
+    == "bo"
+  expect who_may(db => db.follows.put((2, "bo"), :following(Bookmark { last_reply_id: 1 })), before)
+    == "bo"
   expect who_may(db => db.follows.remove((each(1, 2), "bo")), before) == "bo"
   expect who_may(db => {
     db.threads.remove(2)
@@ -214,7 +217,12 @@ test "nobody else changes or removes a member's follow, unless its thread is del
   }, before) == "ann mo"
 }
 
-test "no follow points at a thread that's gone" {
+test "no follow or news points at a thread that's gone" {
   expect who_may(db => db.threads.remove(2), with_follows()) == ""
   expect who_may(db => db.follows.put((9, "bo"), :unfollowed)) == ""
+  expect who_may(db => db.unread.put((9, "bo"), ())) == ""
+
+  var unread = sample_state()
+  unread.unread.insert((2, "bo"), ())
+  expect who_may(db => db.threads.remove(2), unread) == ""
 }

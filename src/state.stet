@@ -7,6 +7,7 @@ import server/store
 import ./allowance
 import ./invariants
 import ./moderators
+import ./news
 import ./roles { Role }
 import ./rules
 import ./words
@@ -133,8 +134,18 @@ pub FlagIndexes is store.Indexes<(Int, Text), Flag> {
   fn add_keys(edit self, _key: (Int, Text), flag: Flag) { @main.add(flag.main_id) }
 }
 
+// How far a follower has read. Other people's replies are new to them if they come after
+// `last_reply_id`, or are in `passed_over`, which has the oldest first.
+pub data Bookmark { last_reply_id: Int, passed_over: List<Int> = [] }
+
 // Unfollowing is saved, so that attaching a duplicate doesn't undo it.
-pub type Follow = following | unfollowed
+pub type Follow = following(Bookmark) | unfollowed
+
+pub data UnreadIndexes { user: store.Index<Text> }
+
+pub UnreadIndexes is store.Indexes<(Int, Text), ()> {
+  fn add_keys(edit self, key: (Int, Text), _row: ()) { @user.add(key.1) }
+}
 
 pub type State {
   // By user id. Show these to others, and not email addresses.
@@ -147,7 +158,10 @@ pub type State {
   pub duplicates: store.Table<Int, Duplicate, store.InMemory, DuplicateIndexes> = store.Table(),
   pub flags: store.Table<(Int, Text), Flag, store.InMemory, FlagIndexes> = store.Table(),
   pub follows: store.Table<(Int, Text), Follow> = store.Table(),  // by thread and user id
-  pub days: store.Table<Text, allowance.Day> = store.Table(),     // by user id
+
+  // The follows that have news, so that counting someone's doesn't go through all that they follow.
+  pub unread: store.Table<(Int, Text), (), store.InMemory, UnreadIndexes> = store.Table(),
+  pub days: store.Table<Text, allowance.Day> = store.Table(),  // by user id
 
   // An id is never used again, so an old link can't lead to a different post.
   pub last_thread_id: Int = 0,
@@ -186,6 +200,7 @@ pub State is saved_state.Stored {
     }
 
     for given in tx.members.new_roles() { moderators.copy_role(edit after, tx.members, given.id) }
+    news.keep_unread_in_step(before, edit after)
   }
 
   // This runs after every change, and nothing is saved if a rule is broken. `proved require` also
@@ -202,6 +217,7 @@ pub State is saved_state.Stored {
       duplicates: _,
       flags: _,
       follows: _,
+      unread: _,
       days: _,
       last_thread_id: _,
       last_reply_id: _,

@@ -12,6 +12,7 @@ import ./review_screen
 import ./sign_in { Welcome }
 import ./thread_screen
 import ./threads_screen
+import ./updates_screen
 import ./wordings_screen
 
 // The page's settings, which an ordinary app leaves as they are.

@@ -8,6 +8,7 @@ import widgets/toasts
 import widgets/tooltips
 import ../../src/account
 import ../../src/backlog
+import ../../src/updates
 import ./sign_in { SignInAgain }
 
 // Goes around every screen.
@@ -30,6 +31,7 @@ pub view Shell(children: view()) in Layout {
   live name = await Server.account.my_name()
   live is_moderator = await Server.account.is_moderator()
   live waiting = await Server.backlog.count()
+  live unread = await Server.updates.count()
   live to_review = @waiting.wordings + @waiting.flags
 
   task live { await Server.follow_changes() }
@@ -42,6 +44,11 @@ pub view Shell(children: view()) in Layout {
       <nav>
         <a href="/" aria-current={current("")}><Icon name={icons.search}/>"Ask"</a>
         <a href="/threads" aria-current={current("threads")}><Icon name={icons.list}/>"Threads"</a>
+        <a href="/updates" aria-current={current("updates")}>
+          <Icon name={icons.bell}/>
+          "Updates"
+          if @unread > 0 { <span class="badge primary">{@unread}</span> }
+        </a>
         <a href="/wordings" aria-current={current("wordings")}>
           <Icon name={icons.quote}/>"Your wordings"
         </a>

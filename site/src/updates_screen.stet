@@ -1,0 +1,45 @@
+// The threads in which the member has news.
+import ../../src/updates { Update }
+import ./layout { Shell }
+
+view UpdatesScreen(page: Int = 1) at "/updates" in Shell {
+  live listed = await Server.updates.list(page)
+
+  <title>"Updates"</title>
+  <header>
+    <h1>"Updates"</h1>
+  </header>
+  if @listed.updates.is_empty() {
+    <p class="empty">"There's nothing new in the threads that you follow."</p>
+  } else {
+    <ul class="list updates">
+      for update in @listed.updates key update.thread.id { <UpdateRow update={update}/> }
+    </ul>
+  }
+  if @listed.page_count > 1 {
+    <nav class="row" aria-label="Pages">
+      <span class="muted">"Page {@listed.number} of {@listed.page_count}"</span>
+      if @listed.number > 1 {
+        <a href="/updates?page={@listed.number - 1}">"Newer updates"</a>
+      }
+      if @listed.number < @listed.page_count {
+        <a href="/updates?page={@listed.number + 1}">"Older updates"</a>
+      }
+    </nav>
+  }
+}
+
+view UpdateRow(update: Update) {
+  <li>
+    <div>
+      <a class="thread-title" href="/threads/{update.thread.id}?page={update.page}">
+        {update.thread.title}
+      </a>
+      <small class="news">
+        if update.new_replies > 0 {
+          <span>{update.new_replies.with_noun("new reply", "new replies")}</span>
+        }
+      </small>
+    </div>
+  </li>
+}

@@ -1,0 +1,43 @@
+// The list of threads in which a member has news.
+import server/backend { User }
+import ./news
+import ./news { Follower }
+import ./replies
+import ./state { State }
+import ./threads { Link }
+
+// `page` is the page of the thread that the row leads to.
+pub data Update { thread: Link, page: Int, new_replies: Int }
+
+// Pages are numbered from 1, and an empty list has one.
+pub data UpdatePage { updates: List<Update>, number: Int, page_count: Int }
+
+const page_size = 20
+
+// Every screen's header asks for this.
+export query count(user: User, db: State) -> Int { db.unread.count_by(it => it.user, user.id) }
+
+// The latest news comes first, and then the older thread. This gives the nearest page there is.
+export query list(user: User, db: State, page: Int) -> UpdatePage {
+  all = news.all_for(db, user.id)
+  order = List
+    .filled_by(all.size, i => {
+      latest_at = all[i].latest_at(db) else panic("a thread that's unread has news")
+      (-latest_at.ms(), all[i].thread_id, i)
+    })
+    .sorted()
+
+  page_count = max(1, all.size.ceil_div(page_size))
+  number = page.clamp(1, page_count)
+  listed = order[(number - 1) * page_size..min(number * page_size, all.size)]
+  UpdatePage { updates: listed.map(it => update(db, all[it.2])), number, page_count }
+}
+
+fn update(db: State, follower: Follower) -> Update {
+  (thread_id, reply_ids) = (follower.thread_id, follower.new_replies(db))
+  Update {
+    thread: threads.link(db, thread_id),
+    page: reply_ids.first().map(id => replies.page_with(db, thread_id, id)) else 1,
+    new_replies: reply_ids.size,
+  }
+}
