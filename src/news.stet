@@ -18,6 +18,11 @@ fn Follower.is_by_other(self, db: State, reply_id: Int) -> Bool {
   db.replies.read((@thread_id, reply_id), reply => reply.author_id != @user_id) else false
 }
 
+pub fn Follower.is_new(self, db: State, reply_id: Int) -> Bool {
+  (reply_id > @bookmark.last_reply_id or @bookmark.passed_over.has(reply_id))
+    and @is_by_other(db, reply_id)
+}
+
 // The oldest come first.
 pub fn Follower.new_replies(self, db: State) -> List<Int> {
   later = db.replies.all().under(@thread_id).after((@thread_id, @bookmark.last_reply_id)).keys()
@@ -40,6 +45,30 @@ fn Follower.posted_at(self, db: State, reply_id: Int) -> Moment? {
 
 // When their latest news came, or none if they have none.
 pub fn Follower.latest_at(self, db: State) -> Moment? { @posted_at(db, try @newest_reply(db)) }
+
+// ## Reading
+
+// The news that a screen showed of one thread. Its page lists the replies, and its row under
+// Updates stands for all that were new, through the newest.
+pub data Shown { thread_id: Int, reply_ids: PageOfIds = [], through_reply_id: Int = 0 }
+
+pub type PageOfIds = List<Int> where it.size <= 50
+
+fn Shown.covers(self, reply_id: Int) -> Bool {
+  reply_id <= @through_reply_id or @reply_ids.has(reply_id)
+}
+
+// The thread may have been unfollowed or deleted since, and then there's nothing to clear.
+pub fn clear(edit db: State, user_id: Str, shown: Shown) {
+  reader = follower(db, shown.thread_id, user_id) else return
+  new_ids = reader.new_replies(db)
+  bookmark = Bookmark {
+    last_reply_id: max(reader.bookmark.last_reply_id, new_ids.max() else 0),
+    passed_over: new_ids.filter(id => not shown.covers(id)),
+  }
+
+  db.follows.put((shown.thread_id, user_id), :following(bookmark))
+}
 
 // ## Who has news
 

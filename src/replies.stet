@@ -5,6 +5,7 @@ import ./access
 import ./account
 import ./follows
 import ./moderators
+import ./news
 import ./state { State }
 
 pub type ReplyText = state.ReplyText
@@ -20,6 +21,7 @@ pub data ListedReply {
   posted_at: Moment,
   is_answer: Bool,
   is_edited: Bool,
+  is_new: Bool,
   may_choose: Bool,
   may_edit: Bool,
   may_delete: Bool,
@@ -44,6 +46,7 @@ pub fn page_with(db: State, thread_id: Int, id: Int) -> Int {
 // page there is.
 export query list(user: User, db: State, thread_id: Int, page: Int) -> ReplyPage {
   (viewer, thread) = (access.viewer(user), access.thread(db, thread_id))
+  follower = news.follower(db, thread_id, user.id)
   keys = in_order(db, thread_id, thread.answer_id)
   page_count = max(1, keys.size.ceil_div(page_size))
   number = page.clamp(1, page_count)
@@ -57,6 +60,7 @@ export query list(user: User, db: State, thread_id: Int, page: Int) -> ReplyPage
       posted_at: saved.posted_at,
       is_answer: thread.answer_id == id,
       is_edited: saved.is_edited,
+      is_new: follower?.is_new(db, id) else false,
       may_choose: viewer.may(:choose_answer, thread.author_id),
       may_edit: viewer.may(:edit_text, saved.author_id),
       may_delete: viewer.may(:delete, saved.author_id),

@@ -1,13 +1,13 @@
-// The list of threads in which a member has news.
-import server/backend { User }
+// The list of threads in which a member has news, and marking that as read.
+import server/backend { Tx, User }
 import ./news
-import ./news { Follower }
+import ./news { Follower, Shown }
 import ./replies
 import ./state { State }
 import ./threads { Link }
 
 // `page` is the page of the thread that the row leads to.
-pub data Update { thread: Link, page: Int, new_replies: Int }
+pub data Update { thread: Link, page: Int, new_replies: Int, shown: Shown }
 
 // Pages are numbered from 1, and an empty list has one.
 pub data UpdatePage { updates: List<Update>, number: Int, page_count: Int }
@@ -39,5 +39,12 @@ fn update(db: State, follower: Follower) -> Update {
     thread: threads.link(db, thread_id),
     page: reply_ids.first().map(id => replies.page_with(db, thread_id, id)) else 1,
     new_replies: reply_ids.size,
+    shown: Shown { thread_id, through_reply_id: reply_ids.last() else 0 },
   }
+}
+
+pub type Screenful = List<Shown> where it.size <= 20
+
+export mutation mark_read(edit db: State, edit tx: Tx, screen: Screenful) {
+  for shown in screen { news.clear(edit db, tx.user_id, shown) }
 }

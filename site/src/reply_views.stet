@@ -6,7 +6,7 @@ import widgets/dialog
 import ../../src/replies { ListedReply, Reply }
 import ./post { Byline, EditorButtons, FormatHint, PostText }
 
-pub view ReplyCard(listed: ListedReply) {
+pub view ReplyCard(listed: ListedReply, is_new: Bool) {
   live decision = calls.deciding_on(listed.reply)
   var is_editing = false
 
@@ -27,6 +27,7 @@ pub view ReplyCard(listed: ListedReply) {
         verb="replied"
         at={listed.posted_at}
       />
+      if is_new { <span class="badge warning new">"New"</span> }
       if listed.is_edited { <small class="muted">"edited"</small> }
       if listed.is_answer {
         <span class="badge success end"><Icon name={icons.check}/>"Answer"</span>

@@ -10,6 +10,7 @@ import ./flag_views { FlagButton }
 import ./follow_button { FollowButton }
 import ./layout { Shell }
 import ./question_views { QuestionPost }
+import ./reading { ClearNews, news_on }
 import ./reply_views { ReplyCard, ReplyForm }
 import ./solved { SolvedForm }
 
@@ -21,7 +22,9 @@ view ThreadScreen(id: Int, q: Text = "", edit page: Int = 1) at "/threads/{id}" 
   live flagged = await Server.flags.mine(id)
   live is_following = await Server.follows.is_following(id)
   live link = Link { id, title: @question.outline.title }
+  var read_here = Set<Int>()
 
+  <ClearNews shown={news_on(@question, @shown)} read_here={edit @read_here}/>
   <title>{@question.outline.title}</title>
   <div class="thread">
     <article class="stack">
@@ -32,7 +35,9 @@ view ThreadScreen(id: Int, q: Text = "", edit page: Int = 1) at "/threads/{id}" 
       if not @shown.replies.is_empty() {
         <h2>{@question.outline.reply_count.with_noun("reply", "replies")}</h2>
         <ol class="cards">
-          for listed in @shown.replies key listed.reply.id { <ReplyCard listed={listed}/> }
+          for listed in @shown.replies key listed.reply.id {
+            <ReplyCard listed={listed} is_new={listed.is_new or @read_here.has(listed.reply.id)}/>
+          }
         </ol>
       }
       if @shown.page_count > 1 {

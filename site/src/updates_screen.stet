@@ -8,6 +8,11 @@ view UpdatesScreen(page: Int = 1) at "/updates" in Shell {
   <title>"Updates"</title>
   <header>
     <h1>"Updates"</h1>
+    if not @listed.updates.is_empty() {
+      <button on.click={await Server.updates.mark_read(@listed.updates.map(it => it.shown))}>
+        "Mark these read"
+      </button>
+    }
   </header>
   if @listed.updates.is_empty() {
     <p class="empty">"There's nothing new in the threads that you follow."</p>

@@ -1,0 +1,134 @@
+// Reading the news.
+import calls { Seen }
+import test_server
+import test_tabs { BrowserTab, css }
+import server/scenarios { TestClient, becomes_true, wait }
+import ./follows { cast }
+import ./main { play }
+import ./replies { replies_to }
+import ./threads { asks }
+import ./updates { count_in, news_of, posts, rows_in }
+
+// Opens the address, and leaves.
+pub fn opens(member: TestClient, address: Str) {
+  tab = member.open_tab(address)
+  wait(1s)
+  tab.close()
+}
+
+pub fn marked_new(tab: BrowserTab) -> Int { tab.count(css(".reply .badge", text: "New")) }
+
+// The ticket's case 5.
+test "a thread's page clears just the replies on it, once it's looked at"
+    with scenarios, test_tabs {
+  set_time_limit(2m)
+  play(() => {
+    (ann, bo, _, _) = cast()
+    id = asks(ann, "Printer is offline")
+    for _ in 0..60 { posts(bo, id) }
+    opens(ann, "/threads/{id}?page=2")
+    expect news_of(ann) == ["Printer is offline: 50 new replies"]
+
+    tab = ann.open_tab("/updates")
+    tab.click("Printer is offline")
+    expect tab.is_visible("Page 1 of 2") and marked_new(tab) == 50
+    tab.click("Updates")
+    expect news_of(ann).is_empty()
+
+    posts(bo, id)
+    wait(2s)
+    tab.click("Printer is offline")
+    expect tab.is_visible("Page 2 of 2") and marked_new(tab) == 1
+    tab.hide()
+    posts(bo, id)
+    wait(1m)
+    expect news_of(ann) == ["Printer is offline: 1 new reply"]
+    tab.show()
+    wait(1s)
+    expect marked_new(tab) == 2 and news_of(ann).is_empty()
+  })
+}
+
+test "what arrives on the open page is marked and cleared, unless it's on another page"
+    with scenarios, test_tabs {
+  set_time_limit(2m)
+  play(() => {
+    (ann, bo, _, _) = cast()
+    id = asks(ann, "Printer")
+    for _ in 0..49 { posts(ann, id) }
+    tab = ann.open_tab("/threads/{id}")
+    for _ in 0..2 { posts(bo, id) }
+    wait(2s)
+    expect marked_new(tab) == 1 and count_in(tab) == "1"
+    expect news_of(ann) == ["Printer: 1 new reply"]
+
+    tab.click("Later replies")
+    expect marked_new(tab) == 1 and becomes_true(1s, () => count_in(tab) == "")
+    tab.click("Earlier replies")
+    expect marked_new(tab) == 1
+    tab.click("Threads")
+    tab.click("Printer")
+    expect marked_new(tab) == 0
+  })
+}
+
+test "a row leads to the page that its oldest new reply is on, now that the answer is first"
+    with scenarios, test_tabs {
+  set_time_limit(2m)
+  play(() => {
+    (ann, bo, _, _) = cast()
+    id = asks(ann, "Printer")
+    for _ in 0..49 { posts(ann, id) }
+    posts(bo, id)
+    ann.send(Server.replies.set_answer(Seen.of(replies_to(ann, id, "Fixed it.")), true))
+    tab = ann.open_tab("/updates")
+    tab.click("Printer")
+    expect tab.is_visible("Page 2 of 2") and marked_new(tab) == 1
+  })
+}
+
+test "a search result clears nothing, even if it quotes the new reply" with scenarios, test_tabs {
+  play(() => {
+    (ann, bo, _, _) = cast()
+    reply = replies_to(bo, asks(ann, "Printer"), "Kick it.")
+    ann.send(Server.replies.set_answer(Seen.of(reply), true))
+    expect ann.open_tab("/?q=printer").is_visible("Kick it.")
+    wait(1m)
+    expect news_of(ann) == ["Printer: 1 new reply"]
+  })
+}
+
+// The ticket's case 6.
+test "Mark these read clears the rows as they were shown" with scenarios, test_tabs {
+  play(() => {
+    (ann, bo, _, _) = cast()
+    for number in 1..=21 { _ = asks(ann, "Error {number}") }
+    for id in 1..=21 { posts(bo, id) }
+    tab = ann.open_tab("/updates")
+    shown = List.filled_by(20, i => "Error {21 - i}: 1 new reply")
+    expect count_in(tab) == "21" and rows_in(tab) == shown
+
+    tab.set_network(:offline)
+    posts(bo, 21)
+    expect rows_in(tab) == shown
+    tab.click("Mark these read")
+    tab.set_network(:ok)
+    expect becomes_true(10s, () => count_in(tab) == "2")
+    expect rows_in(tab) == ["Error 21: 1 new reply", "Error 1: 1 new reply"]
+  })
+}
+
+test "a page that couldn't say what it showed does so once it can" with scenarios, test_tabs {
+  play(() => {
+    (ann, bo, _, _) = cast()
+    posts(bo, asks(ann, "Printer"))
+    tab = ann.open_tab("/updates")
+    tab.set_network(:lost_request(test_server.every_time))
+    tab.click("Printer")
+    wait(2m)
+    expect marked_new(tab) == 1 and news_of(ann) == ["Printer: 1 new reply"]
+    tab.set_network(:ok)
+    wait(2m)
+    expect marked_new(tab) == 1 and news_of(ann).is_empty()
+  })
+}
