@@ -1,15 +1,22 @@
 // Moderators attach a duplicate question to its main thread. Nothing is copied or moved: the
 // duplicate's titles just lead to the main thread until it's reopened.
 import calls { Seen }
-import server/backend { Staff }
+import server/backend { Staff, Tx }
 import ./access
 import ./flags
 import ./follows
 import ./invariants { is_main }
-import ./state { Duplicate, State }
+import ./news
+import ./state { Duplicate, Event, State }
 import ./threads { Link }
 
-export mutation attach(_staff: Staff, edit db: State, duplicate: Seen<Link>, main_id: Int) {
+export mutation attach(
+  _staff: Staff,
+  edit db: State,
+  edit tx: Tx,
+  duplicate: Seen<Link>,
+  main_id: Int,
+) {
   spec shown = duplicate.value
   spec is_up_to_date = (old db).threads.row(shown.id)?.title == shown.title
   claim succeeds == (is_up_to_date and can_pair(old db, shown.id, main_id))
@@ -18,12 +25,13 @@ export mutation attach(_staff: Staff, edit db: State, duplicate: Seen<Link>, mai
   id = duplicate.value.id
   duplicate.check_unchanged(threads.link(db, id))
   check_pair(db, id, main_id)
-  point_to_main(edit db, id, main_id)
+  attachment = news.next_event(edit db, tx)
+  point_to_main(edit db, id, main_id, attachment)
   flags.settle(edit db, id, main_id)
   follows.pass_on(edit db, id, main_id)
 }
 
-fn point_to_main(edit db: State, id: Int, main_id: Int) {
+fn point_to_main(edit db: State, id: Int, main_id: Int, attachment: Event) {
   // The duplicate's own duplicates go with it, so that there's never a chain to follow.
   claim every key: Int {
     was = (old db).duplicates.row(key)?.main_id
@@ -37,10 +45,14 @@ fn point_to_main(edit db: State, id: Int, main_id: Int) {
       db.duplicates.row(key)?.main_id == if moving[..done].has(key) { some(main_id) } else { was }
     }
 
-    db.duplicates.put(other_id, Duplicate { main_id })
+    // It keeps its own attachment, since moving along isn't news.
+    db.duplicates.put(other_id, Duplicate {
+      main_id,
+      attachment: db.duplicates.get(other_id)?.attachment,
+    })
   }
 
-  db.duplicates.put(id, Duplicate { main_id })
+  db.duplicates.put(id, Duplicate { main_id, attachment })
 }
 
 export mutation reopen(_staff: Staff, edit db: State, id: Int) { db.duplicates.remove(id) }

@@ -1,6 +1,7 @@
 // What's new to someone in a thread that they follow. That's worked out from their bookmark, which
 // nobody else's post changes, so a reply saves nothing for those who had news there already.
-import ./state { Bookmark, State }
+import server/backend { Tx }
+import ./state { Bookmark, Event, State }
 
 pub data Follower { thread_id: Int, user_id: Text, bookmark: Bookmark }
 
@@ -11,7 +12,18 @@ pub fn follower(db: State, thread_id: Int, user_id: Str) -> Follower? {
 }
 
 // For someone who starts following now, and so has no news.
-pub fn fresh_bookmark(db: State) -> Bookmark { Bookmark { last_reply_id: db.last_reply_id } }
+pub fn fresh_bookmark(db: State) -> Bookmark {
+  Bookmark {
+    last_reply_id: db.last_reply_id,
+    last_choice_id: db.last_event_id,
+    last_attachment_id: db.last_event_id,
+  }
+}
+
+pub fn next_event(edit db: State, tx: Tx) -> Event {
+  db.last_event_id += 1
+  Event { id: db.last_event_id, by: tx.user_id, at: tx.now }
+}
 
 // This is false of a reply that has been deleted.
 fn Follower.is_by_other(self, db: State, reply_id: Int) -> Bool {
@@ -39,18 +51,45 @@ fn Follower.newest_reply(self, db: State) -> Int? {
   @bookmark.passed_over.last_where(id => @is_by_other(db, id))
 }
 
-fn Follower.posted_at(self, db: State, reply_id: Int) -> Moment? {
-  db.replies.read((@thread_id, reply_id), reply => reply.posted_at)
+fn Follower.posted_at(self, db: State, reply_id: Int) -> Moment {
+  db.replies.read((@thread_id, reply_id), reply => reply.posted_at) else panic("a new reply exists")
+}
+
+pub fn Follower.new_choice(self, db: State) -> Event? {
+  (answer_id, choice) = try db.threads.read(@thread_id, it => (it.answer_id, copy it.last_choice))
+  if answer_id is none { none } else { @if_new(try choice, @bookmark.last_choice_id) }
+}
+
+pub fn Follower.new_attachment(self, db: State) -> Event? {
+  @if_new(try db.duplicates.get(@thread_id)?.attachment, @bookmark.last_attachment_id)
+}
+
+fn Follower.if_new(self, take event: Event, last_id: Int) -> Event? {
+  if event.id > last_id and event.by != @user_id { event } else { none }
+}
+
+fn Follower.new_events(self, db: State) -> List<Event> {
+  [@new_choice(db), @new_attachment(db)].filter_map(event => copy event)
 }
 
 // When their latest news came, or none if they have none.
-pub fn Follower.latest_at(self, db: State) -> Moment? { @posted_at(db, try @newest_reply(db)) }
+pub fn Follower.latest_at(self, db: State) -> Moment? {
+  var times = @new_events(db).map(event => event.at)
+  if @newest_reply(db) is some(id) { times.push(@posted_at(db, id)) }
+  times.max()
+}
 
 // ## Reading
 
 // The news that a screen showed of one thread. Its page lists the replies, and its row under
 // Updates stands for all that were new, through the newest.
-pub data Shown { thread_id: Int, reply_ids: PageOfIds = [], through_reply_id: Int = 0 }
+pub data Shown {
+  thread_id: Int,
+  reply_ids: PageOfIds = [],
+  through_reply_id: Int = 0,
+  choice_id: Int? = none,
+  attachment_id: Int? = none,
+}
 
 pub type PageOfIds = List<Int> where it.size <= 50
 
@@ -62,9 +101,15 @@ fn Shown.covers(self, reply_id: Int) -> Bool {
 pub fn clear(edit db: State, user_id: Str, shown: Shown) {
   reader = follower(db, shown.thread_id, user_id) else return
   new_ids = reader.new_replies(db)
-  bookmark = Bookmark {
-    last_reply_id: max(reader.bookmark.last_reply_id, new_ids.max() else 0),
-    passed_over: new_ids.filter(id => not shown.covers(id)),
+  var bookmark = reader.bookmark
+  bookmark.last_reply_id = max(bookmark.last_reply_id, new_ids.max() else 0)
+  bookmark.passed_over = new_ids.filter(id => not shown.covers(id))
+  if reader.new_choice(db) is some(event) and event.id == shown.choice_id {
+    bookmark.last_choice_id = event.id
+  }
+
+  if reader.new_attachment(db) is some(event) and event.id == shown.attachment_id {
+    bookmark.last_attachment_id = event.id
   }
 
   db.follows.put((shown.thread_id, user_id), :following(bookmark))
@@ -93,6 +138,16 @@ fn follows_touched(before: State, after: State) -> List<(Int, Text)> {
 
   _ = after.replies.all_changes(before.replies, (key, _, _) => {
     thread_ids.add(key.0)
+    true
+  })
+
+  _ = after.threads.all_changes(before.threads, (id, _, _) => {
+    thread_ids.add(id)
+    true
+  })
+
+  _ = after.duplicates.all_changes(before.duplicates, (id, _, _) => {
+    thread_ids.add(id)
     true
   })
 

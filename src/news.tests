@@ -1,9 +1,10 @@
 // Reading the news.
-import calls { Seen }
+import calls { Edit, Seen }
 import test_server
 import test_tabs { BrowserTab, css }
 import server/scenarios { TestClient, becomes_true, wait }
-import ./follows { cast }
+import ./duplicates { merges }
+import ./follows { cast, follows, unfollows }
 import ./main { play }
 import ./replies { replies_to }
 import ./threads { asks }
@@ -130,5 +131,110 @@ test "a page that couldn't say what it showed does so once it can" with scenario
     tab.set_network(:ok)
     wait(2m)
     expect marked_new(tab) == 1 and news_of(ann).is_empty()
+  })
+}
+
+// ## Answers and duplicates
+
+// The ticket's case 1.
+test "replies and the choice of an answer are news to the others, while they last"
+    with scenarios, test_tabs {
+  play(() => {
+    (ann, bo, cy, mo) = cast()
+    id = asks(ann, "Printer is offline")
+    (from_bo, from_cy) = (replies_to(bo, id, "Kick it."), replies_to(cy, id, "Don't."))
+    expect news_of(ann) == ["Printer is offline: 2 new replies"]
+    expect news_of(bo) == ["Printer is offline: 1 new reply"]
+    expect news_of(cy).is_empty() and news_of(mo).is_empty()
+
+    (tab, phone) = (ann.open_tab("/updates"), ann.open_tab("/", browser: "phone"))
+    expect count_in(tab) == "1" and count_in(phone) == "1"
+    tab.click("Printer is offline")
+    wait(2s)
+    expect marked_new(tab) == 2
+    tab.reload()
+    expect marked_new(tab) == 0 and count_in(tab) == "" and count_in(phone) == ""
+    tab.close()
+
+    _ = bo.send(Server.replies.update(id, from_bo.id, Edit.of("Kick it.", "Pat it.")))
+    expect news_of(ann).is_empty()
+    answer = Seen.of(replies.Reply { ..from_bo, text: "Pat it." })
+    ann.send(Server.replies.set_answer(answer, true))
+    expect news_of(bo) == ["Printer is offline: 1 new reply, Answer chosen"]
+    expect news_of(cy) == ["Printer is offline: Answer chosen"] and news_of(ann).is_empty()
+
+    ann.send(Server.replies.set_answer(answer, false))
+    cy.send(Server.replies.delete(Seen.of(from_cy)))
+    expect [ann, bo, cy, mo].all(member => news_of(member).is_empty())
+  })
+}
+
+test "only the page that has the answer clears its choice" with scenarios, test_tabs {
+  set_time_limit(2m)
+  play(() => {
+    (ann, bo, _, _) = cast()
+    id = asks(ann, "Printer")
+    for _ in 0..50 { posts(bo, id) }
+    answer = Seen.of(replies_to(bo, id, "Pat it."))
+    ann.send(Server.replies.set_answer(answer, true))
+    opens(bo, "/threads/{id}?page=2")
+    expect news_of(bo) == ["Printer: Answer chosen"]
+
+    tab = bo.open_tab("/updates")
+    tab.click("Printer")
+    expect tab.is_visible("Pat it.") and marked_new(tab) == 0
+    tab.click("Updates")
+
+    // A screen that's behind can choose the same answer again.
+    ann.send(Server.replies.set_answer(answer, true))
+    expect news_of(bo).is_empty()
+  })
+}
+
+// The ticket's case 3.
+test "a duplicate's followers are told of its attachment, and of its main thread"
+    with scenarios, test_tabs {
+  play(() => {
+    (ann, bo, cy, mo) = cast()
+    offline = asks(ann, "Printer is offline")
+    posts(cy, offline)
+    cannot = asks(bo, "Cannot print anything")
+    posts(mo, cannot)
+    merges(mo, cannot, offline)
+    attached: Text = "Cannot print anything: 1 new reply, Attached to Printer is offline"
+    expect news_of(bo) == [attached]
+    tab = bo.open_tab("/updates")
+    expect tab.attribute(css(".news a"), "href") == "/threads/{offline}"
+
+    posts(cy, offline)
+    expect news_of(bo) == ["Printer is offline: 1 new reply", attached]
+    expect news_of(mo) == ["Printer is offline: 1 new reply"]
+    expect follows(cy, cannot) fails e and e.kind is :invalid
+    mo.send(Server.duplicates.reopen(cannot))
+    expect news_of(bo) == ["Printer is offline: 1 new reply", "Cannot print anything: 1 new reply"]
+  })
+}
+
+// The ticket's case 4, and the same if Cy doesn't open his thread.
+test "a duplicate that only moves along makes no news" with scenarios, test_tabs {
+  play(() => {
+    (ann, bo, cy, mo) = cast()
+    (offline, cannot) = (asks(ann, "Printer is offline"), asks(bo, "Cannot print anything"))
+    stuck = asks(cy, "Spooler stuck")
+    merges(mo, stuck, cannot)
+    is_opened = each(true, false)
+    if is_opened { opens(cy, "/threads/{stuck}") }
+    follows(bo, offline)
+    unfollows(bo, offline)
+    merges(mo, cannot, offline)
+    posts(ann, offline)
+
+    attached: Text = "Cannot print anything: Attached to Printer is offline"
+    var expected: List<Text> = ["Printer is offline: 1 new reply", attached]
+    if not is_opened {
+      expected.push("Spooler stuck: Attached to Printer is offline")
+    }
+
+    expect news_of(cy) == expected and news_of(bo) == [attached]
   })
 }

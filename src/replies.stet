@@ -27,8 +27,9 @@ pub data ListedReply {
   may_delete: Bool,
 }
 
-// Pages are numbered from 1, and a thread with no replies has one.
-pub data ReplyPage { replies: List<ListedReply>, number: Int, page_count: Int }
+// Pages are numbered from 1, and a thread with no replies has one. It has `new_choice_id` if the
+// answer is on this page, and its choice is news.
+pub data ReplyPage { replies: List<ListedReply>, number: Int, page_count: Int, new_choice_id: Int? }
 
 const page_size = 50
 
@@ -67,7 +68,8 @@ export query list(user: User, db: State, thread_id: Int, page: Int) -> ReplyPage
     }
   })
 
-  ReplyPage { replies, number, page_count }
+  new_choice_id = if number == 1 { follower?.new_choice(db)?.id } else { none }
+  ReplyPage { replies, number, page_count, new_choice_id }
 }
 
 export mutation add(edit db: State, edit tx: Tx, thread_id: Int, text: ReplyText) {
@@ -89,7 +91,14 @@ export mutation set_answer(edit db: State, edit tx: Tx, seen: Seen<Reply>, is_an
   var thread = access.thread(db, thread_id)
   access.writer(tx).permit(:choose_answer, thread.author_id)
   seen.check_unchanged(Reply { thread_id, id, text: access.reply(db, thread_id, id).text })
-  if is_answer { thread.answer_id = id } else if thread.answer_id == id { thread.answer_id = none }
+  if is_answer == (thread.answer_id == id) { return }
+
+  if is_answer {
+    thread.answer_id = id
+    thread.last_choice = news.next_event(edit db, tx)
+  } else {
+    thread.answer_id = none
+  }
 
   db.threads.put(thread_id, thread)
 }

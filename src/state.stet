@@ -25,6 +25,9 @@ pub type Details = Text where it.char_count() <= 10_000, "Keep the details to 10
 pub type ReplyText = Text
   where not it.is_blank() and it.char_count() <= 10_000, "Write a reply of up to 10,000 characters."
 
+// The choice of an answer, or the attachment of a duplicate. A later one has a higher id.
+pub data Event { id: Int, by: Text, at: Moment }
+
 pub data Thread {
   author_id: Text,
   title: Title,
@@ -32,6 +35,7 @@ pub data Thread {
   asked_at: Moment,
   active_at: Moment,  // when it was asked or last replied to
   answer_id: Int? = none,
+  last_choice: Event? = none,  // It's only news while there's an answer.
 }
 
 pub data ThreadIndexes {
@@ -117,7 +121,7 @@ fn add_words(edit index: store.Index<Text>, title_words: [Text]) {
 }
 
 // A thread that a moderator has attached to another. Its titles lead to that one.
-pub data Duplicate { main_id: Int }
+pub data Duplicate { main_id: Int, attachment: Event? = none }
 
 pub data DuplicateIndexes { main: store.Index<Int> }
 
@@ -135,8 +139,14 @@ pub FlagIndexes is store.Indexes<(Int, Text), Flag> {
 }
 
 // How far a follower has read. Other people's replies are new to them if they come after
-// `last_reply_id`, or are in `passed_over`, which has the oldest first.
-pub data Bookmark { last_reply_id: Int, passed_over: List<Int> = [] }
+// `last_reply_id`, or are in `passed_over`, which has the oldest first. An event is new if it comes
+// after the id for its kind.
+pub data Bookmark {
+  last_reply_id: Int,
+  passed_over: List<Int> = [],
+  last_choice_id: Int = 0,
+  last_attachment_id: Int = 0,
+}
 
 // Unfollowing is saved, so that attaching a duplicate doesn't undo it.
 pub type Follow = following(Bookmark) | unfollowed
@@ -166,6 +176,7 @@ pub type State {
   // An id is never used again, so an old link can't lead to a different post.
   pub last_thread_id: Int = 0,
   pub last_reply_id: Int = 0,
+  pub last_event_id: Int = 0,
   pub has_first_follows: Bool = false,
 }
 
@@ -221,6 +232,7 @@ pub State is saved_state.Stored {
       days: _,
       last_thread_id: _,
       last_reply_id: _,
+      last_event_id: _,
       has_first_follows: _,
     } = after
 

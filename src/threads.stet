@@ -6,6 +6,7 @@ import ./access
 import ./account
 import ./follows
 import ./moderators
+import ./news
 import ./state { State, Thread }
 import ./words
 
@@ -50,6 +51,7 @@ pub data Question {
   is_by_moderator: Bool,
   asked_at: Moment,
   duplicate_of: Link?,
+  new_attachment_id: Int?,
   may_edit: Bool,
   may_delete: Bool,
   may_moderate: Bool,
@@ -121,6 +123,7 @@ export query question(user: User, db: State, id: Int) -> Question {
     is_by_moderator: moderators.includes(db, thread.author_id),
     asked_at: thread.asked_at,
     duplicate_of: db.duplicates.get(id).map(it => link(db, it.main_id)),
+    new_attachment_id: news.follower(db, id, user.id)?.new_attachment(db)?.id,
     may_edit: viewer.may(:edit_text, thread.author_id),
     may_delete: viewer.may(access.deletion_of(db, id), thread.author_id),
     may_moderate: viewer.is_moderator,

@@ -7,7 +7,7 @@ import ./state { State }
 import ./threads { Link }
 
 // `page` is the page of the thread that the row leads to.
-pub data Update { thread: Link, page: Int, new_replies: Int, shown: Shown }
+pub data Update { thread: Link, page: Int, new_replies: Int, attached_to: Link?, shown: Shown }
 
 // Pages are numbered from 1, and an empty list has one.
 pub data UpdatePage { updates: List<Update>, number: Int, page_count: Int }
@@ -35,11 +35,18 @@ export query list(user: User, db: State, page: Int) -> UpdatePage {
 
 fn update(db: State, follower: Follower) -> Update {
   (thread_id, reply_ids) = (follower.thread_id, follower.new_replies(db))
+  attachment = follower.new_attachment(db)
   Update {
     thread: threads.link(db, thread_id),
     page: reply_ids.first().map(id => replies.page_with(db, thread_id, id)) else 1,
     new_replies: reply_ids.size,
-    shown: Shown { thread_id, through_reply_id: reply_ids.last() else 0 },
+    attached_to: attachment.map(_ => threads.link(db, db.main_of(thread_id))),
+    shown: Shown {
+      thread_id,
+      through_reply_id: reply_ids.last() else 0,
+      choice_id: follower.new_choice(db)?.id,
+      attachment_id: attachment?.id,
+    },
   }
 }
 

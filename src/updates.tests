@@ -29,7 +29,7 @@ pub fn rows_in(tab: BrowserTab) -> List<Text> {
 
 // What the member's Updates screen lists, which the navigation has to agree with.
 pub fn news_of(member: TestClient) -> List<Text> {
-  tab = member.open_tab("/updates", browser: "other")
+  tab = member.open_tab("/updates", browser: "{member.name}-other")
   rows = rows_in(tab)
   expect count_in(tab) == if rows.is_empty() { Text("") } else { "{rows.size}" }
   expect tab.is_visible("There's nothing new in the threads that you follow.") == rows.is_empty()

@@ -8,8 +8,13 @@ import ../../src/updates
 // Returns none if the page shows no news.
 pub fn news_on(question: Question, page: ReplyPage) -> Shown? {
   thread_id = question.outline.id
-  reply_ids = page.replies.filter(it => it.is_new).map(it => it.reply.id)
-  shown = Shown { thread_id, reply_ids }
+  shown = Shown {
+    thread_id,
+    reply_ids: page.replies.filter(it => it.is_new).map(it => it.reply.id),
+    choice_id: page.new_choice_id,
+    attachment_id: question.new_attachment_id,
+  }
+
   if shown == Shown { thread_id } { none } else { shown }
 }
 

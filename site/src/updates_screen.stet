@@ -44,6 +44,10 @@ view UpdateRow(update: Update) {
         if update.new_replies > 0 {
           <span>{update.new_replies.with_noun("new reply", "new replies")}</span>
         }
+        if update.shown.choice_id is not none { <span>"Answer chosen"</span> }
+        if update.attached_to is some(main) {
+          <span>"Attached to " <a href="/threads/{main.id}">{main.title}</a></span>
+        }
       </small>
     </div>
   </li>
