@@ -1,13 +1,16 @@
+import test_tabs
 import server/members
 import server/saved_state
-import server/scenarios { TestClient, kill, start }
+import server/scenarios { TestClient, checkpoint, kill, start, wait }
 import server/store
 import ./account { signed_in }
 import ./duplicates { merges }
 import ./follows { followed_by, unfollows }
 import ./main
+import ./news_mail { mails_to }
 import ./roles { Role }
 import ./state { Duplicate, Reply, Thread }
+import ./updates { news_of, posts }
 
 // The tables that the last release saved this forum in.
 type EarlierState {
@@ -92,5 +95,25 @@ test "in a forum saved earlier, people follow their own posts and those posts' m
     kill()
     start([])
     expect followed_by(ann) == [1, 3] and followed_by(bo) == [2] and followed_by(cy).is_empty()
+  })
+}
+
+// The ticket's case 8.
+test "nothing in a forum saved earlier is news" with scenarios, test_tabs {
+  set_time_limit(2m)
+  play_upgraded((ann, bo, cy, mo) => {
+    since = checkpoint()
+    expect [ann, bo, cy, mo].all(member => news_of(member).is_empty())
+    wait(26h)
+    expect since.outgoing_calls("MAIL").is_empty()
+
+    unfollows(cy, 1)
+    kill()
+    start([])
+    posts(mo, 1)
+    expect news_of(ann) == ["Printer is offline: 1 new reply"] and news_of(bo) == news_of(ann)
+    expect news_of(cy).is_empty()
+    wait(70m)
+    expect mails_to("ann", since).size == 1 and mails_to("cy", since).is_empty()
   })
 }

@@ -1,7 +1,8 @@
 // What's new to someone in a thread that they follow. That's worked out from their bookmark, which
 // nobody else's post changes, so a reply saves nothing for those who had news there already.
 import server/backend { Tx }
-import ./state { Bookmark, Event, State }
+import ./news_mail
+import ./state { Bookmark, Counted, Event, State }
 
 pub data Follower { thread_id: Int, user_id: Text, bookmark: Bookmark }
 
@@ -79,6 +80,14 @@ pub fn Follower.latest_at(self, db: State) -> Moment? {
   times.max()
 }
 
+// When their oldest news came, of what a mail hasn't counted.
+pub fn Follower.oldest_since(self, db: State, counted: Counted) -> Moment? {
+  var times = @new_events(db).filter(it => it.id > counted.last_event_id).map(it => it.at)
+  first_id = @new_replies(db).first_where(id => id > counted.last_reply_id)
+  if first_id is some(id) { times.push(@posted_at(db, id)) }
+  times.min()
+}
+
 // ## Reading
 
 // The news that a screen showed of one thread. Its page lists the replies, and its row under
@@ -118,12 +127,13 @@ pub fn clear(edit db: State, user_id: Str, shown: Shown) {
 // ## Who has news
 
 // `State` does this for every change, so that `unread` lists just the follows that have news.
-pub fn keep_unread_in_step(before: State, edit after: State) {
+pub fn keep_unread_in_step(before: State, edit after: State, now: Moment) {
   for key in follows_touched(before, after) {
     if follower(after, key.0, key.1)?.latest_at(after) is none {
       after.unread.remove(key)
-    } else if not after.unread.has(key) {
-      after.unread.insert(key, ())
+    } else {
+      if not after.unread.has(key) { after.unread.insert(key, ()) }
+      news_mail.expect_news(edit after, key.1, now)
     }
   }
 }

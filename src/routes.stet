@@ -9,6 +9,7 @@ import ./duplicates
 import ./flags
 import ./follows
 import ./misses
+import ./news_mail
 import ./people
 import ./replies
 import ./reset
@@ -36,6 +37,7 @@ pub fn add(edit router: backend.Router) {
   flags.add_routes(edit router)
   follows.add_routes(edit router)
   misses.add_routes(edit router)
+  news_mail.add_routes(edit router)
   people.add_routes(edit router)
   replies.add_routes(edit router)
   reset.add_routes(edit router)
@@ -48,6 +50,8 @@ pub fn add(edit router: backend.Router) {
   backend.add_sign_out(edit router, database)
   router.background(() => account_mail.send_codes(database))
   router.background(() => account_mail.send_links(database))
+  router.background(() => news_mail.run_checks())
+  router.background(() => news_mail.send_all())
 }
 
 // Says who sent each request.

@@ -92,6 +92,13 @@ pub fn changes_only_own_follows(user_id: Str, before: State, after: State) -> Bo
   )
 }
 
+pub fn switches_only_own_mail(user_id: Str, before: State, after: State) -> Bool {
+  after.mailboxes.all_changes(
+    before.mailboxes,
+    (id, was, now) => id == user_id or (now?.is_on else true) == (was?.is_on else true),
+  )
+}
+
 // The search and the report on misses both take the thread with the lower id to be the older one.
 pub fn numbers_threads_in_order(before: State, after: State) -> Bool {
   after.last_thread_id >= before.last_thread_id

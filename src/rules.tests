@@ -3,7 +3,9 @@
 import server/private_rows { Private }
 import server/saved_state
 import ./roles { Role }
-import ./state { Bookmark, Duplicate, ExtraTitle, Flag, Reply, Thread, Wording, WordingStatus }
+import ./state {
+  Bookmark, Duplicate, ExtraTitle, Flag, Mailbox, Reply, Thread, Wording, WordingStatus,
+}
 
 fn thread_by(author_id: Str) -> Thread {
   start = Moment.epoch()
@@ -225,4 +227,13 @@ test "no follow or news points at a thread that's gone" {
   var unread = sample_state()
   unread.unread.insert((2, "bo"), ())
   expect who_may(db => db.threads.remove(2), unread) == ""
+}
+
+test "nobody else turns a member's mail on or off" {
+  expect who_may(db => db.mailboxes.put("bo", Mailbox { is_on: false })) == "bo"
+
+  var turned_off = sample_state()
+  turned_off.mailboxes.insert("bo", Mailbox { is_on: false })
+  expect who_may(db => db.mailboxes.put("bo", Mailbox {}), turned_off) == "bo"
+  expect who_may(db => db.mailboxes.remove("bo"), turned_off) == "bo"
 }

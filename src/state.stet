@@ -157,6 +157,20 @@ pub UnreadIndexes is store.Indexes<(Int, Text), ()> {
   fn add_keys(edit self, key: (Int, Text), _row: ()) { @user.add(key.1) }
 }
 
+// A mail counts all the news so far, which is whatever has these ids or lower ones.
+pub data Counted { last_reply_id: Int = 0, last_event_id: Int = 0 }
+
+pub data SentMail { at: Moment, counted: Counted }
+
+// `check_at` is when to see whether a mail about their news is due.
+pub data Mailbox { is_on: Bool = true, last_mail: SentMail? = none, check_at: Moment? = none }
+
+pub data MailboxIndexes { checks: store.Due }
+
+pub MailboxIndexes is store.Indexes<Text, Mailbox> {
+  fn add_keys(edit self, _user_id: Text, mailbox: Mailbox) { @checks.add(mailbox.check_at) }
+}
+
 pub type State {
   // By user id. Show these to others, and not email addresses.
   pub names: store.Table<Text, UserName> = store.Table(),
@@ -171,6 +185,7 @@ pub type State {
 
   // The follows that have news, so that counting someone's doesn't go through all that they follow.
   pub unread: store.Table<(Int, Text), (), store.InMemory, UnreadIndexes> = store.Table(),
+  pub mailboxes: store.Table<Text, Mailbox, store.InMemory, MailboxIndexes> = store.Table(),
   pub days: store.Table<Text, allowance.Day> = store.Table(),  // by user id
 
   // An id is never used again, so an old link can't lead to a different post.
@@ -211,7 +226,7 @@ pub State is saved_state.Stored {
     }
 
     for given in tx.members.new_roles() { moderators.copy_role(edit after, tx.members, given.id) }
-    news.keep_unread_in_step(before, edit after)
+    news.keep_unread_in_step(before, edit after, tx.now)
   }
 
   // This runs after every change, and nothing is saved if a rule is broken. `proved require` also
@@ -229,6 +244,7 @@ pub State is saved_state.Stored {
       flags: _,
       follows: _,
       unread: _,
+      mailboxes: _,
       days: _,
       last_thread_id: _,
       last_reply_id: _,
@@ -305,6 +321,12 @@ pub State is saved_state.Stored {
       rules.changes_only_own_follows(tx.user_id, before, after),
     )
     proved require kept_follows
+
+    kept_switches = tx.keeps_rule(
+      "nobody else turns a member's mail on or off",
+      rules.switches_only_own_mail(tx.user_id, before, after),
+    )
+    proved require kept_switches
 
     kept_order = tx.keeps_rule(
       "a new thread has a higher id than any before it",

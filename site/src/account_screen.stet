@@ -2,10 +2,12 @@
 import editing { Draft }
 import widgets/toasts
 import ../../src/account
+import ../../src/news_mail
 import ./layout { Field, Shell }
 
 view AccountScreen() at "/account" in Shell {
   live name = await Server.account.my_name()
+  live is_mail_on = await Server.news_mail.is_on()
   var draft = Draft.of(@name)
 
   <title>"Your account"</title>
@@ -22,7 +24,25 @@ view AccountScreen() at "/account" in Shell {
     <Field label="The name on your posts" value={edit @draft} required autocomplete="name"/>
     <button>"Change name"</button>
   </form>
+  <MailSwitch is_saved_on={@is_mail_on}/>
   <PasswordForm/>
+}
+
+view MailSwitch(is_saved_on: Bool) {
+  live is_on = Server.news_mail.set_on.pending.last()?.args.is_on else is_saved_on
+
+  <div class="card short-form">
+    <label>
+      <input
+        type="checkbox"
+        role="switch"
+        checked={@is_on}
+        on.change={Server.news_mail.set_on(checked)}
+      />
+      "Email me when threads that I follow have news"
+    </label>
+    <small class="muted">"At most once a day, about what you haven't read after an hour."</small>
+  </div>
 }
 
 view PasswordForm() {

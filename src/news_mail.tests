@@ -1,0 +1,175 @@
+import calls { Edit, Seen }
+import test_tabs
+import server/scenarios {
+  Checkpoint, TestClient, becomes_true, checkpoint, kill, last_as_reply, set_peer, start, wait,
+}
+import ./account { joined, signed_in }
+import ./duplicates { merges }
+import ./main { play }
+import ./news { opens }
+import ./people { invited }
+import ./replies { replies_to }
+import ./threads { asks }
+import ./updates { posts }
+
+// Their subjects.
+pub fn mails_to(name: Str, since: Checkpoint) -> List<Text> {
+  sent = since.outgoing_calls("MAIL {name}@example.com")
+  List.filled_by(sent.size, i => Text(last_as_reply(sent[..i + 1]).header("subject")))
+}
+
+const one: Text = "1 thread that you follow has news"
+const two: Text = "2 threads that you follow have news"
+
+// `since` is when Bo replied to both of Ann's questions, which the ticket calls Monday at 10:00.
+data Monday { ann: TestClient, ann_id: Text, bo: TestClient, since: Checkpoint }
+
+fn monday() -> Monday {
+  ((ann, ann_id), bo) = (invited("ann"), joined("bo"))
+  _ = bo.send(Server.account.rename(Edit.of("bo", "Bodhisattva")))
+  ids = [asks(ann, "Printer is offline"), asks(ann, "Mouse is slow")]
+  wait(1h)
+  since = checkpoint()
+  for id in ids { posts(bo, id) }
+  Monday { ann, ann_id, bo, since }
+}
+
+fn Monday.mails_after(self, time: Duration) -> List<Text> {
+  wait(time - Duration.from_ms(checkpoint().at - @since.at))
+  mails_to("ann", @since)
+}
+
+// This test and the next two are the ticket's case 7.
+test "news is mailed once, after an hour, with nothing from the posts" with scenarios {
+  set_time_limit(2m)
+  play(() => {
+    day = monday()
+    expect day.mails_after(59m).is_empty() and day.mails_after(70m) == [two]
+    expect last_as_reply(day.since.outgoing_calls("MAIL")).body.lines() == [
+      "2 threads that you follow have news:",
+      "https://app.example/updates",
+      "",
+      "To stop these emails, turn them off under Your account:",
+      "https://app.example/account",
+    ]
+
+    for text in ["Printer", "Mouse", "Bodhisattva", "Kick it."] {
+      expect day.since.places_reached(text).is_empty()
+    }
+
+    expect day.mails_after(24h * 5) == [two] and mails_to("bo", day.since).is_empty()
+  })
+}
+
+test "later news waits until a day has passed, even through a restart" with scenarios {
+  set_time_limit(2m)
+  play(() => {
+    day = monday()
+    expect day.mails_after(2h) == [two]
+    posts(day.bo, 1)
+    expect day.mails_after(14h) == [two]
+    if each(false, true) {
+      kill()
+      start([])
+    }
+
+    expect day.mails_after(24h + 59m) == [two] and day.mails_after(25h + 10m) == [two, two]
+    expect day.mails_after(24h * 4) == [two, two]
+  })
+}
+
+type Reason = has_read | turned_off | disabled
+
+test "there's no mail for what's been read, with the switch off, or for a disabled account"
+    with scenarios, test_tabs {
+  set_time_limit(2m)
+  play(() => {
+    (day, reason) = (monday(), Reason.all[each(0..3)])
+    switch: Text = "Email me when threads that I follow have news"
+    tab = day.ann.open_tab("/account")
+    expect tab.is_checked(switch)
+    wait(29m)
+    match reason {
+      :has_read => for id in [1, 2] { opens(day.ann, "/threads/{id}") }
+      :turned_off => {
+        tab.click(switch)
+        tab.reload()
+        expect not tab.is_checked(switch)
+      }
+      :disabled => signed_in("admin").send(Server.people.set_disabled(day.ann_id, true))
+    }
+
+    tab.close()
+    expect day.mails_after(24h * 3).is_empty()
+
+    // What no mail has counted is still due once the reason has gone.
+    match reason {
+      :has_read => return
+      :turned_off => day.ann.send(Server.news_mail.set_on(true))
+      :disabled => signed_in("admin").send(Server.people.set_disabled(day.ann_id, false))
+    }
+
+    expect becomes_true(1m, () => mails_to("ann", day.since) == [two])
+  })
+}
+
+test "the hour runs from the oldest news that's left, and a mail counts younger news too"
+    with scenarios, test_tabs {
+  set_time_limit(2m)
+  play(() => {
+    day = monday()
+    wait(30m)
+    for id in [1, 2] { opens(day.ann, "/threads/{id}") }
+    posts(day.bo, 1)
+    wait(50m)
+    posts(day.bo, 2)
+    expect day.mails_after(89m).is_empty() and day.mails_after(100m) == [two]
+    expect day.mails_after(24h * 3) == [two]
+  })
+}
+
+test "a chosen answer or an attachment is mailed too, unless it's undone" with scenarios {
+  set_time_limit(2m)
+  play(() => {
+    (ann, mo) = (joined("ann"), signed_in("admin"))
+    (id, other_id) = (asks(ann, "Printer"), asks(ann, "Copier"))
+    reply = Seen.of(replies_to(ann, id, "Fixed it."))
+    (since, is_answer, is_undone) = (checkpoint(), each(true, false), each(true, false))
+    if is_answer {
+      mo.send(Server.replies.set_answer(reply, true))
+    } else {
+      merges(mo, id, other_id)
+    }
+
+    wait(59m)
+    if is_undone {
+      mo.send(Server.replies.set_answer(reply, false))
+      mo.send(Server.duplicates.reopen(id))
+    }
+
+    expect mails_to("ann", since).is_empty()
+    wait(24h * 3)
+    expect mails_to("ann", since) == if is_undone { [] } else { [one] }
+  })
+}
+
+test "a mail that fails is tried again, as things then stand, and holds up no post"
+    with scenarios, test_tabs {
+  set_time_limit(5m)
+  play(() => {
+    day = monday()
+    set_peer("smtp", each(:down, :stall, :status(451), :status(550)))
+    wait(61m)
+    before_posting = checkpoint()
+    posts(day.bo, 1)
+    expect checkpoint().at - before_posting.at < 100
+    wait(2h)
+    opens(day.ann, "/threads/2")
+
+    set_peer("smtp", :ok)
+    since = checkpoint()
+    expect becomes_true(12m, () => mails_to("ann", since) == [one])
+    wait(24h * 2)
+    expect mails_to("ann", since) == [one]
+  })
+}
