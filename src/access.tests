@@ -5,6 +5,7 @@ import server/two_worlds
 import ./account { joined, signed_in }
 import ./duplicates { merges }
 import ./main { play }
+import ./news { Shown }
 import ./people { invited }
 import ./replies { replies_to }
 import ./review { teaches }
@@ -12,6 +13,9 @@ import ./search
 import ./threads { asks }
 import ./wordings
 import ./flags
+import ./follows
+import ./updates
+import ./news_mail
 
 // This fails if a user can see or change what's another's, or use what's only for staff. It finds
 // each export by itself. What every member is meant to share is listed here.
@@ -98,6 +102,30 @@ test "no other member can tell that someone has raised a flag" with scenarios {
     cy.send(Server.flags.raise(ink, printer))
     merges(signed_in("admin"), printer, paper)
     _ = ann.send(Server.search.find("Printer ink"))
+  })
+}
+
+type Secret = following | unfollowing | reading | switching_mail_off
+
+// Ann's thread has replies and becomes a duplicate afterward, which treats its followers apart.
+test "nobody else, even an admin, can tell what someone follows or has read" with scenarios {
+  set_time_limit(10m)
+  secret = Secret.all[each(0..Secret.all.size)]
+  two_worlds.run(play, worlds => {
+    (admin, ann, bo) = (signed_in("admin"), invited("ann").0, joined("bo"))
+    (printer, ink) = (asks(ann, "Printer"), asks(ann, "No ink"))
+    if secret is not :following { bo.send(Server.follows.follow(ink)) }
+    reply = replies_to(ann, ink, "Still none.")
+    _ = worlds.secretly(owner: bo, outsiders: [admin, ann], () => match secret {
+      :following => bo.post_call(Server.follows.follow(ink))
+      :unfollowing => bo.post_call(Server.follows.unfollow(ink))
+      :reading =>
+        bo.post_call(Server.updates.mark_read([Shown { thread_id: ink, reply_ids: [reply.id] }]))
+      :switching_mail_off => bo.post_call(Server.news_mail.set_on(false))
+    })
+
+    _ = replies_to(admin, ink, "Buy some.")
+    merges(admin, ink, printer)
   })
 }
 

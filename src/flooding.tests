@@ -5,10 +5,14 @@ import test_tabs { css }
 import server/scenarios { TestClient, kill, start, wait }
 import ./account { joined, signed_in }
 import ./flags
+import ./follows { follows, unfollows }
 import ./main { play }
+import ./news { opens }
 import ./replies
 import ./threads { asks }
+import ./updates { news_of, posts }
 import ./wordings
+import ./news_mail
 
 // Adds one row of each kind that a member can add, all about thread 1.
 fn add_rows(member: TestClient, number: Int) {
@@ -20,7 +24,9 @@ fn add_rows(member: TestClient, number: Int) {
 
 fn rows_on_screens(moderator: TestClient) -> List<(Text, Int)> {
   tab = moderator.open_tab("/")
-  screens = ["/", "/?q=printer", "/threads", "/threads?show=unanswered", "/threads/1", "/review"]
+  screens = [
+    "/", "/?q=printer", "/threads", "/threads?show=unanswered", "/threads/1", "/review", "/updates",
+  ]
   counts = screens.map(address => {
     tab.visit(address)
     (Text(address), Int(tab.count(css("main li"))))
@@ -92,5 +98,27 @@ test "a member adds just 300 things in a day, of any kinds, and a moderator any 
     add_any_row(ann, edit rng, 300)
     wait(1h)
     for id in 300..=303 { add_any_row(eve, edit rng, id) }
+  })
+}
+
+test "following and reading don't count toward the limit, and work once it's reached"
+    with scenarios, test_tabs {
+  set_time_limit(2m)
+  play(() => {
+    (mo, eve) = (signed_in("admin"), joined("eve"))
+    (printer, mouse) = (asks(mo, "Printer"), asks(mo, "Mouse"))
+    follows(eve, printer)
+    posts(mo, printer)
+    opens(eve, "/threads/{printer}")
+    for number in 1..=300 { _ = asks(eve, "Error {number}") }
+    expect asks(eve, "One more") fails e and e.message.contains("limit for one day")
+
+    follows(eve, mouse)
+    for id in [printer, mouse] { posts(mo, id) }
+    expect news_of(eve) == ["Mouse: 1 new reply", "Printer: 1 new reply"]
+    opens(eve, "/threads/{mouse}")
+    unfollows(eve, printer)
+    eve.send(Server.news_mail.set_on(false))
+    expect news_of(eve).is_empty()
   })
 }
