@@ -21,6 +21,7 @@ export mutation attach(
   spec is_up_to_date = (old db).threads.row(shown.id)?.title == shown.title
   claim succeeds == (is_up_to_date and can_pair(old db, shown.id, main_id))
   claim if succeeds { db.duplicates.row(shown.id)?.main_id == main_id }
+  claim news.keeps_all_new(old db, db)
 
   id = duplicate.value.id
   duplicate.check_unchanged(threads.link(db, id))

@@ -2,6 +2,7 @@
 import calls
 import server/backend { Tx, User }
 import ./access
+import ./invariants { is_main }
 import ./news
 import ./state { State }
 
@@ -10,6 +11,13 @@ export query is_following(user: User, db: State, thread_id: Int) -> Bool {
 }
 
 export mutation follow(edit db: State, edit tx: Tx, thread_id: Int) {
+  claim succeeds == is_main(old db, thread_id)
+  claim if succeeds {
+    db.follows.row((thread_id, tx.user_id)) is some(:following(_))
+  }
+
+  claim news.keeps_all_new(old db, db)
+
   _ = access.thread(db, thread_id)
   if db.duplicates.has(thread_id) {
     fail calls.invalid("This question has been attached to another thread. Follow that instead.")
@@ -19,6 +27,8 @@ export mutation follow(edit db: State, edit tx: Tx, thread_id: Int) {
 }
 
 export mutation unfollow(edit db: State, edit tx: Tx, thread_id: Int) {
+  claim db.follows.differs_only_at((old db).follows, (thread_id, tx.user_id))
+
   _ = access.thread(db, thread_id)
   db.follows.put((thread_id, tx.user_id), :unfollowed)
 }
@@ -39,7 +49,19 @@ pub fn start_unless_decided(edit db: State, thread_id: Int, user_id: Str) {
 
 // A duplicate's followers are waiting for what its main thread says.
 pub fn pass_on(edit db: State, duplicate_id: Int, main_id: Int) {
+  claim only_adds_to(main_id, old db, db)
+
   for (key, row) in db.follows.all().under(duplicate_id).to_list() {
+    invariant only_adds_to(main_id, old db, db)
+
     if row is :following(_) { start_unless_decided(edit db, main_id, key.1) }
+  }
+}
+
+// No follow has changed or gone, and any new ones are of this thread.
+spec fn only_adds_to(thread_id: Int, before: State, after: State) -> Bool {
+  every key: (Int, Text) {
+    was = before.follows.row(key)
+    (was is none and key.0 == thread_id) or after.follows.row(key) == was
   }
 }

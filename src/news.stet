@@ -4,6 +4,21 @@ import server/backend { Tx }
 import ./news_mail
 import ./state { Bookmark, Counted, Event, State }
 
+// Whether a reply is new to someone, going by the saved rows. The claims are made in these terms.
+pub spec fn is_new_to(db: State, user_id: Text, thread_id: Int, reply_id: Int) -> Bool {
+  db.follows.row((thread_id, user_id)) is some(:following(bookmark))
+    and db.replies.row((thread_id, reply_id)) is some(reply)
+    and reply.author_id != user_id
+    and (reply_id > bookmark.last_reply_id or bookmark.passed_over.has(reply_id))
+}
+
+// Whatever was new to anyone still is.
+pub spec fn keeps_all_new(before: State, after: State) -> Bool {
+  every key: (Text, Int, Int) {
+    if is_new_to(before, key.0, key.1, key.2) { is_new_to(after, key.0, key.1, key.2) }
+  }
+}
+
 pub data Follower { thread_id: Int, user_id: Text, bookmark: Bookmark }
 
 // Returns none unless they follow the thread.
@@ -38,7 +53,10 @@ pub fn Follower.is_new(self, db: State, reply_id: Int) -> Bool {
 
 // The oldest come first.
 pub fn Follower.new_replies(self, db: State) -> List<Int> {
+  claim every id: Int { result.has(id) == @is_new(db, id) }
+
   later = db.replies.all().under(@thread_id).after((@thread_id, @bookmark.last_reply_id)).keys()
+  prove every key in later { key.0 == @thread_id and key.1 > @bookmark.last_reply_id }
   (@bookmark.passed_over + later.map(key => key.1)).filter(id => @is_by_other(db, id))
 }
 
@@ -102,12 +120,21 @@ pub data Shown {
 
 pub type PageOfIds = List<Int> where it.size <= 50
 
-fn Shown.covers(self, reply_id: Int) -> Bool {
+pub fn Shown.covers(self, reply_id: Int) -> Bool {
   reply_id <= @through_reply_id or @reply_ids.has(reply_id)
 }
 
 // The thread may have been unfollowed or deleted since, and then there's nothing to clear.
-pub fn clear(edit db: State, user_id: Str, shown: Shown) {
+pub fn clear(edit db: State, user_id: Text, shown: Shown) {
+  claim every key: (Text, Int, Int) {
+    is_shown = key.0 == user_id and key.1 == shown.thread_id and shown.covers(key.2)
+    is_new_to(db, key.0, key.1, key.2) == (is_new_to(old db, key.0, key.1, key.2) and not is_shown)
+  }
+
+  claim every key: (Int, Text) {
+    (db.follows.row(key) is none) == ((old db).follows.row(key) is none)
+  }
+
   reader = follower(db, shown.thread_id, user_id) else return
   new_ids = reader.new_replies(db)
   var bookmark = reader.bookmark
@@ -128,7 +155,27 @@ pub fn clear(edit db: State, user_id: Str, shown: Shown) {
 
 // `State` does this for every change, so that `unread` lists just the follows that have news.
 pub fn keep_unread_in_step(before: State, edit after: State, now: Moment) {
+  claim every key: (Int, Text) {
+    if after.unread.row(key) is not none {
+      (old after).unread.row(key) is not none or after.follows.row(key) is not none
+    }
+  }
+
+  claim every id: Text {
+    (after.mailboxes.row(id)?.is_on else true) == ((old after).mailboxes.row(id)?.is_on else true)
+  }
+
   for key in follows_touched(before, after) {
+    invariant every other: (Int, Text) {
+      if after.unread.row(other) is not none {
+        (old after).unread.row(other) is not none or after.follows.row(other) is not none
+      }
+    }
+
+    invariant every id: Text {
+      (after.mailboxes.row(id)?.is_on else true) == ((old after).mailboxes.row(id)?.is_on else true)
+    }
+
     if follower(after, key.0, key.1)?.latest_at(after) is none {
       after.unread.remove(key)
     } else {
@@ -166,8 +213,14 @@ fn follows_touched(before: State, after: State) -> List<(Int, Text)> {
 }
 
 // The threads in which someone has news.
-pub fn all_for(db: State, user_id: Str) -> List<Follower> {
-  db.unread.all_with_key(it => it.user, user_id).keys().map(key => {
-    follower(db, key.0, user_id) else panic("only a follower has news")
-  })
+pub fn all_for(db: State, user_id: Text) -> List<Follower> {
+  claim every found in result { found.user_id == user_id }
+  claim every id: Int {
+    result.any(it => it.thread_id == id) == (db.unread.row((id, user_id)) is not none)
+  }
+
+  // The proof in privacy.stet can't follow a closure that both reads a row and panics.
+  keys = db.unread.all_with_key(it => it.user, user_id).keys()
+  found = keys.map(key => follower(db, key.0, user_id))
+  found.map(it => copy it else panic("only a follower has news"))
 }

@@ -68,6 +68,12 @@ data Draft { address: Text, thread_count: Int, counted: Counted }
 
 // Each try asks again, since they may have read their news while the relay was down.
 fn draft(db: State, accounts: Members, user_id: Str, now: Moment) -> Draft? {
+  // Nobody is mailed against their wishes, while they're disabled, or twice in a day.
+  claim if result is not none { accounts.get(user_id)?.disabled == false }
+  claim if result is not none and db.mailboxes.row(user_id) is some(mailbox) {
+    mailbox.is_on and (mailbox.last_mail is not some(last) or now >= last.at + 24h)
+  }
+
   if (try due_at(db, accounts, user_id)) > now { return none }
   Draft {
     address: try accounts.get(user_id)?.name,

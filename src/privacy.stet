@@ -1,15 +1,20 @@
 // Proves that wordings and flags change no search, and that a member's queries can't tell of anyone
-// else's. Nothing calls this code.
-import server/backend { User }
+// else's, or anybody's of what someone else follows. Nothing calls this code.
+import server/backend { Now, Staff, User }
 import server/private_rows { Private }
 import ./account
 import ./backlog
 import ./flags
+import ./follows
+import ./misses
+import ./news_mail
 import ./replies
+import ./review
 import ./search
-import ./state { Flag, State, Wording }
+import ./state { Flag, Follow, Mailbox, State, Wording }
 import ./threads
 import ./titles
+import ./updates
 import ./wordings
 
 // A refusal could give something away too, so those are compared as well.
@@ -66,6 +71,10 @@ pub type Query =
   | question(Int)
   | replies(Int, Int)
   | titles(Int)
+  | is_following(Int)
+  | update_count
+  | updates(Int)
+  | mail_switch
 
 type Answer =
   | name(Text)
@@ -76,6 +85,10 @@ type Answer =
   | question(threads.Question)
   | replies(replies.ReplyPage)
   | titles(titles.Titles)
+  | is_following(Bool)
+  | update_count(Int)
+  | updates(updates.UpdatePage)
+  | mail_switch(Bool)
 
 fn answer(user: User, db: State, asked: Query) -> Answer {
   match asked {
@@ -87,6 +100,10 @@ fn answer(user: User, db: State, asked: Query) -> Answer {
     :question(id) => :question(threads.question(user, db, id))
     :replies(id, page) => :replies(replies.list(user, db, id, page))
     :titles(id) => :titles(titles.attached(user, db, id))
+    :is_following(id) => :is_following(follows.is_following(user, db, id))
+    :update_count => :update_count(updates.count(user, db))
+    :updates(page) => :updates(updates.list(user, db, page))
+    :mail_switch => :mail_switch(news_mail.is_on(user, db))
   }
 }
 
@@ -120,11 +137,115 @@ pub fn hides_wordings(
   claim result
 
   // The list of a member's own wordings walks the changed table, which this proof can't follow. So
-  // `wordings.mine` has a claim of its own.
-  if asked is :own_wordings or user.role > 0 { return proof_only(true) }
+  // `wordings.mine` has a claim of its own. Updates is too much for one proof, and comes next.
+  if asked is :own_wordings | :updates(_) or user.role > 0 { return proof_only(true) }
 
   before = outcome(() => answer(user, db, asked))
   if wording is some(sent) { db.wordings.put(id, sent) } else { db.wordings.remove(id) }
   after = outcome(() => answer(user, db, asked))
+  proof_only(identical(before, after))
+}
+
+pub fn updates_hide_wordings(
+  edit db: State,
+  user: User,
+  page: Int,
+  id: Text,
+  wording: Private<Wording>?,
+) -> ProofOnly<Bool> fails nothing {
+  claim result
+
+  before = outcome(() => updates.list(user, db, page))
+  if wording is some(sent) { db.wordings.put(id, sent) } else { db.wordings.remove(id) }
+  after = outcome(() => updates.list(user, db, page))
+  proof_only(identical(before, after))
+}
+
+// ## Following
+
+// All that's saved about one person's following of one thread.
+pub data Following { key: (Int, Text), follow: Follow?, is_unread: Bool, mailbox: Mailbox }
+
+fn set_following(edit db: State, secret: Following) {
+  key = secret.key
+  if secret.follow is some(follow) { db.follows.put(key, follow) } else { db.follows.remove(key) }
+  if secret.is_unread { db.unread.put(key, ()) } else { db.unread.remove(key) }
+  db.mailboxes.put(key.1, secret.mailbox)
+}
+
+// Nobody's following makes a difference to any search, even their own.
+pub fn ignores_following(
+  edit db: State,
+  user: User,
+  question: Text,
+  secret: Following,
+) -> ProofOnly<Bool> fails nothing {
+  claim result
+
+  before = outcome(() => search.find(user, db, question))
+  set_following(edit db, secret)
+  after = outcome(() => search.find(user, db, question))
+  proof_only(identical(before, after))
+}
+
+// Nor to what anyone else is told, whatever their role.
+pub fn hides_following(
+  edit db: State,
+  user: User,
+  asked: Query,
+  secret: Following,
+) -> ProofOnly<Bool> fails nothing {
+  claim result
+
+  // Updates has the next proof.
+  if user.id == secret.key.1 or asked is :updates(_) { return proof_only(true) }
+
+  before = outcome(() => answer(user, db, asked))
+  set_following(edit db, secret)
+  after = outcome(() => answer(user, db, asked))
+  proof_only(identical(before, after))
+}
+
+// Updates walks `unread`, which this proof can't follow through a change. So it leaves that table
+// alone, and `news.all_for` claims that the walk finds just the member's own rows.
+pub fn updates_hide_follows(
+  edit db: State,
+  user: User,
+  page: Int,
+  key: (Int, Text),
+  follow: Follow?,
+) -> ProofOnly<Bool> fails nothing {
+  claim result
+
+  if user.id == key.1 { return proof_only(true) }
+
+  before = outcome(() => updates.list(user, db, page))
+  if follow is some(saved) { db.follows.put(key, saved) } else { db.follows.remove(key) }
+  after = outcome(() => updates.list(user, db, page))
+  proof_only(identical(before, after))
+}
+
+fn for_moderators(
+  staff: Staff,
+  now: Now,
+  db: State,
+  period: misses.Period,
+) -> (List<misses.HardToFind>, List<review.ListedProposal>, List<flags.FlaggedPair>) {
+  (misses.hard_to_find(staff, now, db, period), review.waiting(staff, db), flags.waiting(staff, db))
+}
+
+// Nor to the moderators' own screens.
+pub fn hides_following_from_staff(
+  edit db: State,
+  staff: Staff,
+  now: Now,
+  period: misses.Period,
+  secret: Following,
+) -> ProofOnly<Bool> fails nothing {
+  claim result
+
+  before = outcome(() => for_moderators(staff, now, db, period))
+  set_following(edit db, secret)
+  after = outcome(() => for_moderators(staff, now, db, period))
   proof_only(identical(before, after))
 }

@@ -73,6 +73,8 @@ export query list(user: User, db: State, thread_id: Int, page: Int) -> ReplyPage
 }
 
 export mutation add(edit db: State, edit tx: Tx, thread_id: Int, text: ReplyText) {
+  claim news.keeps_all_new(old db, db)
+
   var thread = access.thread(db, thread_id)
   if db.duplicates.has(thread_id) {
     fail calls.invalid("This question has been attached to another thread. Reply there instead.")

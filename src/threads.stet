@@ -142,6 +142,7 @@ pub fn searchable(title: Title) -> Title {
 export mutation ask(edit db: State, edit tx: Tx, title: Title, details: Details) -> Int {
   claim succeeds == (words.of(title).size > 0)
   claim if succeeds { db.threads.row(result)?.details == details }
+  claim news.keeps_all_new(old db, db)
 
   db.last_thread_id += 1
   thread = Thread {

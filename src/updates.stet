@@ -1,7 +1,7 @@
 // The list of threads in which a member has news, and marking that as read.
 import server/backend { Tx, User }
 import ./news
-import ./news { Follower, Shown }
+import ./news { Follower, is_new_to, Shown }
 import ./replies
 import ./state { State }
 import ./threads { Link }
@@ -53,5 +53,17 @@ fn update(db: State, follower: Follower) -> Update {
 pub type Screenful = List<Shown> where it.size <= 20
 
 export mutation mark_read(edit db: State, edit tx: Tx, screen: Screenful) {
-  for shown in screen { news.clear(edit db, tx.user_id, shown) }
+  // This clears just the caller's replies that the screen showed.
+  claim every key: (Text, Int, Int) {
+    is_shown = key.0 == tx.user_id and screen.any(it => it.thread_id == key.1 and it.covers(key.2))
+    is_new_to(db, key.0, key.1, key.2) == (is_new_to(old db, key.0, key.1, key.2) and not is_shown)
+  }
+
+  for shown in screen {
+    invariant every key: (Int, Text) {
+      (db.follows.row(key) is none) == ((old db).follows.row(key) is none)
+    }
+
+    news.clear(edit db, tx.user_id, shown)
+  }
 }

@@ -27,16 +27,16 @@ pub view ClearNews(shown: Shown?, edit read_here: Set<Int>) {
 
     news = shown else return
     for id in news.reply_ids { @read_here.add(id) }
-    while not await is_cleared(news) { await sleep(1m) }
-  }
-}
 
-// The member didn't ask for this, so an outage isn't theirs to deal with. It's safe to repeat.
-fn is_cleared(news: Shown) -> Bool {
-  await Server.updates.mark_read([news]) catch error {
-    if error.kind is :unreachable | :uncertain { return false }
-    fail error
-  }
+    // The member didn't ask for this, so an outage isn't theirs to deal with. It's safe to repeat.
+    loop {
+      await Server.updates.mark_read([news]) catch error {
+        if error.kind is not (:unreachable | :uncertain) { fail error }
+        await sleep(1m)
+        continue
+      }
 
-  true
+      return
+    }
+  }
 }
