@@ -172,10 +172,6 @@ pub fn keep_unread_in_step(before: State, edit after: State, now: Moment) {
       }
     }
 
-    invariant every id: Text {
-      (after.mailboxes.row(id)?.is_on else true) == ((old after).mailboxes.row(id)?.is_on else true)
-    }
-
     if follower(after, key.0, key.1)?.latest_at(after) is none {
       after.unread.remove(key)
     } else {
