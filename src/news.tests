@@ -134,6 +134,19 @@ test "a page that couldn't say what it showed does so once it can" with scenario
   })
 }
 
+test "a full disk doesn't hold up someone who is only reading" with scenarios, test_tabs {
+  play(() => {
+    (ann, bo, _, _) = cast()
+    posts(bo, asks(ann, "Printer"))
+    tab = ann.open_tab("/updates")
+    scenarios.set_disk_fault(:full)
+    tab.click("Printer")
+    expect marked_new(tab) == 1
+    tab.click("Updates 1")
+    expect rows_in(tab) == ["Printer: 1 new reply"]
+  })
+}
+
 // ## Answers and duplicates
 
 // The ticket's case 1.

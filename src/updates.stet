@@ -52,7 +52,10 @@ fn update(db: State, follower: Follower) -> Update {
 
 pub type Screenful = List<Shown> where it.size <= 20
 
+// Opening a thread calls this, so while it can't be saved, it mustn't hold up the next link.
 export mutation mark_read(edit db: State, edit tx: Tx, screen: Screenful) {
+  run in background
+
   // This clears just the caller's replies that the screen showed.
   claim every key: (Text, Int, Int) {
     is_shown = key.0 == tx.user_id and screen.any(it => it.thread_id == key.1 and it.covers(key.2))

@@ -5,6 +5,7 @@ import ./account
 import ./deleting { deletes }
 import ./follows { cast }
 import ./main { play }
+import ./state { Reply, Thread }
 import ./threads { asks }
 import ./wordings
 
@@ -94,6 +95,27 @@ test "Updates has 20 rows to a page, with the latest news first" with scenarios,
     tab.visit("/updates?page=-7")
     expect tab.is_visible("Page 1 of 2")
   })
+}
+
+test "of news that came at the same moment, the older thread's is first" {
+  var db = State {}
+  for id, seconds in [0, 5, 9, 5] {
+    (asked_at, posted_at) = (Moment.epoch(), Moment.epoch() + 1s * seconds)
+    thread = Thread {
+      author_id: "ann",
+      title: "Printer",
+      details: "",
+      asked_at,
+      active_at: posted_at,
+    }
+
+    db.threads.insert(id, thread)
+    db.replies.insert((id, id + 1), Reply { author_id: "bo", text: "Kick it.", posted_at })
+    follows.start(edit db, id, "ann")
+    db.unread.insert((id, "ann"), ())
+  }
+
+  expect list(backend.fake_user("ann"), db, 1).updates.map(it => it.thread.id) == [2, 1, 3, 0]
 }
 
 test "the navigation fits a moderator's phone and tablet" with scenarios, test_tabs {
