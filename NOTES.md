@@ -1,5 +1,8 @@
 # Notes
 
+## Open questions
+- Should opening a main thread also clear a duplicate's unread replies? The ticket says that it clears the duplicate's row. But that page doesn't show those replies, and a reply has to stay new until it's been shown, marked read or unfollowed (below). That rule was kept, so such a row stays, with just "1 new reply", and is still counted and mailed. To clear it too, add "or open its thread's main thread" to the rule.
+
 ## Rules that must always hold
 Who may see and do what:
 - Reading needs a sign-in. A visitor can only join, sign in or reset their password.
@@ -31,6 +34,8 @@ Posts:
 Following:
 - A reply that's new to someone stays new until they've been shown it, mark it read or unfollow, or it's deleted.
 - Nobody else, even an admin, is shown whether someone follows a thread or what they've read.
+- Opening a thread changes nobody else's news.
+- Opening a thread never starts or ends a follow.
 
 ## Other rules
 - The search ignores case, accents, common English endings and filler words such as "how", "my" and "not". A repeated word counts once. Only titles are searched, and not details or replies.
@@ -74,7 +79,9 @@ Following:
 - In a forum that was saved before there was following, people follow what they asked or replied to, and its main thread, with nothing new.
 - News is what somebody else did to a thread while the member followed it: a reply until it's deleted, "Answer chosen" while that reply is the answer, and "Attached to" while the thread is a duplicate. An edit isn't news. A choice or an attachment that's undone and then made again is news again.
 - Updates lists each thread that has news once, 20 to a page, with the latest of the news that's left first, and then the older thread. A row leads to the page with its oldest new reply, or else to the first. The navigation counts the threads.
-- Opening a thread clears just the news that its page shows, and what arrives there, but in a hidden tab not until that's looked at. So only the first page clears "Answer chosen", and any page clears "Attached to". A search result clears nothing.
+- Of a thread's own news, opening it clears just what its page shows, and what arrives there, but in a hidden tab not until that's looked at. So only the first page clears "Answer chosen", and any page clears "Attached to". A search result clears nothing.
+- Any page of a main thread also clears "Attached to" and "Answer chosen" for every duplicate under "Also asked as", whether or not the member follows the main thread. That includes what arrives while it's open, but in a hidden tab not until that's looked at. A duplicate's new replies stay new.
+- Opening a duplicate clears nothing of its main thread or of the other duplicates. Marking a main thread's row read, or unfollowing it, leaves its duplicates' rows alone.
 - A new reply is marked "New" until the member reloads or leaves the thread.
 - "Mark these read" clears the listed rows as they were shown, and nothing that came later.
 - Someone is mailed once they have news that's an hour old and that no earlier mail counted, at most once in 24 hours, and up to ten minutes late. A mail counts all the news that they have as it's sent, however young. It gives the number of threads, links to Updates and says how to turn it off, and has no titles, names or text from posts.
