@@ -109,16 +109,32 @@ pub fn Follower.oldest_since(self, db: State, counted: Counted) -> Moment? {
 // ## Reading
 
 // The news that a screen showed of one thread. Its page lists the replies, and its row under
-// Updates stands for all that were new, through the newest.
+// Updates stands for all that were new, through the newest. Only a page has `duplicates`.
 pub data Shown {
   thread_id: Int,
   reply_ids: PageOfIds = [],
   through_reply_id: Int = 0,
   choice_id: Int? = none,
   attachment_id: Int? = none,
+  duplicates: OfDuplicates? = none,
 }
 
 pub type PageOfIds = List<Int> where it.size <= 50
+
+// The duplicates whose attachment or answer is news, and the latest of those events. Their replies
+// aren't here, since the main thread's page doesn't show them.
+pub data OfDuplicates { thread_ids: List<Int>, through_event_id: Int }
+
+// Returns none if there's no such news.
+pub fn of_duplicates(db: State, user_id: Str, duplicate_ids: [Int]) -> OfDuplicates? {
+  latest = duplicate_ids.filter_map(id => {
+    event_id = try follower(db, id, user_id)?.new_events(db).map(event => event.id).max()
+    some((id, event_id))
+  })
+
+  through_event_id = try latest.map(it => it.1).max()
+  OfDuplicates { thread_ids: latest.map(it => it.0), through_event_id }
+}
 
 pub fn Shown.covers(self, reply_id: Int) -> Bool {
   reply_id <= @through_reply_id or @reply_ids.has(reply_id)
@@ -149,6 +165,30 @@ pub fn clear(edit db: State, user_id: Text, shown: Shown) {
   }
 
   db.follows.put((shown.thread_id, user_id), :following(bookmark))
+}
+
+// The page may be behind, so this leaves any that have stopped being duplicates of its thread.
+pub fn clear_duplicates(edit db: State, user_id: Text, shown: Shown) {
+  listed = shown.duplicates else return
+  for id in listed.thread_ids {
+    if db.duplicates.get(id)?.main_id == shown.thread_id {
+      clear_events(edit db, user_id, id, listed.through_event_id)
+    }
+  }
+}
+
+fn clear_events(edit db: State, user_id: Text, thread_id: Int, through_id: Int) {
+  reader = follower(db, thread_id, user_id) else return
+  var bookmark = reader.bookmark
+  if reader.new_choice(db) is some(event) and event.id <= through_id {
+    bookmark.last_choice_id = event.id
+  }
+
+  if reader.new_attachment(db) is some(event) and event.id <= through_id {
+    bookmark.last_attachment_id = event.id
+  }
+
+  db.follows.put((thread_id, user_id), :following(bookmark))
 }
 
 // ## Who has news

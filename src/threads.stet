@@ -52,6 +52,7 @@ pub data Question {
   asked_at: Moment,
   duplicate_of: Link?,
   new_attachment_id: Int?,
+  news_of_duplicates: news.OfDuplicates?,
   may_edit: Bool,
   may_delete: Bool,
   may_moderate: Bool,
@@ -117,13 +118,15 @@ fn page_of<K: store.SavedKey>(
 
 export query question(user: User, db: State, id: Int) -> Question {
   (viewer, thread) = (access.viewer(user), access.thread(db, id))
+  shown = outline(db, id, thread)
   Question {
-    outline: outline(db, id, thread),
+    outline: shown,
     author: account.name_of(db, thread.author_id),
     is_by_moderator: moderators.includes(db, thread.author_id),
     asked_at: thread.asked_at,
     duplicate_of: db.duplicates.get(id).map(it => link(db, it.main_id)),
     new_attachment_id: news.follower(db, id, user.id)?.new_attachment(db)?.id,
+    news_of_duplicates: news.of_duplicates(db, user.id, shown.duplicate_ids),
     may_edit: viewer.may(:edit_text, thread.author_id),
     may_delete: viewer.may(access.deletion_of(db, id), thread.author_id),
     may_moderate: viewer.is_moderator,

@@ -68,5 +68,6 @@ export mutation mark_read(edit db: State, edit tx: Tx, screen: Screenful) {
     }
 
     news.clear(edit db, tx.user_id, shown)
+    news.clear_duplicates(edit db, tx.user_id, shown)
   }
 }

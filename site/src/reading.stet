@@ -13,6 +13,7 @@ pub fn news_on(question: Question, page: ReplyPage) -> Shown? {
     reply_ids: page.replies.filter(it => it.is_new).map(it => it.reply.id),
     choice_id: page.new_choice_id,
     attachment_id: question.new_attachment_id,
+    duplicates: question.news_of_duplicates,
   }
 
   if shown == Shown { thread_id } { none } else { shown }
