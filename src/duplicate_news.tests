@@ -1,11 +1,12 @@
 // Opening a main thread clears the news of its duplicates.
 import calls { Seen }
+import tasks
 import test_tabs { css }
 import server/scenarios { TestClient, becomes_true, checkpoint, kill, start, wait }
 import ./duplicates { merges }
 import ./follows { cast, followed_by, unfollows }
 import ./main { play }
-import ./news { marked_new, opens }
+import ./news { marked_new, opens, Shown }
 import ./news_mail { mails_to }
 import ./replies { replies_to }
 import ./threads { asks }
@@ -190,5 +191,34 @@ test "a tab that's behind leaves the news of a duplicate that has been reopened 
     tab.show()
     wait(2s)
     expect news_of(bo) == ["Cannot print anything: Answer chosen"]
+  })
+}
+
+// "Spooler stuck" is attached first, so its event is older than those that the page showed.
+test "what's attached or moves there while the page's call is on its way stays news"
+    with scenarios, test_tabs {
+  set_time_limit(2m)
+  play(() => {
+    (ann, bo, cy, mo) = two_questions()
+    (stuck, jam, ink) = (asks(bo, "Spooler stuck"), asks(cy, "Paper jam"), asks(bo, "No ink"))
+    merges(mo, stuck, jam)
+    for id in [cannot, ink] { merges(mo, id, offline) }
+    duplicates = bo.send(Server.threads.question(offline)).news_of_duplicates
+    page = Shown { thread_id: offline, duplicates }
+    simulate(
+      only: [],
+      () => tasks.all(
+        () => bo.send(Server.updates.mark_read([page])),
+        () => ann.send(Server.updates.mark_read([page])),
+        () => merges(mo, jam, offline),
+        () => {
+          reopens(mo, cannot)
+          merges(mo, cannot, offline)
+        },
+      ),
+    )
+
+    jam_row: Text = "Paper jam: Attached to Printer is offline"
+    expect news_of(bo).sorted() == [cannot_row, jam_row, stuck_row] and news_of(cy) == [jam_row]
   })
 }

@@ -85,11 +85,7 @@ fn change_a_thread(edit model: Model, edit rng: random.Rng, people: [TestClient]
     }
     14..=17 if is_main =>
       attach(edit model, people[mo], id, model.main_of.values()[rng.below(model.main_of.size)])
-    17 | 18 => {
-      people[mo].send(Server.duplicates.reopen(id))
-      model.main_of[id] = id
-      model.take_back(id, :attached)
-    }
+    17 | 18 => reopen(edit model, people[mo], id)
     19 => delete(edit model, people[mo], id)
     else => {}
   }
@@ -109,6 +105,12 @@ fn attach(edit model: Model, moderator: TestClient, id: Int, main_id: Int) {
       model.is_following[(person, main_id)] = true
     }
   }
+}
+
+fn reopen(edit model: Model, moderator: TestClient, id: Int) {
+  moderator.send(Server.duplicates.reopen(id))
+  model.main_of[id] = id
+  model.take_back(id, :attached)
 }
 
 fn delete(edit model: Model, moderator: TestClient, id: Int) {
@@ -156,7 +158,16 @@ fn change_a_reply(edit model: Model, edit rng: random.Rng, people: [TestClient])
 }
 
 // What a screen showed someone, which they may only mark some steps later.
-data Screen { person: Int, shown: List<Shown>, items: List<Item> }
+data Screen { person: Int, shown: List<Shown>, items: List<Item>, of_duplicates: List<Item> = [] }
+
+fn mark(edit model: Model, member: TestClient, screen: Screen) {
+  member.send(Server.updates.mark_read(screen.shown))
+  still_listed = screen.of_duplicates.filter(it => {
+    model.main_of.get(it.thread_id) == screen.shown[0].thread_id
+  })
+
+  model.items.retain(it => not screen.items.has(it) and not still_listed.has(it))
+}
 
 fn look_at_updates(model: Model, member: TestClient, person: Int) -> Screen {
   shown = member.send(Server.updates.list(1)).updates.map(it => copy it.shown)
@@ -178,11 +189,23 @@ fn look_at_thread(
   }
 
   reply_ids = page.replies.filter(it => it.is_new and rng.below(2) == 0).map(it => it.reply.id)
-  attachment_id = member.send(Server.threads.question(id)).new_attachment_id
+  question = member.send(Server.threads.question(id))
+  shown = Shown {
+    thread_id: id,
+    reply_ids,
+    choice_id: page.new_choice_id,
+    attachment_id: question.new_attachment_id,
+    duplicates: question.news_of_duplicates,
+  }
+
+  elsewhere = model.items.filter(it => it.person == person and it.thread_id != id)
   Screen {
     person,
-    shown: [Shown { thread_id: id, reply_ids, choice_id: page.new_choice_id, attachment_id }],
+    shown: [shown],
     items: own.filter(it => it.kind is not :reply(reply_id) or reply_ids.has(reply_id)),
+    of_duplicates: elsewhere.filter(
+      it => model.main_of[it.thread_id] == id and it.kind is not :reply(_)
+    ),
   }
 }
 
@@ -207,8 +230,7 @@ fn take_step(
     7 => screens.push(look_at_updates(model, people[person], person))
     8..=11 if not screens.is_empty() => {
       screen = screens.remove(rng.below(screens.size))
-      people[screen.person].send(Server.updates.mark_read(screen.shown))
-      model.items.retain(it => not screen.items.has(it))
+      mark(edit model, people[screen.person], screen)
     }
     else => change_a_thread(edit model, edit rng, people, id)
   }
@@ -232,6 +254,45 @@ test "everyone's news agrees with a plain model" with scenarios {
     }
 
     expect stored_rows("follows").size == model.is_following.size
+  })
+}
+
+// The histories above seldom open a main thread while its duplicates have news.
+test "so does the news of duplicates, while they're attached, moved, reopened and read"
+    with scenarios {
+  set_time_limit(5m)
+  play(() => {
+    (ann, bo, cy, moderator) = cast()
+    people = [ann, bo, cy, moderator]
+    var model = Model {}, screens = List<Screen>(), rng = random.new(each(1, 2, 3))
+    var marked_count = 0
+    for time in 1..=200 {
+      wait(100ms)
+      model.time = time
+      (person, id) = (rng.below(3), model.main_of.keys().get(rng.below(4)))
+      match (rng.below(8), id) {
+        (0, some(any_id)) => reopen(edit model, moderator, any_id)
+        (1 | 2, some(any_id)) if model.main_of[any_id] == any_id => attach(
+          edit model,
+          moderator,
+          any_id,
+          model.main_of.values()[rng.below(model.main_of.size)],
+        )
+        (3 | 4, some(any_id)) => screens.push(
+          look_at_thread(model, edit rng, people[person], person, model.main_of[any_id])
+        )
+        (5, _) if not screens.is_empty() => {
+          screen = screens.remove(screens.size - 1)
+          marked_count += screen.of_duplicates.size
+          mark(edit model, people[screen.person], screen)
+        }
+        else => take_step(edit model, edit screens, edit rng, people)
+      }
+
+      for position, member in people { expect real_rows(member) == model.rows(position) }
+    }
+
+    expect marked_count > 0
   })
 }
 
