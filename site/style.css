@@ -57,6 +57,7 @@ small .author strong { font-weight: inherit }
 .badge.moderator { background: var(--primary); color: var(--primary-foreground) }
 .post-text { white-space: pre-wrap; line-height: 1.6 }
 .format-hint { margin-inline-end: auto }
+.format-hint + button { align-self: center }
 .post-actions { --gap: .25rem; margin-inline-start: -.5rem }
 .post-actions:not(:has(*)) { display: none }
 .post-actions button { color: var(--muted-foreground) }

@@ -151,3 +151,16 @@ test "each reply is on one page, the answer leads, and a new reply is shown to i
     expect tab.is_visible("Page 2 of 2")
   })
 }
+
+test "on a phone, the buttons that post are as tall as the others" with scenarios, test_tabs {
+  set_time_limit(2m)
+  play(() => {
+    ann = joined("ann")
+    tab = ann.open_tab("/threads/{asks(ann, "Printer")}")
+    tab.resize(390, 800)
+    height = tab.bounding_box("Unfollow").height
+    expect tab.bounding_box("Post reply").height == height
+    tab.visit("/?q=mouse")
+    expect tab.bounding_box("Post question").height == height
+  })
+}
