@@ -1,5 +1,6 @@
 #!/usr/bin/env python3
-"""Times the built server with 1,000 followers of one thread, and with one follower of 5,000.
+"""Times the built server with 1,000 followers of one thread, and with one follower of 5,000,
+which then become duplicates of one thread.
 
     stet build && PROGRAM=tmp/main slow/following_at_size.py
 """
@@ -96,8 +97,8 @@ def measure(log_path):
     timed("Showing a page", 50, lambda: ann.call("replies/list", thread_id=busy, page=19), 20)
     assert ann.call("updates/list", page=1)["updates"][0]["new_replies"] == 970
 
-    for _ in range(5000):
-        thread_id = ask()
+    followed = [ask() for _ in range(5000)]
+    for thread_id in followed:
         ann.call("follows/follow", thread_id=thread_id)
         reply(thread_id, 100)
     assert timed("The navigation with 5,000 threads", 10, lambda: ann.call("updates/count"), 20) == 5001
@@ -107,6 +108,18 @@ def measure(log_path):
 
     link = {"id": busy, "title": "Printer is offline"}
     timed("Attaching the busy thread", 500, lambda: admin.call("duplicates/attach", duplicate=link, main_id=quiet))
+
+    for thread_id in followed:
+        admin.call("duplicates/attach", duplicate=link | {"id": thread_id}, main_id=quiet)
+    assert ann.call("updates/count") == 5001
+    question = timed("Showing a thread with 5,001 duplicates", 50, lambda: ann.call("threads/question", id=quiet), 20)
+    listed = question["news_of_duplicates"]
+    timed("Clearing them", 500, lambda: ann.call("updates/mark_read", screen=[{"thread_id": quiet, "duplicates": listed}]))
+    # Those with unread replies are left.
+    assert ann.call("updates/count") == 4981 and ann.call("threads/question", id=quiet).get("news_of_duplicates") is None
+    flood = [{"thread_id": quiet, "duplicates": listed | {"thread_ids": [busy] * 30_000 + followed}}] * 16
+    timed("A call that repeats them to fill its 2 MB", 500, lambda: ann.call("updates/mark_read", screen=flood))
+
     outline = admin.call("threads/question", id=busy)["outline"]
     timed("Deleting it", 500, lambda: admin.call("deleting/delete_thread", seen=outline))
     assert people[1].call("updates/count") == 0 and people[1].call("follows/is_following", thread_id=quiet)

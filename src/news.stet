@@ -170,10 +170,9 @@ pub fn clear(edit db: State, user_id: Text, shown: Shown) {
 // The page may be behind, so this leaves any that have stopped being duplicates of its thread.
 pub fn clear_duplicates(edit db: State, user_id: Text, shown: Shown) {
   listed = shown.duplicates else return
-  for id in listed.thread_ids {
-    if db.duplicates.get(id)?.main_id == shown.thread_id {
-      clear_events(edit db, user_id, id, listed.through_event_id)
-    }
+  listed_ids = Set.of(listed.thread_ids)
+  for id in db.duplicates.all_with_key(it => it.main, shown.thread_id).keys() {
+    if listed_ids.has(id) { clear_events(edit db, user_id, id, listed.through_event_id) }
   }
 }
 
