@@ -19,6 +19,24 @@ pub spec fn keeps_all_new(before: State, after: State) -> Bool {
   }
 }
 
+// No follow has started or ended, and nobody else's has changed at all.
+pub spec fn only_moves_bookmarks_of(user_id: Text, before: State, after: State) -> Bool {
+  every key: (Int, Text) {
+    if key.1 == user_id and before.follows.row(key) is some(:following(_)) {
+      after.follows.row(key) is some(:following(_))
+    } else {
+      after.follows.row(key) == before.follows.row(key)
+    }
+  }
+}
+
+// Just the same replies are new to everyone.
+spec fn has_same_new(before: State, after: State) -> Bool {
+  every key: (Text, Int, Int) {
+    is_new_to(after, key.0, key.1, key.2) == is_new_to(before, key.0, key.1, key.2)
+  }
+}
+
 pub data Follower { thread_id: Int, user_id: Text, bookmark: Bookmark }
 
 // Returns none unless they follow the thread.
@@ -127,13 +145,16 @@ pub data OfDuplicates { thread_ids: List<Int>, through_event_id: Int }
 
 // Returns none if there's no such news.
 pub fn of_duplicates(db: State, user_id: Str, duplicate_ids: [Int]) -> OfDuplicates? {
-  latest = duplicate_ids.filter_map(id => {
-    event_id = try follower(db, id, user_id)?.new_events(db).map(event => event.id).max()
-    some((id, event_id))
-  })
-
+  // The proof in privacy.stet can only follow a loop that reads the tables if it's a `map`.
+  latest = duplicate_ids.map(id => (id, latest_event_id(db, id, user_id))).filter(it => it.1 > 0)
   through_event_id = try latest.map(it => it.1).max()
   OfDuplicates { thread_ids: latest.map(it => it.0), through_event_id }
+}
+
+// Of the thread's events that are news to them. Ids start at 1, so this is 0 if none is.
+fn latest_event_id(db: State, thread_id: Int, user_id: Str) -> Int {
+  reader = follower(db, thread_id, user_id) else return 0
+  max(reader.new_choice(db)?.id else 0, reader.new_attachment(db)?.id else 0)
 }
 
 pub fn Shown.covers(self, reply_id: Int) -> Bool {
@@ -147,9 +168,7 @@ pub fn clear(edit db: State, user_id: Text, shown: Shown) {
     is_new_to(db, key.0, key.1, key.2) == (is_new_to(old db, key.0, key.1, key.2) and not is_shown)
   }
 
-  claim every key: (Int, Text) {
-    (db.follows.row(key) is none) == ((old db).follows.row(key) is none)
-  }
+  claim only_moves_bookmarks_of(user_id, old db, db)
 
   reader = follower(db, shown.thread_id, user_id) else return
   new_ids = reader.new_replies(db)
@@ -169,9 +188,13 @@ pub fn clear(edit db: State, user_id: Text, shown: Shown) {
 
 // The page may be behind, so this leaves any that have stopped being duplicates of its thread.
 pub fn clear_duplicates(edit db: State, user_id: Text, shown: Shown) {
+  claim only_moves_bookmarks_of(user_id, old db, db) and has_same_new(old db, db)
+
   listed = shown.duplicates else return
   listed_ids = Set.of(listed.thread_ids)
   for id in db.duplicates.all_with_key(it => it.main, shown.thread_id).keys() {
+    invariant only_moves_bookmarks_of(user_id, old db, db) and has_same_new(old db, db)
+
     if listed_ids.has(id) { clear_events(edit db, user_id, id, listed.through_event_id) }
   }
 }

@@ -62,10 +62,12 @@ export mutation mark_read(edit db: State, edit tx: Tx, screen: Screenful) {
     is_new_to(db, key.0, key.1, key.2) == (is_new_to(old db, key.0, key.1, key.2) and not is_shown)
   }
 
+  // It changes nobody else's news, and never starts or ends a follow.
+  claim news.only_moves_bookmarks_of(tx.user_id, old db, db)
+  claim identical(db, State { ..old db, follows: db.follows })
+
   for shown in screen {
-    invariant every key: (Int, Text) {
-      (db.follows.row(key) is none) == ((old db).follows.row(key) is none)
-    }
+    invariant news.only_moves_bookmarks_of(tx.user_id, old db, db)
 
     news.clear(edit db, tx.user_id, shown)
     news.clear_duplicates(edit db, tx.user_id, shown)
