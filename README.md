@@ -43,7 +43,8 @@ Proved of every mutation, including any that's added later, and also checked on 
 Proved of particular mutations:
 - Deleting a thread removes every reply, flag, wording, extra title, follow, piece of news and duplicate's link that refers to it, and no others. A moderator is refused just when the outline that their screen was sent is out of date. That an outline shows whatever a thread has gained is only tested, and so is what the confirmation quotes.
 - A flag or an attachment is accepted and saved just when it pairs two different main threads, and for an attachment, the duplicate's title is the one that was shown. A question is accepted just when its title has a word that counts. A member's daily limit is applied afterward, and can still refuse a flag or a question. That other fair requests are accepted is only tested.
-- Marking as read clears just those of the caller's replies that it's sent, by their ids or as all up to the newest that a row counted. Asking, replying, attaching and pressing Follow leave every new reply new, and unfollowing touches only that one follow. That the page sends just what it showed is only tested, and so are "Answer chosen" and "Attached to".
+- Marking as read clears just those of the caller's replies that it's sent, by their ids or as all up to the newest that a row counted. Asking, replying, attaching and pressing Follow leave every new reply new, and unfollowing touches only that one follow. That the page sends just what it showed is only tested, and so are "Answer chosen" and "Attached to", a duplicate's included.
+- Marking as read, which opening a thread does, starts and ends no follow. It changes nobody else's follow or how far they've read, and no post. That the page saves nothing else as it opens is only tested, and so is that other people's counts then stay as they were.
 - Follow is accepted just for a main thread, and the member then follows it.
 
 Proved of the mail about news: none is drafted for a disabled account, with the switch off, or within 24 hours of the last that was saved as sent. That one goes when it's due, what it says and the saving are only tested. If the relay takes a mail and its confirmation is lost, or the server dies just then, the mail is sent again.
@@ -62,7 +63,7 @@ Everything else is only tested, including who may call what, which words match, 
 ## Where things are
 - src/state.stet has the saved data, rules.stet and invariants.stet say how it may change, access.stet says who may do what, and allowance.stet how much. privacy.stet has the proofs about wordings, flags and follows. moderators.stet keeps a copy of who has that role, for the badges.
 - The search is src/words.stet, endings.stet, matching.stet, ranking.stet and search.stet. It took 10 to 40 ms over 10,000 generated threads, and about 70 ms for the longest question. Titles that are made to be slow, with 80 words that the question has too, add about 35 ms for each 300, and ten times that to the review screen.
-- Following is src/follows.stet, and news.stet works out what's new from each follower's bookmark. updates.stet lists that, and news_mail.stet mails it. A reply took 5 to 10 ms with 1,000 followers. With news in 5,000 threads, the navigation's count took 1 ms and Updates 16 ms.
+- Following is src/follows.stet, and news.stet works out what's new from each follower's bookmark. updates.stet lists that, and news_mail.stet mails it. A reply took 5 to 10 ms with 1,000 followers. With news in 5,000 threads, the navigation's count took 1 ms and Updates 16 ms. A thread with 5,000 duplicates took 9 ms to find their news and 45 ms to clear it.
 - The page starts in site/src/app.stet.
 
 The page uses Stet's look, data_table, code_view, dialog, combobox, tabs, menus, toasts, tooltips and icons. The main search isn't a combobox, since each result has an answer to read and a button of its own. The lists of threads, Updates and the review queue aren't data tables, since they're titles and cards in a fixed order. There are too few commands to need shortcuts.
