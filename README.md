@@ -22,39 +22,50 @@ A word matches its regular forms in -s, -es, -ed and -ing, so "use" finds "using
 src/endings.stet lists some common words as exceptions, such as "bus", "iOS", "paste" and "suite". To mend another, add it there and run `stet accept`. Saved titles follow at the next start.
 
 ## What's proved, and what's tested
-The proofs take Stet's word for how its store and indexes work. Unless a line says otherwise, they don't rule out a panic.
+The proofs take Stet's word for how its store and indexes work. Unless a line says otherwise, they don't rule out a panic. They're all about the server, so what the page shows and sends is only tested.
 
-Proved of the search, from the saved rows to the query's result:
-- It lists at most eight threads, each once, with the score of its single best title. That score is how many of the question's words the title has. More shared words come first, then the title with fewer other words, and then the older thread. A thread that shares a word is only left out for eight better ones.
+Proved of the search. What counts as a word, and which words are the same, is only tested, here and below.
+- It lists at most eight threads, each once. A thread's score is how many of the question's words its single best title has.
+- More shared words come first, then the title with fewer other words, and then the older thread. A thread that shares a word is only left out for eight better ones.
 - However many titles a thread has, it stays below a rival with one title that shares more words than each of them.
 - It never lists a duplicate or a deleted thread, and never fails or panics because a result's thread or answer has gone.
-- Highlighting a title marks just the words that the search counts as shared, and the test for a known wording passes just when a title has the same words. How text is cut into words and their endings, which title is highlighted, and the status that a wording then gets are only tested.
-- Saving, changing or removing a wording, a flag or a follow makes no difference to what anyone's search returns.
+- Highlighting a title marks just the words that it shares with the question. Which title is highlighted is only tested.
+- The check for a wording that the search already knows passes just when one of the thread's titles has the same words. The status that the wording then gets is only tested.
+- Flags and follows change nobody's search. Nor does a wording, until a moderator attaches it as an extra title.
 
-Proved of every mutation, including any that's added later, and also checked on every change:
-- A duplicate leads straight to a main thread, which exists and isn't a duplicate. No reply, flag, wording, extra title, follow or news refers to a thread that's gone, and a thread's answer is one of its replies. An extra title exists just while its wording's status is attached, and is on the thread that the wording was sent for. A release doesn't start on saved rows that break these.
-- Only a moderator can add or remove an extra title, attach or reopen a duplicate, or reword a thread. That Attach, Decline and Take off each give a wording the right status is only tested.
-- Nobody posts, flags or sends a wording from someone else's account, though two accounts can have the same name. Only its author changes a question's details or a reply, and only they or a moderator can delete it.
-- Only the asker or a moderator chooses a thread's answer.
+Proved of every change to the forum, including any kind that's added later, and also checked as each is saved:
+- A duplicate leads straight to a main thread, which exists and isn't a duplicate.
+- No reply, flag, wording, extra title, follow or news refers to a thread that's gone, and a thread's answer is one of its replies.
+- An extra title exists just while its wording is attached, and is on the thread that the wording was sent for. A release doesn't start on saved data that breaks this rule or the two above.
+- Only a moderator can add or remove an extra title, attach or reopen a duplicate, or reword a thread. It's only tested that an extra title has the text that the moderator approved, and that Attach, Decline and Take off give a wording the right status.
+- Nobody posts, flags or sends a wording from someone else's account, though two accounts can have the same name.
+- Only its author changes a question's details or a reply, and only they or a moderator can delete it.
+- Only the asker or a moderator chooses a thread's answer. Its author can still edit or delete it afterward.
 - Only its sender or a moderator removes a flag or a wording, unless it goes with a deleted thread. A saved wording never changes, apart from the status that a moderator gives it.
-- Nobody else changes or removes a member's follow, or how far they've read, unless the thread is deleted. Nobody else turns their mail on or off.
+- Once a member follows or has unfollowed a thread, nobody else changes that, or how far they've read, unless the thread is deleted. Nobody else turns their mail on or off.
 - A new thread has a higher id than any before it, which is what "older" goes by.
 
-Proved of particular mutations:
-- Deleting a thread removes every reply, flag, wording, extra title, follow, piece of news and duplicate's link that refers to it, and no others. A moderator is refused just when the outline that their screen was sent is out of date. That an outline shows whatever a thread has gained is only tested, and so is what the confirmation quotes.
-- A flag or an attachment is accepted and saved just when it pairs two different main threads, and for an attachment, the duplicate's title is the one that was shown. A question is accepted just when its title has a word that counts. A member's daily limit is applied afterward, and can still refuse a flag or a question. That other fair requests are accepted is only tested.
-- Marking as read clears just those of the caller's replies that it's sent, by their ids or as all up to the newest that a row counted. Asking, replying, attaching and pressing Follow leave every new reply new, and unfollowing touches only that one follow. That the page sends just what it showed is only tested, and so are "Answer chosen" and "Attached to", a duplicate's included.
-- Marking as read, which opening a thread does, starts and ends no follow. It changes nobody else's follow or how far they've read, and no post. That the page saves nothing else as it opens is only tested, and so is that other people's counts then stay as they were.
-- Follow is accepted just for a main thread, and the member then follows it.
+Proved of particular actions:
+- Deleting a thread removes its replies, flags, wordings, extra titles, follows and news, and reopens its duplicates. The step that does so touches no other thread's. That deleting does nothing besides that step is only tested.
+- A moderator is refused a deletion just when the summary of the thread that their screen was sent is out of date. That the summary includes whatever the thread has gained is only tested, and so is what the confirmation quotes.
+- Flagging or attaching a duplicate is accepted and saved just when it pairs two different main threads. To attach it, its title also has to be the one that the moderator was shown.
+- A question is accepted just when its title has a word that counts. The daily limit can still refuse a member's question or flag.
+- Follow is accepted just for a main thread, and the member then follows it. That other fair requests are accepted is only tested.
 
-Proved of the mail about news: none is drafted for a disabled account, with the switch off, or within 24 hours of the last that was saved as sent. That one goes when it's due, what it says and the saving are only tested. If the relay takes a mail and its confirmation is lost, or the server dies just then, the mail is sent again.
+Proved of news. These are about the saved record of what each member has read. That Updates, the navigation's count and the mail agree with that record is only tested.
+- Marking as read, which opening a thread does, clears just the replies that the page says it showed, and only for that member. Clearing "Answer chosen" and "Attached to", a duplicate's included, is only tested.
+- Marking as read starts and ends no follow, and changes no post and nobody else's reading. That opening a thread saves nothing else is only tested.
+- A new reply stays new when anyone asks, replies, attaches a duplicate or presses Follow, and unfollowing touches only that one follow. That a member's other actions, such as choosing an answer or reopening a duplicate, leave their own new replies new is only tested.
 
-Proved of what's private:
-- Someone else's flag makes no difference to what a member's queries return, or to how they refuse. Nor does a wording, except that the list of a member's own is only proved to have nobody else's in it. This covers the queries that src/privacy.stet names, which today are all that read the tables for a member.
-- What someone else follows or has read makes no difference to those queries either, whatever the caller's role, or to the review queue and Hard to find. Updates is proved in two parts: it's made from just the member's own threads with news, and nobody else's follow changes what it says of them. The list under People isn't covered, and reads no follows.
-- Queries and mutations can only look inside a saved wording through one function, which lets in just its sender and the moderators. That it's told who is really asking is only tested.
+Proved of the mail about news: none is written for a disabled account, with the switch off, or within 24 hours of the last that was recorded as sent. That one goes when it's due, to the right address and with the right text, and is then recorded, is only tested. If the relay takes a mail and its confirmation is lost, or the server dies just then, the mail is sent again.
 
-That no mutation gives away a flag, a wording, a follow or what's been read is only tested, by playing a scene with the secret and without it. How long a reply takes isn't covered.
+Proved of what's private. This covers the queries that src/privacy.stet names, which today are all that read the forum's data for a member.
+- Someone else's flag makes no difference to what a member is shown, or to how they're refused.
+- Nor does someone else's wording, until it's attached. Of the list under Your wordings, it's only proved that it has nobody else's in it.
+- What someone else follows or has read makes no difference to what anyone is shown, even an admin, and that includes Review and Hard to find. Updates is only partly covered: it's proved to ignore other people's follows and how far they've read, but not the saved list of who has unread news. People isn't covered, and reads no follows.
+- The server's queries and actions can only look inside a saved wording through one function, which lets in just its sender and the moderators. That it's told who is really asking is only tested.
+
+That no action's reply gives away a flag, a wording, a follow or what's been read is only tested, by playing a scene with the secret and without it. What someone could learn from how long the server takes isn't covered.
 
 Checked on every change, but not proved: only a moderator can set someone else's name, a member stays within the daily limit, and an account gains or loses the Moderator badge only to agree with its role. Counting toward that limit is only tested. So is that the badge follows each change of role, and that each post shows its author's badges.
 
