@@ -4,7 +4,7 @@
 
 ### What was tried
 - The built server: a stranger's and a member's calls, extreme page numbers and ids, the longest posts, 330 replies from 16 callers at once against the daily limit, restarts, and joining with an invited address.
-- The search: about 140 families of word forms, other scripts, hyphens, apostrophes and emoji, and 12,000 titles that are made to be slow.
+- The search: about 90 families of word forms, other scripts, hyphens, apostrophes and emoji, and 12,000 titles that are made to be slow.
 - Mail, over a real hour and a restart, to 200 followers, through a relay that refused 20 or 50 of them with 550, 452 or 450. Everyone else got one mail, on time.
 - The page, in scenes and in Chromium: a double press, lost replies, a crash while posting, Back and reload, going offline, a thread that's attached or deleted while someone types, the 51st reply, Hard to find with 27 rows, random presses, and full pages of the longest replies. Typing that lost its form was always quoted in a notice.
 
