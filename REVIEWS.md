@@ -47,3 +47,44 @@ In a copy, `stet prove` still passed with all four of these slips. None is in th
 - A moderator's deleting a thread also reopens an unrelated duplicate.
 - Reopening a duplicate clears the moderator's own new replies there.
 - Attach saves the member's words in place of the moderator's tidied ones.
+
+## 2027-01-08, second review, of 6922465
+The code is the same as above, so those two bugs are still open. This review looked elsewhere, and didn't check what's called proved.
+
+### What was tried
+All of it was on the built server, and the page was in Chromium.
+- Accounts: a moderator inviting, deleting or disabling an equal or an admin, a disabled member joining again, a demotion or a disabling with tabs open, the next person on the same browser, and a changed ADMIN_EMAIL.
+- Saved data: an upgrade from before following, going back and upgrading again, five kills during 3,948 questions, a file cut in half, and two servers on one folder.
+- Size: 15,000 threads, 9,112 wordings and 3,956 flags, where the slowest query that was timed was Review's, at 0.4 s. Also 200 slow calls at once from one member, which held up someone else's reply by 0.4 s at most.
+- The page: double clicks in the queues, typing on a slow network, one reply edited in two tabs, unsaved edits after Back or a reload, a thread that changes under its confirmation, odd addresses, sorting and paging the tables, and long titles on a phone.
+- Text: 1,900 random code blocks under 38 language names, odd links, 5,115 pairs of a word and a likely form of it, and 9,540 symbols.
+
+No lost data, leak or panic was found. Backups weren't tried, since `stet deploy docker` needs a tool that this copy of Stet lacks.
+
+### Bugs
+Both take ill will. Each is related to a bug above, but would outlast a fix for just that one's input.
+
+**1. Plain text can freeze a thread too, with no code blocks.**
+
+Input: a member posts 50 replies to Ann's thread, each of them "x" and then 9,999 combining acute accents (U+0301).
+
+Right answer: the page opens in a second or so, as it did in 0.3 s with 50 replies of ordinary words of that length. The replies are within every limit, and anyone can join.
+
+What it did: Chromium on a desktop was frozen for over 20 s, though the page had only 840 elements. With 50 of "aא" 5,000 times over it took 6 to 10 s, and with 50 of "http://a " 1,111 times over, 3 to 7 s.
+
+**2. A title can be invisible, and then its thread can't be clicked.**
+
+Input: Bo asks a question whose whole title is U+17B4. U+180B, U+FE0E and U+E0100 do it too.
+
+Right answer: it's refused, as a title of just U+200B or U+034F is. It's blank to a reader, and NOTES.md says that a title needs a word.
+
+What it did: it was posted. Its row under Threads has no title, and its only link is 0 pixels wide, so a moderator has to use the keyboard or guess the address to delete it. Twenty of them filled the first page of Threads with rows that couldn't be clicked.
+
+### For the owner to decide
+Each of these was seen, and most follow from a rule that NOTES.md gives.
+- **Attaching an answered question to an unanswered one takes its answer out of the search.** Bo's "Internet cuts out" has a chosen answer, and Cy flags it as a duplicate of "Wifi drops", which has no replies. The card under Review doesn't say which is answered. After Attach, Bo's title finds only "Wifi drops", with "No replies", and nothing on that page says that its duplicate has an answer.
+- **A moderator can't tell whose account to disable.** A spammer joins as "Ann". A post shows only that name, and People lists two Anns, with nothing to tie either to a post.
+- **A member who keeps editing a post can't have it deleted.** A script changed a question's details twice a second, and all five tries at "Delete thread" were refused as out of date. Edits don't count toward the daily limit. The way out is to disable the account first, if it can be told apart.
+- **The ninth thread with the same title can't be chosen as the main one.** Of nine called "Printer offline", only the newest has an answer. "Attach as a duplicate" on the first offers just the next seven, so a moderator would have to reword a title first.
+- **A hyphen after a short word hides both words.** "SD card" doesn't find "SD-card missing", "IP address" doesn't find "IP-address changed", and "screen" doesn't find "On-screen keyboard". It's the rule that makes "Wi-Fi" match "wifi".
+- **The search can quote next to nothing of an answer.** "See" and then a link of 270 characters is quoted as "See…". "1. " and then a paragraph of Japanese is quoted as "1.…".
