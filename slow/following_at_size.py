@@ -4,58 +4,8 @@ which then become duplicates of one thread.
 
     stet build && PROGRAM=tmp/main slow/following_at_size.py
 """
-import http.client, json, os, re, statistics, subprocess, tempfile, time, uuid
-
-PORT = int(os.environ.get("PORT", 8197))
-PASSWORD = "a-long-password"
-
-
-class Person:
-    """Each has a loopback address of their own, since joining is limited for each address."""
-
-    def __init__(self, number):
-        self.address = (f"127.{number // 250}.{number % 250}.1", 0)
-        self.headers = {"content-type": "application/json"}
-
-    def post(self, name, /, **arguments):
-        connection = http.client.HTTPConnection("127.0.0.1", PORT, 60, self.address)
-        headers = self.headers | {"idempotency-key": str(uuid.uuid4())}
-        connection.request("POST", f"/_calls/{name}", json.dumps(arguments), headers)
-        reply = connection.getresponse()
-        cookies = [it.split(";")[0] for it in reply.headers.get_all("set-cookie", [])]
-        if cookies:
-            self.headers["cookie"] = "; ".join(cookies)
-        return reply.status, reply.read()
-
-    def call(self, name, /, **arguments):
-        status, body = self.post(name, **arguments)
-        assert status == 200, (name, status, body)
-        return json.loads(body)
-
-
-def wait_for(find):
-    for _ in range(3000):
-        try:
-            if found := find():
-                return found
-        except OSError:
-            pass
-        time.sleep(0.01)
-    raise TimeoutError
-
-
-def join_all(count, log_path):
-    people = [Person(number) for number in range(1, count + 1)]
-    forms = [dict(name="Member", email=f"m{i}@example.com", password=PASSWORD) for i in range(count)]
-    for first in range(0, count, 50):
-        batch = list(zip(people, forms))[first:first + 50]
-        for person, form in batch:
-            person.post("account/join", **form)
-        for person, form in batch:
-            pattern = re.escape(f'"{form["email"]}"') + r".*\n.* mail:   (\S+)\n"
-            code = wait_for(lambda: re.search(pattern, open(log_path).read()))[1]
-            person.call("account/join", **form, code=code)
-    return people
+import statistics, time
+from forum import PASSWORD, Person, join_all, serve
 
 
 def timed(what, most_ms, work, times=1):
@@ -125,16 +75,4 @@ def measure(log_path):
     assert people[1].call("updates/count") == 0 and people[1].call("follows/is_following", thread_id=quiet)
 
 
-with tempfile.TemporaryDirectory() as folder, open(f"{folder}/log", "w") as log:
-    settings = dict(PORT=str(PORT), DATA=f"{folder}/data", SMTP="log")
-    settings |= dict(ADMIN_EMAIL="admin@example.com", ADMIN_PASSWORD=PASSWORD)
-    server = subprocess.Popen([os.environ["PROGRAM"]], env=os.environ | settings, stdout=log, stderr=log)
-    try:
-        wait_for(lambda: Person(0).post("account/my_name"))
-        measure(log.name)
-    except Exception:
-        print(open(log.name).read()[-2000:])
-        raise
-    finally:
-        server.terminate()
-        server.wait()
+serve(measure)
