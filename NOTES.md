@@ -58,7 +58,8 @@ Following:
 - A question or a reply by a moderator or an admin has a "Moderator" badge wherever its author's name is shown, the lists of threads included. A reply from the account that asked the question has an "Asker" badge, and can have both.
 - Badges go by account and by its role today, so a promotion or a demotion shows on old posts. Disabling an account doesn't change them. Members learn nothing else about an account.
 - A badge looks unlike any text in a name. A name that doesn't fit on one line is cut short.
-- A post shows all of its text, apart from its ``` marks. A single word after an opening ``` names the code's language.
+- A thread's page is usable within two seconds, whatever its posts hold. For that, a post past README.md's limits starts folded, and shows just its start. A folded reply counts as shown, and so stops being news.
+- Unfolded, a post shows all of its text, apart from its ``` marks. A single word after an opening ``` names the code's language.
 - A thread shows 50 replies to a page, with its answer first. Posting a reply goes to the last page.
 - The review screen shows 20 wordings, the oldest first, and 20 flagged pairs, those on the oldest threads first.
 - A wording needs no moderator if its thread already has a title with just those words. Sending the same words twice for a thread or its duplicates saves them once. If they were known, and no title has them now, they're replaced by a wording that waits.

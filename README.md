@@ -8,8 +8,14 @@ A member types a question and sees the threads that share the most words with it
     stet prove --thorough
     stet test --thorough --scripts
     stet build && PROGRAM=tmp/main slow/following_at_size.py         # takes a minute or two
+    stet build && PROGRAM=tmp/main slow/costly_posts.py              # takes about five, in Chromium
 
-Those need Node 22.15 or later, and the tests that measure a phone's screen need Chromium. Anyone can join, with a mailed code that `stet run` prints. The admin makes moderators under People, in the account menu. Admins can demote or disable each other.
+Those need Node 22.15 or later, and the tests that measure or scroll a screen need Chromium. Anyone can join, with a mailed code that `stet run` prints. The admin makes moderators under People, in the account menu. Admins can demote or disable each other.
+
+## Long posts
+A question or a reply starts folded, behind "Show all", if it has over 2,000 characters or over 200 points of formatting. A code block is 10 points. A link, a line of code and an invisible character in code are one each. Unfolded, it looks like any other post, except that past 2,000 points its code blocks are left as they were typed.
+
+Code is only colored, and long text outside ASCII only laid out, while its post is near the screen. So in Chromium on a desktop, a page of the slowest posts that were tried took about 1.2 s.
 
 ## Which words match
 A word matches its regular forms in -s, -es, -ed and -ing, so "use" finds "using" and "PC" finds "PCs". Words of one syllable that differ by a silent e stay apart: "filed" goes with "file", and "filled" with "fill". The rules go by spelling alone, so they have limits:

@@ -56,6 +56,9 @@ fieldset[name=code] { display: contents }
 small .author strong { font-weight: inherit }
 .badge.moderator { background: var(--primary); color: var(--primary-foreground) }
 .post-text { white-space: pre-wrap; line-height: 1.6 }
+.post-blocks { display: grid; grid-template-columns: minmax(0, 1fr); gap: inherit }
+.post-blocks:not(:has(*)) { display: none }
+.late-layout { content-visibility: auto; contain-intrinsic-block-size: auto 12rem }
 .format-hint { margin-inline-end: auto }
 .format-hint + button { align-self: center }
 .post-actions { --gap: .25rem; margin-inline-start: -.5rem }

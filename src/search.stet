@@ -1,6 +1,6 @@
 // Finding the threads that share the most words with a question.
 import server/backend { User }
-import ../share/post_format
+import ../share/post_format { excerpt }
 import ./access
 import ./invariants { is_main, is_valid }
 import ./matching { is_match, is_title, score, shares_a_word }
@@ -118,14 +118,6 @@ fn hit(db: State, asked: [Text], best: Match) -> Hit {
     shared: best.shared,
     answer: thread.answer_id.map(id => excerpt(access.reply(db, best.thread_id, id).text)),
   }
-}
-
-const excerpt_bytes = 240
-
-fn excerpt(text: Str) -> Text {
-  line = post_format.plain(text).words().list().join(" ")
-  if line.size <= excerpt_bytes { return line }
-  "{line.first_bytes(excerpt_bytes).cut_last(' ').0}…"
 }
 
 // A question comes from the address, so it can be any length. This is room for the longest title.

@@ -178,8 +178,3 @@ test "a question that no search could find is refused" with scenarios {
       and e.message == "Add a word that says what the problem is about."
   })
 }
-
-expect excerpt("One\n\ntwo") == "One two"
-expect excerpt("printers ".repeat(40)) == "{"printers ".repeat(25)}printers…"
-expect excerpt("é".repeat(200)) == "{"é".repeat(120)}…"
-expect excerpt("Run\n```sh\nls\n```") == "Run ls"

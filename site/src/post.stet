@@ -1,5 +1,6 @@
 // The parts that questions and replies share.
 import avatar { Avatar }
+import browser
 import icons { Icon }
 import extra/code_view
 import widgets/relative_time { RelativeTime }
@@ -27,17 +28,63 @@ pub view Author(name: Str, is_moderator: Bool, is_asker: Bool = false) {
 }
 
 pub view PostText(text: Str) {
-  for i, block in post_format.blocks(text) key i {
-    match block {
-      :prose(prose) => <Prose text={prose}/>
-      :code(language, source) => <code_view.Code
-        text={source}
-        language={language}
-        line_numbers={false}
-        wrap={true}
-      />
-    }
+  live can_fold = post_format.starts_folded(text)
+  var is_unfolded = false
+
+  if @can_fold and not @is_unfolded {
+    <p class="post-text">{post_format.excerpt(text)}</p>
+  } else {
+    <Blocks text={text}/>
   }
+  if @can_fold {
+    <div>
+      <button class="small" aria-expanded={@is_unfolded} on.click={@is_unfolded = not @is_unfolded}>
+        if @is_unfolded { "Show less" } else { "Show all" }
+      </button>
+    </div>
+  }
+}
+
+// Even ordinary posts can be too much to draw 51 times over. Colored code can take an element for
+// each character, and accents, emoji and changes of direction are slow to lay out. So that work
+// waits until the post is near the screen.
+view Blocks(text: Str) {
+  live blocks = post_format.blocks_to_draw(text)
+  live has_language = @blocks.any(it => it is :code(language, _) and not language.is_empty())
+  var is_near = false
+
+  fn watch(element: HTMLElement) {
+    observer = IntersectionObserver(
+      entries => @is_near = entries.last()?.is_intersecting == true,
+      root_margin: "100%",
+    )
+
+    observer.observe(element)
+  }
+
+  <div
+    key={@has_language}
+    class="post-blocks"
+    class.late-layout={post_format.is_slow_to_lay_out(text)}
+    on.mount={if @has_language { watch(element) }}
+  >
+    for i, block in @blocks key i {
+      match block {
+        :prose(prose) => <Prose text={prose}/>
+        :code(language, source) => <Code language={language} source={source} has_colors={@is_near}/>
+      }
+    }
+  </div>
+}
+
+view Code(language: Str, source: Str, has_colors: Bool) {
+  <code_view.Code
+    text={source}
+    language={if has_colors or language.is_empty() { language } else { "text" }}
+    title={if has_colors { "" } else { language }}
+    line_numbers={false}
+    wrap={true}
+  />
 }
 
 view Prose(text: Str) {
