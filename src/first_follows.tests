@@ -1,5 +1,6 @@
 import test_tabs
 import server/members
+import server/private_rows { Private }
 import server/saved_state
 import server/scenarios { TestClient, checkpoint, kill, start, wait }
 import server/store
@@ -9,31 +10,33 @@ import ./follows { followed_by, unfollows }
 import ./main
 import ./news_mail { mails_to }
 import ./roles { Role }
-import ./state { Duplicate, Reply, Thread }
+import ./state { Duplicate, ExtraTitle, Reply, Thread, Wording }
 import ./updates { news_of, posts }
 
 // The tables that the last release saved this forum in.
-type EarlierState {
-  names: store.Table<Text, Text> = store.Table(),
-  threads: store.Table<Int, Thread> = store.Table(),
-  replies: store.Table<(Int, Int), Reply> = store.Table(),
-  duplicates: store.Table<Int, Duplicate> = store.Table(),
-  last_thread_id: Int = 0,
-  last_reply_id: Int = 0,
+pub type EarlierState {
+  pub names: store.Table<Text, Text> = store.Table(),
+  pub threads: store.Table<Int, Thread> = store.Table(),
+  pub replies: store.Table<(Int, Int), Reply> = store.Table(),
+  pub duplicates: store.Table<Int, Duplicate> = store.Table(),
+  pub wordings: store.Table<Text, Private<Wording>> = store.Table(),
+  pub extra_titles: store.Table<Text, ExtraTitle> = store.Table(),
+  pub last_thread_id: Int = 0,
+  pub last_reply_id: Int = 0,
 }
 
-EarlierState is store.Tables
+pub EarlierState is store.Tables
 
-EarlierState is saved_state.Stored {
+pub EarlierState is saved_state.Stored {
   keeps_members = true
   keeps_jobs = true
 
   fn rules(_before: EarlierState, _after: EarlierState, edit _tx: saved_state.Tx) {}
 }
 
-const earlier = saved_state.Database<EarlierState>.new()
+pub const earlier = saved_state.Database<EarlierState>.new()
 
-fn add_person(name: Str, role: Role) -> Text {
+pub fn add_person(name: Str, role: Role) -> Text {
   password = members.hash_password("a-password", earlier)
   earlier.change(rules.no_caller(), (db, tx) => {
     id = copy members.add_account(edit tx, "{name}@example.com", password, earlier).id
