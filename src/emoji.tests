@@ -1,16 +1,22 @@
 // Emoji, and characters that show nothing, in titles and questions.
-import test_tabs { css }
+import calls { Seen }
+import test_tabs { BrowserTab, css }
+import server/private_rows { Private }
 import server/rules
 import server/saved_state
 import server/scenarios { start }
 import ./account { joined, signed_in }
+import ./duplicates { merges }
 import ./first_follows { add_person, earlier }
+import ./flags
 import ./main
 import ./main { play }
+import ./replies { replies_to }
+import ./review { teaches }
 import ./search { finds }
-import ./state { Thread }
+import ./state { ExtraTitle, Thread, Wording }
 import ./threads { asks }
-import ./wordings
+import ./wordings { solves }
 
 const warning = "⚠\u{fe0f}"
 const heart = "❤\u{fe0f}"
@@ -66,21 +72,67 @@ test "a soft hyphen doesn't cut a word, and a letter's marks count" with scenari
   })
 }
 
+// The search reads only the start of a question, which can be any length.
+test "an emoji at either end of a long question doesn't change which of its words are read"
+    with scenarios {
+  set_time_limit(2m)
+  play(() => {
+    ann = joined("ann")
+    for title in ["Error 4", "Error 40", "Error 404", "Error 4041"] { _ = asks(ann, title) }
+    for size in 630..=642 {
+      question = "ink {"404".pad_start(size - 4)}"
+      for emoji in ["🔥", "1\u{fe0f}\u{20e3}"] {
+        for with_emoji in ["{emoji}{question}", "{emoji} {question}", "{question}{emoji}"] {
+          expect finds(ann, with_emoji) == finds(ann, question)
+        }
+      }
+    }
+  })
+}
+
 // ## Titles that are already saved
+
+const blank = "\u{17b4}"
 
 fn save_earlier_forum() {
   with saved_state.Store = earlier.open(state.store_options) {
     (ann, _) = (add_person("ann", :member), add_person("mo", :moderator))
     earlier.change(rules.no_caller(), (db, tx) => {
-      for title in ["{warning}Printer offline", "Help {warning}", "\u{17b4}"] {
+      for title in ["{warning}Printer offline", "Help {warning}", blank] {
         db.last_thread_id += 1
         thread = Thread { author_id: ann, title, details: "", asked_at: tx.now, active_at: tx.now }
         db.threads.insert(db.last_thread_id, thread)
       }
     })
 
+    if Env.get("HAS_MORE") == "true" { add_more_blanks(ann) }
     earlier.close()
   }
+}
+
+// Threads 4 to 6, and an attached and a waiting wording for each of threads 3 and 4.
+fn add_more_blanks(author_id: Text) {
+  earlier.change(rules.no_caller(), (db, tx) => {
+    for id in 4..=6 {
+      title = "{blank} \u{3164}"
+      db.threads.insert(id, Thread {
+        author_id,
+        title,
+        details: "",
+        asked_at: tx.now,
+        active_at: tx.now,
+      })
+    }
+
+    db.last_thread_id = 6
+    for thread_id in [3, 4] {
+      waiting = Wording { thread_id, text: blank, sent_at: tx.now, place: none, status: :waiting }
+      db.wordings.insert(tx.new_id(), Private(author_id, waiting))
+      id = tx.new_id()
+      db.wordings.insert(id, Private(author_id, Wording { ..waiting, status: :attached }))
+      db.extra_titles.insert(id, ExtraTitle { thread_id, text: blank })
+    }
+  })
 }
 
 fn either_release() -> u8 {
@@ -89,9 +141,9 @@ fn either_release() -> u8 {
   0
 }
 
-fn play_upgraded(scene: fn()) {
+fn play_upgraded(has_more: Bool, scene: fn()) {
   scenarios.run(either_release, autostart: false, settings: main.scene_settings(), () => {
-    expect scenarios.run_command("RELEASE=earlier DATA=data").exit_code == 0
+    expect scenarios.run_command("RELEASE=earlier HAS_MORE={has_more} DATA=data").exit_code == 0
     start([])
     scene()
   })
@@ -100,7 +152,7 @@ fn play_upgraded(scene: fn()) {
 // The ticket's case 4.
 test "saved titles follow the same rules, and an invisible one can be clicked"
     with scenarios, test_tabs {
-  play_upgraded(() => {
+  play_upgraded(false, () => {
     mo = signed_in("mo")
     expect finds(mo, "printer") == [(1, 1)]
     tab = mo.open_tab("/threads")
@@ -110,5 +162,50 @@ test "saved titles follow the same rules, and an invisible one can be clicked"
     tab.click("Delete thread")
     tab.click(css("dialog button", text: "Delete"))
     expect tab.texts(css(".thread-title")) == ["Help {warning}", "{warning}Printer offline"]
+  })
+}
+
+fn names_each_title(tab: BrowserTab) -> Bool {
+  shown = "{tab.title()} {tab.screen()}"
+  shown.contains("(no title)")
+    and not shown.contains(blank)
+    and tab.count(css("[aria-label*='{blank}']")) == 0
+}
+
+test "no screen shows a title as nothing" with scenarios, test_tabs {
+  set_time_limit(2m)
+  play_upgraded(true, () => {
+    (ann, mo) = (signed_in("ann"), signed_in("mo"))
+    mo.send(Server.replies.set_answer(Seen.of(replies_to(mo, 4, "Kick it.")), true))
+    merges(mo, 4, 3)
+    _ = (teaches(ann, mo, 3, "No ink"), solves(ann, 5, "Ink leaks"))
+    ann.send(Server.flags.raise(5, 6))
+
+    tab = ann.open_tab("/updates")
+    for address in [
+      "/updates", "/", "/?q=ink", "/threads?show=mine", "/threads/3", "/threads/4", "/threads/5",
+      "/wordings",
+    ] {
+      tab.visit(address)
+      expect names_each_title(tab)
+    }
+
+    office = mo.open_tab("/")
+    for (address, button) in [
+      ("/hard-to-find", css("h1")),
+      ("/review", css("#wordings li:first-child button", text: "Decline")),
+      ("/threads/3", css(".extra-titles li:nth-child(2) button")),
+      ("/threads/4", Text("Delete thread")),
+    ] {
+      office.visit(address)
+      office.click(button)
+      expect names_each_title(office)
+    }
+
+    office.visit("/threads/5")
+    office.click("Attach as a duplicate")
+    office.type("Find the main thread", "ink")
+    office.click(css("[role=option]"))
+    expect names_each_title(office)
   })
 }

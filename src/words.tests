@@ -118,3 +118,101 @@ test "highlighting loses nothing of a title" (title: Text, question: Text) {
 test "repeating or reordering words changes nothing" (one: Text, other: Text) {
   expect of("{one} {other} {one}") == of("{other} {one}")
 }
+
+// ## Emoji, and what shows nothing
+
+fn with_property(name: Str) -> List<Text> {
+  var found = List<Text>()
+  for range in (unicode.property_ranges(name) else panic("Unicode has that")).chunks(2) {
+    for code in range[0]..=range[1] { found.push("{Char(code)}") }
+  }
+
+  found
+}
+
+// Unicode lists the digits, # and *, which are only emoji as keycaps.
+fn every_emoji() -> List<Text> {
+  singles = with_property("Emoji").flat_map(base => {
+    endings: List<Text> = if base.size == 1 {
+      ["\u{20e3}", "\u{fe0f}\u{20e3}"]
+    } else {
+      ["", "\u{fe0e}", "\u{fe0f}"]
+    }
+
+    endings.map(ending => "{base}{ending}")
+  })
+
+  singles + [
+    "👩🏽\u{200d}⚕\u{fe0f}",
+    "❤\u{fe0f}\u{200d}🔥",
+    "🇩🇪",
+    "🏴\u{e0067}\u{e0062}\u{e0077}\u{e006c}\u{e0073}\u{e007f}",
+  ]
+}
+
+test "every emoji counts as a space" {
+  set_time_limit(2m)
+  for emoji in every_emoji() {
+    for text in ["|", "|printer|jams|", "C|", "C#'s|", "|C++", "404|", "|Wi-Fi", "a-|b", "काम|"] {
+      expect of(text.replace("|", emoji)) == of(text.replace("|", " "))
+    }
+  }
+}
+
+const fragments: List<Text> = [
+  "C",
+  "s",
+  "ink",
+  "6",
+  "-",
+  "'",
+  "+",
+  "#",
+  " ",
+  "é",
+  "क",
+  "\u{93e}",
+  "\u{301}",
+  "\u{ad}",
+  "\u{200d}",
+  "\u{fe0f}",
+  "\u{20e3}",
+  "\u{3164}",
+  "ℹ",
+  "⚠",
+]
+
+type Fragment = Int where 0 <= it < 20
+
+fn text_of(parts: [Fragment]) -> Text { parts.map(it => copy fragments[it]).join("") }
+
+test "an emoji at either end of any text changes nothing" (parts: List<Fragment>) {
+  text = text_of(parts)
+  for emoji in ["🔥", "⚠\u{fe0f}", "ℹ\u{fe0f}", "1\u{fe0f}\u{20e3}", "#\u{fe0f}\u{20e3}"] {
+    expect of("{emoji}{text}") == of(text) and of("{text}{emoji}") == of(text)
+  }
+}
+
+test "a soft hyphen changes nothing, wherever it is" (start: List<Fragment>, end: List<Fragment>) {
+  (plain, title) = (text_of(start + end), "{text_of(start)}\u{ad}{text_of(end)}")
+  expect of(title) == of(plain)
+
+  pieces = highlight(title, of(plain))
+  expect pieces.map(it => it.text).join("") == title
+  expect of(pieces.filter(it => it.is_shared).map(it => it.text).join(" ")) == of(plain)
+}
+
+test "nothing that's invisible is a word, or changes the word beside it" {
+  set_time_limit(2m)
+  for blank in with_property("Default_Ignorable_Code_Point") + ["\u{13441}", "\u{13442}"] {
+    expect of(blank).is_empty() and of("Help{blank} {blank}ink{blank}") == ["ink"]
+  }
+}
+
+test "a mark is part of its letter's word, and no word by itself" {
+  set_time_limit(2m)
+  for mark in with_property("M") { expect of(mark).is_empty() and of("क{mark}").size == 1 }
+  for (one, other) in [("काम", "कम"), ("ไม่", "ไม"), ("র\u{200d}\u{09cd}য", "র\u{200d}য")] {
+    expect of(one) != of(other)
+  }
+}
