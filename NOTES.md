@@ -15,6 +15,7 @@ The search:
 - A thread is scored by its single best title, so piling up similar titles never lifts it.
 - A thread appears once in the results.
 - The search, its highlighting and "the search already knows this wording" agree on which words are the same.
+- An emoji at either end of a title or a question never changes what a search finds.
 - A member's wording affects searches only while a moderator has it attached. Until then, only that member and the moderators can see it.
 - An extra title exists just while its wording's status is attached, and is on the thread that the wording was sent for.
 - A flag changes nobody's search. Only its sender and the moderators can see it.
@@ -45,10 +46,13 @@ Following:
 - A contraction or a possessive counts as the word that it's made from, so "I'd" doesn't match "ID".
 - A hyphen after a number counts as a space, as in "64-bit". After a prefix of one or two letters it's ignored, so "Wi-Fi" matches "wifi".
 - A word of one letter that's directly followed by "++" or "#" takes those marks as part of itself, and ends there. Its possessive still counts as that word, so "C#'s" is just "C#". Other symbols are ignored.
+- An emoji is ignored like any other symbol, even a keycap digit or "ℹ". A character that shows nothing is never a word. A soft hyphen or an invisible mark, such as a variation selector, is passed over, and other invisible characters count as spaces.
+- A mark that shows is part of its letter's word, so "काम" doesn't match "कम". Marks alone aren't a word.
+- The search reads 640 bytes of a question, from its first word.
 - Endings and filler words are English. Other languages match on whole words, which won't help one that's written without spaces.
 - A posted question is searchable at once by its own title.
 - The search lists at most eight threads. A tie goes to the title with fewer other words, and then to the older thread.
-- A title needs at least one word that the search counts.
+- A title needs at least one word that the search counts. One that was saved without any stays. If a saved title or wording shows nothing, every screen has "(no title)" in its place.
 - An asker can delete their thread only while it has no replies or extra titles, and isn't a duplicate.
 - Deleting a thread is refused if its title, its details, which replies and extra titles it has, or the words of its first nine extra titles have changed since it was shown.
 - A wording belongs to the thread that it was sent for, and goes with it when that's deleted or reopened, even if it was attached while that was a duplicate.

@@ -127,7 +127,7 @@ export query find(_user: User, db: State, question: Text) -> Results {
   claim if is_valid(db) { succeeds }
 
   // The page is sent just the threads that are `listed`, in that order and with those scores.
-  spec counted = words.of(question.first_bytes(640))
+  spec counted = words.of(words.start_of(question, 640))
   spec found = listed(db, counted)
   claim if succeeds {
     result.word_count == counted.size and result.hits.size == found.size
@@ -139,7 +139,7 @@ export query find(_user: User, db: State, question: Text) -> Results {
     }
   }
 
-  asked = words.of(question.first_bytes(most_bytes))
+  asked = words.of(words.start_of(question, most_bytes))
   Results {
     question,
     word_count: asked.size,

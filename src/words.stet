@@ -2,6 +2,7 @@
 // and words that any question might have are left out.
 import text_search
 import unicode
+import ../share/invisible { is_invisible, shows_nothing }
 import ./endings
 
 // A stretch of a title, which is highlighted if it's a word that the question has too.
@@ -55,17 +56,67 @@ pub fn highlight(title: Str, asked: [Text]) -> List<Piece> {
   })
 }
 
+// Up to `size` bytes of `text`, counted from its first word so that an emoji takes none of them.
+pub fn start_of(text: Str, size: Size) -> Text {
+  legible = as_read(text)
+  unicode.split_prefix_where(legible, c => not unicode.is_word_char(c)).1.first_bytes(size)
+}
+
 // Cuts `text` into words and the gaps between them.
 fn tokens(text: Str) -> List<Text> {
-  var found = List<Text>(), rest = text
+  legible = as_read(text)
+  var found = List<Text>(), rest: Str = legible, unwritten = text
   while not rest.is_empty() {
     var token = first_word_or_gap(rest)
     token.add(marks_taken_by(token, rest[token.size..]))
     rest = rest[token.size..]
-    found.push(token)
+    written = as_written(token, unwritten)
+    unwritten = unwritten[written.size..]
+    found.push(written)
   }
 
+  if not unwritten.is_empty() { found.push(unwritten) }
   found
+}
+
+const keycap = '\u{20e3}'
+
+// Unicode counts parts of some emoji as letters, digits or marks, and some blanks too. This puts a
+// space for each, and leaves out the characters that are passed over.
+fn as_read(text: Str) -> Text {
+  if text.is_ascii() { return text }
+
+  var read = ""
+  for c in text.chars {
+    if is_passed_over(c) { continue }
+    if c == keycap and read.bytes.last() is some('0'..='9' | '#') {
+      read.truncate(read.size - 1)
+      read.push(' ')
+    }
+
+    read.push_char(if c == keycap or c == 'ℹ' or shows_nothing(c) { ' ' } else { c })
+  }
+
+  read
+}
+
+// A soft hyphen or an invisible mark, such as the one that ends many emoji, doesn't cut a word.
+fn is_passed_over(c: Char) -> Bool { c == '\u{ad}' or (is_mark(c) and is_invisible(c)) }
+
+fn is_mark(c: Char) -> Bool { unicode.mark_category(c) is not none }
+
+// The start of `text` that `as_read` made `token` from.
+fn as_written(token: Str, text: Str) -> Str {
+  from text
+
+  var left = token.char_count()
+  for (at, c) in unicode.char_indices(text) {
+    if is_passed_over(c) { continue }
+    if left == 0 { return text[..at] }
+    left -= 1
+  }
+
+  text
 }
 
 fn first_word_or_gap(text: Str) -> Text {
@@ -122,12 +173,16 @@ const contractions: List<Text> = ["d", "ll", "m", "re", "s", "ve"]
 
 fn word_in(token: Str) -> Text? {
   var word = ""
-  for part in text_search.fold(token).replace("’", "'").split('\'') {
+  for part in text_search.fold(as_read(token)).replace("’", "'").split('\'') {
     if not word.is_empty() and contractions.has(part) { continue }
     for c in part.chars {
       if unicode.is_word_char(c) or (c is '+' | '#' and not word.is_empty()) { word.push_char(c) }
     }
   }
 
-  if word.is_empty() or filler_words.has(word) { none } else { endings.stem(word) }
+  if unicode.trim_where(word, is_mark).is_empty() or filler_words.has(word) {
+    none
+  } else {
+    endings.stem(word)
+  }
 }

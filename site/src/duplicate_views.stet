@@ -3,6 +3,7 @@ import calls
 import icons { Icon }
 import widgets/combobox
 import widgets/dialog
+import ../../share/invisible { or_no_title }
 import ../../src/duplicates
 import ../../src/search
 import ../../src/threads { Link, Summary }
@@ -11,7 +12,7 @@ import ./threads_screen { Progress }
 
 pub view DuplicateNotice(id: Int, main: Link, may_moderate: Bool) {
   <div class="alert primary row">
-    <p>"This is another way of asking: " <a href="/threads/{main.id}">{main.title}</a></p>
+    <p>"This is another way of asking: " <a href="/threads/{main.id}">{or_no_title(main.title)}</a></p>
     if may_moderate {
       <button class="small end" on.click={await Server.duplicates.reopen(id)}>"Reopen"</button>
     }
@@ -54,12 +55,12 @@ pub view MainPicker(thread: Link, verb: Str, on.choose: Int, on.close) {
         on.pick={@chosen = value}
       >
         view row(option) {
-          <span class="option-title">{option.title}</span> <Progress thread={option}/>
+          <span class="option-title">{or_no_title(option.title)}</span> <Progress thread={option}/>
         }
       </combobox.Combobox>
       if @chosen is some(main) {
         <div class="card tinted stack">
-          <q>{thread.title}</q>
+          <q>{or_no_title(thread.title)}</q>
           <LeadsTo thread_id={main.id} title={main.title}/>
         </div>
       }

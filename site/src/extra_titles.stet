@@ -1,6 +1,7 @@
 // The other ways in which a thread has been asked.
 import icons { Icon }
 import widgets/dialog
+import ../../share/invisible { or_no_title }
 import ../../src/review
 import ../../src/titles { Attached, Titles }
 
@@ -12,11 +13,11 @@ pub view ExtraTitles(attached: Titles, may_moderate: Bool) {
     }
     <ul class="bubbles extra-titles" tabindex="-1">
       for duplicate in attached.duplicates {
-        <li><a href="/threads/{duplicate.id}">{duplicate.title}</a></li>
+        <li><a href="/threads/{duplicate.id}">{or_no_title(duplicate.title)}</a></li>
       }
       for title in attached.wordings {
         <li>
-          <span>{title.text}</span>
+          <span>{or_no_title(title.text)}</span>
           if may_moderate { <DetachButton title={title}/> }
         </li>
       }
@@ -27,10 +28,10 @@ pub view ExtraTitles(attached: Titles, may_moderate: Bool) {
 view DetachButton(title: Attached) {
   <button
     class="ghost icon small"
-    aria-label="Take off {title.text}"
+    aria-label="Take off {or_no_title(title.text)}"
     data-tip="Take off"
     on.click={
-      detail = "The search will no longer use “{title.text}”."
+      detail = "The search will no longer use “{or_no_title(title.text)}”."
       if await dialog.confirm(
         "Take this title off?",
         detail,

@@ -2,6 +2,7 @@
 import calls
 import icons { Icon }
 import widgets/toasts
+import ../../share/invisible { or_no_title }
 import ../../src/duplicates
 import ../../src/flags { FlaggedPair }
 import ../../src/threads { Link }
@@ -15,7 +16,7 @@ pub view FlagButton(thread: Link, flagged: Link?) {
   if flagged is some(main) {
     <p class="muted own-flag">
       "You've told the moderators that this is the same as "
-      <a href="/threads/{main.id}">{main.title}</a>
+      <a href="/threads/{main.id}">{or_no_title(main.title)}</a>
       ". "
       <button class="link" on.click={await Server.flags.take_back(thread.id)}>
         "Take that back"
@@ -38,21 +39,21 @@ pub view FlagCard(pair: FlaggedPair) {
   live decision = calls.deciding_on(pair.duplicate)
 
   <li class="card">
-    <q><a href="/threads/{pair.duplicate.id}">{pair.duplicate.title}</a></q>
+    <q><a href="/threads/{pair.duplicate.id}">{or_no_title(pair.duplicate.title)}</a></q>
     <LeadsTo thread_id={pair.main.id} title={pair.main.title}/>
     <div class="row">
       <small class="muted">"Flagged by {pair.flagged_by.join(", ")}"</small>
       <div class="row end">
         <button
           class="ghost small"
-          aria-label="Keep {pair.duplicate.title} apart from {pair.main.title}"
+          aria-label="Keep {or_no_title(pair.duplicate.title)} apart from {or_no_title(pair.main.title)}"
           on.click={await Server.flags.dismiss(pair.duplicate.id, pair.main.id)}
         >
           "Keep apart"
         </button>
         <button
           class="small"
-          aria-label="Attach {pair.duplicate.title}"
+          aria-label="Attach {or_no_title(pair.duplicate.title)}"
           on.click={
             await Server.duplicates.attach(@decision.seen, pair.main.id)
             toasts.show("Attached as a duplicate.")

@@ -1,4 +1,5 @@
 // The search's results.
+import ../../share/invisible { or_no_title }
 import ../../src/follows
 import ../../src/search { Hit, Results }
 import ../../src/words { Piece }
@@ -40,7 +41,11 @@ view FollowHit(thread_id: Int) {
 }
 
 view Marked(pieces: [Piece]) {
-  for i, piece in pieces key i {
-    if piece.is_shared { <mark>{piece.text}</mark> } else { {piece.text} }
+  if pieces.any(it => it.is_shared) {
+    for i, piece in pieces key i {
+      if piece.is_shared { <mark>{piece.text}</mark> } else { {piece.text} }
+    }
+  } else {
+    {or_no_title(pieces.map(it => it.text).join(""))}
   }
 }

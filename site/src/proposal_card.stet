@@ -3,6 +3,7 @@ import calls
 import icons { Icon }
 import widgets/relative_time { RelativeTime }
 import widgets/toasts
+import ../../share/invisible { or_no_title }
 import ../../src/review { ListedProposal }
 import ../../src/threads { Title }
 
@@ -15,6 +16,7 @@ action offer_undo(id: Text, message: Text) {
 
 pub view ProposalCard(listed: ListedProposal) {
   live proposal = listed.proposal
+  live wording = or_no_title(@proposal.text)
   live decision = calls.deciding_on(@proposal)
   var is_tidying = false
 
@@ -36,7 +38,7 @@ pub view ProposalCard(listed: ListedProposal) {
   action decline() {
     skip if running
 
-    (id, text) = (@proposal.id, @proposal.text)
+    (id, text) = (@proposal.id, @wording)
     await Server.review.decline(@decision.seen)
     offer_undo(id, "Declined “{text}”.")
   }
@@ -54,7 +56,7 @@ pub view ProposalCard(listed: ListedProposal) {
           <input name="text" aria-label="Wording" value={@proposal.text} required autofocus/>
         </div>
       } else {
-        <q>{@proposal.text}</q>
+        <q>{@wording}</q>
       }
       <LeadsTo thread_id={@proposal.thread_id} title={@proposal.thread_title}/>
       <Standing place={listed.place} rival={listed.rival}/>
@@ -67,7 +69,7 @@ pub view ProposalCard(listed: ListedProposal) {
             <button
               type="button"
               class="ghost small"
-              aria-label="Tidy {@proposal.text}"
+              aria-label="Tidy {@wording}"
               on.click={@is_tidying = true}
             >
               "Tidy"
@@ -76,12 +78,12 @@ pub view ProposalCard(listed: ListedProposal) {
           <button
             type="button"
             class="ghost small"
-            aria-label="Decline {@proposal.text}"
+            aria-label="Decline {@wording}"
             on.click={decline()}
           >
             "Decline"
           </button>
-          <button class="small" aria-label="Attach {@proposal.text}">
+          <button class="small" aria-label="Attach {@wording}">
             <Icon name={icons.paperclip}/>"Attach"
           </button>
         </div>
@@ -93,7 +95,7 @@ pub view ProposalCard(listed: ListedProposal) {
 pub view LeadsTo(thread_id: Int, title: Str) {
   <p class="leads-to">
     <Icon name={icons.corner_down_right}/>
-    <a class="thread-title" href="/threads/{thread_id}">{title}</a>
+    <a class="thread-title" href="/threads/{thread_id}">{or_no_title(title)}</a>
   </p>
 }
 
@@ -105,6 +107,6 @@ view Standing(place: Int?, rival: Text?) {
       some(1) => <span class="badge success">"Already comes first"</span>
       some(number) => <span class="badge">"Listed at number {number}"</span>
     }
-    if rival is some(title) { <small class="muted">" “{title}” comes first."</small> }
+    if rival is some(title) { <small class="muted">" “{or_no_title(title)}” comes first."</small> }
   </p>
 }

@@ -3,6 +3,7 @@ import calls
 import editing { Draft }
 import router
 import widgets/dialog
+import ../../share/invisible { or_no_title }
 import ../../src/deleting
 import ../../src/threads { Question }
 import ./layout { Field }
@@ -27,7 +28,7 @@ pub view QuestionPost(question: Question) {
   if @editor == :title {
     <TitleEditor question={question} on.close={@editor = none}/>
   } else {
-    <h1>{question.outline.title}</h1>
+    <h1>{or_no_title(question.outline.title)}</h1>
   }
   <Byline
     author={question.author}
@@ -61,8 +62,8 @@ fn what_deleting_takes(question: Question) -> Text {
 
   outline = question.outline
   these: Str = if outline.extra_title_ids.is_empty() { "this title" } else { "these titles" }
-  var lines: List<Text> = ["Its main thread, “{main.title}”, will lose {these}:"]
-  for title in [Text(outline.title)] + outline.first_extra_titles { lines.push("•\u{a0}“{title}”") }
+  var lines: List<Text> = ["Its main thread, “{or_no_title(main.title)}”, will lose {these}:"]
+  for title in [Text(outline.title)] + outline.first_extra_titles { lines.push("•\u{a0}“{or_no_title(title)}”") }
   unquoted = outline.extra_title_ids.size - outline.first_extra_titles.size
   if unquoted > 0 { lines.push("…and {unquoted.with_commas()} more.") }
   "{lines.join("\n")}\n\nThe duplicate's replies go too. This can't be undone."

@@ -1,4 +1,5 @@
 // One thread.
+import ../../share/invisible { or_no_title }
 import ../../src/flags
 import ../../src/follows
 import ../../src/replies
@@ -25,7 +26,7 @@ view ThreadScreen(id: Int, q: Text = "", edit page: Int = 1) at "/threads/{id}" 
   var read_here = Set<Int>()
 
   <ClearNews shown={news_on(@question, @shown)} read_here={edit @read_here}/>
-  <title>{@question.outline.title}</title>
+  <title>{or_no_title(@question.outline.title)}</title>
   <div class="thread">
     <article class="stack">
       if @question.duplicate_of is some(main) {

@@ -3,6 +3,7 @@ import avatar { Avatar }
 import router
 import widgets/relative_time { RelativeTime }
 import widgets/tabs
+import ../../share/invisible { or_no_title }
 import ../../src/threads { Filter, Summary }
 import ./layout { Shell }
 import ./post { Author }
@@ -61,7 +62,7 @@ view ThreadRow(thread: Summary) {
   <li>
     <Avatar name={thread.author}/>
     <div>
-      <a class="thread-title" href="/threads/{thread.id}">{thread.title}</a>
+      <a class="thread-title" href="/threads/{thread.id}">{or_no_title(thread.title)}</a>
       <small class="signature">
         <Author name={thread.author} is_moderator={thread.is_by_moderator}/>
         <span>" · " <RelativeTime at={thread.active_at} is_past={true}/></span>

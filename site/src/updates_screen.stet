@@ -1,4 +1,5 @@
 // The threads in which the member has news.
+import ../../share/invisible { or_no_title }
 import ../../src/updates { Update }
 import ./layout { Shell }
 
@@ -38,7 +39,7 @@ view UpdateRow(update: Update) {
   <li>
     <div>
       <a class="thread-title" href="/threads/{update.thread.id}?page={update.page}">
-        {update.thread.title}
+        {or_no_title(update.thread.title)}
       </a>
       <small class="news">
         if update.new_replies > 0 {
@@ -46,7 +47,7 @@ view UpdateRow(update: Update) {
         }
         if update.shown.choice_id is not none { <span>"Answer chosen"</span> }
         if update.attached_to is some(main) {
-          <span>"Attached to " <a href="/threads/{main.id}">{main.title}</a></span>
+          <span>"Attached to " <a href="/threads/{main.id}">{or_no_title(main.title)}</a></span>
         }
       </small>
     </div>

@@ -1,4 +1,5 @@
 // The wordings that a member has sent, and what became of each.
+import ../../share/invisible { or_no_title }
 import ../../src/wordings { OwnWording, Status }
 import ./layout { Shell }
 
@@ -26,13 +27,13 @@ view WordingsScreen() at "/wordings" in Shell {
 view WordingRow(wording: OwnWording) {
   <li>
     <div>
-      <q>{wording.text}</q>
-      <small>"Solved by " <a href="/threads/{wording.thread_id}">{wording.thread_title}</a></small>
+      <q>{or_no_title(wording.text)}</q>
+      <small>"Solved by " <a href="/threads/{wording.thread_id}">{or_no_title(wording.thread_title)}</a></small>
     </div>
     if wording.status is not :attached {
       <button
         class="ghost small"
-        aria-label="Withdraw {wording.text}"
+        aria-label="Withdraw {or_no_title(wording.text)}"
         on.click={await Server.wordings.withdraw(wording.id)}
       >
         "Withdraw"
