@@ -1,7 +1,7 @@
 # Notes
 
 ## Open questions
-- Should opening a main thread also clear a duplicate's unread replies? The ticket says that it clears the duplicate's row. But that page doesn't show those replies, and a reply has to stay new until it's been shown, marked read or unfollowed (below). That rule was kept, so such a row stays, with just "1 new reply", and is still counted and mailed. To clear it too, add "or open its thread's main thread" to the rule.
+None.
 
 ## Rules that must always hold
 Who may see and do what:

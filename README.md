@@ -23,6 +23,8 @@ A word matches its regular forms in -s, -es, -ed and -ing, so "use" finds "using
 - A form that could be from two words goes with just one. "Skied" matches "ski" and not "sky", and "axes" matches "axe" and not "ax".
 - A word that looks like a form of another is taken for one, so "news" matches "new", and "UPS" matches "up".
 - A word of one letter takes a "++" or a "#" that comes directly after it, and ends there. So "C", "C++" and "C#" are three words, and "C++17" is "C++" and "17". All other symbols are ignored, emoji included, so "Notepad++" matches "Notepad", and "C+", "C #" and "C♯" all match "C". A letter has to be a word by itself, so "VC++" doesn't match "C++".
+- A hyphen after one or two letters joins them to the next word, so that "Wi-Fi" matches "wifi". That's why "SD card" doesn't find "SD-card".
+- A dot cuts a number in two, and the order of words doesn't count, so "1.2" matches "2.1".
 - A silent e is ignored in a longer word, so "locale" matches "local". It's also ignored where a word's forms wouldn't show it, as after two consonants, so "forte" matches "fort".
 
 src/endings.stet lists some common words as exceptions, such as "bus", "iOS", "paste" and "suite". To mend another, add it there and run `stet accept`. Saved titles follow at the next start.

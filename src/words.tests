@@ -2,6 +2,10 @@ expect of("Why is my printer offline? The PRINTER!") == ["offlin", "printer"]
 expect of("How do I... help, please?").is_empty()
 expect of("").is_empty()
 
+// README.md gives these limits.
+expect not of("SD card").any(word => of("SD-card").has(word))
+expect of("1.2") == of("2.1")
+
 test "different forms of a word match" {
   (one, other) = each(
     ("Café", "cafe"),
