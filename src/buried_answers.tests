@@ -1,0 +1,94 @@
+// A main thread with no answer of its own points to a duplicate's.
+import calls { Seen }
+import test_tabs { BrowserTab, css }
+import server/scenarios { TestClient }
+import ./duplicates { merges }
+import ./flags
+import ./follows { cast }
+import ./main { play }
+import ./replies { Reply, replies_to }
+import ./threads { asks }
+import ./updates { news_of }
+
+fn answers(asker: TestClient, helper: TestClient, id: Int, text: Str) -> Seen<Reply> {
+  reply = Seen.of(replies_to(helper, id, text))
+  asker.send(Server.replies.set_answer(reply, true))
+  reply
+}
+
+// What the search quotes for "Wifi drops", and then its "Answered under" line, which that thread's
+// page has to have too.
+fn quoted(tab: BrowserTab, question: Str) -> List<Text> {
+  tab.visit("/?q={question}")
+  expect tab.texts(css(".hit h3")) == ["Wifi drops"]
+  (quotes, lines) = (tab.texts(css(".hit blockquote")), tab.texts(css(".hit .answered-under")))
+  tab.visit("/threads/1")
+  expect tab.texts(css(".answered-under")) == lines
+  quotes + lines
+}
+
+// The ticket's cases 5 and 6.
+test "a main thread with no answer quotes that of its oldest answered duplicate"
+    with scenarios, test_tabs {
+  set_time_limit(2m)
+  play(() => {
+    (ann, bo, cy, mo) = cast()
+    (wifi, internet) = (asks(ann, "Wifi drops"), asks(bo, "Internet cuts out"))
+    channel = answers(bo, cy, internet, "Change the channel")
+    cy.send(Server.flags.raise(internet, wifi))
+    mo.open_tab("/review").click("Attach Internet cuts out")
+
+    tab = ann.open_tab("/")
+    first: List<Text> = ["Change the channel", "Answered under Internet cuts out"]
+    expect quoted(tab, "Internet cuts out") == first and quoted(tab, "wifi") == first
+    for address in ["/?q=wifi", "/threads/{wifi}"] {
+      tab.visit(address)
+      expect tab.attribute(css(".answered-under a"), "href") == "/threads/{internet}"
+      expect not tab.is_visible("Answered")
+    }
+
+    tab.visit("/threads?show=unanswered")
+    expect tab.texts(css(".thread-title")) == ["Wifi drops"]
+
+    connection = asks(cy, "Connection lost")
+    _ = answers(cy, ann, connection, "Move the router")
+    merges(mo, connection, wifi)
+    expect quoted(tab, "wifi") == first
+    cy.send(Server.replies.delete(channel))
+    expect quoted(tab, "wifi") == ["Move the router", "Answered under Connection lost"]
+
+    driver = answers(ann, ann, wifi, "Update the driver")
+    expect quoted(tab, "wifi") == ["Update the driver"]
+    ann.send(Server.replies.set_answer(driver, false))
+    mo.send(Server.duplicates.reopen(connection))
+    expect quoted(tab, "wifi").is_empty()
+  })
+}
+
+test "a duplicate's answer isn't news to its main thread's followers" with scenarios, test_tabs {
+  play(() => {
+    (ann, bo, cy, mo) = cast()
+    (wifi, internet) = (asks(ann, "Wifi drops"), asks(bo, "Internet cuts out"))
+    _ = answers(bo, cy, internet, "Change the channel")
+    merges(mo, internet, wifi)
+    expect news_of(ann).is_empty()
+  })
+}
+
+test "a flagged pair marks each thread that has an answer of its own" with scenarios, test_tabs {
+  play(() => {
+    (ann, bo, cy, mo) = cast()
+    (wifi, internet, lost) = (asks(ann, "Wifi"), asks(bo, "Internet"), asks(cy, "Lost"))
+    _ = answers(cy, ann, lost, "Move the router")
+    merges(mo, lost, wifi)
+    (has_main, has_duplicate) = (each(false, true), each(true, false))
+    if has_main { _ = answers(ann, cy, wifi, "Update the driver") }
+    if has_duplicate { _ = answers(bo, cy, internet, "Change the channel") }
+    cy.send(Server.flags.raise(internet, wifi))
+
+    tab = mo.open_tab("/review")
+    for (part, is_answered) in [(".flagged", has_duplicate), (".leads-to", has_main)] {
+      expect tab.texts(css("#flags {part} .badge")) == if is_answered { ["Answered"] } else { [] }
+    }
+  })
+}
