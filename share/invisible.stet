@@ -14,6 +14,7 @@ pub fn shows_nothing(c: Char) -> Bool {
 
 // A title that an earlier release saved may show nothing. An accent takes no room by itself.
 pub fn or_no_title(title: Str) -> Text {
-  is_blank = title.chars.list().all(c => shows_nothing(c) or unicode.category(c) is :nonspacing_mark)
+  is_blank =
+    title.chars.list().all(c => shows_nothing(c) or unicode.category(c) is :nonspacing_mark)
   if is_blank { "(no title)" } else { title }
 }

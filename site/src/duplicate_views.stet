@@ -12,7 +12,9 @@ import ./threads_screen { Progress }
 
 pub view DuplicateNotice(id: Int, main: Link, may_moderate: Bool) {
   <div class="alert primary row">
-    <p>"This is another way of asking: " <a href="/threads/{main.id}">{or_no_title(main.title)}</a></p>
+    <p>
+      "This is another way of asking: " <a href="/threads/{main.id}">{or_no_title(main.title)}</a>
+    </p>
     if may_moderate {
       <button class="small end" on.click={await Server.duplicates.reopen(id)}>"Reopen"</button>
     }

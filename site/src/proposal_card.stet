@@ -107,6 +107,8 @@ view Standing(place: Int?, rival: Text?) {
       some(1) => <span class="badge success">"Already comes first"</span>
       some(number) => <span class="badge">"Listed at number {number}"</span>
     }
-    if rival is some(title) { <small class="muted">" “{or_no_title(title)}” comes first."</small> }
+    if rival is some(title) {
+      <small class="muted">" “{or_no_title(title)}” comes first."</small>
+    }
   </p>
 }

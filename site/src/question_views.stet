@@ -63,7 +63,10 @@ fn what_deleting_takes(question: Question) -> Text {
   outline = question.outline
   these: Str = if outline.extra_title_ids.is_empty() { "this title" } else { "these titles" }
   var lines: List<Text> = ["Its main thread, “{or_no_title(main.title)}”, will lose {these}:"]
-  for title in [Text(outline.title)] + outline.first_extra_titles { lines.push("•\u{a0}“{or_no_title(title)}”") }
+  for title in [Text(outline.title)] + outline.first_extra_titles {
+    lines.push("•\u{a0}“{or_no_title(title)}”")
+  }
+
   unquoted = outline.extra_title_ids.size - outline.first_extra_titles.size
   if unquoted > 0 { lines.push("…and {unquoted.with_commas()} more.") }
   "{lines.join("\n")}\n\nThe duplicate's replies go too. This can't be undone."

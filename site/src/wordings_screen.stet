@@ -28,7 +28,9 @@ view WordingRow(wording: OwnWording) {
   <li>
     <div>
       <q>{or_no_title(wording.text)}</q>
-      <small>"Solved by " <a href="/threads/{wording.thread_id}">{or_no_title(wording.thread_title)}</a></small>
+      <small>
+        "Solved by " <a href="/threads/{wording.thread_id}">{or_no_title(wording.thread_title)}</a>
+      </small>
     </div>
     if wording.status is not :attached {
       <button
