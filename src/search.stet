@@ -101,6 +101,30 @@ pub fn has_title_with(db: State, thread_id: Int, asked: [Text]) -> Bool {
     .any(it => it.thread_id == thread_id and it.shared == asked.size and it.unshared == 0)
 }
 
+// Whether the thread `id` is `main_id` or one of its duplicates, and has an answer.
+spec fn is_answered_for(db: State, id: Int, main_id: Int) -> Bool {
+  (id == main_id or db.duplicates.row(id)?.main_id == main_id)
+    and db.threads.row(id)?.answer_id is not none
+}
+
+spec fn quotes_answer_of(db: State, id: Int, quote: Text) -> Bool {
+  db.threads.row(id)?.answer_id is some(reply_id)
+    and db.replies.row((id, reply_id)) is some(reply)
+    and quote == excerpt(reply.text)
+}
+
+// A result quotes only the current answer of its thread or of one of its duplicates, and it leaves
+// none of those buried by quoting nothing.
+spec fn quotes_fairly(db: State, main_id: Int, answer: Text?) -> Bool {
+  if answer is some(quote) {
+    any id: Int {
+      is_answered_for(db, id, main_id) and quotes_answer_of(db, id, quote)
+    }
+  } else {
+    every id: Int { not is_answered_for(db, id, main_id) }
+  }
+}
+
 fn hit(db: State, asked: [Text], best: Match) -> Hit {
   // So the panic below can't happen while the rows are valid, as every change keeps them.
   proved require if is_valid(db) { db.threads.row(best.thread_id) is not none }
@@ -108,6 +132,8 @@ fn hit(db: State, asked: [Text], best: Match) -> Hit {
   claim if succeeds {
     result.thread.id == best.thread_id and result.shared == best.shared
   }
+
+  claim if succeeds { quotes_fairly(db, best.thread_id, result.answer) }
 
   thread = db.threads.get(best.thread_id) else panic("a title leads to a thread that exists")
   is_own = best.title == thread.title
@@ -137,6 +163,10 @@ export query find(_user: User, db: State, question: Text) -> Results {
     every i in 0..found.size {
       result.hits[i].thread.id == found[i].thread_id and result.hits[i].shared == found[i].shared
     }
+  }
+
+  claim if succeeds {
+    every shown in result.hits { quotes_fairly(db, shown.thread.id, shown.answer) }
   }
 
   asked = words.of(words.start_of(question, most_bytes))
