@@ -18,6 +18,7 @@ The search:
 - An emoji at either end of a title or a question never changes what a search finds.
 - A member's wording affects searches only while a moderator has it attached. Until then, only that member and the moderators can see it.
 - An extra title exists just while its wording's status is attached, and is on the thread that the wording was sent for.
+- A search result quotes only the current answer of its thread, or of one of that thread's current duplicates.
 - A flag changes nobody's search. Only its sender and the moderators can see it.
 - Only a moderator can change which titles lead to an existing thread.
 - A duplicate always leads straight to a main thread, which exists and isn't itself a duplicate.
@@ -71,6 +72,8 @@ Following:
 - A member can withdraw a declined wording and send it again, which puts it back in the queue.
 - A moderator can tidy a wording as they attach it. It's then shown without its sender's name. Taking it off again counts as declining it.
 - A duplicate keeps its page and its replies, but takes no new ones. It's listed only on its main thread and for its asker.
+- While a main thread has no answer of its own, its search result quotes the answer of its oldest answered duplicate, which is the first that was asked. The result and the thread's page then say "Answered under", with a link to that duplicate. It still counts as unanswered, and that makes no news.
+- Under Review, a flagged pair marks each thread that has its own answer as "Answered".
 - If a main thread becomes a duplicate, its own duplicates move to the new main thread, and stay there if it's reopened. If it's deleted, they're reopened.
 - Someone has missed a thread if they posted a duplicate of it, or said that it solved a wording for which the search didn't list it. Searches that lead nowhere aren't recorded.
 - Each person counts once toward a thread's misses. A declined wording isn't a miss, and nor is a duplicate that's older than its main thread or has the same asker.

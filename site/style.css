@@ -112,8 +112,9 @@ aside h2 { font-size: 1.05rem }
 .proposal { gap: .6rem }
 .queues q { font-size: 1.15rem }
 .queues .end { --gap: .25rem }
-.leads-to { display: flex; gap: .5rem; color: var(--muted-foreground) }
-.leads-to svg { flex: none; margin-top: .15rem }
+.flagged, .leads-to { display: flex; gap: .5rem; align-items: baseline }
+.leads-to { color: var(--muted-foreground) }
+.leads-to svg { flex: none; align-self: start; margin-top: .15rem }
 .picker { width: 38rem }
 .picker .card { --gap: .4rem; padding: .75rem 1rem }
 /* Long text scrolls by itself. Otherwise the dialog would open at its buttons, past the start. */

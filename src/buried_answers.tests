@@ -44,7 +44,7 @@ test "a main thread with no answer quotes that of its oldest answered duplicate"
     for address in ["/?q=wifi", "/threads/{wifi}"] {
       tab.visit(address)
       expect tab.attribute(css(".answered-under a"), "href") == "/threads/{internet}"
-      expect not tab.is_visible("Answered")
+      expect tab.count(css(".badge", text: "Answered")) == 0
     }
 
     tab.visit("/threads?show=unanswered")

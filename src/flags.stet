@@ -7,7 +7,13 @@ import ./rows { remove_all }
 import ./state { Flag, State }
 import ./threads { Link }
 
-pub data FlaggedPair { duplicate: Link, main: Link, flagged_by: List<Text> }
+pub data FlaggedPair {
+  duplicate: Link,
+  main: Link,
+  is_duplicate_answered: Bool,
+  is_main_answered: Bool,
+  flagged_by: List<Text>,
+}
 
 // This replaces any flag that the member already has on the thread.
 export mutation raise(edit db: State, edit tx: Tx, thread_id: Int, main_id: Int) {
@@ -47,6 +53,8 @@ export query waiting(_staff: Staff, db: State) -> List<FlaggedPair> {
   pairs.keys()[..min(most_shown, pairs.size)].map(pair => FlaggedPair {
     duplicate: threads.link(db, pair.0),
     main: threads.link(db, pair.1),
+    is_duplicate_answered: threads.is_answered(db, pair.0),
+    is_main_answered: threads.is_answered(db, pair.1),
     flagged_by: pairs[pair].map(id => account.name_of(db, id)).sorted(),
   })
 }

@@ -6,17 +6,18 @@ import ./invariants { is_main, is_valid }
 import ./matching { is_match, is_title, score, shares_a_word }
 import ./ranking { Match, is_covered, is_crowded_out, is_in_order }
 import ./state { State }
-import ./threads { Summary }
+import ./threads { Link, Summary }
 import ./words { Piece }
 
 // `extra_title` is the one that matched best, unless that's the thread's own. `answer` is the start
-// of the thread's answer.
+// of the thread's answer, or else that of the duplicate that it's `answered_under`.
 pub data Hit {
   thread: Summary,
   title: List<Piece>,
   extra_title: List<Piece>?,
   shared: Int,
   answer: Text?,
+  answered_under: Link?,
 }
 
 // `word_count` is how many of the question's words count.
@@ -135,15 +136,31 @@ fn hit(db: State, asked: [Text], best: Match) -> Hit {
 
   claim if succeeds { quotes_fairly(db, best.thread_id, result.answer) }
 
+  // It says whose answer that is.
+  claim if succeeds and result.answer is some(quoted) {
+    quotes_answer_of(db, result.answered_under?.id else best.thread_id, quoted)
+  }
+
+  claim if succeeds {
+    result.answered_under?.id == threads.answered_duplicate(db, best.thread_id)
+  }
+
   thread = db.threads.get(best.thread_id) else panic("a title leads to a thread that exists")
+  duplicate_id = threads.answered_duplicate(db, best.thread_id)
   is_own = best.title == thread.title
   Hit {
     thread: threads.summary(db, best.thread_id, thread),
     title: words.highlight(thread.title, if is_own { asked } else { [] }),
     extra_title: if is_own { none } else { words.highlight(best.title, asked) },
     shared: best.shared,
-    answer: thread.answer_id.map(id => excerpt(access.reply(db, best.thread_id, id).text)),
+    answer: answer_of(db, duplicate_id else best.thread_id),
+    answered_under: duplicate_id.map(id => threads.link(db, id)),
   }
+}
+
+fn answer_of(db: State, thread_id: Int) -> Text? {
+  answer_id = try access.thread(db, thread_id).answer_id
+  excerpt(access.reply(db, thread_id, answer_id).text)
 }
 
 // A question comes from the address, so it can be any length. This is room for the longest title.

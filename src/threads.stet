@@ -51,6 +51,7 @@ pub data Question {
   is_by_moderator: Bool,
   asked_at: Moment,
   duplicate_of: Link?,
+  answered_under: Link?,
   new_attachment_id: Int?,
   news_of_duplicates: news.OfDuplicates?,
   may_edit: Bool,
@@ -64,6 +65,31 @@ const page_size = 20
 const most_extra_titles_quoted = 9
 
 pub fn link(db: State, id: Int) -> Link { Link { id, title: access.thread(db, id).title } }
+
+// Whether it has an answer of its own.
+pub fn is_answered(db: State, id: Int) -> Bool {
+  db.threads.read(id, thread => thread.answer_id is not none) else false
+}
+
+// The oldest of a thread's duplicates that has an answer, unless it has one of its own.
+pub fn answered_duplicate(db: State, main_id: Int) -> Int? {
+  claim if result is some(id) { is_stand_in(db, id, main_id) }
+  claim every id: Int {
+    if is_stand_in(db, id, main_id) { result is some(oldest) and oldest <= id }
+  }
+
+  if is_answered(db, main_id) { return none }
+
+  // The proof in privacy.stet can only follow a loop that reads the tables if it's a `map`.
+  ids = db.duplicates.all_with_key(it => it.main, main_id).keys()
+  ids.map(id => (id, is_answered(db, id))).filter(it => it.1).map(it => it.0).min()
+}
+
+spec fn is_stand_in(db: State, id: Int, main_id: Int) -> Bool {
+  db.duplicates.row(id)?.main_id == main_id
+    and db.threads.row(id)?.answer_id is not none
+    and db.threads.row(main_id)?.answer_id is none
+}
 
 pub fn summary(db: State, id: Int, thread: Thread) -> Summary {
   Summary {
@@ -125,6 +151,7 @@ export query question(user: User, db: State, id: Int) -> Question {
     is_by_moderator: moderators.includes(db, thread.author_id),
     asked_at: thread.asked_at,
     duplicate_of: db.duplicates.get(id).map(it => link(db, it.main_id)),
+    answered_under: answered_duplicate(db, id).map(it => link(db, it)),
     new_attachment_id: news.follower(db, id, user.id)?.new_attachment(db)?.id,
     news_of_duplicates: news.of_duplicates(db, user.id, shown.duplicate_ids),
     may_edit: viewer.may(:edit_text, thread.author_id),

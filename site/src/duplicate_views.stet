@@ -21,6 +21,12 @@ pub view DuplicateNotice(id: Int, main: Link, may_moderate: Bool) {
   </div>
 }
 
+pub view AnsweredUnder(duplicate: Link) {
+  <p class="muted answered-under">
+    "Answered under " <a href="/threads/{duplicate.id}">{or_no_title(duplicate.title)}</a>
+  </p>
+}
+
 pub view AttachButton(thread: Link) {
   live decision = calls.deciding_on(thread)
   var is_open = false

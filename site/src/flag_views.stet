@@ -8,6 +8,7 @@ import ../../src/flags { FlaggedPair }
 import ../../src/threads { Link }
 import ./duplicate_views { MainPicker }
 import ./proposal_card { LeadsTo }
+import ./threads_screen { AnsweredBadge }
 
 // `flagged` is the main thread that this member has already chosen.
 pub view FlagButton(thread: Link, flagged: Link?) {
@@ -39,8 +40,11 @@ pub view FlagCard(pair: FlaggedPair) {
   live decision = calls.deciding_on(pair.duplicate)
 
   <li class="card">
-    <q><a href="/threads/{pair.duplicate.id}">{or_no_title(pair.duplicate.title)}</a></q>
-    <LeadsTo thread_id={pair.main.id} title={pair.main.title}/>
+    <p class="flagged">
+      <q><a href="/threads/{pair.duplicate.id}">{or_no_title(pair.duplicate.title)}</a></q>
+      if pair.is_duplicate_answered { <AnsweredBadge/> }
+    </p>
+    <LeadsTo thread_id={pair.main.id} title={pair.main.title} is_answered={pair.is_main_answered}/>
     <div class="row">
       <small class="muted">"Flagged by {pair.flagged_by.join(", ")}"</small>
       <div class="row end">

@@ -3,6 +3,7 @@ import ../../share/invisible { or_no_title }
 import ../../src/follows
 import ../../src/search { Hit, Results }
 import ../../src/words { Piece }
+import ./duplicate_views { AnsweredUnder }
 import ./follow_button { FollowButton }
 import ./solved { SolvedButton }
 import ./threads_screen { Progress }
@@ -23,6 +24,7 @@ pub view HitCard(hit: Hit, results: Results) {
       <p class="muted">"Also asked as " <q><Marked pieces={pieces}/></q></p>
     }
     if hit.answer is some(answer) { <blockquote>{answer}</blockquote> }
+    if hit.answered_under is some(duplicate) { <AnsweredUnder duplicate={duplicate}/> }
     <div class="row">
       <Progress thread={hit.thread}/>
       if not hit.thread.is_answered { <FollowHit thread_id={hit.thread.id}/> }

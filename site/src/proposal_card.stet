@@ -6,6 +6,7 @@ import widgets/toasts
 import ../../share/invisible { or_no_title }
 import ../../src/review { ListedProposal }
 import ../../src/threads { Title }
+import ./threads_screen { AnsweredBadge }
 
 // This is outside the card, which goes as soon as the decision is saved.
 action offer_undo(id: Text, message: Text) {
@@ -92,10 +93,11 @@ pub view ProposalCard(listed: ListedProposal) {
   </li>
 }
 
-pub view LeadsTo(thread_id: Int, title: Str) {
+pub view LeadsTo(thread_id: Int, title: Str, is_answered: Bool = false) {
   <p class="leads-to">
     <Icon name={icons.corner_down_right}/>
     <a class="thread-title" href="/threads/{thread_id}">{or_no_title(title)}</a>
+    if is_answered { <AnsweredBadge/> }
   </p>
 }
 

@@ -5,7 +5,7 @@ import ../../src/follows
 import ../../src/replies
 import ../../src/threads { Link }
 import ../../src/titles
-import ./duplicate_views { AttachButton, DuplicateNotice }
+import ./duplicate_views { AnsweredUnder, AttachButton, DuplicateNotice }
 import ./extra_titles { ExtraTitles }
 import ./flag_views { FlagButton }
 import ./follow_button { FollowButton }
@@ -33,6 +33,7 @@ view ThreadScreen(id: Int, q: Text = "", edit page: Int = 1) at "/threads/{id}" 
         <DuplicateNotice id={id} main={main} may_moderate={@question.may_moderate}/>
       }
       <QuestionPost question={@question}/>
+      if @question.answered_under is some(duplicate) { <AnsweredUnder duplicate={duplicate}/> }
       if not @shown.replies.is_empty() {
         <h2>{@question.outline.reply_count.with_noun("reply", "replies")}</h2>
         <ol class="cards">

@@ -72,11 +72,13 @@ view ThreadRow(thread: Summary) {
   </li>
 }
 
+pub view AnsweredBadge() { <span class="badge success">"Answered"</span> }
+
 pub view Progress(thread: Summary) {
   if thread.is_duplicate {
     <span class="badge primary">"Asked before"</span>
   } else if thread.is_answered {
-    <span class="badge success">"Answered"</span>
+    <AnsweredBadge/>
   }
   <small class="muted reply-count">
     if thread.reply_count == 0 {
