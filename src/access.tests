@@ -1,12 +1,13 @@
 import calls { Edit }
 import server/access_test { Customer }
-import server/scenarios { TestClient, anonymous }
+import server/scenarios { TestClient, anonymous, checkpoint }
 import server/two_worlds
-import ./account { joined, signed_in }
+import ./account { joined, mailed_code, signed_in }
 import ./duplicates { merges }
 import ./main { play }
 import ./news { Shown }
 import ./people { invited }
+import ./reset
 import ./replies { replies_to }
 import ./review { teaches }
 import ./search
@@ -51,6 +52,28 @@ test "only staff can tell what a member's email address is" with scenarios {
       () => admin.post_call(Server.people.invite("Ann", "amy@example.com", :member)),
     )
   })
+}
+
+// Signing in is left out, since the test would try that with Ann's own password.
+test "a member can't tell the email address of someone who has posted" with scenarios {
+  set_time_limit(5m)
+  two_worlds.run(play, except: ["POST /_calls/account/sign_in"], worlds => {
+    (admin, (bo, _)) = (signed_in("admin"), invited("bo"))
+    _ = worlds.secretly_either(
+      owner: admin,
+      outsiders: [bo, anonymous()],
+      () => posts_as_ann(admin, "ann"),
+      () => posts_as_ann(admin, "amy"),
+    )
+  })
+}
+
+fn posts_as_ann(admin: TestClient, mailbox: Str) -> scenarios.Reply {
+  since = checkpoint()
+  admin.send(Server.people.invite("Ann", "{mailbox}@example.com", :member))
+  anonymous().send(Server.reset.set_password(mailed_code(mailbox, since), "a-password"))
+  ann = signed_in(mailbox)
+  ann.post_call(Server.replies.add(asks(ann, "Printer"), "Kick it."))
 }
 
 test "a member can't tell an admin's posts from a moderator's, or the role of anyone without posts"

@@ -79,7 +79,7 @@ const misleading_names: List<Text> = [
   "<span class=\"badge\">Moderator</span>",
 ]
 
-data Person { client: TestClient, id: Text, role: Role }
+data Person { client: TestClient, id: Text, email: Text, role: Role }
 
 // Authors are given by their position among the people.
 data Post { thread_id: Int, reply_id: Int?, author: Int }
@@ -121,13 +121,17 @@ fn earned(people: [Person], posts: [Post], post: Post) -> List<Text> {
   badges
 }
 
-fn check_screens(tab: BrowserTab, people: [Person], posts: [Post]) {
+fn check_screens(tab: BrowserTab, reader: Person, people: [Person], posts: [Post]) {
   questions = posts.filter(post => post.reply_id is none)
   for question in questions {
     tab.visit("/threads/{question.thread_id}")
     for post in posts.filter(it => it.thread_id == question.thread_id) {
       shown = if post.reply_id is some(id) { on_reply(tab, id) } else { on_question(tab) }
       expect shown == earned(people, posts, post)
+
+      byline: Text = if post.reply_id is some(id) { "#reply-{id}" } else { "article > .byline" }
+      expect tab.texts(css("{byline} .email"))
+        == if reader.role is :member { [] } else { [people[post.author].email] }
     }
   }
 
@@ -140,23 +144,25 @@ fn check_screens(tab: BrowserTab, people: [Person], posts: [Post]) {
       expect on_row(tab, row) == earned(people, posts, question)
     }
   }
+
+  if reader.role is :member { expect not tab.received_text().contains("@example.com") }
 }
 
-test "every post has just the badges of its author's account, on every screen"
+test "every post has just its author's badges, and their address for just the moderators"
     with scenarios, test_tabs {
   set_time_limit(5m)
   play(() => {
     var people = List<Person>(), posts = List<Post>(), rng = random.new(each(1, 2, 3))
     for role in Role.all {
       (client, id) = invited("first-{role.name}", role)
-      people.push(Person { client, id, role })
+      people.push(Person { client, id, email: "first-{role.name}@example.com", role })
     }
 
     admin = signed_in("admin")
     for round in 0..3 {
       for _ in 0..15 { take_step(edit people, edit posts, edit rng, admin) }
       tab = people[round].client.open_tab("/")
-      check_screens(tab, people, posts)
+      check_screens(tab, people[round], people, posts)
       tab.close()
     }
   })
