@@ -9,6 +9,7 @@ Who may see and do what:
 - A member can search, read every thread, follow one, ask, reply, say that a thread solved their wording, and flag a duplicate.
 - A moderator can also attach and decline wordings, attach and reopen duplicates, reword titles, delete any post, see which threads are hard to find, and invite and disable members.
 - An admin can also give out roles.
+- A member never learns from the forum which email address another account has.
 
 The search:
 - The threads that share the most words with a question come first.
@@ -62,6 +63,8 @@ Following:
 - A member can add 300 questions, replies, wordings and flags in all in a day, which starts with the first of them. Deleting one gives nothing back. Moderators have no limit.
 - A question or a reply by a moderator or an admin has a "Moderator" badge wherever its author's name is shown, the lists of threads included. A reply from the account that asked the question has an "Asker" badge, and can have both.
 - Badges go by account and by its role today, so a promotion or a demotion shows on old posts. Disabling an account doesn't change them. Members learn nothing else about an account.
+- On a thread's page, moderators and admins see the author's email address with the question and each reply. On a page that's already open, it can take two seconds to come or go.
+- Deleting a post is refused if it has been edited since it was shown. To stop someone who keeps editing, a moderator disables the account first.
 - A badge looks unlike any text in a name. A name that doesn't fit on one line is cut short.
 - A thread's page is usable within two seconds, whatever its posts hold. For that, a post past README.md's limits starts folded, and shows just its start. A folded reply counts as shown, and so stops being news.
 - Unfolded, a post shows all of its text, apart from its ``` marks. A single word after an opening ``` names the code's language.

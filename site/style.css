@@ -54,6 +54,9 @@ fieldset[name=code] { display: contents }
 /* A name stays inside one line of its own, so that it can't push a badge away or draw over one. */
 .author strong { overflow: hidden; text-overflow: ellipsis; white-space: nowrap }
 small .author strong { font-weight: inherit }
+/* An address wraps, since its end may be all that tells it from another. */
+.email { display: flex; flex-basis: 100%; gap: .3em; min-width: 0 }
+.email svg { flex: none; margin-top: .2em }
 .badge.moderator { background: var(--primary); color: var(--primary-foreground) }
 .post-text { white-space: pre-wrap; line-height: 1.6 }
 .post-blocks { display: grid; grid-template-columns: minmax(0, 1fr); gap: inherit }

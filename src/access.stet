@@ -18,6 +18,9 @@ pub fn writer(tx: Tx) -> Viewer {
   Viewer { id: tx.user_id, is_moderator: tx.role >= Role.moderator.rank() }
 }
 
+// The same people as can open People, which lists every address.
+pub fn Viewer.may_see_addresses(self) -> Bool { @is_moderator }
+
 // ## Posts
 
 pub type Action = choose_answer | edit_text | delete | delete_discussion

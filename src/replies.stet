@@ -43,15 +43,23 @@ pub fn page_with(db: State, thread_id: Int, id: Int) -> Int {
   (keys.find((thread_id, id)) else panic("a thread lists each of its replies")) / page_size + 1
 }
 
+pub data PageOfIds { ids: List<Int>, number: Int, page_count: Int }
+
 // `page` comes from the address, and replies may have been deleted since, so this gives the nearest
 // page there is.
+pub fn ids_on_page(db: State, thread_id: Int, answer_id: Int?, page: Int) -> PageOfIds {
+  keys = in_order(db, thread_id, answer_id)
+  page_count = max(1, keys.size.ceil_div(page_size))
+  number = page.clamp(1, page_count)
+  ids = keys[(number - 1) * page_size..min(number * page_size, keys.size)].map(key => key.1)
+  PageOfIds { ids, number, page_count }
+}
+
 export query list(user: User, db: State, thread_id: Int, page: Int) -> ReplyPage {
   (viewer, thread) = (access.viewer(user), access.thread(db, thread_id))
   follower = news.follower(db, thread_id, user.id)
-  keys = in_order(db, thread_id, thread.answer_id)
-  page_count = max(1, keys.size.ceil_div(page_size))
-  number = page.clamp(1, page_count)
-  replies = keys[(number - 1) * page_size..min(number * page_size, keys.size)].map(((_, id)) => {
+  PageOfIds { ids, number, page_count } = ids_on_page(db, thread_id, thread.answer_id, page)
+  replies = ids.map(id => {
     saved = access.reply(db, thread_id, id)
     ListedReply {
       reply: Reply { thread_id, id, text: saved.text },

@@ -3,6 +3,7 @@ import server/backend
 import server/http
 import ./account
 import ./account_mail
+import ./addresses
 import ./backlog
 import ./deleting
 import ./duplicates
@@ -31,6 +32,7 @@ pub fn config() -> http.Config {
 // A file's add_routes serves its queries and mutations.
 pub fn add(edit router: backend.Router) {
   account.add_routes(edit router)
+  addresses.add_routes(edit router)
   backlog.add_routes(edit router)
   deleting.add_routes(edit router)
   duplicates.add_routes(edit router)

@@ -6,12 +6,22 @@ import extra/code_view
 import widgets/relative_time { RelativeTime }
 import ../../share/post_format
 
-pub view Byline(author: Str, is_moderator: Bool, verb: Str, at: Moment, is_asker: Bool = false) {
+pub view Byline(
+  author: Str,
+  email: Text?,
+  is_moderator: Bool,
+  verb: Str,
+  at: Moment,
+  is_asker: Bool = false,
+) {
   <p class="byline">
     <Avatar name={author}/>
     <span class="signature">
       <Author name={author} is_moderator={is_moderator} is_asker={is_asker}/>
       <span>" {verb} " <RelativeTime at={at} is_past={true}/></span>
+      if email is some(address) {
+        <small class="email"><Icon name={icons.mail}/>{address}</small>
+      }
     </span>
   </p>
 }

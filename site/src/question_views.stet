@@ -11,7 +11,7 @@ import ./post { Byline, EditorButtons, PostText }
 
 type Editor = title | details
 
-pub view QuestionPost(question: Question) {
+pub view QuestionPost(question: Question, email: Text?) {
   live decision = calls.deciding_on(question.outline)
   var editor: Editor? = none
 
@@ -32,6 +32,7 @@ pub view QuestionPost(question: Question) {
   }
   <Byline
     author={question.author}
+    email={email}
     is_moderator={question.is_by_moderator}
     verb="asked"
     at={question.asked_at}

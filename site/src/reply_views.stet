@@ -6,7 +6,7 @@ import widgets/dialog
 import ../../src/replies { ListedReply, Reply }
 import ./post { Byline, EditorButtons, FormatHint, PostText }
 
-pub view ReplyCard(listed: ListedReply, is_new: Bool) {
+pub view ReplyCard(listed: ListedReply, email: Text?, is_new: Bool) {
   live decision = calls.deciding_on(listed.reply)
   var is_editing = false
 
@@ -22,6 +22,7 @@ pub view ReplyCard(listed: ListedReply, is_new: Bool) {
     <div class="row">
       <Byline
         author={listed.author}
+        email={email}
         is_moderator={listed.is_by_moderator}
         is_asker={listed.is_by_asker}
         verb="replied"

@@ -1,5 +1,6 @@
 // One thread.
 import ../../share/invisible { or_no_title }
+import ../../src/addresses
 import ../../src/flags
 import ../../src/follows
 import ../../src/replies
@@ -19,6 +20,7 @@ import ./solved { SolvedForm }
 view ThreadScreen(id: Int, q: Text = "", edit page: Int = 1) at "/threads/{id}" in Shell {
   live question = await Server.threads.question(id)
   live shown = await Server.replies.list(id, @page)
+  live emails = await Server.addresses.of_authors(id, @page)
   live attached = await Server.titles.attached(id)
   live flagged = await Server.flags.mine(id)
   live is_following = await Server.follows.is_following(id)
@@ -32,13 +34,17 @@ view ThreadScreen(id: Int, q: Text = "", edit page: Int = 1) at "/threads/{id}" 
       if @question.duplicate_of is some(main) {
         <DuplicateNotice id={id} main={main} may_moderate={@question.may_moderate}/>
       }
-      <QuestionPost question={@question}/>
+      <QuestionPost question={@question} email={@emails?.asker}/>
       if @question.answered_under is some(duplicate) { <AnsweredUnder duplicate={duplicate}/> }
       if not @shown.replies.is_empty() {
         <h2>{@question.outline.reply_count.with_noun("reply", "replies")}</h2>
         <ol class="cards">
           for listed in @shown.replies key listed.reply.id {
-            <ReplyCard listed={listed} is_new={listed.is_new or @read_here.has(listed.reply.id)}/>
+            <ReplyCard
+              listed={listed}
+              email={@emails?.by_reply_id.get(listed.reply.id)}
+              is_new={listed.is_new or @read_here.has(listed.reply.id)}
+            />
           }
         </ol>
       }
