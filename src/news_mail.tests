@@ -173,3 +173,31 @@ test "a mail that fails is tried again, as things then stand, and holds up no po
     expect mails_to("ann", since) == [one]
   })
 }
+
+// How many mails the relay has refused with this code, as the server's log tells.
+fn refusals(since: Checkpoint, code: Int) -> Int {
+  since.log_lines().count(line => line.contains("({code} at recipients)"))
+}
+
+// The ticket's case 8.
+test "an address that's refused for good is tried once a day, whatever happens meanwhile"
+    with scenarios {
+  set_time_limit(5m)
+  play(() => {
+    day = monday()
+    set_peer("smtp", :status(550))
+    expect day.mails_after(59m).is_empty() and refusals(day.since, 550) == 0
+    expect day.mails_after(5h).is_empty() and refusals(day.since, 550) == 1
+    posts(day.bo, 1)
+    wait(1h)
+    kill()
+    start([])
+    expect day.mails_after(24h + 59m).is_empty() and refusals(day.since, 550) == 1
+    expect day.mails_after(25h + 10m).is_empty() and refusals(day.since, 550) == 2
+
+    expect day.mails_after(26h).is_empty()
+    set_peer("smtp", :ok)
+    expect day.mails_after(48h + 59m).is_empty() and day.mails_after(49h + 20m) == [two]
+    expect day.mails_after(24h * 5) == [two] and refusals(day.since, 550) == 2
+  })
+}
