@@ -1,4 +1,5 @@
 import calls { Edit, Seen }
+import random
 import test_tabs
 import server/scenarios {
   Checkpoint, TestClient, becomes_true, checkpoint, kill, last_as_reply, set_peer, start, wait,
@@ -199,5 +200,45 @@ test "an address that's refused for good is tried once a day, whatever happens m
     set_peer("smtp", :ok)
     expect day.mails_after(48h + 59m).is_empty() and day.mails_after(49h + 20m) == [two]
     expect day.mails_after(24h * 5) == [two] and refusals(day.since, 550) == 2
+  })
+}
+
+fn take_step(day: Monday, admin: TestClient, edit rng: random.Rng) {
+  match rng.below(6) {
+    0 => for is_on in [false, true] { day.ann.send(Server.news_mail.set_on(is_on)) }
+    1 => {
+      for is_disabled in [true, false] {
+        admin.send(Server.people.set_disabled(day.ann_id, is_disabled))
+      }
+    }
+    2 => {
+      kill()
+      start([])
+    }
+    3 => for id in [1, 2] { opens(day.ann, "/threads/{id}") }
+    else => {}
+  }
+
+  posts(day.bo, 1 + rng.below(2))
+}
+
+test "nothing that anyone does has a refused address tried sooner, or holds up others' mail"
+    with scenarios, test_tabs {
+  set_time_limit(5m)
+  play(() => {
+    (day, admin, code) = (monday(), signed_in("admin"), each(550, 551, 552, 553))
+    var rng = random.new(code)
+    set_peer("smtp", :status(code))
+    expect day.mails_after(70m).is_empty()
+    for _ in 0..15 {
+      take_step(Monday { ..day, ann: signed_in("ann") }, admin, edit rng)
+      wait(90m)
+      expect refusals(day.since, code) == 1
+    }
+
+    set_peer("smtp", :ok)
+    posts(signed_in("ann"), 1)
+    expect day.mails_after(24h + 59m).is_empty() and mails_to("bo", day.since).size == 1
+    expect day.mails_after(25h + 10m).size == 1
   })
 }
