@@ -97,5 +97,6 @@ Following:
 - "Mark these read" clears the listed rows as they were shown, and nothing that came later.
 - Someone is mailed once they have news that's an hour old and that no earlier mail counted, at most once in 24 hours, and up to ten minutes late. A mail counts all the news that they have as it's sent, however young. It gives the number of threads, links to Updates and says how to turn it off, and has no titles, names or text from posts.
 - The mail's switch is under Your account, and starts on. A disabled account gets no mail. Once the switch is back on or the account is enabled, news that came meanwhile is mailed as usual.
-- A mail that fails is tried again for as long as it's still due, even if the relay refused it. One that the relay took without confirming can therefore arrive twice.
+- If the relay refuses someone's address for good, by answering it with 550 to 553, their mail about news isn't tried again for 24 hours, whatever happens meanwhile. A refused mail counts no news.
+- A mail that fails in any other way is tried again within about ten minutes, for as long as it's still due. One that the relay took without confirming can therefore arrive twice.
 - Following and reading don't count toward the daily limit, and work once it's reached.

@@ -1,6 +1,7 @@
 // The mail that tells someone that they have news. Their mailbox says when to check whether one is
 // due, and that check adds a job to send it, so no post ever waits for the relay.
 import error
+import logging
 import smtp
 import server/backend { Tx, User }
 import server/jobs
@@ -40,8 +41,10 @@ fn due_at(db: State, accounts: Members, user_id: Str) -> Moment? {
 
   counted = mailbox.last_mail?.counted else Counted {}
   oldest_at = try news.all_for(db, user_id).filter_map(it => it.oldest_since(db, counted)).min()
-  last_mail = mailbox.last_mail else return oldest_at + least_age
-  max(oldest_at + least_age, last_mail.at + least_gap)
+  var due = oldest_at + least_age
+  if mailbox.last_mail is some(last) { due = max(due, last.at + least_gap) }
+  if mailbox.refused_at is some(at) { due = max(due, at + least_gap) }
+  due
 }
 
 // Each job holds a user's id, and they're its owner.
@@ -74,6 +77,11 @@ fn draft(db: State, accounts: Members, user_id: Str, now: Moment) -> Draft? {
     mailbox.is_on and (mailbox.last_mail is not some(last) or now >= last.at + 24h)
   }
 
+  // Nor within a day of their address being refused.
+  claim if result is not none and db.mailboxes.row(user_id)?.refused_at is some(at) {
+    now >= at + 24h
+  }
+
   if (try due_at(db, accounts, user_id)) > now { return none }
   Draft {
     address: try accounts.get(user_id)?.name,
@@ -86,35 +94,48 @@ fn draft(db: State, accounts: Members, user_id: Str, now: Moment) -> Draft? {
 pub fn send_all() {
   (mailer, site_url) = (mail_settings.mailer(), mail_settings.site_url()) catch _ { return }
 
-  // A relay may word a sending limit or a wrong setting as a refusal, so those are tried again too.
+  // A relay may word a sending limit or a wrong setting as a refusal, so nothing is given up.
   options = jobs.Options { give_up: :not_ever }
   Mails {}.run(database, :one_peer, job => send(mailer, site_url, job), save, options)
 }
 
-// Returns none if no mail is due after all.
-fn send(mailer: Mailer, site_url: Href, job: jobs.Job<Text>) -> Counted? {
-  wanted = try draft(database.state(), database.members(), job.value, Clock.now())
+// Any other failure fails the job, which is then tried again.
+type Outcome = not_due | sent(Counted) | address_refused
+
+fn send(mailer: Mailer, site_url: Href, job: jobs.Job<Text>) -> Outcome {
+  wanted = draft(database.state(), database.members(), job.value, Clock.now()) else return :not_due
   address = smtp.Address.parse_international(wanted.address) else fail error.other("bad address")
   news_line =
     wanted.thread_count.with_noun("thread that you follow has", "threads that you follow have")
   (updates, account): (Href, Href) = ("{site_url}/updates", "{site_url}/account")
+  domain = mailer.sender.as_str().cut_last('@').1 else panic("an address has an @")
   message = smtp.Mail {
     sender: smtp.Mailbox { name: "", address: mailer.sender },
     to: [smtp.Mailbox { name: "", address }],
     subject: "{news_line} news",
     text: "{news_line} news:\n{updates}\n\nTo stop these emails, turn them off under Your account:\n{account}\n",
+
+    // If the relay's confirmation is lost, this lets a mailbox hide the same mail when it comes
+    // again.
+    message_id: "{job.idempotency_key}-{wanted.thread_count}@{domain}",
   }
 
-  // If the relay's confirmation is lost, the key lets a mailbox hide the same mail when it comes
-  // again.
-  key = "{job.idempotency_key}-{wanted.thread_count}"
-  with mail.Transport = mailer.relay { jobs.require_sent(mail.try_send(key, message)) }
-  wanted.counted
+  sent = mail.send(mailer.relay, message, mail.Options {})
+  if sent is :rejected(receipt) and receipt.stage is :recipients and receipt.code is 550..=553 {
+    logging.warn(
+      "the news mail for {job.value} waits a day, since their address was refused ({receipt.code} at recipients)"
+    )
+    return :address_refused
+  }
+
+  jobs.require_sent(mail.verdict(sent))
+  :sent(wanted.counted)
 }
 
-fn save(edit db: State, edit tx: Tx, user_id: Text, sent: Counted?) {
+fn save(edit db: State, edit tx: Tx, user_id: Text, outcome: Outcome) {
   var mailbox = mailbox_of(db, user_id)
-  if sent is some(counted) { mailbox.last_mail = SentMail { at: tx.now, counted } }
+  if outcome is :sent(counted) { mailbox.last_mail = SentMail { at: tx.now, counted } }
+  if outcome is :address_refused { mailbox.refused_at = tx.now }
   mailbox.check_at = tx.now
   db.mailboxes.put(user_id, mailbox)
 }

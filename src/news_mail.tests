@@ -159,7 +159,7 @@ test "a mail that fails is tried again, as things then stand, and holds up no po
   set_time_limit(5m)
   play(() => {
     day = monday()
-    set_peer("smtp", each(:down, :stall, :status(451), :status(550)))
+    set_peer("smtp", each(:down, :stall, :status(451), :status(554)))
     wait(61m)
     before_posting = checkpoint()
     posts(day.bo, 1)

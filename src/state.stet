@@ -162,8 +162,14 @@ pub data Counted { last_reply_id: Int = 0, last_event_id: Int = 0 }
 
 pub data SentMail { at: Moment, counted: Counted }
 
-// `check_at` is when to see whether a mail about their news is due.
-pub data Mailbox { is_on: Bool = true, last_mail: SentMail? = none, check_at: Moment? = none }
+// `check_at` is when to see whether a mail about their news is due. `refused_at` is when the relay
+// last refused their address for good.
+pub data Mailbox {
+  is_on: Bool = true,
+  last_mail: SentMail? = none,
+  check_at: Moment? = none,
+  refused_at: Moment? = none,
+}
 
 pub data MailboxIndexes { checks: store.Due }
 
