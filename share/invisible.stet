@@ -7,14 +7,15 @@ pub fn is_invisible(c: Char) -> Bool {
     or unicode.category(c) is :control | :format | :line_separator | :paragraph_separator
 }
 
-// The last four are blanks that Unicode counts as symbols or letters.
-pub fn shows_nothing(c: Char) -> Bool {
-  c.is_space() or is_invisible(c) or c is '\u{2800}' | '\u{1d159}' | '\u{13441}' | '\u{13442}'
+// Unicode counts these as symbols or letters.
+pub fn is_blank_glyph(c: Char) -> Bool { c is '\u{2800}' | '\u{1d159}' | '\u{13441}' | '\u{13442}' }
+
+// An accent takes no room by itself.
+fn shows_nothing(c: Char) -> Bool {
+  c.is_space() or is_invisible(c) or is_blank_glyph(c) or unicode.category(c) is :nonspacing_mark
 }
 
-// A title that an earlier release saved may show nothing. An accent takes no room by itself.
+// A title that an earlier release saved may show nothing.
 pub fn or_no_title(title: Str) -> Text {
-  is_blank =
-    title.chars.list().all(c => shows_nothing(c) or unicode.category(c) is :nonspacing_mark)
-  if is_blank { "(no title)" } else { title }
+  if title.chars.list().all(shows_nothing) { "(no title)" } else { title }
 }

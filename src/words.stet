@@ -2,7 +2,7 @@
 // and words that any question might have are left out.
 import text_search
 import unicode
-import ../share/invisible { is_invisible, shows_nothing }
+import ../share/invisible { is_blank_glyph }
 import ./endings
 
 // A stretch of a title, which is highlighted if it's a word that the question has too.
@@ -84,7 +84,7 @@ const keycap = '\u{20e3}'
 // Unicode counts parts of some emoji as letters, digits or marks, and some blanks too. This puts a
 // space for each, and leaves out the characters that are passed over.
 fn as_read(text: Str) -> Text {
-  if text.is_ascii() { return text }
+  if text.is_ascii() or not has_unread(text) { return text }
 
   var read = ""
   for c in text.chars {
@@ -94,14 +94,28 @@ fn as_read(text: Str) -> Text {
       read.push(' ')
     }
 
-    read.push_char(if c == keycap or c == 'ℹ' or shows_nothing(c) { ' ' } else { c })
+    read.push_char(if is_unread(c) { ' ' } else { c })
   }
 
   read
 }
 
+fn is_unread(c: Char) -> Bool {
+  c == keycap or c == 'ℹ' or unicode.is_default_ignorable(c) or is_blank_glyph(c)
+}
+
+fn has_unread(text: Str) -> Bool {
+  for c in text.chars {
+    if is_unread(c) { return true }
+  }
+
+  false
+}
+
 // A soft hyphen or an invisible mark, such as the one that ends many emoji, doesn't cut a word.
-fn is_passed_over(c: Char) -> Bool { c == '\u{ad}' or (is_mark(c) and is_invisible(c)) }
+fn is_passed_over(c: Char) -> Bool {
+  c == '\u{ad}' or (unicode.is_default_ignorable(c) and is_mark(c))
+}
 
 fn is_mark(c: Char) -> Bool { unicode.mark_category(c) is not none }
 
