@@ -32,11 +32,12 @@ src/endings.stet lists some common words as exceptions, such as "bus", "iOS", "p
 ## What's proved, and what's tested
 The proofs take Stet's word for how its store and indexes work. Unless a line says otherwise, they don't rule out a panic. They're all about the server, so what the page shows and sends is only tested.
 
-Proved of the search. What counts as a word, and which words are the same, is only tested, here and below.
+Proved of the search. What counts as a word, and which words are the same, is only tested, here and below. So is that an emoji changes no search, which is tried with each of Unicode's.
 - It lists at most eight threads, each once. A thread's score is how many of the question's words its single best title has.
 - More shared words come first, then the title with fewer other words, and then the older thread. A thread that shares a word is only left out for eight better ones.
 - However many titles a thread has, it stays below a rival with one title that shares more words than each of them.
 - It never lists a duplicate or a deleted thread, and never fails or panics because a result's thread or answer has gone.
+- A result quotes its thread's current answer, or if there's none, that of its oldest answered duplicate, and then says which. It quotes nothing else, and only goes without when none of them has an answer. How the quote is shortened is only tested, and so is the same line on the thread's page.
 - Highlighting a title marks just the words that it shares with the question. Which title is highlighted is only tested.
 - The check for a wording that the search already knows passes just when one of the thread's titles has the same words. The status that the wording then gets is only tested.
 - Flags and follows change nobody's search. Nor does a wording, until a moderator attaches it as an extra title.
@@ -65,25 +66,26 @@ Proved of news. These are about the saved record of what each member has read. T
 - Marking as read starts and ends no follow, and changes no post and nobody else's reading. That opening a thread saves nothing else is only tested.
 - A new reply stays new when anyone asks, replies, attaches a duplicate or presses Follow, and unfollowing touches only that one follow. That a member's other actions, such as choosing an answer or reopening a duplicate, leave their own new replies new is only tested.
 
-Proved of the mail about news: none is written for a disabled account, with the switch off, or within 24 hours of the last that was recorded as sent. That one goes when it's due, to the right address and with the right text, and is then recorded, is only tested. If the relay takes a mail and its confirmation is lost, or the server dies just then, the mail is sent again.
+Proved of the mail about news: none is written for a disabled account, with the switch off, or within 24 hours of the last that was recorded as sent or as refused for good. That one goes when it's due, to the right address and with the right text, and that it or its refusal is then recorded, is only tested. If the relay's answer is lost, or the server dies just then, the mail is sent again.
 
-Proved of what's private. This covers the queries that src/privacy.stet names, which today are all that read the forum's data for a member.
+Proved of what's private. This covers the queries that src/privacy.stet names, and the one for authors' email addresses. Today those are all that read the forum's data for a member.
 - Someone else's flag makes no difference to what a member is shown, or to how they're refused.
 - Nor does someone else's wording, until it's attached. Of the list under Your wordings, it's only proved that it has nobody else's in it.
-- What someone else follows or has read makes no difference to what anyone is shown, even an admin, and that includes Review and Hard to find. Updates is only partly covered: it's proved to ignore other people's follows and how far they've read, but not the saved list of who has unread news. People isn't covered, and reads no follows.
+- What someone else follows or has read makes no difference to what anyone is shown, even an admin, and that includes Review and Hard to find. Updates is only partly covered: it's proved to ignore other people's follows and how far they've read, but not the saved list of who has unread news. People and the authors' addresses aren't covered, and read no follows.
+- The query for authors' email addresses sends a member none. That nothing else tells a member an address, and that a moderator sees the right one with each post, is only tested.
 - The server's queries and actions can only look inside a saved wording through one function, which lets in just its sender and the moderators. That it's told who is really asking is only tested.
 
 That no action's reply gives away a flag, a wording, a follow or what's been read is only tested, by playing a scene with the secret and without it. What someone could learn from how long the server takes isn't covered.
 
 Checked on every change, but not proved: only a moderator can set someone else's name, a member stays within the daily limit, and an account gains or loses the Moderator badge only to agree with its role. Counting toward that limit is only tested. So is that the badge follows each change of role, and that each post shows its author's badges.
 
-Everything else is only tested, including who may call what, which words match, the review queue, who starts following, which threads Updates lists and counts, and the whole page. The figures under Hard to find, each wording's status, the badges, everyone's news and the search are compared with plain models, over random histories. The tests also include stale screens, floods from one member, moderators acting at once, lost replies and crashes.
+Everything else is only tested, including who may call what, which words match, the review queue, who starts following, which threads Updates lists and counts, and the whole page. The tests count what a post gives the page to draw, and only slow/costly_posts.py times it. The figures under Hard to find, each wording's status, the badges, everyone's news and the search are compared with plain models, over random histories. The tests also include stale screens, floods from one member, moderators acting at once, lost replies and crashes.
 
 ## Where things are
-- src/state.stet has the saved data, rules.stet and invariants.stet say how it may change, access.stet says who may do what, and allowance.stet how much. privacy.stet has the proofs about wordings, flags and follows. moderators.stet keeps a copy of who has that role, for the badges.
+- src/state.stet has the saved data, rules.stet and invariants.stet say how it may change, access.stet says who may do what, and allowance.stet how much. privacy.stet has the proofs about wordings, flags and follows. moderators.stet keeps a copy of who has that role, for the badges, and addresses.stet gives them the authors' addresses.
 - The search is src/words.stet, endings.stet, matching.stet, ranking.stet and search.stet. It took 10 to 40 ms over 10,000 generated threads, and about 70 ms for the longest question. Titles that are made to be slow, with 80 words that the question has too, add about 35 ms for each 300, and ten times that to the review screen.
 - Following is src/follows.stet, and news.stet works out what's new from each follower's bookmark. updates.stet lists that, and news_mail.stet mails it. A reply took 5 to 10 ms with 1,000 followers. With news in 5,000 threads, the navigation's count took 1 ms and Updates 16 ms. A thread with 5,000 duplicates took 9 ms to find their news and 45 ms to clear it.
-- The page starts in site/src/app.stet.
+- The page starts in site/src/app.stet. share/post_format.stet reads a post's code and links, and says when it's folded.
 
 The page uses Stet's look, data_table, code_view, dialog, combobox, tabs, menus, toasts, tooltips and icons. The main search isn't a combobox, since each result has an answer to read and a button of its own. The lists of threads, Updates and the review queue aren't data tables, since they're titles and cards in a fixed order. There are too few commands to need shortcuts.
 
@@ -97,4 +99,4 @@ For a hosting service, run `stet release --verify --target x86_64-linux-gnu` and
 - ADMIN_EMAIL and ADMIN_PASSWORD add an admin. Use an address that's yours, since its mail can reset the password. If no admin can sign in, a new address adds another.
 - SMTP is the mail relay's HOST:PORT, and SMTP_LOGIN is user:password@HOST if it needs a login. MAIL_FROM is the sender's address, and SITE_URL is where a mail's links lead.
 
-The first start on a forum from before there was following has people follow their own posts, which took a tenth of a second for 10,000 threads. Going back to such a release takes the `go-back:` line from its log, and drops all follows, news and mail switches.
+The first start on a forum from before there was following has people follow their own posts, which took a tenth of a second for 10,000 threads. Going back to such a release takes the `go-back:` line from its log, and drops all follows, news and mail switches. Once an address has been refused, going back to a release from before that was recorded takes that line too, and drops the refusals.
