@@ -67,6 +67,7 @@ Following:
 - Deleting a post is refused if it has been edited since it was shown. To stop someone who keeps editing, a moderator disables the account first.
 - A badge looks unlike any text in a name. A name that doesn't fit on one line is cut short.
 - A thread's page is usable within two seconds, whatever its posts hold. For that, a post past README.md's limits starts folded, and shows just its start. A folded reply counts as shown, and so stops being news.
+- Far from the screen, a post's code may have no colors or be left as it was typed, so it can be printed that way.
 - Unfolded, a post shows all of its text, apart from its ``` marks. A single word after an opening ``` names the code's language.
 - A thread shows 50 replies to a page, with its answer first. Posting a reply goes to the last page.
 - The review screen shows 20 wordings, the oldest first, and 20 flagged pairs, those on the oldest threads first.

@@ -15,7 +15,7 @@ Those need Node 22.15 or later, and the tests that measure or scroll a screen ne
 ## Long posts
 A question or a reply starts folded, behind "Show all", if it has over 2,000 characters or over 200 points of formatting. A code block is 10 points. A link, a line of code and an invisible character in code are one each. Unfolded, it looks like any other post, except that past 2,000 points its code blocks are left as they were typed.
 
-Code is only colored, and long text outside ASCII only laid out, while its post is near the screen. So in Chromium on a desktop, a page of the slowest posts that were tried took about 1.2 s.
+Some work waits until a post is near the screen: coloring its code, laying out a lot of lines or of text outside ASCII, and drawing its code blocks if it has over 100 points. In Chromium on a desktop, a page of the slowest posts that were tried took about a second, and up to 1.8 s while the machine was busy. Other browsers weren't timed.
 
 ## Which words match
 A word matches its regular forms in -s, -es, -ed and -ing, so "use" finds "using" and "PC" finds "PCs". Words of one syllable that differ by a silent e stay apart: "filed" goes with "file", and "filled" with "fill". The rules go by spelling alone, so they have limits:

@@ -75,8 +75,12 @@ fn points(block: Block) -> Int {
 
 fn is_spelled_out(c: Char) -> Bool { c != '\t' and is_invisible(c) }
 
-// This goes by the bytes that characters outside ASCII add.
-pub fn is_slow_to_lay_out(post: Str) -> Bool { post.size - post.char_count() > 200 }
+pub fn is_slow_to_lay_out(post: Str) -> Bool {
+  bytes_beyond_ascii = post.size - post.char_count()
+  bytes_beyond_ascii > 200 or post.lines().size > 100 or has_much_formatting(post)
+}
+
+pub fn has_much_formatting(post: Str) -> Bool { blocks(post).sum(points) > 100 }
 
 pub data Span { text: Text, is_link: Bool = false }
 

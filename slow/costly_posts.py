@@ -58,15 +58,17 @@ def of_size(size):
 
 POSTS = {f"{name}, {size}": text for size in [10_000, 2_000] for name, text in of_size(size).items()}
 
-# The most formatting that's drawn without pressing Show all, and then with slow text after it.
+# The most formatting that's drawn without pressing Show all, or while it's far from the screen.
 BLOCKS = "a\n```js\n1\n```\n" * 18
 POSTS |= {
     "the most links": "http://a " * 200,
     "the most lines of code": "```js\n" + "1+1+1+1+1\n" * 190,
     "the most colored blocks": BLOCKS.replace("1", "1+" * 48),
+    "the most lines of code drawn at once": "```js\n" + "1+1+1+1+1+1+1+1+1+1+\n" * 90,
     "the most that keeps its code blocks": "a\n```js\n1\n```\n" * 181,
 }
-POSTS |= {f"{name}, after the most blocks": BLOCKS + text for name, text in of_size(2_000 - len(BLOCKS)).items() if "code" not in name}
+HALF = BLOCKS[:len(BLOCKS) // 2]
+POSTS |= {f"{name}, after the most blocks": HALF + text for name, text in of_size(2_000 - len(HALF)).items() if "code" not in name}
 
 
 class Browser:

@@ -125,6 +125,25 @@ test "a page of colored code stays small, and has its colors wherever it's read"
   })
 }
 
+test "a page of posts with many code blocks stays small, and has them wherever it's read"
+    with scenarios, test_tabs {
+  set_time_limit(5m)
+  play(() => {
+    mo = signed_in("admin")
+    id = asks(mo, "Printer")
+    for _ in 0..50 {
+      mo.send(Server.replies.add(id, "Run:\n```\nlpq\n```\n".repeat(18)))
+    }
+
+    tab = mo.open_tab("/threads/{id}")
+    for reply in ["#reply-1", "#reply-25", "#reply-50", "#reply-1"] {
+      tab.hover(css("{reply} .byline"))
+      expect becomes_true(2s, () => tab.count(css("{reply} pre")) == 18)
+      expect tab.count(css("main *")) < 4_000
+    }
+  })
+}
+
 test "an ordinary post of 2,000 characters is shown whole, with its code and links"
     with scenarios, test_tabs {
   play(() => {

@@ -55,12 +55,13 @@ pub view PostText(text: Str) {
   }
 }
 
-// Even ordinary posts can be too much to draw 51 times over. Colored code can take an element for
-// each character, and accents, emoji and changes of direction are slow to lay out. So that work
-// waits until the post is near the screen.
+// Even ordinary posts can be too much to draw 51 times over. So until a post is near the screen,
+// its code has no colors, a great deal of code is left as it was typed, and slow layout is put off.
 view Blocks(text: Str) {
   live blocks = post_format.blocks_to_draw(text)
-  live has_language = @blocks.any(it => it is :code(language, _) and not language.is_empty())
+  live has_much = post_format.has_much_formatting(text)
+  live is_watched =
+    @has_much or @blocks.any(it => it is :code(language, _) and not language.is_empty())
   var is_near = false
 
   fn watch(element: HTMLElement) {
@@ -73,15 +74,23 @@ view Blocks(text: Str) {
   }
 
   <div
-    key={@has_language}
+    key={@is_watched}
     class="post-blocks"
     class.late-layout={post_format.is_slow_to_lay_out(text)}
-    on.mount={if @has_language { watch(element) }}
+    on.mount={if @is_watched { watch(element) }}
   >
-    for i, block in @blocks key i {
-      match block {
-        :prose(prose) => <Prose text={prose}/>
-        :code(language, source) => <Code language={language} source={source} has_colors={@is_near}/>
+    if @has_much and not @is_near {
+      <Prose text={text}/>
+    } else {
+      for i, block in @blocks key i {
+        match block {
+          :prose(prose) => <Prose text={prose}/>
+          :code(language, source) => <Code
+            language={language}
+            source={source}
+            has_colors={@is_near}
+          />
+        }
       }
     }
   </div>
