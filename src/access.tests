@@ -2,16 +2,14 @@ import calls { Edit }
 import server/access_test { Customer }
 import server/scenarios { TestClient, anonymous, checkpoint }
 import server/two_worlds
-import ./account { joined, mailed_code, signed_in }
-import ./duplicates { merges }
+import ./helpers { asks, invited, joined, mailed_code, merges, replies_to, signed_in, teaches }
 import ./main { play }
 import ./news { Shown }
-import ./people { invited }
+import ./people
 import ./reset
-import ./replies { replies_to }
-import ./review { teaches }
+import ./replies
+import ./review
 import ./search
-import ./threads { asks }
 import ./wordings
 import ./flags
 import ./follows

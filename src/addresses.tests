@@ -2,11 +2,11 @@
 import calls { Edit }
 import test_tabs { css }
 import server/scenarios { becomes_true }
-import ./account { joined, signed_in }
+import ./account
+import ./helpers { asks, invited, joined, replies_to, signed_in }
 import ./main { play }
-import ./people { invited }
-import ./replies { replies_to }
-import ./threads { asks }
+import ./people
+import ./replies
 
 // The ticket's case 7.
 test "a moderator can tell two Anns apart, and a member is sent neither address"

@@ -4,14 +4,14 @@ import random
 import test_tabs { BrowserTab, css }
 import server/saved_state
 import server/scenarios { TestClient, becomes_true, kill, start, wait }
-import ./account { joined, signed_in }
+import ./account
+import ./helpers { asks, invited, joined, replies_to, signed_in }
 import ./main { play }
 import ./moderators
-import ./people { invited }
-import ./replies { replies_to }
+import ./people
+import ./replies
 import ./roles { Role }
 import ./state { State }
-import ./threads { asks }
 
 fn renames(member: TestClient, name: Str) {
   _ = member.send(Server.account.rename(Edit.of(member.send(Server.account.my_name()), name)))

@@ -2,13 +2,10 @@
 import calls { Seen }
 import test_tabs { BrowserTab, css }
 import server/scenarios { TestClient }
-import ./duplicates { merges }
 import ./flags
-import ./follows { cast }
+import ./helpers { asks, cast, merges, news_of, reopens, replies_to }
 import ./main { play }
-import ./replies { Reply, replies_to }
-import ./threads { asks }
-import ./updates { news_of }
+import ./replies { Reply }
 
 fn answers(asker: TestClient, helper: TestClient, id: Int, text: Str) -> Seen<Reply> {
   reply = Seen.of(replies_to(helper, id, text))
@@ -60,7 +57,7 @@ test "a main thread with no answer quotes that of its oldest answered duplicate"
     driver = answers(ann, ann, wifi, "Update the driver")
     expect quoted(tab, "wifi") == ["Update the driver"]
     ann.send(Server.replies.set_answer(driver, false))
-    mo.send(Server.duplicates.reopen(connection))
+    reopens(mo, connection)
     expect quoted(tab, "wifi").is_empty()
   })
 }

@@ -3,12 +3,10 @@
 import random
 import test_tabs { BrowserTab, css }
 import server/scenarios { becomes_true, wait }
-import ./account { joined, signed_in }
-import ./follows { cast }
+import ./helpers { asks, cast, joined, news_of, signed_in }
 import ./main { play }
 import ./replies
-import ./threads { asks }
-import ./updates { news_of }
+import ./threads
 
 // The text alone, without spaces or ``` marks.
 fn squeezed(text: Str) -> Text { text.replace("```", "").words().list().join("") }

@@ -2,20 +2,15 @@ import calls { Edit }
 import random
 import test_tabs { BrowserTab, css }
 import server/scenarios { TestClient, wait }
-import ./account { joined, signed_in }
-import ./duplicates { merges }
-import ./main { play }
-import ./people { invited }
-import ./replies { replies_to }
-import ./review { newest_proposal, teaches }
-import ./search { finds }
-import ./threads { asks, sees }
-import ./titles
-import ./wordings { solves }
-
-pub fn deletes(member: TestClient, id: Int) {
-  member.send(Server.deleting.delete_thread(sees(member, id)))
+import ./helpers {
+  asks, deletes, finds, invited, joined, merges, newest_proposal, replies_to, sees, signed_in,
+  solves, teaches,
 }
+import ./main { play }
+import ./replies
+import ./review
+import ./threads
+import ./titles
 
 test "a deleted thread leaves the search, and its id isn't used again" with scenarios, test_tabs {
   play(() => {

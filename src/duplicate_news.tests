@@ -3,14 +3,15 @@ import calls { Seen }
 import tasks
 import test_tabs { css }
 import server/scenarios { TestClient, becomes_true, checkpoint, kill, start, wait }
-import ./duplicates { merges }
-import ./follows { cast, followed_by, unfollows }
+import ./helpers {
+  asks, cast, count_in, followed_by, mails_to, marked_new, merges, news_of, opens, posts, reopens,
+  replies_to, rows_in, unfollows,
+}
 import ./main { play }
-import ./news { marked_new, opens, Shown }
-import ./news_mail { mails_to }
-import ./replies { replies_to }
-import ./threads { asks }
-import ./updates { count_in, news_of, posts, rows_in }
+import ./news { Shown }
+import ./replies
+import ./threads
+import ./updates
 
 const offline = 1
 const cannot = 2
@@ -23,8 +24,6 @@ fn two_questions() -> (TestClient, TestClient, TestClient, TestClient) {
   expect (asks(ann, "Printer is offline"), asks(bo, "Cannot print anything")) == (offline, cannot)
   (ann, bo, cy, mo)
 }
-
-fn reopens(moderator: TestClient, id: Int) { moderator.send(Server.duplicates.reopen(id)) }
 
 test "following Attached to clears the row, the count and the mail" with scenarios, test_tabs {
   set_time_limit(2m)

@@ -1,23 +1,12 @@
 import tasks
 import test_tabs { css }
 import server/scenarios { TestClient }
-import ./account { joined, signed_in }
-import ./deleting { deletes }
+import ./helpers {
+  asks, deletes, finds, invited, joined, merges, newest_proposal, reopens, replies_to, sees_link,
+  signed_in, solves, teaches,
+}
 import ./main { play }
-import ./people { invited }
-import ./replies { replies_to }
-import ./review { newest_proposal, teaches }
-import ./search { finds }
-import ./threads { asks, sees }
-import ./wordings { solves }
-
-fn sees_link(member: TestClient, id: Int) -> Seen<Link> {
-  Seen.of(Link { id, title: sees(member, id).value.title })
-}
-
-pub fn merges(moderator: TestClient, id: Int, main_id: Int) {
-  moderator.send(Server.duplicates.attach(sees_link(moderator, id), main_id))
-}
+import ./review
 
 test "a duplicate's titles lead to the main thread until it's reopened" with scenarios, test_tabs {
   play(() => {
@@ -39,7 +28,7 @@ test "a duplicate's titles lead to the main thread until it's reopened" with sce
     tab.click("Black screen")
     expect not tab.is_visible("Post reply") and not tab.is_visible("Reopen")
     expect replies_to(ann, lid, "Me too") fails e and e.message.contains("Reply there")
-    expect ann.send(Server.duplicates.reopen(lid)) fails e and e.kind is :forbidden
+    expect reopens(ann, lid) fails e and e.kind is :forbidden
 
     office.click("Reopen")
     expect finds(ann, "black screen") == [(lid, 2)] and finds(ann, "dead") == [(lid, 1)]

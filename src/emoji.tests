@@ -5,18 +5,14 @@ import server/private_rows { Private }
 import server/rules
 import server/saved_state
 import server/scenarios { start }
-import ./account { joined, signed_in }
-import ./duplicates { merges }
 import ./first_follows { add_person, earlier }
 import ./flags
+import ./helpers { asks, finds, joined, merges, replies_to, signed_in, solves, teaches }
 import ./main
 import ./main { play }
-import ./replies { replies_to }
-import ./review { teaches }
-import ./search { finds }
+import ./replies
 import ./state { ExtraTitle, Thread, Wording }
-import ./threads { asks }
-import ./wordings { solves }
+import ./wordings
 
 const warning = "⚠\u{fe0f}"
 const heart = "❤\u{fe0f}"

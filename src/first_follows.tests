@@ -4,14 +4,10 @@ import server/private_rows { Private }
 import server/saved_state
 import server/scenarios { TestClient, checkpoint, kill, start, wait }
 import server/store
-import ./account { signed_in }
-import ./duplicates { merges }
-import ./follows { followed_by, unfollows }
+import ./helpers { followed_by, mails_to, merges, news_of, posts, signed_in, unfollows }
 import ./main
-import ./news_mail { mails_to }
 import ./roles { Role }
 import ./state { Duplicate, ExtraTitle, Reply, Thread, Wording }
-import ./updates { news_of, posts }
 
 // The tables that the last release saved this forum in.
 pub type EarlierState {

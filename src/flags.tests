@@ -1,11 +1,7 @@
 import test_tabs { css }
 import server/scenarios
-import ./account { joined, signed_in }
-import ./deleting { deletes }
-import ./duplicates { merges }
+import ./helpers { asks, deletes, finds, joined, merges, signed_in }
 import ./main { play }
-import ./search { finds }
-import ./threads { asks }
 
 test "flags change nothing until a moderator attaches the duplicate" with scenarios, test_tabs {
   play(() => {

@@ -3,14 +3,10 @@ import random
 import tasks
 import test_tabs { css }
 import server/scenarios { TestClient, kill, start, wait }
-import ./account { joined, signed_in }
 import ./flags
-import ./follows { follows, unfollows }
+import ./helpers { asks, follows, joined, news_of, opens, posts, signed_in, unfollows }
 import ./main { play }
-import ./news { opens }
 import ./replies
-import ./threads { asks }
-import ./updates { news_of, posts }
 import ./wordings
 import ./news_mail
 

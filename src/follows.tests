@@ -1,28 +1,12 @@
 import calls { Seen }
 import test_tabs { css }
 import server/scenarios { TestClient, stored_rows }
-import ./account { joined }
-import ./deleting { deletes }
-import ./duplicates { merges }
 import ./flags
+import ./helpers {
+  asks, cast, deletes, followed_by, follows, merges, reopens, replies_to, solves, unfollows,
+}
 import ./main { play }
-import ./people { invited }
-import ./replies { replies_to }
-import ./threads { asks }
-import ./wordings { solves }
-
-// Ann, Bo and Cy are members, and Mo is a moderator.
-pub fn cast() -> (TestClient, TestClient, TestClient, TestClient) {
-  (joined("ann"), joined("bo"), joined("cy"), invited("mo", :moderator).0)
-}
-
-pub fn follows(member: TestClient, id: Int) { member.send(Server.follows.follow(id)) }
-pub fn unfollows(member: TestClient, id: Int) { member.send(Server.follows.unfollow(id)) }
-
-// Which of the first four threads the member follows.
-pub fn followed_by(member: TestClient) -> List<Int> {
-  [1, 2, 3, 4].filter(id => member.send(Server.follows.is_following(id)))
-}
+import ./replies
 
 test "asking and replying follow a thread, but solving and flagging don't" with scenarios {
   play(() => {
@@ -76,7 +60,7 @@ test "a duplicate's followers follow its main thread, unless they've unfollowed 
     unfollows(bo, main)
     unfollows(cy, duplicate)
     merges(mo, duplicate, main)
-    if each(false, true) { mo.send(Server.duplicates.reopen(duplicate)) }
+    if each(false, true) { reopens(mo, duplicate) }
     expect followed_by(ann) == [main, duplicate] and followed_by(bo) == [duplicate]
     expect followed_by(cy).is_empty()
   })

@@ -1,12 +1,8 @@
 import test_tabs { BrowserTab, css }
 import server/scenarios { wait }
-import ./account { joined, signed_in }
-import ./duplicates { merges }
+import ./helpers { asks, joined, merges, newest_proposal, replies_to, signed_in, solves, teaches }
 import ./main { play }
-import ./replies { replies_to }
-import ./review { newest_proposal, teaches }
-import ./threads { asks }
-import ./wordings { solves }
+import ./review
 
 fn column(tab: BrowserTab, number: Int) -> List<Text> {
   tab.texts(css("tbody tr > :nth-child({number})"))

@@ -4,15 +4,13 @@
 import calls { Edit, Seen }
 import random
 import server/scenarios { TestClient, wait }
-import ./account { joined, signed_in }
-import ./deleting { deletes }
-import ./duplicates { merges }
+import ./helpers { asks, deletes, joined, merges, reopens, signed_in }
 import ./main { play }
 import ./misses { HardToFind, Period }
 import ./replies
 import ./review { Proposal }
 import ./search_model { ModelThread, some_words }
-import ./threads { asks }
+import ./threads
 import ./wordings { Status }
 
 const names: List<Text> = ["ann", "bo", "cy", "di"]
@@ -175,7 +173,7 @@ fn Model.merge(edit self, moderator: TestClient, id: Int, main_id: Int) {
 }
 
 fn Model.reopen(edit self, moderator: TestClient, id: Int) {
-  moderator.send(Server.duplicates.reopen(id))
+  reopens(moderator, id)
   @threads[@position(id)].leads_to = id
 }
 

@@ -3,21 +3,12 @@ import calls { Edit, Seen }
 import test_server
 import test_tabs { BrowserTab, css }
 import server/scenarios { TestClient, becomes_true, wait }
-import ./duplicates { merges }
-import ./follows { cast, follows, unfollows }
-import ./main { play }
-import ./replies { replies_to }
-import ./threads { asks }
-import ./updates { count_in, news_of, posts, rows_in }
-
-// Opens the address, and leaves.
-pub fn opens(member: TestClient, address: Str) {
-  tab = member.open_tab(address)
-  wait(1s)
-  tab.close()
+import ./helpers {
+  asks, cast, count_in, follows, marked_new, merges, news_of, opens, posts, reopens, replies_to,
+  rows_in, unfollows,
 }
-
-pub fn marked_new(tab: BrowserTab) -> Int { tab.count(css(".reply .badge", text: "New")) }
+import ./main { play }
+import ./replies
 
 // The ticket's case 5.
 test "a thread's page clears just the replies on it, once it's looked at"
@@ -223,7 +214,7 @@ test "a duplicate's followers are told of its attachment, and of its main thread
     expect news_of(bo) == ["Printer is offline: 1 new reply", attached]
     expect news_of(mo) == ["Printer is offline: 1 new reply"]
     expect follows(cy, cannot) fails e and e.kind is :invalid
-    mo.send(Server.duplicates.reopen(cannot))
+    reopens(mo, cannot)
     expect news_of(bo) == ["Printer is offline: 1 new reply", "Cannot print anything: 1 new reply"]
   })
 }

@@ -4,20 +4,13 @@ import test_tabs
 import server/scenarios {
   Checkpoint, TestClient, becomes_true, checkpoint, kill, last_as_reply, set_peer, start, wait,
 }
-import ./account { joined, signed_in }
-import ./duplicates { merges }
-import ./main { play }
-import ./news { opens }
-import ./people { invited }
-import ./replies { replies_to }
-import ./threads { asks }
-import ./updates { posts }
-
-// Their subjects.
-pub fn mails_to(name: Str, since: Checkpoint) -> List<Text> {
-  sent = since.outgoing_calls("MAIL {name}@example.com")
-  List.filled_by(sent.size, i => Text(last_as_reply(sent[..i + 1]).header("subject")))
+import ./account
+import ./helpers {
+  asks, invited, joined, mails_to, merges, opens, posts, reopens, replies_to, signed_in,
 }
+import ./main { play }
+import ./people
+import ./replies
 
 const one: Text = "1 thread that you follow has news"
 const two: Text = "2 threads that you follow have news"
@@ -145,7 +138,7 @@ test "a chosen answer or an attachment is mailed too, unless it's undone" with s
     wait(59m)
     if is_undone {
       mo.send(Server.replies.set_answer(reply, false))
-      mo.send(Server.duplicates.reopen(id))
+      reopens(mo, id)
     }
 
     expect mails_to("ann", since).is_empty()

@@ -4,13 +4,11 @@ import calls { Edit, Seen }
 import random
 import tasks
 import server/scenarios { TestClient, kill, start, stored_rows, wait }
-import ./deleting { deletes }
-import ./duplicates { merges }
-import ./follows { cast, follows, unfollows }
+import ./helpers { asks, cast, deletes, follows, merges, reopens, replies_to, unfollows }
 import ./main { play }
 import ./news { Shown }
-import ./replies { Reply, replies_to }
-import ./threads { asks }
+import ./replies { Reply }
+import ./threads
 import ./updates
 
 type Kind = reply(Int) | answer_chosen | attached
@@ -108,7 +106,7 @@ fn attach(edit model: Model, moderator: TestClient, id: Int, main_id: Int) {
 }
 
 fn reopen(edit model: Model, moderator: TestClient, id: Int) {
-  moderator.send(Server.duplicates.reopen(id))
+  reopens(moderator, id)
   model.main_of[id] = id
   model.take_back(id, :attached)
 }

@@ -1,14 +1,8 @@
 import test_tabs { css }
 import server/scenarios { TestClient, becomes_true, wait }
-import ./account { joined }
+import ./helpers { asks, joined, replies_to }
 import ./main { play }
-import ./threads { asks }
-
-pub fn replies_to(member: TestClient, thread_id: Int, text: Str) -> Reply {
-  member.send(Server.replies.add(thread_id, text))
-  listed = member.send(Server.replies.list(thread_id, Int.max_value())).replies
-  copy (listed.max_by(it => it.reply.id) else panic("it was just added")).reply
-}
+import ./threads
 
 test "the asker chooses an answer, which then leads the thread and shows in the search"
     with scenarios, test_tabs {

@@ -1,25 +1,12 @@
 import tasks
 import test_tabs { css }
 import server/scenarios { TestClient, becomes_true, wait }
-import ./account { joined, signed_in }
-import ./deleting { deletes }
+import ./helpers {
+  asks, deletes, finds, invited, joined, newest_proposal, signed_in, solves, teaches,
+}
 import ./main { play }
-import ./people { invited }
-import ./search { finds }
-import ./threads { asks }
 import ./titles
-import ./wordings { solves }
-
-pub fn newest_proposal(moderator: TestClient) -> Seen<Proposal> {
-  Seen.of((moderator.send(Server.review.waiting()).last() else panic("none is waiting")).proposal)
-}
-
-// Has a member send a wording and a moderator attach it, and returns its id.
-pub fn teaches(member: TestClient, moderator: TestClient, thread_id: Int, text: Str) -> Text {
-  id = solves(member, thread_id, text)
-  expect moderator.send(Server.review.attach(newest_proposal(moderator), text)) is :attached
-  id
-}
+import ./wordings
 
 test "a wording leads to its thread only while it's attached" with scenarios {
   play(() => {

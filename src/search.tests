@@ -1,14 +1,8 @@
 import test_tabs { css }
 import server/scenarios { TestClient, kill, start }
-import ./account { joined }
+import ./helpers { asks, finds, joined }
 import ./main { play }
-import ./threads { asks }
 import ./wordings
-
-// Each thread that's listed, with how many words it shares.
-pub fn finds(member: TestClient, question: Str) -> List<(Int, Int)> {
-  member.send(Server.search.find(question)).hits.map(it => (it.thread.id, it.shared))
-}
 
 test "typing shows the threads that share the most words" with scenarios, test_tabs {
   play(() => {

@@ -2,13 +2,9 @@
 // random. The search's proofs go by the saved rows, and this goes by what people did.
 import random
 import server/scenarios { TestClient }
-import ./account { joined, signed_in }
-import ./deleting { deletes }
-import ./duplicates { merges }
+import ./helpers { asks, deletes, finds, joined, merges, newest_proposal, reopens, signed_in }
 import ./main { play }
-import ./review { newest_proposal }
-import ./search { finds }
-import ./threads { asks }
+import ./review
 import ./wordings
 
 // A thread that isn't a duplicate leads to itself.
@@ -63,7 +59,7 @@ fn take_step(
       }
     }
     8 => {
-      moderator.send(Server.duplicates.reopen(id))
+      reopens(moderator, id)
       model[at].leads_to = id
     }
     else => {

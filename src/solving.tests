@@ -2,11 +2,10 @@
 // Each reply is judged by what the member's screens showed just before it.
 import random
 import server/scenarios { TestClient }
-import ./account { joined, signed_in }
-import ./duplicates { merges }
+import ./helpers { asks, joined, merges, newest_proposal, reopens, signed_in }
 import ./main { play }
-import ./review { newest_proposal }
-import ./threads { asks }
+import ./review
+import ./threads
 import ./titles
 import ./wordings { OwnWording }
 
@@ -51,7 +50,7 @@ fn solve(member: TestClient, id: Int, text: Text) {
 
 fn moderate(moderator: TestClient, edit rng: random.Rng, id: Int) {
   kind = rng.below(6)
-  if kind == 0 { return moderator.send(Server.duplicates.reopen(id)) }
+  if kind == 0 { return reopens(moderator, id) }
   if kind <= 2 {
     main_id = main_of(moderator, 1 + rng.below(3))
     if main_of(moderator, id) == id and main_id != id { merges(moderator, id, main_id) }

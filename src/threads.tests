@@ -1,15 +1,8 @@
 import calls { Seen }
 import test_tabs { css }
 import server/scenarios { TestClient, anonymous, kill, start }
-import ./account { joined, signed_in }
+import ./helpers { asks, finds, joined, signed_in }
 import ./main { play }
-import ./search { finds }
-
-pub fn asks(member: TestClient, title: Str) -> Int { member.send(Server.threads.ask(title, "")) }
-
-pub fn sees(member: TestClient, id: Int) -> Seen<Outline> {
-  Seen.of(member.send(Server.threads.question(id)).outline)
-}
 
 test "a member asks a question, and another reads it" with scenarios, test_tabs {
   play(() => {

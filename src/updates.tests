@@ -2,41 +2,11 @@ import calls { Edit }
 import test_tabs { BrowserTab, css }
 import server/scenarios { TestClient, becomes_true, kill, start, stored_rows, wait }
 import ./account
-import ./deleting { deletes }
-import ./follows { cast }
+import ./follows
+import ./helpers { asks, cast, count_in, deletes, news_of, posts, rows_in }
 import ./main { play }
 import ./state { Reply, Thread }
-import ./threads { asks }
 import ./wordings
-
-// Replies a moment later, without opening the thread.
-pub fn posts(member: TestClient, thread_id: Int) {
-  wait(10ms)
-  member.send(Server.replies.add(thread_id, "Kick it."))
-}
-
-// The number in the navigation, or "" if it has none.
-pub fn count_in(tab: BrowserTab) -> Text {
-  tab.texts(css("nav a[href='/updates'] .badge")).join("")
-}
-
-// Each row of the open Updates screen, as in "Printer: 1 new reply, Answer chosen".
-pub fn rows_in(tab: BrowserTab) -> List<Text> {
-  titles = tab.texts(css(".updates .thread-title"))
-  List.filled_by(titles.size, i => {
-    "{titles[i]}: {tab.texts(css(".updates > li:nth-child({i + 1}) .news > span")).join(", ")}"
-  })
-}
-
-// What the member's Updates screen lists, which the navigation has to agree with.
-pub fn news_of(member: TestClient) -> List<Text> {
-  tab = member.open_tab("/updates", browser: "{member.name}-other")
-  rows = rows_in(tab)
-  expect count_in(tab) == if rows.is_empty() { Text("") } else { "{rows.size}" }
-  expect tab.is_visible("There's nothing new in the threads that you follow.") == rows.is_empty()
-  tab.close()
-  rows
-}
 
 // The ticket's case 2.
 test "news is what came while someone followed the thread" with scenarios, test_tabs {
@@ -77,7 +47,7 @@ test "replying or pressing Follow again leaves what's new as it is" with scenari
     id = asks(ann, "Printer")
     posts(bo, id)
     posts(ann, id)
-    follows.follows(ann, id)
+    helpers.follows(ann, id)
     expect news_of(ann) == ["Printer: 1 new reply"] and news_of(bo) == ["Printer: 1 new reply"]
   })
 }

@@ -1,9 +1,8 @@
 // Puts endings on words as English spelling does, and checks which the search takes for the same.
 import server/scenarios
-import ./account { joined }
+import ./helpers { asks, joined }
 import ./main { play }
 import ./search
-import ./threads { asks }
 import ./wordings
 import ./words
 

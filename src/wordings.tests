@@ -1,20 +1,13 @@
 import calls { Edit }
 import test_tabs { css }
 import server/scenarios { TestClient, wait }
-import ./account { joined, signed_in }
-import ./deleting { deletes }
-import ./duplicates { merges }
-import ./main { play }
-import ./review { newest_proposal, teaches }
-import ./search { finds }
-import ./threads { asks, sees }
-import ./misses
-
-// Returns the wording's id.
-pub fn solves(member: TestClient, thread_id: Int, text: Str) -> Text {
-  _ = member.send(Server.wordings.solved(thread_id, text))
-  copy member.send(Server.wordings.mine())[0].id
+import ./helpers {
+  asks, deletes, finds, joined, merges, newest_proposal, sees, signed_in, solves, teaches,
 }
+import ./main { play }
+import ./review
+import ./threads
+import ./misses
 
 test "a member says that a result solved it, which changes nobody's search"
     with scenarios, test_tabs {
