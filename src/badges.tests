@@ -5,11 +5,10 @@ import test_tabs { BrowserTab, css }
 import server/saved_state
 import server/scenarios { TestClient, becomes_true, kill, start, wait }
 import ./account
-import ./helpers { asks, invited, joined, replies_to, signed_in }
+import ./helpers { answers, asks, invited, joined, replies_to, signed_in }
 import ./main { play }
 import ./moderators
 import ./people
-import ./replies
 import ./roles { Role }
 import ./state { State }
 
@@ -172,7 +171,7 @@ test "no name moves a badge off a phone's screen, or away from its post" with sc
   set_time_limit(5m)
   play(() => {
     mo = signed_in("admin")
-    mo.send(Server.replies.set_answer(Seen.of(replies_to(mo, asks(mo, "Rules"), "Be kind.")), true))
+    _ = answers(mo, mo, asks(mo, "Rules"), "Be kind.")
     tab = mo.open_tab("/")
     tab.resize(320, 640)
     for name in [

@@ -1,17 +1,11 @@
 // A main thread with no answer of its own points to a duplicate's.
 import calls { Seen }
 import test_tabs { BrowserTab, css }
-import server/scenarios { TestClient }
+import server/scenarios
 import ./flags
-import ./helpers { asks, cast, merges, news_of, reopens, replies_to }
+import ./helpers { answers, asks, cast, merges, news_of, reopens, unchooses }
 import ./main { play }
-import ./replies { Reply }
-
-fn answers(asker: TestClient, helper: TestClient, id: Int, text: Str) -> Seen<Reply> {
-  reply = Seen.of(replies_to(helper, id, text))
-  asker.send(Server.replies.set_answer(reply, true))
-  reply
-}
+import ./replies
 
 // What the search quotes for "Wifi drops", and then its "Answered under" line, which that thread's
 // page has to have too.
@@ -51,12 +45,12 @@ test "a main thread with no answer quotes that of its oldest answered duplicate"
     _ = answers(cy, ann, connection, "Move the router")
     merges(mo, connection, wifi)
     expect quoted(tab, "wifi") == first
-    cy.send(Server.replies.delete(channel))
+    cy.send(Server.replies.delete(Seen.of(channel)))
     expect quoted(tab, "wifi") == ["Move the router", "Answered under Connection lost"]
 
     driver = answers(ann, ann, wifi, "Update the driver")
     expect quoted(tab, "wifi") == ["Update the driver"]
-    ann.send(Server.replies.set_answer(driver, false))
+    unchooses(ann, driver)
     reopens(mo, connection)
     expect quoted(tab, "wifi").is_empty()
   })

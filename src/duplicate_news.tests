@@ -4,12 +4,11 @@ import tasks
 import test_tabs { css }
 import server/scenarios { TestClient, becomes_true, checkpoint, kill, start, wait }
 import ./helpers {
-  asks, cast, count_in, followed_by, mails_to, marked_new, merges, news_of, opens, posts, reopens,
-  replies_to, rows_in, unfollows,
+  answers, asks, cast, chooses, count_in, followed_by, mails_to, marked_new, merges, news_of, opens,
+  posts, reopens, replies_to, rows_in, unfollows,
 }
 import ./main { play }
 import ./news { Shown }
-import ./replies
 import ./threads
 import ./updates
 
@@ -53,7 +52,7 @@ test "a duplicate's answer is cleared too, for someone who has unfollowed the ma
     with scenarios, test_tabs {
   play(() => {
     (_, bo, cy, mo) = two_questions()
-    bo.send(Server.replies.set_answer(Seen.of(replies_to(cy, cannot, "Kick it.")), true))
+    _ = answers(bo, cy, cannot, "Kick it.")
     merges(mo, cannot, offline)
     row: Text = "Cannot print anything: Answer chosen, Attached to Printer is offline"
     expect news_of(cy) == [row]
@@ -141,12 +140,12 @@ test "what's attached or chosen while the main thread is in view is cleared"
     with scenarios, test_tabs {
   play(() => {
     (_, bo, _, mo) = two_questions()
-    answer = Seen.of(replies_to(bo, cannot, "Kick it."))
+    answer = replies_to(bo, cannot, "Kick it.")
     tab = bo.open_tab("/threads/{offline}")
     merges(mo, cannot, offline)
     wait(2s)
     expect tab.texts(css(".extra-titles a")) == ["Cannot print anything"] and news_of(bo).is_empty()
-    mo.send(Server.replies.set_answer(answer, true))
+    chooses(mo, answer)
     wait(2s)
     expect news_of(bo).is_empty()
   })
@@ -156,7 +155,7 @@ test "a duplicate's replies stay new, since the main thread doesn't show them"
     with scenarios, test_tabs {
   play(() => {
     (_, bo, cy, mo) = two_questions()
-    mo.send(Server.replies.set_answer(Seen.of(replies_to(cy, cannot, "Kick it.")), true))
+    _ = answers(mo, cy, cannot, "Kick it.")
     merges(mo, cannot, offline)
     opens(bo, "/threads/{offline}")
     expect news_of(bo) == ["Cannot print anything: 1 new reply"]
@@ -180,7 +179,7 @@ test "a tab that's behind leaves the news of a duplicate that has been reopened 
     with scenarios, test_tabs {
   play(() => {
     (_, bo, _, mo) = two_questions()
-    mo.send(Server.replies.set_answer(Seen.of(replies_to(bo, cannot, "Kick it.")), true))
+    _ = answers(mo, bo, cannot, "Kick it.")
     merges(mo, cannot, offline)
     tab = bo.open_tab("/threads")
     tab.hide()

@@ -7,10 +7,9 @@ import server/saved_state
 import server/scenarios { start }
 import ./first_follows { add_person, earlier }
 import ./flags
-import ./helpers { asks, finds, joined, merges, replies_to, signed_in, solves, teaches }
+import ./helpers { answers, asks, finds, joined, merges, signed_in, solves, teaches }
 import ./main
 import ./main { play }
-import ./replies
 import ./state { ExtraTitle, Thread, Wording }
 import ./wordings
 
@@ -172,7 +171,7 @@ test "no screen shows a title as nothing" with scenarios, test_tabs {
   set_time_limit(2m)
   play_upgraded(true, () => {
     (ann, mo) = (signed_in("ann"), signed_in("mo"))
-    mo.send(Server.replies.set_answer(Seen.of(replies_to(mo, 4, "Kick it.")), true))
+    _ = answers(mo, mo, 4, "Kick it.")
     merges(mo, 4, 3)
     _ = (teaches(ann, mo, 3, "No ink"), solves(ann, 5, "Ink leaks"))
     ann.send(Server.flags.raise(5, 6))

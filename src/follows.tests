@@ -3,10 +3,10 @@ import test_tabs { css }
 import server/scenarios { TestClient, stored_rows }
 import ./flags
 import ./helpers {
-  asks, cast, deletes, followed_by, follows, merges, reopens, replies_to, solves, unfollows,
+  answers, asks, cast, deletes, followed_by, follows, merges, reopens, replies_to, solves,
+  unfollows,
 }
 import ./main { play }
-import ./replies
 
 test "asking and replying follow a thread, but solving and flagging don't" with scenarios {
   play(() => {
@@ -30,7 +30,7 @@ test "Follow is on a main thread's page, and on a result with no answer" with sc
   play(() => {
     (ann, bo, _, mo) = cast()
     (offline, jammed) = (asks(ann, "Printer is offline"), asks(ann, "Printer is jammed"))
-    ann.send(Server.replies.set_answer(Seen.of(replies_to(mo, jammed, "Pull.")), true))
+    _ = answers(ann, mo, jammed, "Pull.")
     tab = bo.open_tab("/?q=printer")
     expect tab.count(css(".hit")) == 2
     tab.click("Follow")

@@ -104,6 +104,21 @@ pub fn posts(member: TestClient, thread_id: Int) {
   member.send(Server.replies.add(thread_id, "Kick it."))
 }
 
+pub fn chooses(chooser: TestClient, reply: Reply) {
+  chooser.send(Server.replies.set_answer(Seen.of(reply), true))
+}
+
+pub fn unchooses(chooser: TestClient, reply: Reply) {
+  chooser.send(Server.replies.set_answer(Seen.of(reply), false))
+}
+
+// Has `author` reply, and `chooser` choose that as the answer.
+pub fn answers(chooser: TestClient, author: TestClient, thread_id: Int, text: Str) -> Reply {
+  reply = replies_to(author, thread_id, text)
+  chooses(chooser, reply)
+  reply
+}
+
 // ## The search, wordings and duplicates
 
 // Each thread that's listed, with how many words it shares.

@@ -4,8 +4,8 @@ import test_server
 import test_tabs { BrowserTab, css }
 import server/scenarios { TestClient, becomes_true, wait }
 import ./helpers {
-  asks, cast, count_in, follows, marked_new, merges, news_of, opens, posts, reopens, replies_to,
-  rows_in, unfollows,
+  answers, asks, cast, chooses, count_in, follows, marked_new, merges, news_of, opens, posts,
+  reopens, replies_to, rows_in, unchooses, unfollows,
 }
 import ./main { play }
 import ./replies
@@ -72,7 +72,7 @@ test "a row leads to the page that its oldest new reply is on, now that the answ
     id = asks(ann, "Printer")
     for _ in 0..49 { posts(ann, id) }
     posts(bo, id)
-    ann.send(Server.replies.set_answer(Seen.of(replies_to(ann, id, "Fixed it.")), true))
+    _ = answers(ann, ann, id, "Fixed it.")
     tab = ann.open_tab("/updates")
     tab.click("Printer")
     expect tab.is_visible("Page 2 of 2") and marked_new(tab) == 1
@@ -82,8 +82,7 @@ test "a row leads to the page that its oldest new reply is on, now that the answ
 test "a search result clears nothing, even if it quotes the new reply" with scenarios, test_tabs {
   play(() => {
     (ann, bo, _, _) = cast()
-    reply = replies_to(bo, asks(ann, "Printer"), "Kick it.")
-    ann.send(Server.replies.set_answer(Seen.of(reply), true))
+    _ = answers(ann, bo, asks(ann, "Printer"), "Kick it.")
     expect ann.open_tab("/?q=printer").is_visible("Kick it.")
     wait(1m)
     expect news_of(ann) == ["Printer: 1 new reply"]
@@ -162,12 +161,12 @@ test "replies and the choice of an answer are news to the others, while they las
 
     _ = bo.send(Server.replies.update(id, from_bo.id, Edit.of("Kick it.", "Pat it.")))
     expect news_of(ann).is_empty()
-    answer = Seen.of(replies.Reply { ..from_bo, text: "Pat it." })
-    ann.send(Server.replies.set_answer(answer, true))
+    answer = replies.Reply { ..from_bo, text: "Pat it." }
+    chooses(ann, answer)
     expect news_of(bo) == ["Printer is offline: 1 new reply, Answer chosen"]
     expect news_of(cy) == ["Printer is offline: Answer chosen"] and news_of(ann).is_empty()
 
-    ann.send(Server.replies.set_answer(answer, false))
+    unchooses(ann, answer)
     cy.send(Server.replies.delete(Seen.of(from_cy)))
     expect [ann, bo, cy, mo].all(member => news_of(member).is_empty())
   })
@@ -179,8 +178,7 @@ test "only the page that has the answer clears its choice" with scenarios, test_
     (ann, bo, _, _) = cast()
     id = asks(ann, "Printer")
     for _ in 0..50 { posts(bo, id) }
-    answer = Seen.of(replies_to(bo, id, "Pat it."))
-    ann.send(Server.replies.set_answer(answer, true))
+    answer = answers(ann, bo, id, "Pat it.")
     opens(bo, "/threads/{id}?page=2")
     expect news_of(bo) == ["Printer: Answer chosen"]
 
@@ -190,7 +188,7 @@ test "only the page that has the answer clears its choice" with scenarios, test_
     tab.click("Updates")
 
     // A screen that's behind can choose the same answer again.
-    ann.send(Server.replies.set_answer(answer, true))
+    chooses(ann, answer)
     expect news_of(bo).is_empty()
   })
 }

@@ -6,11 +6,11 @@ import server/scenarios {
 }
 import ./account
 import ./helpers {
-  asks, invited, joined, mails_to, merges, opens, posts, reopens, replies_to, signed_in,
+  asks, chooses, invited, joined, mails_to, merges, opens, posts, reopens, replies_to, signed_in,
+  unchooses,
 }
 import ./main { play }
 import ./people
-import ./replies
 
 const one: Text = "1 thread that you follow has news"
 const two: Text = "2 threads that you follow have news"
@@ -127,17 +127,13 @@ test "a chosen answer or an attachment is mailed too, unless it's undone" with s
   play(() => {
     (ann, mo) = (joined("ann"), signed_in("admin"))
     (id, other_id) = (asks(ann, "Printer"), asks(ann, "Copier"))
-    reply = Seen.of(replies_to(ann, id, "Fixed it."))
+    reply = replies_to(ann, id, "Fixed it.")
     (since, is_answer, is_undone) = (checkpoint(), each(true, false), each(true, false))
-    if is_answer {
-      mo.send(Server.replies.set_answer(reply, true))
-    } else {
-      merges(mo, id, other_id)
-    }
+    if is_answer { chooses(mo, reply) } else { merges(mo, id, other_id) }
 
     wait(59m)
     if is_undone {
-      mo.send(Server.replies.set_answer(reply, false))
+      unchooses(mo, reply)
       reopens(mo, id)
     }
 

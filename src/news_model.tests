@@ -4,7 +4,9 @@ import calls { Edit, Seen }
 import random
 import tasks
 import server/scenarios { TestClient, kill, start, stored_rows, wait }
-import ./helpers { asks, cast, deletes, follows, merges, reopens, replies_to, unfollows }
+import ./helpers {
+  asks, cast, chooses, deletes, follows, merges, reopens, replies_to, unchooses, unfollows,
+}
 import ./main { play }
 import ./news { Shown }
 import ./replies { Reply }
@@ -134,14 +136,14 @@ fn change_a_reply(edit model: Model, edit rng: random.Rng, people: [TestClient])
     _ = people[author].send(Server.replies.update(id, reply.id, Edit.of(reply.text, text)))
     model.replies[at].1.text = text
   } else if kind <= 3 {
-    people[mo].send(Server.replies.set_answer(Seen.of(reply), true))
+    chooses(people[mo], reply)
     if was_answer { return }
     model.answers[id] = reply.id
     model.take_back(id, :answer_chosen)
     model.tell(mo, id, :answer_chosen)
   } else {
     if kind == 4 {
-      people[mo].send(Server.replies.set_answer(Seen.of(reply), false))
+      unchooses(people[mo], reply)
     } else {
       people[author].send(Server.replies.delete(Seen.of(reply)))
       _ = model.replies.remove(at)

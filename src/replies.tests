@@ -1,6 +1,6 @@
 import test_tabs { css }
 import server/scenarios { TestClient, becomes_true, wait }
-import ./helpers { asks, joined, replies_to }
+import ./helpers { answers, asks, chooses, joined, replies_to, unchooses }
 import ./main { play }
 import ./threads
 
@@ -34,7 +34,7 @@ test "a reply brings its thread to the top, and an answer takes it off the unans
     (ann, bo) = (joined("ann"), joined("bo"))
     (printer, _, _) = (asks(ann, "Printer"), asks(ann, "Mouse"), asks(bo, "Screen"))
     wait(1m)
-    ann.send(Server.replies.set_answer(Seen.of(replies_to(bo, printer, "Kick it.")), true))
+    _ = answers(ann, bo, printer, "Kick it.")
     tab = bo.open_tab("/threads")
     expect tab.texts(css(".thread-title")) == ["Printer", "Screen", "Mouse"]
     expect tab.texts(css(".reply-count")) == ["1 reply", "No replies", "No replies"]
@@ -50,9 +50,9 @@ test "an answer has to be a reply in the asker's own thread" with scenarios {
     (ann, bo) = (joined("ann"), joined("bo"))
     (printer, mouse) = (asks(ann, "Printer"), asks(ann, "Mouse"))
     reply = replies_to(bo, printer, "Kick it.")
-    expect bo.send(Server.replies.set_answer(Seen.of(reply), true)) fails e and e.kind is :forbidden
-    elsewhere = Seen.of(Reply { ..reply, thread_id: mouse })
-    expect ann.send(Server.replies.set_answer(elsewhere, true)) fails e and e.kind is :not_found
+    expect chooses(bo, reply) fails e and e.kind is :forbidden
+    elsewhere = Reply { ..reply, thread_id: mouse }
+    expect chooses(ann, elsewhere) fails e and e.kind is :not_found
   })
 }
 
@@ -60,12 +60,12 @@ test "taking back an earlier answer leaves a newer one alone" with scenarios {
   play(() => {
     ann = joined("ann")
     id = asks(ann, "Printer")
-    (first, second) = (Seen.of(replies_to(ann, id, "One")), Seen.of(replies_to(ann, id, "Two")))
-    ann.send(Server.replies.set_answer(first, true))
-    ann.send(Server.replies.set_answer(second, true))
-    ann.send(Server.replies.set_answer(first, false))
+    (first, second) = (replies_to(ann, id, "One"), replies_to(ann, id, "Two"))
+    chooses(ann, first)
+    chooses(ann, second)
+    unchooses(ann, first)
     expect ann.send(Server.replies.list(id, 1)).replies[0].reply.text == "Two"
-    ann.send(Server.replies.set_answer(second, false))
+    unchooses(ann, second)
     expect not ann.send(Server.replies.list(id, 1)).replies.any(it => it.is_answer)
   })
 }
@@ -74,9 +74,8 @@ test "its author edits a reply and deletes it, which leaves the thread unanswere
     with scenarios, test_tabs {
   play(() => {
     (ann, bo) = (joined("ann"), joined("bo"))
-    seen = Seen.of(replies_to(bo, asks(ann, "Printer"), "Kick it."))
-    ann.send(Server.replies.set_answer(seen, true))
-    expect ann.send(Server.replies.delete(seen)) fails e and e.kind is :forbidden
+    reply = answers(ann, bo, asks(ann, "Printer"), "Kick it.")
+    expect ann.send(Server.replies.delete(Seen.of(reply))) fails e and e.kind is :forbidden
     expect ann.send(Server.replies.update(1, 1, Edit.of("Kick it.", "No"))) fails e
       and e.kind is :forbidden
 
@@ -85,7 +84,7 @@ test "its author edits a reply and deletes it, which leaves the thread unanswere
     tab.type("Reply", "Pat it.")
     tab.click("Save")
     expect tab.is_visible("Pat it.") and tab.is_visible("edited")
-    expect ann.send(Server.replies.set_answer(seen, true)) fails e and e.code == "changed_elsewhere"
+    expect chooses(ann, reply) fails e and e.code == "changed_elsewhere"
 
     tab.click("Delete reply")
     tab.click(css("dialog button", text: "Delete"))
@@ -127,7 +126,7 @@ test "each reply is on one page, the answer leads, and a new reply is shown to i
     (ann, bo) = (joined("ann"), joined("bo"))
     id = asks(ann, "Printer")
     for number in 1..=99 { bo.send(Server.replies.add(id, "{number}")) }
-    ann.send(Server.replies.set_answer(Seen.of(replies_to(bo, id, "100")), true))
+    _ = answers(ann, bo, id, "100")
 
     tab = ann.open_tab("/threads/{id}?q=no ink")
     expect tab.texts(css(".reply .post-text")) == [Text("100")] + List.filled_by(49, i => "{i + 1}")
