@@ -1,16 +1,10 @@
 // Emoji, and characters that show nothing, in titles and questions.
-import calls { Seen }
 import test_tabs { BrowserTab, css }
-import server/private_rows { Private }
-import server/rules
-import server/saved_state
-import server/scenarios { start }
-import ./first_follows { add_person, earlier }
+import server/scenarios
 import ./flags
-import ./helpers { answers, asks, finds, joined, merges, signed_in, solves, teaches }
-import ./main
+import ./helpers { answers, asks, finds, joined, merges, solves, teaches }
 import ./main { play }
-import ./state { ExtraTitle, Thread, Wording }
+import ./old_forums { blank, play_upgraded }
 import ./wordings
 
 const warning = "⚠\u{fe0f}"
@@ -87,68 +81,10 @@ test "an emoji at either end of a long question doesn't change which of its word
 
 // ## Titles that are already saved
 
-const blank = "\u{17b4}"
-
-fn save_earlier_forum() {
-  with saved_state.Store = earlier.open(state.store_options) {
-    (ann, _) = (add_person("ann", :member), add_person("mo", :moderator))
-    earlier.change(rules.no_caller(), (db, tx) => {
-      for title in ["{warning}Printer offline", "Help {warning}", blank] {
-        db.last_thread_id += 1
-        thread = Thread { author_id: ann, title, details: "", asked_at: tx.now, active_at: tx.now }
-        db.threads.insert(db.last_thread_id, thread)
-      }
-    })
-
-    if Env.get("HAS_MORE") == "true" { add_more_blanks(ann) }
-    earlier.close()
-  }
-}
-
-// Threads 4 to 6, and an attached and a waiting wording for each of threads 3 and 4.
-fn add_more_blanks(author_id: Text) {
-  earlier.change(rules.no_caller(), (db, tx) => {
-    for id in 4..=6 {
-      title = "{blank} \u{3164}"
-      db.threads.insert(id, Thread {
-        author_id,
-        title,
-        details: "",
-        asked_at: tx.now,
-        active_at: tx.now,
-      })
-    }
-
-    db.last_thread_id = 6
-    for thread_id in [3, 4] {
-      waiting = Wording { thread_id, text: blank, sent_at: tx.now, place: none, status: :waiting }
-      db.wordings.insert(tx.new_id(), Private(author_id, waiting))
-      id = tx.new_id()
-      db.wordings.insert(id, Private(author_id, Wording { ..waiting, status: :attached }))
-      db.extra_titles.insert(id, ExtraTitle { thread_id, text: blank })
-    }
-  })
-}
-
-fn either_release() -> u8 {
-  if Env.get("RELEASE") != "earlier" { return main.main() }
-  save_earlier_forum() catch e { panic("the earlier forum wasn't saved: {e}") }
-  0
-}
-
-fn play_upgraded(has_more: Bool, scene: fn()) {
-  scenarios.run(either_release, autostart: false, settings: main.scene_settings(), () => {
-    expect scenarios.run_command("RELEASE=earlier HAS_MORE={has_more} DATA=data").exit_code == 0
-    start([])
-    scene()
-  })
-}
-
 // The ticket's case 4.
 test "saved titles follow the same rules, and an invisible one can be clicked"
     with scenarios, test_tabs {
-  play_upgraded(false, () => {
-    mo = signed_in("mo")
+  play_upgraded(:emoji_titles, (_, _, _, mo) => {
     expect finds(mo, "printer") == [(1, 1)]
     tab = mo.open_tab("/threads")
     expect tab.texts(css(".thread-title"))
@@ -169,8 +105,7 @@ fn names_each_title(tab: BrowserTab) -> Bool {
 
 test "no screen shows a title as nothing" with scenarios, test_tabs {
   set_time_limit(2m)
-  play_upgraded(true, () => {
-    (ann, mo) = (signed_in("ann"), signed_in("mo"))
+  play_upgraded(:many_blank_titles, (ann, _, _, mo) => {
     _ = answers(mo, mo, 4, "Kick it.")
     merges(mo, 4, 3)
     _ = (teaches(ann, mo, 3, "No ink"), solves(ann, 5, "Ink leaks"))

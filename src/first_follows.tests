@@ -1,90 +1,11 @@
 import test_tabs
-import server/members
-import server/private_rows { Private }
-import server/saved_state
-import server/scenarios { TestClient, checkpoint, kill, start, wait }
-import server/store
-import ./helpers { followed_by, mails_to, merges, news_of, posts, signed_in, unfollows }
-import ./main
-import ./roles { Role }
-import ./state { Duplicate, ExtraTitle, Reply, Thread, Wording }
-
-// The tables that the last release saved this forum in.
-pub type EarlierState {
-  pub names: store.Table<Text, Text> = store.Table(),
-  pub threads: store.Table<Int, Thread> = store.Table(),
-  pub replies: store.Table<(Int, Int), Reply> = store.Table(),
-  pub duplicates: store.Table<Int, Duplicate> = store.Table(),
-  pub wordings: store.Table<Text, Private<Wording>> = store.Table(),
-  pub extra_titles: store.Table<Text, ExtraTitle> = store.Table(),
-  pub last_thread_id: Int = 0,
-  pub last_reply_id: Int = 0,
-}
-
-pub EarlierState is store.Tables
-
-pub EarlierState is saved_state.Stored {
-  keeps_members = true
-  keeps_jobs = true
-
-  fn rules(_before: EarlierState, _after: EarlierState, edit _tx: saved_state.Tx) {}
-}
-
-pub const earlier = saved_state.Database<EarlierState>.new()
-
-pub fn add_person(name: Str, role: Role) -> Text {
-  password = members.hash_password("a-password", earlier)
-  earlier.change(rules.no_caller(), (db, tx) => {
-    id = copy members.add_account(edit tx, "{name}@example.com", password, earlier).id
-    members.confirm_address(edit tx, id, "{name}@example.com", members.allowed_by_app(), earlier)
-    members.set_role(edit tx, id, role.rank(), members.allowed_by_app(), earlier)
-    db.names.insert(id, name)
-    id
-  })
-}
-
-// Ann asked thread 1 and Cy replied, and Bo's thread 2 was attached to it. Mo asked thread 3.
-fn save_earlier_forum() {
-  with saved_state.Store = earlier.open(state.store_options) {
-    (ann, bo, cy) =
-      (add_person("ann", :member), add_person("bo", :member), add_person("cy", :member))
-    mo = add_person("mo", :moderator)
-    earlier.change(rules.no_caller(), (db, tx) => {
-      asked = [(ann, "Printer is offline"), (bo, "Cannot print anything"), (mo, "Forum rules")]
-      for (author_id, title) in asked {
-        db.last_thread_id += 1
-        thread = Thread { author_id, title, details: "", asked_at: tx.now, active_at: tx.now }
-        db.threads.insert(db.last_thread_id, thread)
-      }
-
-      db.last_reply_id = 1
-      db.replies.insert((1, 1), Reply { author_id: cy, text: "Kick it.", posted_at: tx.now })
-      _ = db.threads.update(1, thread => { thread.answer_id = 1 })
-      db.duplicates.insert(2, Duplicate { main_id: 1 })
-    })
-
-    earlier.close()
-  }
-}
-
-fn either_release() -> u8 {
-  if Env.get("RELEASE") != "earlier" { return main.main() }
-  save_earlier_forum() catch e { panic("the earlier forum wasn't saved: {e}") }
-  0
-}
-
-// Plays a scene that begins just after the upgrade. It's given Ann, Bo, Cy and Mo.
-fn play_upgraded(scene: fn(TestClient, TestClient, TestClient, TestClient)) {
-  scenarios.run(either_release, autostart: false, settings: main.scene_settings(), () => {
-    expect scenarios.run_command("RELEASE=earlier DATA=data").exit_code == 0
-    start([])
-    scene(signed_in("ann"), signed_in("bo"), signed_in("cy"), signed_in("mo"))
-  })
-}
+import server/scenarios { checkpoint, kill, start, wait }
+import ./helpers { followed_by, mails_to, merges, news_of, posts, unfollows }
+import ./old_forums { play_upgraded }
 
 test "in a forum saved earlier, people follow their own posts and those posts' main threads"
     with scenarios {
-  play_upgraded((ann, bo, cy, mo) => {
+  play_upgraded(:ordinary, (ann, bo, cy, mo) => {
     expect followed_by(ann) == [1] and followed_by(bo) == [1, 2]
     expect followed_by(cy) == [1] and followed_by(mo) == [3]
 
@@ -100,7 +21,7 @@ test "in a forum saved earlier, people follow their own posts and those posts' m
 // The ticket's case 8.
 test "nothing in a forum saved earlier is news" with scenarios, test_tabs {
   set_time_limit(2m)
-  play_upgraded((ann, bo, cy, mo) => {
+  play_upgraded(:ordinary, (ann, bo, cy, mo) => {
     since = checkpoint()
     expect [ann, bo, cy, mo].all(member => news_of(member).is_empty())
     wait(26h)
