@@ -8,7 +8,6 @@ import ./main { play }
 import ./people
 import ./replies
 
-// The ticket's case 7.
 test "a moderator can tell two Anns apart, and a member is sent neither address"
     with scenarios, test_tabs {
   play(() => {

@@ -18,7 +18,6 @@ fn quoted(tab: BrowserTab, question: Str) -> List<Text> {
   quotes + lines
 }
 
-// The ticket's cases 5 and 6.
 test "a main thread with no answer quotes that of its oldest answered duplicate"
     with scenarios, test_tabs {
   set_time_limit(2m)

@@ -18,7 +18,6 @@ fn reads(tab: BrowserTab, post: Str) -> Text {
   squeezed(tab.texts(css("{post} .post-text, {post} pre")).join(""))
 }
 
-// The ticket's case 1.
 test "a thread that's flooded with costly replies can still be read and moderated"
     with scenarios, test_tabs {
   set_time_limit(10m)

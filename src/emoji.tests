@@ -10,7 +10,6 @@ import ./wordings
 const warning = "⚠\u{fe0f}"
 const heart = "❤\u{fe0f}"
 
-// The ticket's case 2.
 test "an emoji isn't a word, and doesn't hide the next one" with scenarios, test_tabs {
   play(() => {
     (ann, bo) = (joined("ann"), joined("bo"))
@@ -32,7 +31,6 @@ test "an emoji isn't a word, and doesn't hide the next one" with scenarios, test
   })
 }
 
-// This test and the next are the ticket's case 3.
 test "a title needs a word besides its emoji and invisible characters" with scenarios {
   play(() => {
     ann = joined("ann")
@@ -81,7 +79,6 @@ test "an emoji at either end of a long question doesn't change which of its word
 
 // ## Titles that are already saved
 
-// The ticket's case 4.
 test "saved titles follow the same rules, and an invisible one can be clicked"
     with scenarios, test_tabs {
   play_upgraded(:emoji_titles, (_, _, _, mo) => {

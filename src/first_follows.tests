@@ -18,7 +18,6 @@ test "in a forum saved earlier, people follow their own posts and those posts' m
   })
 }
 
-// The ticket's case 8.
 test "nothing in a forum saved earlier is news" with scenarios, test_tabs {
   set_time_limit(2m)
   play_upgraded(:ordinary, (ann, bo, cy, mo) => {

@@ -10,7 +10,6 @@ import ./helpers {
 import ./main { play }
 import ./replies
 
-// The ticket's case 5.
 test "a thread's page clears just the replies on it, once it's looked at"
     with scenarios, test_tabs {
   set_time_limit(2m)
@@ -89,7 +88,6 @@ test "a search result clears nothing, even if it quotes the new reply" with scen
   })
 }
 
-// The ticket's case 6.
 test "Mark these read clears the rows as they were shown" with scenarios, test_tabs {
   play(() => {
     (ann, bo, _, _) = cast()
@@ -139,7 +137,6 @@ test "a full disk doesn't hold up someone who is only reading" with scenarios, t
 
 // ## Answers and duplicates
 
-// The ticket's case 1.
 test "replies and the choice of an answer are news to the others, while they last"
     with scenarios, test_tabs {
   play(() => {
@@ -193,7 +190,6 @@ test "only the page that has the answer clears its choice" with scenarios, test_
   })
 }
 
-// The ticket's case 3.
 test "a duplicate's followers are told of its attachment, and of its main thread"
     with scenarios, test_tabs {
   play(() => {
@@ -217,7 +213,6 @@ test "a duplicate's followers are told of its attachment, and of its main thread
   })
 }
 
-// The ticket's case 4, and the same if Cy doesn't open his thread.
 test "a duplicate that only moves along makes no news" with scenarios, test_tabs {
   play(() => {
     (ann, bo, cy, mo) = cast()

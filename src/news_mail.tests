@@ -15,7 +15,7 @@ import ./people
 const one: Text = "1 thread that you follow has news"
 const two: Text = "2 threads that you follow have news"
 
-// `since` is when Bo replied to both of Ann's questions, which the ticket calls Monday at 10:00.
+// Bo replied to both of Ann's questions at `since`, which is on a Monday at about 10:00.
 data Monday { ann: TestClient, ann_id: Text, bo: TestClient, since: Checkpoint }
 
 fn monday() -> Monday {
@@ -33,7 +33,6 @@ fn Monday.mails_after(self, time: Duration) -> List<Text> {
   mails_to("ann", @since)
 }
 
-// This test and the next two are the ticket's case 7.
 test "news is mailed once, after an hour, with nothing from the posts" with scenarios {
   set_time_limit(2m)
   play(() => {
@@ -169,7 +168,6 @@ fn refusals(since: Checkpoint, code: Int) -> Int {
   since.log_lines().count(line => line.contains("({code} at recipients)"))
 }
 
-// The ticket's case 8.
 test "an address that's refused for good is tried once a day, whatever happens meanwhile"
     with scenarios {
   set_time_limit(5m)

@@ -1,5 +1,5 @@
 // Compares everyone's Updates with a plain model while people act at random. The real thing works
-// from bookmarks, and the model hands each piece of news to each follower, as the ticket tells it.
+// from bookmarks, and the model hands each piece of news to each follower as it happens.
 import calls { Edit, Seen }
 import random
 import tasks

@@ -116,7 +116,13 @@ fn add_person(name: Str, role: Role) -> Text {
   password = members.hash_password("a-password", old_database)
   old_database.change(rules.no_caller(), (db, tx) => {
     id = copy members.add_account(edit tx, "{name}@example.com", password, old_database).id
-    members.confirm_address(edit tx, id, "{name}@example.com", members.allowed_by_app(), old_database)
+    members.confirm_address(
+      edit tx,
+      id,
+      "{name}@example.com",
+      members.allowed_by_app(),
+      old_database,
+    )
     members.set_role(edit tx, id, role.rank(), members.allowed_by_app(), old_database)
     db.names.insert(id, name)
     id

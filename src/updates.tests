@@ -8,7 +8,6 @@ import ./main { play }
 import ./state { Reply, Thread }
 import ./wordings
 
-// The ticket's case 2.
 test "news is what came while someone followed the thread" with scenarios, test_tabs {
   play(() => {
     (ann, bo, cy, mo) = cast()
