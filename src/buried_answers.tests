@@ -1,5 +1,5 @@
 // A main thread with no answer of its own points to a duplicate's.
-import calls { Seen }
+import calls { Edit, Seen }
 import test_tabs { BrowserTab, css }
 import server/scenarios
 import ./flags
@@ -52,6 +52,25 @@ test "a main thread with no answer quotes that of its oldest answered duplicate"
     unchooses(ann, driver)
     reopens(mo, connection)
     expect quoted(tab, "wifi").is_empty()
+  })
+}
+
+test "the duplicate that was asked first is quoted, in its answer's latest words"
+    with scenarios, test_tabs {
+  play(() => {
+    (ann, bo, cy, mo) = cast()
+    wifi = asks(ann, "Wifi drops")
+    (internet, connection) = (asks(bo, "Internet cuts out"), asks(cy, "Connection lost"))
+    _ = answers(cy, ann, connection, "Move the router")
+    channel = answers(bo, cy, internet, "Change the channel")
+
+    tab = ann.open_tab("/")
+    merges(mo, connection, wifi)
+    expect quoted(tab, "wifi") == ["Move the router", "Answered under Connection lost"]
+    merges(mo, internet, wifi)
+    expect quoted(tab, "wifi") == ["Change the channel", "Answered under Internet cuts out"]
+    _ = cy.send(Server.replies.update(internet, channel.id, Edit.of(channel.text, "Use channel 6")))
+    expect quoted(tab, "wifi") == ["Use channel 6", "Answered under Internet cuts out"]
   })
 }
 

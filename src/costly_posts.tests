@@ -49,6 +49,22 @@ test "a thread that's flooded with costly replies can still be read and moderate
   })
 }
 
+test "a long question is unfolded and folded again, and all of it can be edited"
+    with scenarios, test_tabs {
+  play(() => {
+    (ann, details) = (joined("ann"), "word ".repeat(401))
+    tab = ann.open_tab("/threads/{ann.send(Server.threads.ask("Printer", details))}")
+    start = "{"word ".repeat(47)}word…"
+    expect tab.texts(css(".post-text")) == [start]
+    tab.click("Show all")
+    expect tab.texts(css(".post-text")) == [details.trim()]
+    tab.click("Show less")
+    expect tab.texts(css(".post-text")) == [start]
+    tab.click("Edit details")
+    expect tab.value("Details") == details
+  })
+}
+
 // ## Whatever a post holds
 
 const parts: List<Text> = [

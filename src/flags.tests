@@ -1,6 +1,6 @@
 import test_tabs { css }
 import server/scenarios
-import ./helpers { asks, deletes, finds, joined, merges, signed_in }
+import ./helpers { asks, cast, deletes, finds, joined, merges, signed_in }
 import ./main { play }
 
 test "flags change nothing until a moderator attaches the duplicate" with scenarios, test_tabs {
@@ -20,6 +20,30 @@ test "flags change nothing until a moderator attaches the duplicate" with scenar
     expect office.texts(css("nav .badge")) == ["1"] and office.is_visible("Flagged by ann, bo")
     office.click("Attach Black screen")
     expect finds(ann, "black screen") == [(sleep, 2)] and office.count(css("#flags li")) == 0
+  })
+}
+
+test "a flag is taken back, and a duplicate that's attached anyway is marked for its asker"
+    with scenarios, test_tabs {
+  play(() => {
+    (ann, bo, _, mo) = cast()
+    (wifi, internet) = (asks(ann, "Wifi drops"), asks(ann, "Internet cuts out"))
+    bo.send(Server.flags.raise(internet, wifi))
+    office = mo.open_tab("/review")
+    expect office.texts(css("#flags li a")) == ["Internet cuts out", "Wifi drops"]
+
+    tab = bo.open_tab("/threads/{internet}")
+    expect not tab.is_visible("Flag as a duplicate")
+    tab.click("Take that back")
+    office.reload()
+    expect tab.is_visible("Flag as a duplicate") and office.count(css("#flags li")) == 0
+
+    merges(mo, internet, wifi)
+    own = ann.open_tab("/threads")
+    own.click("Asked by you")
+    expect own.texts(css(".thread-title")) == ["Internet cuts out", "Wifi drops"]
+    expect own.texts(css(".threads > li:nth-child(1) .badge")) == ["Asked before"]
+    expect own.count(css(".threads > li:nth-child(2) .badge")) == 0
   })
 }
 

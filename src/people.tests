@@ -1,6 +1,6 @@
-import test_tabs { open_tab }
+import test_tabs { css, open_tab }
 import server/scenarios { TestClient, anonymous, checkpoint }
-import ./helpers { id_of, invited, mailed_code, signed_in }
+import ./helpers { id_of, invited, join_by_form, mailed_code, signed_in }
 import ./main { play }
 import ./people
 import ./reset
@@ -23,6 +23,29 @@ test "an admin invites someone as a moderator, demotes them, and disables them"
     expect ann.send(Server.people.list()) fails e and e.kind is :forbidden
     office.click("Disable ann@example.com")
     expect ann.send(Server.people.list()) fails e and e.kind is :signed_out
+  })
+}
+
+test "a deleted invitation's link is refused, and its address then joins as a member"
+    with scenarios, test_tabs {
+  play(() => {
+    (admin, since) = (signed_in("admin"), checkpoint())
+    admin.send(Server.people.invite("di", "di@example.com", :moderator))
+    code = mailed_code("di", since)
+    office = admin.open_tab("/people")
+    expect office.has_text(css("tr", showing: "di@example.com"), "moderator Invited")
+    office.click("Delete di@example.com")
+    expect not office.screen().contains("di@example.com")
+
+    tab = open_tab("/reset#{code}", browser: "di")
+    tab.type("Password", "a-password")
+    tab.click("Set password")
+    expect tab.is_visible("This link has been used or has expired.")
+
+    tab.visit("/")
+    join_by_form(tab, "di")
+    expect tab.texts(css(".own-name")) == ["di"] and not tab.is_visible("Review")
+    expect admin.send(Server.people.list()).any(it => it.name == "di" and it.role is :member)
   })
 }
 

@@ -66,6 +66,27 @@ test "Updates has 20 rows to a page, with the latest news first" with scenarios,
   })
 }
 
+test "a page number that's out of range gives the nearest page, of Updates or of replies"
+    with scenarios, test_tabs {
+  set_time_limit(2m)
+  play(() => {
+    (ann, bo, _, _) = cast()
+    for number in 1..=21 { _ = asks(ann, "Error {number}") }
+    for id in 1..=21 { posts(bo, id) }
+    tab = ann.open_tab("/updates?page=99")
+    expect tab.is_visible("Page 2 of 2") and rows_in(tab) == ["Error 1: 1 new reply"]
+    expect not tab.is_visible("Older updates")
+    tab.click("Newer updates")
+    expect tab.is_visible("Page 1 of 2")
+
+    for _ in 0..50 { posts(bo, 1) }
+    tab.visit("/threads/1?page=0")
+    expect tab.is_visible("Page 1 of 2") and tab.count(css(".reply")) == 50
+    tab.visit("/threads/1?page=99")
+    expect tab.is_visible("Page 2 of 2") and tab.count(css(".reply")) == 1
+  })
+}
+
 test "of news that came at the same moment, the older thread's is first" {
   var db = State {}
   for id, seconds in [0, 5, 9, 5] {

@@ -2,7 +2,7 @@ import calls { Edit }
 import test_tabs { css }
 import server/scenarios { TestClient, wait }
 import ./helpers {
-  asks, deletes, finds, joined, merges, newest_proposal, sees, signed_in, solves, teaches,
+  asks, cast, deletes, finds, joined, merges, newest_proposal, sees, signed_in, solves, teaches,
 }
 import ./main { play }
 import ./review
@@ -25,6 +25,26 @@ test "a member says that a result solved it, which changes nobody's search"
     expect tab.texts(css("main li .badge")) == ["Waiting"]
     tab.click("Withdraw printer ignores me")
     expect tab.count(css("main li")) == 0
+  })
+}
+
+test "Your wordings has the newest first, each with its status, and Withdraw unless it's attached"
+    with scenarios, test_tabs {
+  play(() => {
+    (ann, _, _, mo) = cast()
+    id = asks(mo, "Printer is offline")
+    _ = solves(ann, id, "Offline printers")
+    _ = teaches(ann, mo, id, "No ink")
+    _ = solves(ann, id, "Cheap watches")
+    mo.send(Server.review.decline(newest_proposal(mo)))
+    _ = solves(ann, id, "Paper jam")
+
+    tab = ann.open_tab("/wordings")
+    texts = tab.texts(css("main li q"))
+    expect texts == ["Paper jam", "Cheap watches", "No ink", "Offline printers"]
+    expect tab.texts(css("main li .badge"))
+      == ["Waiting", "Not attached", "Attached", "Already known"]
+    expect texts.map(text => tab.is_visible("Withdraw {text}")) == [true, true, false, true]
   })
 }
 
