@@ -18,7 +18,7 @@ export query of_authors(user: User, thread_id: Int, page: Int) -> Addresses? {
 
 fn on_page(db: State, accounts: Members, thread_id: Int, page: Int) -> Addresses {
   thread = access.thread(db, thread_id)
-  ids = replies.ids_on_page(db, thread_id, thread.answer_id, page).ids
+  ids = replies.ids_on_page(db, thread_id, thread.answer_id, page).items
   Addresses {
     asker: address_of(accounts, thread.author_id),
     by_reply_id: Map.of(

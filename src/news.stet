@@ -1,6 +1,7 @@
 // What's new to someone in a thread that they follow. That's worked out from their bookmark, which
 // nobody else's post changes, so a reply saves nothing for those who had news there already.
 import server/backend { Tx }
+import ../share/paging { replies_per_page }
 import ./news_mail
 import ./state { Bookmark, Counted, Event, State }
 
@@ -130,14 +131,14 @@ pub fn Follower.oldest_since(self, db: State, counted: Counted) -> Moment? {
 // Updates stands for all that were new, through the newest. Only a page has `duplicates`.
 pub data Shown {
   thread_id: Int,
-  reply_ids: PageOfIds = [],
+  reply_ids: ShownReplyIds = [],
   through_reply_id: Int = 0,
   choice_id: Int? = none,
   attachment_id: Int? = none,
   duplicates: OfDuplicates? = none,
 }
 
-pub type PageOfIds = List<Int> where it.size <= 50
+pub type ShownReplyIds = List<Int> where it.size <= replies_per_page
 
 // The duplicates whose attachment or answer is news, and the latest of those events. Their replies
 // aren't here, since the main thread's page doesn't show them.

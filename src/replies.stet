@@ -1,6 +1,7 @@
 // Replying to a thread, and choosing its answer.
 import calls { Edit, Seen }
 import server/backend { Tx, User }
+import ../share/paging { Page, replies_per_page }
 import ./access
 import ./account
 import ./follows
@@ -27,38 +28,27 @@ pub data ListedReply {
   may_delete: Bool,
 }
 
-// Pages are numbered from 1, and a thread with no replies has one. It has `new_choice_id` if the
-// answer is on this page, and its choice is news.
+// It has `new_choice_id` if the answer is on this page, and its choice is news.
 pub data ReplyPage { replies: List<ListedReply>, number: Int, page_count: Int, new_choice_id: Int? }
 
-const page_size = 50
-
 // The answer comes first, and then the rest in the order that they were written.
-fn in_order(db: State, thread_id: Int, answer_id: Int?) -> List<(Int, Int)> {
-  db.replies.all().under(thread_id).keys().sorted_by(key => answer_id != key.1)
+fn ids_in_order(db: State, thread_id: Int, answer_id: Int?) -> List<Int> {
+  db.replies.all().under(thread_id).keys().map(key => key.1).sorted_by(id => answer_id != id)
 }
 
 pub fn page_with(db: State, thread_id: Int, id: Int) -> Int {
-  keys = in_order(db, thread_id, access.thread(db, thread_id).answer_id)
-  (keys.find((thread_id, id)) else panic("a thread lists each of its replies")) / page_size + 1
+  ids = ids_in_order(db, thread_id, access.thread(db, thread_id).answer_id)
+  (ids.find(id) else panic("a thread lists each of its replies")) / replies_per_page + 1
 }
 
-pub data PageOfIds { ids: List<Int>, number: Int, page_count: Int }
-
-// `page` comes from the address, and replies may have been deleted since, so this gives the nearest
-// page there is.
-pub fn ids_on_page(db: State, thread_id: Int, answer_id: Int?, page: Int) -> PageOfIds {
-  keys = in_order(db, thread_id, answer_id)
-  page_count = max(1, keys.size.ceil_div(page_size))
-  number = page.clamp(1, page_count)
-  ids = keys[(number - 1) * page_size..min(number * page_size, keys.size)].map(key => key.1)
-  PageOfIds { ids, number, page_count }
+pub fn ids_on_page(db: State, thread_id: Int, answer_id: Int?, page: Int) -> Page<Int> {
+  paging.nearest(ids_in_order(db, thread_id, answer_id), replies_per_page, page)
 }
 
 export query list(user: User, db: State, thread_id: Int, page: Int) -> ReplyPage {
   (viewer, thread) = (access.viewer(user), access.thread(db, thread_id))
   follower = news.follower(db, thread_id, user.id)
-  PageOfIds { ids, number, page_count } = ids_on_page(db, thread_id, thread.answer_id, page)
+  Page { items: ids, number, page_count } = ids_on_page(db, thread_id, thread.answer_id, page)
   replies = ids.map(id => {
     saved = access.reply(db, thread_id, id)
     ListedReply {

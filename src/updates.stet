@@ -1,5 +1,6 @@
 // The list of threads in which a member has news, and marking that as read.
 import server/backend { Tx, User }
+import ../share/paging { Page, updates_per_page }
 import ./news
 import ./news { Follower, is_new_to, Shown }
 import ./replies
@@ -9,15 +10,12 @@ import ./threads { Link }
 // `page` is the page of the thread that the row leads to.
 pub data Update { thread: Link, page: Int, new_replies: Int, attached_to: Link?, shown: Shown }
 
-// Pages are numbered from 1, and an empty list has one.
 pub data UpdatePage { updates: List<Update>, number: Int, page_count: Int }
-
-const page_size = 20
 
 // Every screen's header asks for this.
 export query count(user: User, db: State) -> Int { db.unread.count_by(it => it.user, user.id) }
 
-// The latest news comes first, and then the older thread. This gives the nearest page there is.
+// The latest news comes first, and then the older thread.
 export query list(user: User, db: State, page: Int) -> UpdatePage {
   all = news.all_for(db, user.id)
   order = List
@@ -27,10 +25,8 @@ export query list(user: User, db: State, page: Int) -> UpdatePage {
     })
     .sorted()
 
-  page_count = max(1, all.size.ceil_div(page_size))
-  number = page.clamp(1, page_count)
-  listed = order[(number - 1) * page_size..min(number * page_size, all.size)]
-  UpdatePage { updates: listed.map(it => update(db, all[it.2])), number, page_count }
+  Page { items, number, page_count } = paging.nearest(order, updates_per_page, page)
+  UpdatePage { updates: items.map(it => update(db, all[it.2])), number, page_count }
 }
 
 fn update(db: State, follower: Follower) -> Update {
@@ -50,7 +46,7 @@ fn update(db: State, follower: Follower) -> Update {
   }
 }
 
-pub type Screenful = List<Shown> where it.size <= 20
+pub type Screenful = List<Shown> where it.size <= updates_per_page
 
 // Opening a thread calls this, so while it can't be saved, it mustn't hold up the next link.
 export mutation mark_read(edit db: State, edit tx: Tx, screen: Screenful) {

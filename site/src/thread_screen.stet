@@ -11,6 +11,7 @@ import ./extra_titles { ExtraTitles }
 import ./flag_views { FlagButton }
 import ./follow_button { FollowButton }
 import ./layout { Shell }
+import ./page_links { PageLinks }
 import ./question_views { QuestionPost }
 import ./reading { ClearNews, news_on }
 import ./reply_views { ReplyCard, ReplyForm }
@@ -48,17 +49,14 @@ view ThreadScreen(id: Int, q: Text = "", edit page: Int = 1) at "/threads/{id}" 
           }
         </ol>
       }
-      if @shown.page_count > 1 {
-        <nav class="row" aria-label="Pages of replies">
-          <span class="muted">"Page {@shown.number} of {@shown.page_count}"</span>
-          if @shown.number > 1 {
-            <a href="/threads/{id}?q={q}&page={@shown.number - 1}">"Earlier replies"</a>
-          }
-          if @shown.number < @shown.page_count {
-            <a href="/threads/{id}?q={q}&page={@shown.number + 1}">"Later replies"</a>
-          }
-        </nav>
-      }
+      <PageLinks
+        number={@shown.number}
+        page_count={@shown.page_count}
+        address_of={number => "/threads/{id}?q={q}&page={number}"}
+        label="Pages of replies"
+        previous="Earlier replies"
+        next="Later replies"
+      />
       if @question.duplicate_of is none {
         <ReplyForm thread_id={id} on.post={@page = @shown.page_count}/>
       }

@@ -2,6 +2,7 @@
 import ../../share/invisible { or_no_title }
 import ../../src/updates { Update }
 import ./layout { Shell }
+import ./page_links { PageLinks }
 
 view UpdatesScreen(page: Int = 1) at "/updates" in Shell {
   live listed = await Server.updates.list(page)
@@ -22,17 +23,14 @@ view UpdatesScreen(page: Int = 1) at "/updates" in Shell {
       for update in @listed.updates key update.thread.id { <UpdateRow update={update}/> }
     </ul>
   }
-  if @listed.page_count > 1 {
-    <nav class="row" aria-label="Pages">
-      <span class="muted">"Page {@listed.number} of {@listed.page_count}"</span>
-      if @listed.number > 1 {
-        <a href="/updates?page={@listed.number - 1}">"Newer updates"</a>
-      }
-      if @listed.number < @listed.page_count {
-        <a href="/updates?page={@listed.number + 1}">"Older updates"</a>
-      }
-    </nav>
-  }
+  <PageLinks
+    number={@listed.number}
+    page_count={@listed.page_count}
+    address_of={number => "/updates?page={number}"}
+    label="Pages"
+    previous="Newer updates"
+    next="Older updates"
+  />
 }
 
 view UpdateRow(update: Update) {
