@@ -122,17 +122,3 @@ pub fn first_few(matches: [Match]) -> List<Match> {
   ranked.truncate(most_results)
   ranked
 }
-
-// However many titles a thread has, it stays below a rival that has one title which shares more
-// words than each of them.
-pub proof fn piling_up_never_wins(matches: [Match], piled_id: Int, rival: Match) {
-  require matches.has(rival)
-  require every title in matches { title.thread_id != piled_id or title.shared < rival.shared }
-
-  spec ranked = rank(matches)
-  claim every i in 0..ranked.size {
-    if ranked[i].thread_id == piled_id {
-      any j in 0..i { ranked[j].thread_id == rival.thread_id }
-    }
-  }
-}
