@@ -2,9 +2,9 @@ import calls { Edit }
 import server/access_test { Customer }
 import server/scenarios { TestClient, anonymous, checkpoint }
 import server/two_worlds
+import ./clearing { Shown }
 import ./helpers { asks, invited, joined, mailed_code, merges, replies_to, signed_in, teaches }
 import ./main { play }
-import ./news { Shown }
 import ./people
 import ./reset
 import ./replies

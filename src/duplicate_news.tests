@@ -3,12 +3,12 @@ import calls { Seen }
 import tasks
 import test_tabs { css }
 import server/scenarios { TestClient, becomes_true, checkpoint, kill, start, wait }
+import ./clearing { Shown }
 import ./helpers {
   answers, asks, cast, chooses, count_in, followed_by, mails_to, marked_new, merges, news_of, opens,
   posts, reopens, replies_to, rows_in, unfollows,
 }
 import ./main { play }
-import ./news { Shown }
 import ./threads
 import ./updates
 

@@ -1,8 +1,7 @@
 // What's new to someone in a thread that they follow. That's worked out from their bookmark, which
 // nobody else's post changes, so a reply saves nothing for those who had news there already.
+// clearing.stet moves the bookmarks, and unread.stet keeps the list of who has news.
 import server/backend { Tx }
-import ../share/paging { replies_per_page }
-import ./news_mail
 import ./state { Bookmark, Counted, Event, State }
 
 // Whether a reply is new to someone, going by the saved rows. The claims are made in these terms.
@@ -17,24 +16,6 @@ pub spec fn is_new_to(db: State, user_id: Text, thread_id: Int, reply_id: Int) -
 pub spec fn keeps_all_new(before: State, after: State) -> Bool {
   every key: (Text, Int, Int) {
     if is_new_to(before, key.0, key.1, key.2) { is_new_to(after, key.0, key.1, key.2) }
-  }
-}
-
-// No follow has started or ended, and nobody else's has changed at all.
-pub spec fn only_moves_bookmarks_of(user_id: Text, before: State, after: State) -> Bool {
-  every key: (Int, Text) {
-    if key.1 == user_id and before.follows.row(key) is some(:following(_)) {
-      after.follows.row(key) is some(:following(_))
-    } else {
-      after.follows.row(key) == before.follows.row(key)
-    }
-  }
-}
-
-// Just the same replies are new to everyone.
-spec fn has_same_new(before: State, after: State) -> Bool {
-  every key: (Text, Int, Int) {
-    is_new_to(after, key.0, key.1, key.2) == is_new_to(before, key.0, key.1, key.2)
   }
 }
 
@@ -125,20 +106,7 @@ pub fn Follower.oldest_since(self, db: State, counted: Counted) -> Moment? {
   times.min()
 }
 
-// ## Reading
-
-// The news that a screen showed of one thread. Its page lists the replies, and its row under
-// Updates stands for all that were new, through the newest. Only a page has `duplicates`.
-pub data Shown {
-  thread_id: Int,
-  reply_ids: ShownReplyIds = [],
-  through_reply_id: Int = 0,
-  choice_id: Int? = none,
-  attachment_id: Int? = none,
-  duplicates: OfDuplicates? = none,
-}
-
-pub type ShownReplyIds = List<Int> where it.size <= replies_per_page
+// ## The news of a thread's duplicates
 
 // The duplicates whose attachment or answer is news, and the latest of those events. Their replies
 // aren't here, since the main thread's page doesn't show them.
@@ -156,130 +124,4 @@ pub fn of_duplicates(db: State, user_id: Str, duplicate_ids: [Int]) -> OfDuplica
 fn latest_event_id(db: State, thread_id: Int, user_id: Str) -> Int {
   reader = follower(db, thread_id, user_id) else return 0
   max(reader.new_choice(db)?.id else 0, reader.new_attachment(db)?.id else 0)
-}
-
-pub fn Shown.covers(self, reply_id: Int) -> Bool {
-  reply_id <= @through_reply_id or @reply_ids.has(reply_id)
-}
-
-// The thread may have been unfollowed or deleted since, and then there's nothing to clear.
-pub fn clear(edit db: State, user_id: Text, shown: Shown) {
-  claim every key: (Text, Int, Int) {
-    is_shown = key.0 == user_id and key.1 == shown.thread_id and shown.covers(key.2)
-    is_new_to(db, key.0, key.1, key.2) == (is_new_to(old db, key.0, key.1, key.2) and not is_shown)
-  }
-
-  claim only_moves_bookmarks_of(user_id, old db, db)
-
-  reader = follower(db, shown.thread_id, user_id) else return
-  new_ids = reader.new_replies(db)
-  var bookmark = reader.bookmark
-  bookmark.last_reply_id = max(bookmark.last_reply_id, new_ids.max() else 0)
-  bookmark.passed_over = new_ids.filter(id => not shown.covers(id))
-  if reader.new_choice(db) is some(event) and event.id == shown.choice_id {
-    bookmark.last_choice_id = event.id
-  }
-
-  if reader.new_attachment(db) is some(event) and event.id == shown.attachment_id {
-    bookmark.last_attachment_id = event.id
-  }
-
-  db.follows.put((shown.thread_id, user_id), :following(bookmark))
-}
-
-// The page may be behind, so this leaves any that have stopped being duplicates of its thread.
-pub fn clear_duplicates(edit db: State, user_id: Text, shown: Shown) {
-  claim only_moves_bookmarks_of(user_id, old db, db) and has_same_new(old db, db)
-
-  listed = shown.duplicates else return
-  listed_ids = Set.of(listed.thread_ids)
-  for id in db.duplicates.all_with_key(it => it.main, shown.thread_id).keys() {
-    invariant only_moves_bookmarks_of(user_id, old db, db) and has_same_new(old db, db)
-
-    if listed_ids.has(id) { clear_events(edit db, user_id, id, listed.through_event_id) }
-  }
-}
-
-fn clear_events(edit db: State, user_id: Text, thread_id: Int, through_id: Int) {
-  reader = follower(db, thread_id, user_id) else return
-  var bookmark = reader.bookmark
-  if reader.new_choice(db) is some(event) and event.id <= through_id {
-    bookmark.last_choice_id = event.id
-  }
-
-  if reader.new_attachment(db) is some(event) and event.id <= through_id {
-    bookmark.last_attachment_id = event.id
-  }
-
-  db.follows.put((thread_id, user_id), :following(bookmark))
-}
-
-// ## Who has news
-
-// `State` does this for every change, so that `unread` lists just the follows that have news.
-pub fn keep_unread_in_step(before: State, edit after: State, now: Moment) {
-  claim every key: (Int, Text) {
-    if after.unread.row(key) is not none {
-      (old after).unread.row(key) is not none or after.follows.row(key) is not none
-    }
-  }
-
-  claim every id: Text {
-    (after.mailboxes.row(id)?.is_on else true) == ((old after).mailboxes.row(id)?.is_on else true)
-  }
-
-  for key in follows_touched(before, after) {
-    invariant every other: (Int, Text) {
-      if after.unread.row(other) is not none {
-        (old after).unread.row(other) is not none or after.follows.row(other) is not none
-      }
-    }
-
-    if follower(after, key.0, key.1)?.latest_at(after) is none {
-      after.unread.remove(key)
-    } else {
-      if not after.unread.has(key) { after.unread.insert(key, ()) }
-      news_mail.expect_news(edit after, key.1, now)
-    }
-  }
-}
-
-// The follows whose news a change could have altered.
-fn follows_touched(before: State, after: State) -> List<(Int, Text)> {
-  var keys = List<(Int, Text)>(), thread_ids = Set<Int>()
-  _ = after.follows.all_changes(before.follows, (key, _, _) => {
-    keys.push(key)
-    true
-  })
-
-  _ = after.replies.all_changes(before.replies, (key, _, _) => {
-    thread_ids.add(key.0)
-    true
-  })
-
-  _ = after.threads.all_changes(before.threads, (id, _, _) => {
-    thread_ids.add(id)
-    true
-  })
-
-  _ = after.duplicates.all_changes(before.duplicates, (id, _, _) => {
-    thread_ids.add(id)
-    true
-  })
-
-  for id in thread_ids { keys.append(after.follows.all().under(id).keys()) }
-  keys
-}
-
-// The threads in which someone has news.
-pub fn all_for(db: State, user_id: Text) -> List<Follower> {
-  claim every found in result { found.user_id == user_id }
-  claim every id: Int {
-    result.any(it => it.thread_id == id) == (db.unread.row((id, user_id)) is not none)
-  }
-
-  // The proof in privacy.stet can't follow a closure that both reads a row and panics.
-  keys = db.unread.all_with_key(it => it.user, user_id).keys()
-  found = keys.map(key => follower(db, key.0, user_id))
-  found.map(it => copy it else panic("only a follower has news"))
 }

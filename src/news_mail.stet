@@ -8,8 +8,8 @@ import server/jobs
 import server/mail
 import server/members { Members }
 import ./mail_settings { Mailer }
-import ./news
 import ./state { Counted, database, Mailbox, SentMail, State }
+import ./unread
 
 const least_age = 1h
 const least_gap = 24h
@@ -40,7 +40,7 @@ fn due_at(db: State, accounts: Members, user_id: Str) -> Moment? {
   if account.disabled or not mailbox.is_on { return none }
 
   counted = mailbox.last_mail?.counted else Counted {}
-  oldest_at = try news.all_for(db, user_id).filter_map(it => it.oldest_since(db, counted)).min()
+  oldest_at = try unread.all_for(db, user_id).filter_map(it => it.oldest_since(db, counted)).min()
   var due = oldest_at + least_age
   if mailbox.last_mail is some(last) { due = max(due, last.at + least_gap) }
   if mailbox.refused_at is some(at) { due = max(due, at + least_gap) }

@@ -4,11 +4,11 @@ import calls { Edit, Seen }
 import random
 import tasks
 import server/scenarios { TestClient, kill, start, stored_rows, wait }
+import ./clearing { Shown }
 import ./helpers {
   asks, cast, chooses, deletes, follows, merges, reopens, replies_to, unchooses, unfollows,
 }
 import ./main { play }
-import ./news { Shown }
 import ./replies { Reply }
 import ./threads
 import ./updates

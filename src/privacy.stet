@@ -207,7 +207,7 @@ pub fn hides_following(
 }
 
 // Updates walks `unread`, which this proof can't follow through a change. So it leaves that table
-// alone, and `news.all_for` claims that the walk finds just the member's own rows.
+// alone, and `unread.all_for` claims that the walk finds just the member's own rows.
 pub fn updates_hide_follows(
   edit db: State,
   user: User,

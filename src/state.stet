@@ -7,9 +7,9 @@ import server/store
 import ./allowance
 import ./invariants
 import ./moderators
-import ./news
 import ./roles { Role }
 import ./rules
+import ./unread
 import ./words
 
 // A form shows the message that follows each `where`.
@@ -232,7 +232,7 @@ pub State is saved_state.Stored {
     }
 
     for given in tx.members.new_roles() { moderators.copy_role(edit after, tx.members, given.id) }
-    news.keep_unread_in_step(before, edit after, tx.now)
+    unread.keep_in_step(before, edit after, tx.now)
   }
 
   // This runs after every change, and nothing is saved if a rule is broken. `proved require` also

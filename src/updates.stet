@@ -1,11 +1,12 @@
 // The list of threads in which a member has news, and marking that as read.
 import server/backend { Tx, User }
 import ../share/paging { Page, updates_per_page }
-import ./news
-import ./news { Follower, is_new_to, Shown }
+import ./clearing { Shown }
+import ./news { Follower, is_new_to }
 import ./replies
 import ./state { State }
 import ./threads { Link }
+import ./unread
 
 // `page` is the page of the thread that the row leads to.
 pub data Update { thread: Link, page: Int, new_replies: Int, attached_to: Link?, shown: Shown }
@@ -17,7 +18,7 @@ export query count(user: User, db: State) -> Int { db.unread.count_by(it => it.u
 
 // The latest news comes first, and then the older thread.
 export query list(user: User, db: State, page: Int) -> UpdatePage {
-  all = news.all_for(db, user.id)
+  all = unread.all_for(db, user.id)
   order = List
     .filled_by(all.size, i => {
       latest_at = all[i].latest_at(db) else panic("a thread that's unread has news")
@@ -59,13 +60,13 @@ export mutation mark_read(edit db: State, edit tx: Tx, screen: Screenful) {
   }
 
   // It changes nobody else's news, and never starts or ends a follow.
-  claim news.only_moves_bookmarks_of(tx.user_id, old db, db)
+  claim clearing.only_moves_bookmarks_of(tx.user_id, old db, db)
   claim identical(db, State { ..old db, follows: db.follows })
 
   for shown in screen {
-    invariant news.only_moves_bookmarks_of(tx.user_id, old db, db)
+    invariant clearing.only_moves_bookmarks_of(tx.user_id, old db, db)
 
-    news.clear(edit db, tx.user_id, shown)
-    news.clear_duplicates(edit db, tx.user_id, shown)
+    clearing.clear(edit db, tx.user_id, shown)
+    clearing.clear_duplicates(edit db, tx.user_id, shown)
   }
 }

@@ -1,6 +1,6 @@
 // Clearing the news that a thread's page shows.
 import tab
-import ../../src/news { Shown }
+import ../../src/clearing { Shown }
 import ../../src/replies { ReplyPage }
 import ../../src/threads { Question }
 import ../../src/updates
