@@ -1,7 +1,7 @@
 // The list of threads in which a member has news, and marking that as read.
 import server/backend { Tx, User }
 import ../share/paging { Page, updates_per_page }
-import ./clearing { Shown }
+import ./clearing { Shown, ShownRow }
 import ./news { Follower, is_new_to }
 import ./replies
 import ./state { State }
@@ -9,7 +9,7 @@ import ./threads { Link }
 import ./unread
 
 // `page` is the page of the thread that the row leads to.
-pub data Update { thread: Link, page: Int, new_replies: Int, attached_to: Link?, shown: Shown }
+pub data Update { thread: Link, page: Int, new_replies: Int, attached_to: Link?, shown: ShownRow }
 
 pub data UpdatePage { updates: List<Update>, number: Int, page_count: Int }
 
@@ -67,6 +67,5 @@ export mutation mark_read(edit db: State, edit tx: Tx, screen: Screenful) {
     invariant clearing.only_moves_bookmarks_of(tx.user_id, old db, db)
 
     clearing.clear(edit db, tx.user_id, shown)
-    clearing.clear_duplicates(edit db, tx.user_id, shown)
   }
 }

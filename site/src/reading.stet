@@ -1,12 +1,12 @@
 // Clearing the news that a thread's page shows.
 import tab
-import ../../src/clearing { Shown }
+import ../../src/clearing { Shown, ShownPage }
 import ../../src/replies { ReplyPage }
 import ../../src/threads { Question }
 import ../../src/updates
 
 // Returns none if the page shows no news.
-pub fn news_on(question: Question, page: ReplyPage) -> Shown? {
+pub fn news_on(question: Question, page: ReplyPage) -> ShownPage? {
   thread_id = question.outline.id
   shown = Shown {
     thread_id,
@@ -21,7 +21,7 @@ pub fn news_on(question: Question, page: ReplyPage) -> Shown? {
 
 // This draws nothing. `read_here` collects the replies that it has cleared, so that they can still
 // be marked for this visit.
-pub view ClearNews(shown: Shown?, edit read_here: Set<Int>) {
+pub view ClearNews(shown: ShownPage?, edit read_here: Set<Int>) {
   task clear {
     run while tab.visible and tab.online and not Server.session_ended
     restart on shown
