@@ -1,4 +1,8 @@
-// Characters that show nothing.
+// Characters that show nothing. There are three tests of that, since they ask different things:
+// - `is_invisible`: has it no shape? Such a character is spelled out in code, which takes time.
+// - `shows_nothing`: would a title of just these look blank? That takes in spaces and lone accents.
+// - `counts_as_space`, in src/legible.stet: must the search keep it out of words? That takes in
+//   parts of emoji, which do show, and leaves out accents, which belong to their letter's word.
 import unicode
 
 // Spaces aren't among these, though tabs and line breaks are.

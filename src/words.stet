@@ -2,8 +2,8 @@
 // and words that any question might have are left out.
 import text_search
 import unicode
-import ../share/invisible { is_blank_glyph }
 import ./endings
+import ./legible
 
 // A stretch of a title, which is highlighted if it's a word that the question has too.
 pub data Piece { text: Text, is_shared: Bool }
@@ -42,95 +42,43 @@ pub fn of(text: Str) -> List<Text> {
 pub fn highlight(title: Str, asked: [Text]) -> List<Piece> {
   // The words that are marked are just those that the search counts as shared.
   spec shared = of(title).filter(word => asked.has(word))
-  claim every piece in result {
-    piece.is_shared == (word_in(piece.text) is some(word) and shared.has(word))
+  spec cut = tokens(title)
+  claim result.size == cut.size
+  claim every i in 0..cut.size {
+    result[i].text == legible.as_written(title, cut)[i]
+      and result[i].is_shared == (word_in(cut[i]) is some(word) and shared.has(word))
   }
 
   claim every word in shared {
-    any piece in result { piece.is_shared and word_in(piece.text) == word }
+    any i in 0..cut.size { result[i].is_shared and word_in(cut[i]) == word }
   }
 
-  tokens(title).map(token => Piece {
-    text: token,
-    is_shared: word_in(token) is some(word) and asked.has(word),
+  read = tokens(title)
+  written = legible.as_written(title, read)
+  List.filled_by(read.size, i => Piece {
+    text: written[i],
+    is_shared: word_in(read[i]) is some(word) and asked.has(word),
   })
 }
 
 // Up to `size` bytes of `text`, counted from its first word so that an emoji takes none of them.
 pub fn start_of(text: Str, size: Size) -> Text {
-  legible = as_read(text)
-  unicode.split_prefix_where(legible, c => not unicode.is_word_char(c)).1.first_bytes(size)
+  read = legible.of(text)
+  unicode.split_prefix_where(read, c => not unicode.is_word_char(c)).1.first_bytes(size)
 }
 
-// Cuts `text` into words and the gaps between them.
+// Cuts `text`, as the search reads it, into words and the gaps between them. If there's nothing to
+// read, that's one empty gap, so a title always has a piece to be shown in.
 fn tokens(text: Str) -> List<Text> {
-  legible = as_read(text)
-  var found = List<Text>(), rest: Str = legible, unwritten = text
-  while not rest.is_empty() {
+  read = legible.of(text)
+  var found = List<Text>(), rest: Str = read
+  loop {
     var token = first_word_or_gap(rest)
     token.add(marks_taken_by(token, rest[token.size..]))
     rest = rest[token.size..]
-    written = as_written(token, unwritten)
-    unwritten = unwritten[written.size..]
-    found.push(written)
+    found.push(token)
+    if rest.is_empty() { return found }
   }
-
-  if not unwritten.is_empty() { found.push(unwritten) }
-  found
-}
-
-const keycap = '\u{20e3}'
-
-// Unicode counts parts of some emoji as letters, digits or marks, and some blanks too. This puts a
-// space for each, and leaves out the characters that are passed over.
-fn as_read(text: Str) -> Text {
-  if text.is_ascii() or not has_unread(text) { return text }
-
-  var read = ""
-  for c in text.chars {
-    if is_passed_over(c) { continue }
-    if c == keycap and read.bytes.last() is some('0'..='9' | '#') {
-      read.truncate(read.size - 1)
-      read.push(' ')
-    }
-
-    read.push_char(if is_unread(c) { ' ' } else { c })
-  }
-
-  read
-}
-
-fn is_unread(c: Char) -> Bool {
-  c == keycap or c == 'ℹ' or unicode.is_default_ignorable(c) or is_blank_glyph(c)
-}
-
-fn has_unread(text: Str) -> Bool {
-  for c in text.chars {
-    if is_unread(c) { return true }
-  }
-
-  false
-}
-
-// A soft hyphen or an invisible mark, such as the one that ends many emoji, doesn't cut a word.
-fn is_passed_over(c: Char) -> Bool {
-  c == '\u{ad}' or (unicode.is_default_ignorable(c) and is_mark(c))
-}
-
-fn is_mark(c: Char) -> Bool { unicode.mark_category(c) is not none }
-
-// The start of `text` that `as_read` made `token` from.
-fn as_written(token: Str, text: Str) -> Str {
-  from text
-
-  var left = token.char_count()
-  for (at, c) in unicode.char_indices(text) {
-    if is_passed_over(c) { continue }
-    if left == 0 { return text[..at] }
-    left -= 1
-  }
-
-  text
 }
 
 fn first_word_or_gap(text: Str) -> Text {
@@ -187,14 +135,14 @@ const contractions: List<Text> = ["d", "ll", "m", "re", "s", "ve"]
 
 fn word_in(token: Str) -> Text? {
   var word = ""
-  for part in text_search.fold(as_read(token)).replace("’", "'").split('\'') {
+  for part in text_search.fold(token).replace("’", "'").split('\'') {
     if not word.is_empty() and contractions.has(part) { continue }
     for c in part.chars {
       if unicode.is_word_char(c) or (c is '+' | '#' and not word.is_empty()) { word.push_char(c) }
     }
   }
 
-  if unicode.trim_where(word, is_mark).is_empty() or filler_words.has(word) {
+  if unicode.trim_where(word, legible.is_mark).is_empty() or filler_words.has(word) {
     none
   } else {
     endings.stem(word)

@@ -206,6 +206,19 @@ test "a soft hyphen changes nothing, wherever it is" (start: List<Fragment>, end
   expect of(pieces.filter(it => it.is_shared).map(it => it.text).join(" ")) == of(plain)
 }
 
+test "a piece is marked just when its text, as it was written, is a word of the question" (
+  title: List<Fragment>,
+  question: List<Fragment>,
+) {
+  for asked in [of(text_of(question)), of(text_of(title))] {
+    for piece in highlight(text_of(title), asked) {
+      expect piece.is_shared == (of(piece.text) is [word] and asked.has(word))
+    }
+  }
+}
+
+expect highlight("\u{17b4}", []) == [Piece { text: "\u{17b4}", is_shared: false }]
+
 test "nothing that's invisible is a word, or changes the word beside it" {
   set_time_limit(2m)
   for blank in with_property("Default_Ignorable_Code_Point") + ["\u{13441}", "\u{13442}"] {
