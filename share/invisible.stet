@@ -19,7 +19,4 @@ fn shows_nothing(c: Char) -> Bool {
   c.is_space() or is_invisible(c) or is_blank_glyph(c) or unicode.category(c) is :nonspacing_mark
 }
 
-// A title that an earlier release saved may show nothing.
-pub fn or_no_title(title: Str) -> Text {
-  if title.chars.list().all(shows_nothing) { "(no title)" } else { title }
-}
+pub fn looks_blank(text: Str) -> Bool { text.chars.list().all(shows_nothing) }

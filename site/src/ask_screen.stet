@@ -6,7 +6,7 @@ import ./attempts
 import ./hits { HitCard }
 import ./layout { Shell }
 import ./post { FormatHint }
-import ./threads_screen { ThreadList }
+import ./thread_views { ThreadList }
 
 view AskScreen(edit q: Text = "") at "/" in Shell {
   live results = await Server.search.find(@q)

@@ -3,28 +3,21 @@ import calls
 import icons { Icon }
 import widgets/combobox
 import widgets/dialog
-import ../../share/invisible { or_no_title }
 import ../../src/duplicates
 import ../../src/search
 import ../../src/threads { Link, Summary }
-import ./proposal_card { LeadsTo }
-import ./threads_screen { Progress }
+import ./thread_views { LeadsTo, Progress }
+import ./title_views { ThreadLink, TitleText }
 
 pub view DuplicateNotice(id: Int, main: Link, may_moderate: Bool) {
   <div class="alert primary row">
     <p>
-      "This is another way of asking: " <a href="/threads/{main.id}">{or_no_title(main.title)}</a>
+      "This is another way of asking: " <ThreadLink id={main.id} title={main.title}/>
     </p>
     if may_moderate {
       <button class="small end" on.click={await Server.duplicates.reopen(id)}>"Reopen"</button>
     }
   </div>
-}
-
-pub view AnsweredUnder(duplicate: Link) {
-  <p class="muted answered-under">
-    "Answered under " <a href="/threads/{duplicate.id}">{or_no_title(duplicate.title)}</a>
-  </p>
 }
 
 pub view AttachButton(thread: Link) {
@@ -63,12 +56,13 @@ pub view MainPicker(thread: Link, verb: Str, on.choose: Int, on.close) {
         on.pick={@chosen = value}
       >
         view row(option) {
-          <span class="option-title">{or_no_title(option.title)}</span> <Progress thread={option}/>
+          <span class="option-title"><TitleText title={option.title}/></span>
+          <Progress thread={option}/>
         }
       </combobox.Combobox>
       if @chosen is some(main) {
         <div class="card tinted stack">
-          <q>{or_no_title(thread.title)}</q>
+          <q><TitleText title={thread.title}/></q>
           <LeadsTo thread_id={main.id} title={main.title}/>
         </div>
       }

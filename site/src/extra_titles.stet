@@ -1,9 +1,9 @@
 // The other ways in which a thread has been asked.
 import icons { Icon }
 import widgets/dialog
-import ../../share/invisible { or_no_title }
 import ../../src/review
 import ../../src/titles { Attached, Titles }
+import ./title_views { ThreadLink, TitleText, in_quotes, or_no_title }
 
 pub view ExtraTitles(attached: Titles, may_moderate: Bool) {
   <div class="stack">
@@ -13,11 +13,11 @@ pub view ExtraTitles(attached: Titles, may_moderate: Bool) {
     }
     <ul class="bubbles extra-titles" tabindex="-1">
       for duplicate in attached.duplicates {
-        <li><a href="/threads/{duplicate.id}">{or_no_title(duplicate.title)}</a></li>
+        <li><ThreadLink id={duplicate.id} title={duplicate.title}/></li>
       }
       for title in attached.wordings {
         <li>
-          <span>{or_no_title(title.text)}</span>
+          <span><TitleText title={title.text}/></span>
           if may_moderate { <DetachButton title={title}/> }
         </li>
       }
@@ -31,7 +31,7 @@ view DetachButton(title: Attached) {
     aria-label="Take off {or_no_title(title.text)}"
     data-tip="Take off"
     on.click={
-      detail = "The search will no longer use “{or_no_title(title.text)}”."
+      detail = "The search will no longer use {in_quotes(title.text)}."
       if await dialog.confirm(
         "Take this title off?",
         detail,

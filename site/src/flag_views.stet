@@ -2,13 +2,12 @@
 import calls
 import icons { Icon }
 import widgets/toasts
-import ../../share/invisible { or_no_title }
 import ../../src/duplicates
 import ../../src/flags { FlaggedPair }
 import ../../src/threads { Link }
 import ./duplicate_views { MainPicker }
-import ./proposal_card { LeadsTo }
-import ./threads_screen { AnsweredBadge }
+import ./thread_views { AnsweredBadge, LeadsTo }
+import ./title_views { ThreadLink, or_no_title }
 
 // `flagged` is the main thread that this member has already chosen.
 pub view FlagButton(thread: Link, flagged: Link?) {
@@ -17,7 +16,7 @@ pub view FlagButton(thread: Link, flagged: Link?) {
   if flagged is some(main) {
     <p class="muted own-flag">
       "You've told the moderators that this is the same as "
-      <a href="/threads/{main.id}">{or_no_title(main.title)}</a>
+      <ThreadLink id={main.id} title={main.title}/>
       ". "
       <button class="link" on.click={await Server.flags.take_back(thread.id)}>
         "Take that back"
@@ -38,10 +37,11 @@ pub view FlagButton(thread: Link, flagged: Link?) {
 
 pub view FlagCard(pair: FlaggedPair) {
   live decision = calls.deciding_on(pair.duplicate)
+  live duplicate_title = or_no_title(pair.duplicate.title)
 
   <li class="card">
     <p class="flagged">
-      <q><a href="/threads/{pair.duplicate.id}">{or_no_title(pair.duplicate.title)}</a></q>
+      <q><ThreadLink id={pair.duplicate.id} title={pair.duplicate.title}/></q>
       if pair.is_duplicate_answered { <AnsweredBadge/> }
     </p>
     <LeadsTo thread_id={pair.main.id} title={pair.main.title} is_answered={pair.is_main_answered}/>
@@ -50,14 +50,14 @@ pub view FlagCard(pair: FlaggedPair) {
       <div class="row end">
         <button
           class="ghost small"
-          aria-label="Keep {or_no_title(pair.duplicate.title)} apart from {or_no_title(pair.main.title)}"
+          aria-label="Keep {@duplicate_title} apart from {or_no_title(pair.main.title)}"
           on.click={await Server.flags.dismiss(pair.duplicate.id, pair.main.id)}
         >
           "Keep apart"
         </button>
         <button
           class="small"
-          aria-label="Attach {or_no_title(pair.duplicate.title)}"
+          aria-label="Attach {@duplicate_title}"
           on.click={
             await Server.duplicates.attach(@decision.seen, pair.main.id)
             toasts.show("Attached as a duplicate.")

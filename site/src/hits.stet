@@ -1,12 +1,11 @@
 // The search's results.
-import ../../share/invisible { or_no_title }
 import ../../src/follows
 import ../../src/search { Hit, Results }
 import ../../src/words { Piece }
-import ./duplicate_views { AnsweredUnder }
 import ./follow_button { FollowButton }
 import ./solved { SolvedButton }
-import ./threads_screen { Progress }
+import ./thread_views { AnsweredUnder, Progress }
+import ./title_views { TitleText }
 
 pub view HitCard(hit: Hit, results: Results) {
   <li class="card hit">
@@ -48,6 +47,6 @@ view Marked(pieces: [Piece]) {
       if piece.is_shared { <mark>{piece.text}</mark> } else { {piece.text} }
     }
   } else {
-    {or_no_title(pieces.map(it => it.text).join(""))}
+    <TitleText title={pieces.map(it => it.text).join("")}/>
   }
 }

@@ -1,9 +1,9 @@
 // The moderators' report on the threads that people fail to find.
 import extra/data_table
 import widgets/relative_time { RelativeTime }
-import ../../share/invisible { or_no_title }
 import ../../src/misses { HardToFind, Period }
 import ./layout { Shell }
+import ./title_views { ThreadLink }
 
 table period_name(period: Period) -> Str {
   :week  => "7 days"
@@ -46,7 +46,7 @@ view MissesScreen(edit period: Period = :month) at "/hard-to-find" in Shell {
   >
     view cell(row, field) {
       match field {
-        "title" => <a class="thread-title" href="/threads/{row.id}">{or_no_title(row.title)}</a>
+        "title" => <ThreadLink class="thread-title" id={row.id} title={row.title}/>
         "missed_by" => <MissBar row={row} most={@most_missed}/>
         "last_missed_at" => <RelativeTime at={row.last_missed_at} is_past={true}/>
         else => "{@table.cell_text(row, field)}"

@@ -3,10 +3,10 @@ import calls
 import icons { Icon }
 import widgets/relative_time { RelativeTime }
 import widgets/toasts
-import ../../share/invisible { or_no_title }
 import ../../src/review { ListedProposal }
 import ../../src/threads { Title }
-import ./threads_screen { AnsweredBadge }
+import ./thread_views { LeadsTo }
+import ./title_views { in_quotes, or_no_title }
 
 // This is outside the card, which goes as soon as the decision is saved.
 action offer_undo(id: Text, message: Text) {
@@ -93,14 +93,6 @@ pub view ProposalCard(listed: ListedProposal) {
   </li>
 }
 
-pub view LeadsTo(thread_id: Int, title: Str, is_answered: Bool = false) {
-  <p class="leads-to">
-    <Icon name={icons.corner_down_right}/>
-    <a class="thread-title" href="/threads/{thread_id}">{or_no_title(title)}</a>
-    if is_answered { <AnsweredBadge/> }
-  </p>
-}
-
 // What the search makes of the wording without it.
 view Standing(place: Int?, rival: Text?) {
   <p class="standing">
@@ -110,7 +102,7 @@ view Standing(place: Int?, rival: Text?) {
       some(number) => <span class="badge">"Listed at number {number}"</span>
     }
     if rival is some(title) {
-      <small class="muted">" “{or_no_title(title)}” comes first."</small>
+      <small class="muted">" {in_quotes(title)} comes first."</small>
     }
   </p>
 }

@@ -3,11 +3,11 @@ import calls
 import editing { Draft }
 import router
 import widgets/dialog
-import ../../share/invisible { or_no_title }
 import ../../src/deleting
 import ../../src/threads { Question }
 import ./layout { Field }
 import ./post { Byline, EditorButtons, PostText }
+import ./title_views { TitleText, in_quotes }
 
 type Editor = title | details
 
@@ -28,7 +28,7 @@ pub view QuestionPost(question: Question, email: Text?) {
   if @editor == :title {
     <TitleEditor question={question} on.close={@editor = none}/>
   } else {
-    <h1>{or_no_title(question.outline.title)}</h1>
+    <h1><TitleText title={question.outline.title}/></h1>
   }
   <Byline
     author={question.author}
@@ -63,9 +63,9 @@ fn what_deleting_takes(question: Question) -> Text {
 
   outline = question.outline
   these: Str = if outline.extra_title_ids.is_empty() { "this title" } else { "these titles" }
-  var lines: List<Text> = ["Its main thread, “{or_no_title(main.title)}”, will lose {these}:"]
+  var lines: List<Text> = ["Its main thread, {in_quotes(main.title)}, will lose {these}:"]
   for title in [Text(outline.title)] + outline.first_extra_titles {
-    lines.push("•\u{a0}“{or_no_title(title)}”")
+    lines.push("•\u{a0}{in_quotes(title)}")
   }
 
   unquoted = outline.extra_title_ids.size - outline.first_extra_titles.size

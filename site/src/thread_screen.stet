@@ -1,12 +1,11 @@
 // One thread.
-import ../../share/invisible { or_no_title }
 import ../../src/addresses
 import ../../src/flags
 import ../../src/follows
 import ../../src/replies
 import ../../src/threads { Link }
 import ../../src/titles
-import ./duplicate_views { AnsweredUnder, AttachButton, DuplicateNotice }
+import ./duplicate_views { AttachButton, DuplicateNotice }
 import ./extra_titles { ExtraTitles }
 import ./flag_views { FlagButton }
 import ./follow_button { FollowButton }
@@ -16,6 +15,8 @@ import ./question_views { QuestionPost }
 import ./reading { ClearNews, news_on }
 import ./reply_views { ReplyCard, ReplyForm }
 import ./solved { SolvedForm }
+import ./thread_views { AnsweredUnder }
+import ./title_views { or_no_title }
 
 // `q` is the search that led here, and `page` is which page of the replies to show.
 view ThreadScreen(id: Int, q: Text = "", edit page: Int = 1) at "/threads/{id}" in Shell {

@@ -1,12 +1,9 @@
 // Browsing the threads.
-import avatar { Avatar }
 import router
-import widgets/relative_time { RelativeTime }
 import widgets/tabs
-import ../../share/invisible { or_no_title }
-import ../../src/threads { Filter, Summary }
+import ../../src/threads { Filter }
 import ./layout { Shell }
-import ./post { Author }
+import ./thread_views { ThreadList }
 
 table tab_name(filter: Filter) -> Str {
   :everything => "All"
@@ -46,45 +43,4 @@ view ThreadsScreen(show: Filter = :everything, cursor: Text = "") at "/threads" 
       <a href="/threads?show={show.name}&cursor={next}" class="end">"Older threads"</a>
     }
   </nav>
-}
-
-pub view ThreadList(summaries: [Summary], empty: Str) {
-  if summaries.is_empty() {
-    <p class="empty">{empty}</p>
-  } else {
-    <ul class="list threads">
-      for thread in summaries { <ThreadRow thread={thread}/> }
-    </ul>
-  }
-}
-
-view ThreadRow(thread: Summary) {
-  <li>
-    <Avatar name={thread.author}/>
-    <div>
-      <a class="thread-title" href="/threads/{thread.id}">{or_no_title(thread.title)}</a>
-      <small class="signature">
-        <Author name={thread.author} is_moderator={thread.is_by_moderator}/>
-        <span>" · " <RelativeTime at={thread.active_at} is_past={true}/></span>
-      </small>
-    </div>
-    <span class="progress"><Progress thread={thread}/></span>
-  </li>
-}
-
-pub view AnsweredBadge() { <span class="badge success">"Answered"</span> }
-
-pub view Progress(thread: Summary) {
-  if thread.is_duplicate {
-    <span class="badge primary">"Asked before"</span>
-  } else if thread.is_answered {
-    <AnsweredBadge/>
-  }
-  <small class="muted reply-count">
-    if thread.reply_count == 0 {
-      "No replies"
-    } else {
-      {thread.reply_count.with_noun("reply", "replies")}
-    }
-  </small>
 }

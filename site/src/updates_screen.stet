@@ -1,8 +1,8 @@
 // The threads in which the member has news.
-import ../../share/invisible { or_no_title }
 import ../../src/updates { Update }
 import ./layout { Shell }
 import ./page_links { PageLinks }
+import ./title_views { ThreadLink }
 
 view UpdatesScreen(page: Int = 1) at "/updates" in Shell {
   live listed = await Server.updates.list(page)
@@ -36,16 +36,19 @@ view UpdatesScreen(page: Int = 1) at "/updates" in Shell {
 view UpdateRow(update: Update) {
   <li>
     <div>
-      <a class="thread-title" href="/threads/{update.thread.id}?page={update.page}">
-        {or_no_title(update.thread.title)}
-      </a>
+      <ThreadLink
+        class="thread-title"
+        id={update.thread.id}
+        title={update.thread.title}
+        page={update.page}
+      />
       <small class="news">
         if update.new_replies > 0 {
           <span>{update.new_replies.with_noun("new reply", "new replies")}</span>
         }
         if update.shown.choice_id is not none { <span>"Answer chosen"</span> }
         if update.attached_to is some(main) {
-          <span>"Attached to " <a href="/threads/{main.id}">{or_no_title(main.title)}</a></span>
+          <span>"Attached to " <ThreadLink id={main.id} title={main.title}/></span>
         }
       </small>
     </div>

@@ -1,7 +1,7 @@
 // The wordings that a member has sent, and what became of each.
-import ../../share/invisible { or_no_title }
 import ../../src/wordings { OwnWording, Status }
 import ./layout { Shell }
+import ./title_views { ThreadLink, TitleText, or_no_title }
 
 view WordingsScreen() at "/wordings" in Shell {
   live own = await Server.wordings.mine()
@@ -27,9 +27,9 @@ view WordingsScreen() at "/wordings" in Shell {
 view WordingRow(wording: OwnWording) {
   <li>
     <div>
-      <q>{or_no_title(wording.text)}</q>
+      <q><TitleText title={wording.text}/></q>
       <small>
-        "Solved by " <a href="/threads/{wording.thread_id}">{or_no_title(wording.thread_title)}</a>
+        "Solved by " <ThreadLink id={wording.thread_id} title={wording.thread_title}/>
       </small>
     </div>
     if wording.status is not :attached {
