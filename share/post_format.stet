@@ -1,5 +1,4 @@
 // A post is plain text, in which lines of ``` mark off code, and web addresses are links.
-import ./invisible { is_invisible }
 
 pub type Block = prose(Text) | code(language: Text, source: Text)
 
@@ -51,36 +50,6 @@ pub fn excerpt(post: Str) -> Text {
   if line.size <= excerpt_bytes { return line }
   "{line.first_bytes(excerpt_bytes).cut_last(' ').0}…"
 }
-
-// A page has 51 posts, and has to draw them all within two seconds. README.md gives these limits,
-// and slow/costly_posts.py times them.
-pub fn starts_folded(post: Str) -> Bool {
-  post.char_count() > 2_000 or blocks(post).sum(points) > 200
-}
-
-// Even one post can be too much to draw, and then its code is left as it was typed.
-pub fn blocks_to_draw(post: Str) -> List<Block> {
-  found = blocks(post)
-  if found.sum(points) > 2_000 { [:prose(post)] } else { found }
-}
-
-// A link takes about as long to draw as a line of code. So does an invisible character in code,
-// which is spelled out.
-fn points(block: Block) -> Int {
-  match block {
-    :prose(text) => spans(text).count(it => it.is_link)
-    :code(_, source) => 10 + source.lines().sum(line => 1 + line.chars.list().count(is_spelled_out))
-  }
-}
-
-fn is_spelled_out(c: Char) -> Bool { c != '\t' and is_invisible(c) }
-
-pub fn is_slow_to_lay_out(post: Str) -> Bool {
-  bytes_beyond_ascii = post.size - post.char_count()
-  bytes_beyond_ascii > 200 or post.lines().size > 100 or has_much_formatting(post)
-}
-
-pub fn has_much_formatting(post: Str) -> Bool { blocks(post).sum(points) > 100 }
 
 pub data Span { text: Text, is_link: Bool = false }
 

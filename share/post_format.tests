@@ -69,16 +69,3 @@ expect excerpt("One\n\ntwo") == "One two"
 expect excerpt("printers ".repeat(40)) == "{"printers ".repeat(25)}printers…"
 expect excerpt("é".repeat(200)) == "{"é".repeat(120)}…"
 expect excerpt("Run\n```sh\nls\n```") == "Run ls"
-
-test "a post starts folded just past README.md's limits" {
-  expect not starts_folded("é".repeat(2_000)) and starts_folded("é".repeat(2_001))
-  for (start, unit, most) in [
-    ("", "http://a ", 200),
-    ("", "```\nx\n```\n", 18),
-    ("```\n", "\tx\n", 190),
-    ("```\nx", "\u{200b}", 189),
-  ] {
-    expect not starts_folded("{start}{unit.repeat(most)}")
-    expect starts_folded("{start}{unit.repeat(most + 1)}")
-  }
-}

@@ -1,9 +1,10 @@
 // Posts that are slow to draw. These count what a page is given to draw, and slow/costly_posts.py
 // times it.
+import calls { Edit }
 import random
 import test_tabs { BrowserTab, css }
 import server/scenarios { becomes_true, wait }
-import ./helpers { asks, cast, joined, news_of, signed_in }
+import ./helpers { asks, cast, joined, news_of, replies_to, signed_in }
 import ./main { play }
 import ./replies
 import ./threads
@@ -135,6 +136,17 @@ test "a page of colored code stays small, and has its colors wherever it's read"
     }
 
     expect tab.texts(css(".viewer-title")) == List.filled(50, Text("js"))
+  })
+}
+
+test "code that an edit adds to an open page gets its colors" with scenarios, test_tabs {
+  set_time_limit(2m)
+  play(() => {
+    ann = joined("ann")
+    reply = replies_to(ann, asks(ann, "Printer"), "Kick it.")
+    tab = ann.open_tab("/threads/1")
+    _ = ann.send(Server.replies.update(1, reply.id, Edit.of(reply.text, "```js\n1+1")))
+    expect becomes_true(5s, () => tab.count(css(".reply .color-number")) == 2)
   })
 }
 

@@ -6,7 +6,8 @@ import widgets/dialog
 import ../../src/deleting
 import ../../src/threads { Question }
 import ./layout { Field }
-import ./post { Byline, EditorButtons, PostText }
+import ./post { Byline, EditorButtons }
+import ./post_text { PostText }
 import ./title_views { TitleText, in_quotes }
 
 type Editor = title | details

@@ -4,7 +4,8 @@ import editing { Draft }
 import icons { Icon }
 import widgets/dialog
 import ../../src/replies { ListedReply, Reply }
-import ./post { Byline, EditorButtons, FormatHint, PostText }
+import ./post { Byline, EditorButtons, FormatHint }
+import ./post_text { PostText }
 
 pub view ReplyCard(listed: ListedReply, email: Text?, is_new: Bool) {
   live decision = calls.deciding_on(listed.reply)
