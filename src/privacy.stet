@@ -120,9 +120,27 @@ pub fn hides_flags(
   // This doesn't ask access.stet who is a moderator, or a mistake there would change the rule too.
   if user.id == key.1 or user.role > 0 { return proof_only(true) }
 
+  // Updates is too much for one proof, and comes next.
+  if asked is :updates(_) { return proof_only(true) }
+
   before = outcome(() => answer(user, db, asked))
   if flag is some(raised) { db.flags.put(key, raised) } else { db.flags.remove(key) }
   after = outcome(() => answer(user, db, asked))
+  proof_only(identical(before, after))
+}
+
+pub fn updates_hide_flags(
+  edit db: State,
+  user: User,
+  page: Int,
+  key: (Int, Text),
+  flag: Flag?,
+) -> ProofOnly<Bool> fails nothing {
+  claim result
+
+  before = outcome(() => updates.list(user, db, page))
+  if flag is some(raised) { db.flags.put(key, raised) } else { db.flags.remove(key) }
+  after = outcome(() => updates.list(user, db, page))
   proof_only(identical(before, after))
 }
 
