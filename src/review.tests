@@ -8,6 +8,31 @@ import ./main { play }
 import ./titles
 import ./wordings
 
+test "README.md's example teaches the search another way of asking" with scenarios, test_tabs {
+  play(() => {
+    tab = signed_in("admin").open_tab("/")
+    tab.type("Your question", "Printer is offline")
+    tab.click("Post question")
+
+    tab.click("Ask")
+    tab.type("Your question", "Nothing comes out")
+    expect tab.count(css(".hit")) == 0 and tab.is_visible("Nobody has put it that way yet")
+
+    tab.click("Threads")
+    tab.click("Printer is offline")
+    tab.type("How you would put it", "Nothing comes out")
+    tab.click("This solved it")
+    tab.click("Review 1")
+    tab.click("Attach Nothing comes out")
+
+    tab.click("Ask")
+    tab.type("Your question", "Nothing comes out")
+    expect tab.texts(css(".hit h3")) == ["Printer is offline"]
+    expect tab.has_text(css(".hit"), "Also asked as")
+      and tab.texts(css(".hit q")) == ["Nothing comes out"]
+  })
+}
+
 test "a wording leads to its thread only while it's attached" with scenarios {
   play(() => {
     (ann, bo, mo) = (joined("ann"), joined("bo"), signed_in("admin"))
