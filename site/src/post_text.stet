@@ -56,7 +56,9 @@ view NearnessWatcher(is_needed: Bool, edit is_near: Bool, children: view(), ...d
   }
 
   // An element mounts only once. The key makes a new one if an edit gives a post work to delay.
-  <div key={is_needed} on.mount={if is_needed { watch(element) }} ...>children()</div>
+  <div key={is_needed} on.mount={if is_needed { watch(element) }} ...>
+    children()
+  </div>
 }
 
 view Blocks(blocks: [Block], has_colors: Bool) {
